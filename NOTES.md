@@ -1,0 +1,39 @@
+# Notes
+
+## Open questions
+- **Should just anyone be able to join?** Today anyone can, as a supporter. So the monthly totals are as good as public, and a stylist could read them from a second account. If the salon has only one or two stylists, a total gives away someone's pay. To go by invitation alone, set `anyone_may_join` to false in share/joining.stet.
+- **What does "the app pays" mean?** It works out each stylist's pay and takes that out of the fund. It moves no real money: the owner hands that over, and ticks it off.
+- **Which rate do carried minutes get, if the rate has changed?** They keep the rate of their own month's payout, so lowering the rate can't shrink what a payout has already carried forward.
+- **May the owner see the entries?** The brief doesn't say. They may, since they answer for the money.
+
+## Who may see and do what
+- **The owner** sets the rate, records gifts, sees every entry and payslip, and invites people. An owner who also cuts hair logs minutes like any stylist.
+- **A stylist** logs, corrects and deletes their own entries. They see their own entries, their own pay and any gifts of their own, and not the fund or its totals.
+- **A supporter** sees the totals of each month that has been paid out, and their own gifts.
+- **A visitor** can only sign in or join.
+
+## Rules that always hold
+1. Payouts never exceed the fund. The fund is every gift less every payout, and is never below zero.
+2. Unpaid minutes from earlier months are covered before newer ones.
+3. If money is short, everyone with minutes in that month is scaled down equally.
+4. A minute that isn't paid is carried forward. None is lost, and none is paid twice.
+5. Months are paid out once each, in order, and only after they've ended. A payout never changes, and nor do the entries that it counted.
+6. An entry can't name a child: it's a day, a number of minutes and a reason from a fixed list.
+7. Nobody logs or rewrites minutes in someone else's name.
+8. Only the owner records gifts, sets the rate, or marks pay as handed over.
+9. Stylists see only their own entries and pay.
+10. Supporters see only monthly totals and their own gifts, and nothing about any appointment.
+
+## Other rules
+- Payday is the 5th of the next month, by the salon's time zone. The app pays by itself, in the first hour of that day. The owner can pay sooner, from the 1st.
+- Nothing is paid until the owner has set a rate. Until then, the time zone is UTC.
+- A month is paid at the rate that's set when it's paid out, from all the gifts recorded by then.
+- Only whole minutes are paid. A share is rounded down, so equal minutes always get equal pay, and the few cents or dollars that this leaves stay in the fund.
+- A stylist can log, correct or delete a month's entries until its payday, or until it's paid out if that's sooner. So nobody can jump the queue by backdating.
+- An entry is for 1 to 240 minutes. Neither an entry nor a gift can be dated in the future.
+- The owner can set an entry aside, or count it again, until its month is paid out. Its stylist sees that, and correcting the entry makes it count again.
+- A gift can be corrected or deleted, unless that would take back money that has been paid out.
+- A gift can be from someone who has no account. The owner can credit it to their account later.
+- Supporters get no running total for the current month, since each rise in it would be one appointment.
+- Someone who stops being a stylist is still paid what they're owed, and the owner sees it on the pay sheet.
+- An owner can make another owner, who can then demote or disable them.
