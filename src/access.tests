@@ -39,7 +39,7 @@ fn set_up_users(name: Str) -> Customer {
   Customer {
     people: [user],
     staff: [copy owner],  // They may see every user's data.
-    staff_only: ["/_calls/people/*", "/_calls/terms/*"],
+    staff_only: ["/_calls/gifts/*", "/_calls/people/*", "/_calls/terms/*"],
     refused: [(signed_out, "/_calls/account/me")],
     leavers: [(leaver, owner.new_call(Server.people.set_disabled(leaver_id, true)))],
   }

@@ -1,6 +1,7 @@
 // Joining, signing in, and a user's own account.
 import calls
-import server/backend { Password, Session, User }
+import time { Date }
+import server/backend { Now, Password, Session, User }
 import ../share/joining { anyone_may_join }
 import ./access
 import ./account_mail
@@ -11,10 +12,11 @@ pub type UserName = state.UserName
 
 pub fn name_of(db: State, user_id: Str) -> Text { db.names.get(user_id) else "" }
 
-pub data Me { name: Text, role: Role }
+// `today` is the salon's date, which forms start from.
+pub data Me { name: Text, role: Role, today: Date }
 
-export query me(user: User, db: State) -> Me {
-  Me { name: name_of(db, user.id), role: access.role_of(user) }
+export query me(user: User, db: State, now: Now) -> Me {
+  Me { name: name_of(db, user.id), role: access.role_of(user), today: db.today(now) }
 }
 
 // The page calls this twice: the first call mails a code, and the second brings it. Without that, a

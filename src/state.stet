@@ -5,9 +5,10 @@ part rules
 import time { Date }
 import tzdata
 import server/members
+import server/private_rows { Private }
 import server/saved_state { Tx }
 import server/store
-import ../share/money { Rate }
+import ../share/money { GiftAmount, Money, Rate }
 import ./roles { Role }
 
 // A form shows the message that follows each `where`.
@@ -17,10 +18,16 @@ pub type UserName = Text
 // What the owner decides for the whole salon. The time zone says when a day or a month ends.
 pub data Terms { rate: Rate, time_zone: Text }
 
+pub data Gift { giver: UserName, amount: GiftAmount, day: Date }
+
 pub type State {
   // By user id. Show these to others, and not email addresses.
   pub names: store.Table<Text, UserName> = store.Table(),
   pub terms: Terms? = none,
+  pub balance: Money = 0,
+
+  // By id. Each belongs to its giver's account, or to "" if they have none.
+  pub gifts: store.Table<Text, Private<Gift>> = store.Table(),
 }
 
 pub State is store.Tables

@@ -1,5 +1,6 @@
 // These tests break each rule in rules.stet on purpose. The mutations never do, so nothing else
 // would notice if a rule were weakened or removed.
+import ./salon { day }
 
 table role_of(user_id: Str) -> Role {
   "owner"       => :owner
@@ -28,4 +29,22 @@ test "only the owner sets the terms" {
   expect broken_by("owner", db => db.terms = terms) is none
   expect broken_by(each("ann", "sam", ""), db => db.terms = terms)
     == "only the owner sets the terms"
+}
+
+fn put_gift(edit db: State, amount: GiftAmount, growth: Money) {
+  db.gifts.put("new", Private("sam", Gift { giver: "Sam", amount, day: day(3, 1) }))
+  db.balance += growth
+}
+
+test "only the owner records gifts" {
+  expect broken_by("owner", db => put_gift(edit db, 5, 5)) is none
+  expect broken_by(each("ann", "sam", ""), db => put_gift(edit db, 5, 5))
+    == "only the owner records gifts"
+}
+
+test "the fund is every gift less every payout, and is never below zero" {
+  rule = "the fund is every gift less every payout"
+  expect broken_by("owner", db => put_gift(edit db, 5, each(0, 5.01))) == rule
+  expect broken_by("owner", db => db.balance += 1) == rule
+  expect broken_by("owner", db => db.balance = -1) == "the fund is never below zero"
 }

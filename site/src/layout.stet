@@ -5,6 +5,7 @@ import router
 import widgets/dialog
 import widgets/menus
 import widgets/toasts
+import widgets/tooltips
 import ../../src/account { Me }
 import ./sign_in { SignInAgain }
 
@@ -18,6 +19,7 @@ pub view Layout(children: view()) {
     children()
     <dialog.ConfirmDialog/>
     <toasts.ToastList/>
+    <tooltips.Tooltips/>
   </div>
 
   // The last title wins, and the screen's may be private.
@@ -47,6 +49,7 @@ pub view Shell(children: view()) in Layout {
 
 view Links(me: Me) {
   if me.role is :owner {
+    <Link to="gifts"><Icon name={icons.gift}/>"Gifts"</Link>
     <Link to="people"><Icon name={icons.users}/>"People"</Link>
   }
 }
@@ -80,7 +83,3 @@ pub view Heading(title: Str, detail: Str, children: view()) {
     children()
   </header>
 }
-
-// An input and its label. If what's typed is refused, Stet puts the reason after the label, inside
-// the div.
-pub view Field(label: Str, ...input) {<div><label>{label} <input .../></label></div>}

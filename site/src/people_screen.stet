@@ -1,7 +1,8 @@
 // The owner's list of accounts. For anyone else the query is refused, and they get the error page.
 import ../../src/people { Person }
 import ../../src/roles { Role }
-import ./layout { Field, Heading, Shell }
+import ./layout { Heading, Shell }
+import ./parts { Field }
 
 view PeopleScreen() at "/people" in Shell {
   live everyone = await Server.people.list()

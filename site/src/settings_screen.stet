@@ -5,7 +5,8 @@ import text_search
 import widgets/combobox
 import widgets/toasts
 import ../../src/terms { Terms }
-import ./layout { Field, Heading, Shell }
+import ./layout { Heading, Shell }
+import ./parts { Field }
 import ./words { dollars }
 
 view SettingsScreen() at "/settings" in Shell {

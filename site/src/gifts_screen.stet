@@ -1,0 +1,86 @@
+// The owner's book of gifts.
+import calls
+import icons { Icon }
+import locale
+import extra/data_table { column, DataTable }
+import widgets/dialog
+import ../../src/account
+import ../../src/gifts { Gift }
+import ./gift_forms { GiftEditor, NewGiftDialog }
+import ./layout { Heading, Shell }
+import ./parts { IconButton, Stat }
+import ./words { dollars }
+
+view GiftsScreen() at "/gifts" in Shell {
+  live book = await Server.gifts.list()
+  live me = await Server.account.me()
+  live given = @book.gifts.sum(gift => gift.details.amount)
+  var is_adding = false
+  var editing_id: Text? = none
+
+  <Heading title="Gifts" detail="A gift joins the fund as soon as you record it.">
+    <button class="primary" on.click={@is_adding = true}>
+      <Icon name={icons.plus}/>"Record a gift"
+    </button>
+  </Heading>
+  <dl class="stats">
+    <Stat label="Given so far" figure={dollars(@given)}/>
+    <Stat label="Paid to stylists" figure={dollars(@given - @book.balance)}/>
+    <Stat label="In the fund" figure={dollars(@book.balance)}/>
+  </dl>
+  <GiftTable rows={@book.gifts} on.correct={@editing_id = value}/>
+
+  if @is_adding {
+    <NewGiftDialog today={@me.today} on.close={@is_adding = false}/>
+  }
+  if @book.gifts.first_where(gift => gift.id == @editing_id) is some(gift) {
+    <GiftEditor gift={gift} on.close={@editing_id = none}/>
+  }
+}
+
+view GiftTable(rows: List<Gift>, on.correct: Text) {
+  live columns = [
+    column("details.giver", "From", cell_class: "wrap"),
+    column("details.day", "Received"),
+    column("details.amount", "Amount"),
+    data_table.actions_column("Actions", width: 104),
+  ]
+  live table = data_table.table(rows, gift => gift.id, @columns, default_sort: "-details.day")
+
+  <DataTable table={@table} label="Gifts" empty="No gifts yet. Record the first when it arrives.">
+    view cell(gift, field) {
+      match field {
+        "details.giver" => {
+          {gift.details.giver}
+          if gift.details.account_id is none { " " <span class="badge">"No account"</span> }
+        }
+        "details.amount" => "{dollars(gift.details.amount)}"
+        "details.day" => "{locale.date(gift.details.day)}"
+        else => <GiftButtons gift={gift} on.correct={on.correct(gift.id)}/>
+      }
+    }
+  </DataTable>
+}
+
+view GiftButtons(gift: Gift, on.correct) {
+  live decision = calls.deciding_on(gift)
+  live name = "{dollars(gift.details.amount)} from {gift.details.giver}"
+
+  <IconButton label="Correct {@name}" on.click={on.correct()}>
+    <Icon name={icons.pencil}/>
+  </IconButton>
+  <IconButton
+    label="Delete {@name}"
+    on.click={
+      if await dialog.confirm(
+        "Delete the gift of {@name}?",
+        accept: "Delete",
+        is_destructive: true,
+      ) {
+        await Server.gifts.delete(@decision.seen)
+      }
+    }
+  >
+    <Icon name={icons.trash_2}/>
+  </IconButton>
+}

@@ -1,0 +1,27 @@
+// Small views that several screens use.
+
+// An input and its label. If what's typed is refused, Stet puts the reason after the label, inside
+// the div.
+pub view Field(label: Str, ...input) {<div><label>{label} <input .../></label></div>}
+
+// One figure in a `<dl class="stats">`.
+pub view Stat(label: Str, figure: Str, note: Str = "") {
+  <div>
+    <dt>{label}</dt>
+    <dd class="figure">{figure}</dd>
+    if not note.is_empty() { <dd class="muted">{note}</dd> }
+  </div>
+}
+
+pub view IconButton(label: Str, children: view(), ...button) {
+  <button type="button" class="ghost icon small" aria-label={label} data-tip={label} ...>
+    children()
+  </button>
+}
+
+pub view DialogButtons(accept: Str, on.cancel) {
+  <footer>
+    <button type="button" on.click={on.cancel()}>"Cancel"</button>
+    <button class="primary">{accept}</button>
+  </footer>
+}

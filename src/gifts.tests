@@ -1,0 +1,102 @@
+import test_tabs { css }
+import server/scenarios { TestClient, kill, start, wait }
+import ./account { joined, signed_in }
+import ./main { play }
+import ./people { invited }
+import ./salon { day, figures, gift_of, give, rows_of }
+
+with scenarios
+
+pub fn newest_gift(owner: TestClient) -> Gift { copy owner.send(Server.gifts.list()).gifts[0] }
+
+test "the owner records gifts, with an account and without" with test_tabs {
+  play(() => {
+    (owner, (_, sam_id)) = (signed_in("owner"), invited("sam"))
+    tab = owner.open_tab("/gifts")
+    expect figures(tab) == ["$0.00", "$0.00", "$0.00"]
+
+    tab.click("Record a gift")
+    tab.type("Who gave it", "sa")
+    tab.click("sam (sam@example.com)")
+    tab.type("Amount in dollars", "1200")
+    tab.click("Add to the fund")
+    expect newest_gift(owner).details.account_id == sam_id
+
+    // Typing over an account that was picked unlinks it.
+    tab.click("Record a gift")
+    tab.type("Who gave it", "sa")
+    tab.click("sam (sam@example.com)")
+    tab.type("Who gave it", "")
+    tab.type("Who gave it", "Tip jar")
+    tab.type("Amount in dollars", "18.35")
+    tab.type("Received on", "2027-03-02")
+    tab.click("Add to the fund")
+    expect tab.has_text(css("dialog"), "That day hasn't come yet.")
+    tab.type("Received on", "2027-02-26")
+    tab.click("Add to the fund")
+
+    expect rows_of(tab, "Gifts")
+      == ["sam | Mar 1, 2027 | $1,200.00", "Tip jar No account | Feb 26, 2027 | $18.35"]
+    expect figures(tab) == ["$1,218.35", "$0.00", "$1,218.35"]
+  })
+}
+
+test "correcting or deleting a gift changes the fund to match" with test_tabs {
+  play(() => {
+    owner = signed_in("owner")
+    give(owner, 500)
+    give(owner, 20)
+    tab = owner.open_tab("/gifts")
+    tab.click("Correct $500.00 from A friend")
+    tab.type("Amount in dollars", "0")
+    tab.click("Save")
+    expect tab.is_visible("Enter an amount from $0.01 to $1,000,000.")
+    tab.type("Amount in dollars", "50")
+    tab.click("Save")
+    expect figures(tab) == ["$70.00", "$0.00", "$70.00"]
+    tab.click("Delete $20.00 from A friend")
+    tab.click("Delete")
+    expect figures(tab) == ["$50.00", "$0.00", "$50.00"]
+  })
+}
+
+test "a gift counts once, whatever the network does, and lasts through a restart" with test_tabs {
+  play(() => {
+    owner = signed_in("owner")
+    tab = owner.open_tab("/gifts")
+    tab.click("Record a gift")
+    tab.type("Who gave it", "Tip jar")
+    tab.type("Amount in dollars", "25")
+    tab.set_network(each(:lost_request(1), :lost_reply(1), :repeat(5s)))
+    tab.click("Add to the fund")
+    wait(45s)
+    kill()
+    start([])
+    expect owner.send(Server.gifts.list()).balance == 25
+  })
+}
+
+test "a screen that's out of date can't correct or delete a gift" {
+  play(() => {
+    owner = signed_in("owner")
+    give(owner, 10)
+    seen = newest_gift(owner)
+    _ = owner.send(Server.gifts.correct(seen.id, Edit.of(seen.details, gift_of(100))))
+    late = Server.gifts.correct(seen.id, Edit.of(seen.details, gift_of(15)))
+    expect owner.send(late) fails e and e.code == "changed_elsewhere"
+    expect owner.send(Server.gifts.delete(Seen.of(seen))) fails e and e.code == "changed_elsewhere"
+
+    owner.send(Server.gifts.delete(Seen.of(newest_gift(owner))))
+    expect owner.send(late) fails e and e.message == "That gift has been deleted."
+    expect owner.send(Server.gifts.list()).balance == 0
+  })
+}
+
+test "nobody else can record a gift or read the book" {
+  play(() => {
+    for caller in [invited("ann", :stylist).0, joined("sam")] {
+      expect give(caller, 10) fails e and e.kind is :forbidden
+      expect caller.send(Server.gifts.list()) fails e and e.kind is :forbidden
+    }
+  })
+}
