@@ -1,14 +1,51 @@
 // Who may see and do what. An export that takes `Staff` is for the owner alone, and any other asks
 // these functions, and doesn't test the user itself.
+import calls
 import server/backend { Staff, User }
 import server/private_rows { Private }
 import ./roles { Role }
+import ./state { Entry, State }
 
 pub fn role_of(user: User) -> Role { roles.with_rank(user.role) }
+
+// Whoever may log minutes may also see their own entries and pay.
+pub type Action = log_minutes
+
+table refusal(role: Role, action: Action) -> Str? {
+  :owner or :stylist | :log_minutes => none
+  :supporter         | :log_minutes => "That's for the salon's stylists. If you're one, ask the owner to add you."
+}
+
+pub fn permit(user: User, action: Action) {
+  if refusal(role_of(user), action) is some(reason) { fail calls.forbidden(reason) }
+}
+
+// Returns none if the row is someone else's.
+pub fn own<T>(user: User, stored: Private<T>) -> read T? {
+  from stored
+
+  claim (result is not none) == (stored.owner == user.id)
+
+  stored.read(private_rows.read_as(user.id))
+}
 
 // The owner may read any row. Only the server can make a `Staff`, from an owner's session.
 pub fn as_owner<T>(_staff: Staff, stored: Private<T>) -> read T {
   from stored
 
   stored.read(private_rows.read_as(stored.owner)) else never
+}
+
+// Someone else's entry gets the same answer as one that's gone.
+pub fn own_entry(db: State, user: User, id: Str) -> Entry {
+  permit(user, :log_minutes)
+  if db.entries.get(id) is some(stored) and own(user, stored) is some(entry) { return entry }
+  fail calls.not_found("That entry has been deleted.")
+}
+
+// Each comes with its id.
+pub fn own_entries(db: State, user: User) -> List<(Text, Entry)> {
+  permit(user, :log_minutes)
+  rows = db.entries.all_with_key(it => it.stylist, user.id).to_list()
+  rows.filter_map(((id, stored)) => some((id, copy try own(user, stored))))
 }

@@ -4,6 +4,7 @@ import server/two_worlds
 import ./account { joined, signed_in }
 import ./main { play }
 import ./people { invited }
+import ./salon { give, log_minutes }
 
 // This finds each export by itself, and fails if a user can see or change what's another's, or use
 // what's only for the owner.
@@ -30,17 +31,24 @@ test "only the owner can tell what a member's email address is" with scenarios {
   })
 }
 
-// This is called for each of two users, on one server. If the test can't make an export work, it
-// prints a line to add here, and a release waits for that.
+// This lists what a supporter may use, so that a route that's added later is refused too.
+const not_for_supporters = """
+  /_calls/* except /_calls/account/* /_calls/reset/* /_calls/live /_calls/session /_calls/sign_out
+  """
+
+// This is called for each of two stylists, on one server.
 fn set_up_users(name: Str) -> Customer {
-  (user, signed_out, owner) = (joined(name), joined("old-{name}"), signed_in("owner"))
+  ((stylist, stylist_id), owner) = (invited(name, :stylist), signed_in("owner"))
+  (supporter, signed_out) = (joined("friend-{name}"), joined("old-{name}"))
   expect signed_out.post("/_calls/sign_out", "").status() == 204
   (leaver, leaver_id) = invited("left-{name}", :owner)
+  give(owner, 10, stylist_id)
+  log_minutes(stylist, 20)
   Customer {
-    people: [user],
-    staff: [copy owner],  // They may see every user's data.
+    people: [stylist, copy supporter],
+    staff: [copy owner],
     staff_only: ["/_calls/gifts/*", "/_calls/people/*", "/_calls/terms/*"],
-    refused: [(signed_out, "/_calls/account/me")],
+    refused: [(signed_out, "/_calls/account/me"), (supporter, not_for_supporters)],
     leavers: [(leaver, owner.new_call(Server.people.set_disabled(leaver_id, true)))],
   }
 }

@@ -9,7 +9,7 @@ pub State is saved_state.Stored {
 
   fn rules(before: State, after: State, edit tx: Tx) {
     // A new table won't compile until it's listed here.
-    State { names, terms, balance: _, gifts } = after
+    State { names, terms, balance: _, gifts, entries } = after
     is_owner = tx.role >= Role.owner.rank()
 
     only_own_name = names.all_changes(before.names, (member_id, _, _) => member_id == tx.user_id)
@@ -21,6 +21,21 @@ pub State is saved_state.Stored {
     same_gifts = gifts.all_changes(before.gifts, (_, _, _) => false)
     kept_gifts = tx.keeps_rule("only the owner records gifts", is_owner or same_gifts)
     proved require kept_gifts
+
+    only_own = entries.all_changes(before.entries, (_, old_entry, new_entry) => {
+      is_own_change(tx, old_entry, new_entry) or (is_owner and is_same_work(old_entry, new_entry))
+    })
+
+    kept_own = tx.keeps_rule("only its stylist logs, corrects or deletes an entry", only_own)
+    proved require kept_own
+
+    in_time = entries.all_new_values(
+      before.entries,
+      entry => inside(entry)?.day,
+      given => given is some(day) and is_in_time(day, local_date(terms, tx.now)),
+    )
+    kept_in_time = tx.keeps_rule("no entry is dated ahead, or back past a payday", in_time)
+    proved require kept_in_time
   }
 
   // A release also tests these on the rows that it starts with.
@@ -32,6 +47,20 @@ pub State is saved_state.Stored {
     kept_books = checks.keeps_rule("the fund is every gift less every payout", growth == given)
     proved require kept_books
   }
+}
+
+// An entry is none before it's added, and after it's deleted.
+fn is_own_change(tx: Tx, old_entry: Private<Entry>?, new_entry: Private<Entry>?) -> Bool {
+  tx.role >= Role.stylist.rank()
+    and (old_entry is none or old_entry?.owner == tx.user_id)
+    and (new_entry is none or new_entry?.owner == tx.user_id)
+}
+
+// Whether the two differ at most in being set aside.
+fn is_same_work(old_entry: Private<Entry>?, new_entry: Private<Entry>?) -> Bool {
+  (some(first), some(second)) = (old_entry, new_entry) else return false
+  (some(was), some(now)) = (inside(first), inside(second)) else return false
+  first.owner == second.owner and now == Entry { ..was, is_set_aside: now.is_set_aside }
 }
 
 fn cents_given(gift: Private<Gift>) -> Int { inside(gift)?.amount.units else 0 }

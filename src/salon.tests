@@ -1,12 +1,33 @@
 // What the scenes share. Each scene starts on the morning of March 1, 2027.
 import test_tabs { BrowserTab, css }
 import time { Date }
-import server/scenarios { TestClient }
-import ../share/money { GiftAmount }
+import server/scenarios { TestClient, wait }
+import ../share/extra_time { Minutes }
+import ../share/money { GiftAmount, Rate }
+import ./account { signed_in }
+import ./entries
 import ./gifts
+import ./people { invited }
+import ./terms { Terms }
 
 pub fn day(month: Int, day_of_month: Int) -> Date {
   Date.of(2027, month, day_of_month) else panic("there's no such day")
+}
+
+// Waits until noon on that day. A session lasts 30 days, so people may have to sign in again.
+pub fn skip_to(date: Date) { wait(date.start_of_day() + 12h - Clock.now()) }
+
+// Sets the rate, and returns the owner.
+pub fn open_fund(rate: Rate) -> TestClient {
+  owner = signed_in("owner")
+  owner.send(Server.terms.set_up(Terms { rate, time_zone: "UTC" }))
+  owner
+}
+
+pub fn stylist(name: Str) -> TestClient { invited(name, :stylist).0 }
+
+pub fn log_minutes(by: TestClient, minutes: Minutes, on: Date = day(3, 1)) {
+  by.send(Server.entries.log(entries.Details { day: on, minutes }))
 }
 
 pub fn gift_of(amount: GiftAmount, account_id: Text? = none) -> gifts.Details {

@@ -8,11 +8,33 @@ table role_of(user_id: Str) -> Role {
   else          => :supporter
 }
 
+fn entry(
+  stylist_id: Str,
+  on: Date,
+  minutes: Minutes = 20,
+  is_set_aside: Bool = false,
+) -> Private<Entry> {
+  Private(stylist_id, Entry {
+    day: on,
+    minutes,
+    reason: :breaks,
+    logged_at: Moment.epoch(),
+    is_set_aside,
+  })
+}
+
+// Ann has logged 20 minutes in March.
+fn sample() -> State {
+  var db = State {}
+  db.entries.insert("march", entry("ann", day(3, 9)))
+  db
+}
+
 // Returns the name of the rule that stops this user's edit, or none if it's allowed.
-fn broken_by(user_id: Str, make_edit: fn(edit State)) -> Text? {
-  before = State {}
+fn broken_by(user_id: Str, today: Date = day(4, 2), make_edit: fn(edit State)) -> Text? {
+  before = sample()
   var after = copy before
-  var tx = saved_state.fake_tx(user_id, Moment.epoch(), role_of(user_id).rank())
+  var tx = saved_state.fake_tx(user_id, today.start_of_day(), role_of(user_id).rank())
   make_edit(edit after)
   saved_state.run_rules(before, after, edit tx)
   tx.broken_rule.map(rule => "{rule.text()}")
@@ -47,4 +69,26 @@ test "the fund is every gift less every payout, and is never below zero" {
   expect broken_by("owner", db => put_gift(edit db, 5, each(0, 5.01))) == rule
   expect broken_by("owner", db => db.balance += 1) == rule
   expect broken_by("owner", db => db.balance = -1) == "the fund is never below zero"
+}
+
+test "only its stylist logs, corrects or deletes an entry" {
+  rule = "only its stylist logs, corrects or deletes an entry"
+  expect broken_by("ann", db => db.entries.put(each("new", "march"), entry("ann", day(3, 9), 5)))
+    is none
+  expect broken_by("sam", db => db.entries.put("new", entry("sam", day(3, 9)))) == rule
+
+  other = each("bo", "owner", "")
+  expect broken_by(other, db => db.entries.put(each("new", "march"), entry("ann", day(3, 9), 5)))
+    == rule
+  expect broken_by(other, db => db.entries.put("march", entry(other, day(3, 9)))) == rule
+  expect broken_by(other, db => db.entries.remove("march")) == rule
+
+  set_aside = entry("ann", day(3, 9), is_set_aside: true)
+  expect (broken_by(other, db => db.entries.put("march", set_aside)) is none) == (other == "owner")
+}
+
+test "no entry is dated ahead, or back past a payday" {
+  misdated = entry("ann", each(day(4, 3), day(1, 31)))
+  expect broken_by("ann", db => db.entries.put(each("new", "march"), misdated))
+    == "no entry is dated ahead, or back past a payday"
 }

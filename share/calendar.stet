@@ -1,0 +1,11 @@
+// When a month is paid out.
+import time { Date, YearMonth }
+
+pub fn next(month: YearMonth) -> YearMonth {
+  month.plus_months(1) else panic("the calendar ends with the year 9999")
+}
+
+// Stylists have until this day to catch up on the month's entries.
+pub fn payday(month: YearMonth) -> Date { next(month).first_day().with_day(5) }
+
+expect payday(YearMonth { year: 2027, month: 12 }) == Date { year: 2028, month: 1, day: 5 }

@@ -1,0 +1,11 @@
+// What an entry can say. There's no free text, so no entry can name a child.
+
+pub type Minutes = Int where 1 <= it <= 240, "Enter from 1 to 240 minutes."
+
+pub table Reason | label: Str {
+  breaks         | "Long breaks"
+  second_try     | "A second try"
+  settling_in    | "Settling in"
+  slower_pace    | "A slower pace"
+  other          | "Something else"
+}

@@ -1,0 +1,100 @@
+// A stylist's own log of extra minutes.
+import calls { Edit, Seen }
+import codec
+import fields
+import time { Date }
+import server/backend { After, Now, Tx, User }
+import server/private_rows { Private }
+import ../share/extra_time { Minutes, Reason }
+import ../share/money { Rate }
+import ./access
+import ./state { State }
+
+pub data Details { day: Date, minutes: Minutes, reason: Reason = :breaks }
+pub Details is fields.Fields
+
+pub data Entry { key id: Text, details: Details, is_set_aside: Bool }
+pub Entry is fields.Fields
+
+pub data OwnEntry { entry: Entry, may_change: Bool }
+pub OwnEntry is fields.Fields
+
+pub data OwnLog { entries: List<OwnEntry>, rate: Rate? }
+
+pub fn shown(id: Str, saved: state.Entry) -> Entry {
+  state.Entry { day, minutes, reason, is_set_aside, .. } = saved
+  Entry { id, details: Details { day, minutes, reason }, is_set_aside }
+}
+
+export query mine(user: User, db: State, now: Now) -> OwnLog {
+  today = db.today(now)
+  oldest_first = access.own_entries(db, user).sorted_by(((_, entry)) => entry.logged_at)
+  entries = oldest_first.reversed().map(((id, saved)) => OwnEntry {
+    entry: shown(id, saved),
+    may_change: why_closed(today, saved.day) is none,
+  })
+
+  OwnLog { entries, rate: db.terms?.rate }
+}
+
+// The id is random, since gaps in a counter would tell a stylist when others log their minutes.
+export mutation log(_: User, details: Details) -> After<NewEntry, ()> {
+  After(NewEntry { id: codec.hex(Random.bytes(16)), details })
+}
+
+data NewEntry { id: Text, details: Details }
+
+NewEntry is backend.Change {
+  fn save(self, user: User, edit db: State, edit tx: Tx) {
+    access.permit(user, :log_minutes)
+    Details { day, minutes, reason } = @details
+    check_open(db, tx.now, day)
+    db.entries.insert(@id, Private(user.id, state.Entry {
+      day,
+      minutes,
+      reason,
+      logged_at: tx.now,
+    }))
+  }
+}
+
+export mutation correct(
+  user: User,
+  edit db: State,
+  now: Now,
+  id: Text,
+  change: Edit<Details>,
+) -> Details {
+  saved = access.own_entry(db, user, id)
+  check_open(db, now, saved.day)
+  details = change.over(shown(id, saved).details)
+  check_open(db, now, details.day)
+
+  // Saving the form as it was isn't a correction, so that leaves an entry set aside.
+  if details != shown(id, saved).details {
+    Details { day, minutes, reason } = details
+    corrected = state.Entry { ..saved, day, minutes, reason, is_set_aside: false }
+    db.entries.put(id, Private(user.id, corrected))
+  }
+
+  details
+}
+
+export mutation delete(user: User, edit db: State, now: Now, seen: Seen<Entry>) {
+  id = seen.value.id
+  saved = access.own_entry(db, user, id)
+  check_open(db, now, saved.day)
+  seen.check_unchanged(shown(id, saved))
+  db.entries.remove(id)
+}
+
+fn check_open(db: State, now: Moment, day: Date) {
+  if why_closed(db.today(now), day) is some(reason) { fail calls.invalid(reason, field: "day") }
+}
+
+// Returns why a stylist can't add or change this day's entries, or none if they can.
+fn why_closed(today: Date, day: Date) -> Text? {
+  if day > today { return "That day hasn't come yet." }
+  if state.is_in_time(day, today) { return none }
+  "{time.month_names[day.month - 1]} {day.year} is closed, so its minutes can't be changed."
+}
