@@ -12,6 +12,19 @@
 }
 
 .short-form { max-width: 30rem }
+td .badge { margin-inline: 0 }
+
+/* A form, and beside it what the form adds to. */
+.with-form { display: grid; gap: 2.5rem; grid-template-columns: minmax(0, 1fr); align-items: start }
+@media (min-width: 60rem) { .with-form { grid-template-columns: 23rem minmax(0, 1fr) } }
+
+.tight { --gap: 0.5rem }
+
+/* Logging minutes */
+.usual-minutes { display: grid; grid-template-columns: repeat(6, 1fr); gap: 0.35rem }
+.usual-minutes button { min-height: 2.75rem; padding-inline: 0 }
+.usual-minutes [aria-pressed=true] { background: var(--primary); color: var(--primary-foreground) }
+.reasons { display: grid; grid-template-columns: 1fr 1fr; gap: 0.6rem }
 
 /* Signing in */
 .sign-in { width: 100%; max-width: 24rem; margin-inline: auto }

@@ -1,7 +1,8 @@
+import test_tabs { css }
 import server/scenarios { TestClient }
 import ./account { joined, signed_in }
 import ./main { play }
-import ./salon { day, log_minutes, open_fund, skip_to, stylist }
+import ./salon { day, figures, log_minutes, open_fund, rows_of, skip_to, stylist }
 import ./terms { Terms }
 
 with scenarios
@@ -80,5 +81,68 @@ test "a screen that's out of date can't correct or delete an entry" {
     late = Edit.of(seen.details, Details { ..seen.details, minutes: 5 })
     expect ann.send(Server.entries.correct(seen.id, late)) fails e and e.code == "changed_elsewhere"
     expect ann.send(Server.entries.delete(Seen.of(seen))) fails e and e.code == "changed_elsewhere"
+  })
+}
+
+// ## Through the page
+
+test "a stylist logs minutes, and sees what this month's are worth" with test_tabs {
+  play(() => {
+    _ = open_fund(0.75)
+    log_minutes(stylist("bo"), 99)
+    tab = stylist("ann").open_tab("/")
+    expect tab.is_visible("The minutes that you log will be listed here.")
+    tab.click("20 minutes")
+    tab.click("Log these minutes")
+
+    tab.type("Minutes beyond a normal appointment", "700")
+    tab.click("A second try")
+    tab.type("Day of the haircut", "2027-02-27")
+    tab.click("Log these minutes")
+    expect tab.is_visible("Enter from 1 to 240 minutes.")
+    tab.type("Minutes beyond a normal appointment", "7")
+    tab.click("Log these minutes")
+
+    expect rows_of(tab, "My entries")
+      == ["Mar 1, 2027 | Long breaks | 20", "Feb 27, 2027 | A second try | 7"]
+    expect figures(tab) == ["20", "$15.00", "Apr 5"]
+    expect tab.value("Day of the haircut") == "2027-03-01"
+  })
+}
+
+test "a stylist corrects an entry, and then deletes it" with test_tabs {
+  play(() => {
+    ann = stylist("ann")
+    log_minutes(ann, 200)
+    tab = ann.open_tab("/my-minutes")
+    tab.click("Correct 200 minutes on Mar 1")
+    tab.type(css("dialog [inputmode=numeric]"), "25")
+    tab.click("Save")
+    expect figures(tab) == ["25"]
+    tab.click("Delete 25 minutes on Mar 1")
+    tab.click("Delete")
+    expect figures(tab) == ["0"]
+  })
+}
+
+test "minutes are logged once, whatever the network does" with test_tabs {
+  play(() => {
+    tab = stylist("ann").open_tab("/my-minutes")
+    tab.click("30 minutes")
+    tab.set_network(each(:lost_request(1), :lost_reply(1), :repeat(5s)))
+    tab.click("Log these minutes")
+    scenarios.wait(45s)
+    expect figures(tab) == ["30"]
+  })
+}
+
+test "a screen that's left open overnight moves on to the new day" with test_tabs {
+  play(() => {
+    ann = stylist("ann")
+    scenarios.wait(14h + 50m)
+    tab = ann.open_tab("/my-minutes")
+    expect tab.value("Day of the haircut") == "2027-03-01"
+    scenarios.wait(20m)
+    expect tab.value("Day of the haircut") == "2027-03-02"
   })
 }

@@ -6,6 +6,7 @@ import ../../src/account
 import ./layout { Layout, Shell }
 import ./account_screen
 import ./gifts_screen
+import ./log_screen
 import ./people_screen
 import ./reset_screens
 import ./settings_screen
@@ -21,7 +22,8 @@ view Home() at "/" in Shell {
   task go_on {
     match @me.role {
       :owner => router.replace("/settings")
-      :stylist | :supporter => router.replace("/account")
+      :stylist => router.replace("/my-minutes")
+      :supporter => router.replace("/account")
     }
   }
 }

@@ -48,9 +48,15 @@ pub view Shell(children: view()) in Layout {
 }
 
 view Links(me: Me) {
-  if me.role is :owner {
-    <Link to="gifts"><Icon name={icons.gift}/>"Gifts"</Link>
-    <Link to="people"><Icon name={icons.users}/>"People"</Link>
+  match me.role {
+    :owner => {
+      <Link to="gifts"><Icon name={icons.gift}/>"Gifts"</Link>
+      <Link to="people"><Icon name={icons.users}/>"People"</Link>
+    }
+    :stylist => {
+      <Link to="my-minutes"><Icon name={icons.scissors}/>"My minutes"</Link>
+    }
+    :supporter => {}
   }
 }
 
@@ -68,6 +74,7 @@ view AccountMenu(me: Me) {
       <Icon name={icons.chevron_down}/>
     }
     if me.role is :owner {
+      <menus.MenuLink href="/my-minutes">"My minutes"</menus.MenuLink>
       <menus.MenuLink href="/settings">"Settings"</menus.MenuLink>
     }
     <menus.MenuLink href="/account">"Your account"</menus.MenuLink>

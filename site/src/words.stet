@@ -1,5 +1,12 @@
 // How the page writes amounts and dates.
 import locale
+import time { Date }
 import ../../share/money { currency, Money }
 
 pub fn dollars(amount: Money) -> Text { locale.money(amount, currency) }
+
+pub fn minutes(count: Int) -> Text {
+  if count == 1 { "1 minute" } else { "{count.with_commas()} minutes" }
+}
+
+pub fn short_date(day: Date) -> Text { locale.date(day, :month_and_day) }

@@ -1,0 +1,86 @@
+// A stylist's own log.
+import calls
+import icons { Icon }
+import locale
+import extra/data_table { column }
+import widgets/dialog
+import ../../share/calendar
+import ../../src/account
+import ../../src/entries { Entry, OwnEntry }
+import ./entry_forms { EntryEditor, NewEntryForm }
+import ./layout { Heading, Shell }
+import ./parts { IconButton, Stat }
+import ./words { dollars, short_date }
+
+view LogScreen() at "/my-minutes" in Shell {
+  live me = await Server.account.me()
+  live log = await Server.entries.mine()
+  live month = @me.today.year_month()
+  live total = @log.entries
+    .filter(it => it.entry.details.day.year_month() == @month and not it.entry.is_set_aside)
+    .sum(it => it.entry.details.minutes)
+  var editing_id: Text? = none
+
+  <Heading title="My minutes" detail="Take the time that each child needs. Only you and the owner see this."/>
+  <div class="with-form">
+    <NewEntryForm today={@me.today}/>
+    <div class="stack">
+      <dl class="stats">
+        <Stat label="Minutes in {locale.month_name(@month.month)}" figure={@total.with_commas()}/>
+        if @log.rate is some(rate) {
+          <Stat label="Worth" figure={dollars(rate * @total)} note="at {dollars(rate)} a minute"/>
+          <Stat label="Payday" figure={short_date(calendar.payday(@month))} note="or sooner"/>
+        }
+      </dl>
+      <EntryTable rows={@log.entries} on.correct={@editing_id = value}/>
+    </div>
+  </div>
+  if @log.entries.first_where(it => it.entry.id == @editing_id) is some(row) {
+    <EntryEditor entry={row.entry} on.close={@editing_id = none}/>
+  }
+}
+
+view EntryTable(rows: List<OwnEntry>, on.correct: Text) {
+  live columns = [
+    column("entry.details.day", "Day"),
+    column("entry.details.reason", "For"),
+    column("entry.details.minutes", "Minutes"),
+    data_table.actions_column("Actions", width: 104),
+  ]
+  live table = data_table.table(rows, row => row.entry.id, @columns, default_sort: "-entry.details.day")
+
+  <data_table.Table table={@table} label="My entries" empty="The minutes that you log will be listed here.">
+    view cell(row, field) {
+      details = row.entry.details
+      match field {
+        "entry.details.day" => "{locale.date(details.day)}"
+        "entry.details.reason" => {
+          {details.reason.label}
+          if row.entry.is_set_aside { " " <span class="badge warning">"Set aside"</span> }
+        }
+        "entry.details.minutes" => "{details.minutes}"
+        else => {
+          if row.may_change { <EntryButtons entry={row.entry} on.correct={on.correct(row.entry.id)}/> }
+        }
+      }
+    }
+  </data_table.Table>
+  if rows.size > 10 { <data_table.Footer table={@table}/> }
+}
+
+view EntryButtons(entry: Entry, on.correct) {
+  live decision = calls.deciding_on(entry)
+  live name = "{words.minutes(entry.details.minutes)} on {short_date(entry.details.day)}"
+
+  <IconButton label="Correct {@name}" on.click={on.correct()}><Icon name={icons.pencil}/></IconButton>
+  <IconButton
+    label="Delete {@name}"
+    on.click={
+      if await dialog.confirm("Delete {@name}?", accept: "Delete", is_destructive: true) {
+        await Server.entries.delete(@decision.seen)
+      }
+    }
+  >
+    <Icon name={icons.trash_2}/>
+  </IconButton>
+}
