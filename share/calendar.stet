@@ -5,6 +5,10 @@ pub fn next(month: YearMonth) -> YearMonth {
   month.plus_months(1) else panic("the calendar ends with the year 9999")
 }
 
+pub fn previous(month: YearMonth) -> YearMonth {
+  month.plus_months(-1) else panic("the calendar begins with the year 0")
+}
+
 // Stylists have until this day to catch up on the month's entries.
 pub fn payday(month: YearMonth) -> Date { next(month).first_day().with_day(5) }
 

@@ -1,9 +1,11 @@
 // Who may see and do what. An export that takes `Staff` is for the owner alone, and any other asks
 // these functions, and doesn't test the user itself.
 import calls
+import time { YearMonth }
 import server/backend { Staff, User }
 import server/private_rows { Private }
 import ./roles { Role }
+import ./sharing { Share }
 import ./state { Entry, State }
 
 pub fn role_of(user: User) -> Role { roles.with_rank(user.role) }
@@ -48,4 +50,15 @@ pub fn own_entries(db: State, user: User) -> List<(Text, Entry)> {
   permit(user, :log_minutes)
   rows = db.entries.all_with_key(it => it.stylist, user.id).to_list()
   rows.filter_map(((id, stored)) => some((id, copy try own(user, stored))))
+}
+
+// These are by the month that was paid out, oldest first.
+pub fn own_shares(db: State, user: User) -> Map<YearMonth, List<Share>> {
+  permit(user, :log_minutes)
+  var by_month = Map<YearMonth, List<Share>>()
+  for (key, stored) in db.shares.all_with_key(it => it.stylist, user.id).to_list() {
+    if own(user, stored) is some(share) { by_month.get_or_insert(key.0, []).push(share) }
+  }
+
+  by_month
 }

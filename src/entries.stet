@@ -31,7 +31,7 @@ export query mine(user: User, db: State, now: Now) -> OwnLog {
   oldest_first = access.own_entries(db, user).sorted_by(((_, entry)) => entry.logged_at)
   entries = oldest_first.reversed().map(((id, saved)) => OwnEntry {
     entry: shown(id, saved),
-    may_change: why_closed(today, saved.day) is none,
+    may_change: why_closed(db, today, saved.day) is none,
   })
 
   OwnLog { entries, rate: db.terms?.rate }
@@ -89,12 +89,12 @@ export mutation delete(user: User, edit db: State, now: Now, seen: Seen<Entry>) 
 }
 
 fn check_open(db: State, now: Moment, day: Date) {
-  if why_closed(db.today(now), day) is some(reason) { fail calls.invalid(reason, field: "day") }
+  if why_closed(db, db.today(now), day) is some(reason) { fail calls.invalid(reason, field: "day") }
 }
 
 // Returns why a stylist can't add or change this day's entries, or none if they can.
-fn why_closed(today: Date, day: Date) -> Text? {
+fn why_closed(db: State, today: Date, day: Date) -> Text? {
   if day > today { return "That day hasn't come yet." }
-  if state.is_in_time(day, today) { return none }
+  if state.is_in_time(day, today) and not db.payouts.has(day.year_month()) { return none }
   "{time.month_names[day.month - 1]} {day.year} is closed, so its minutes can't be changed."
 }

@@ -13,6 +13,7 @@ import server/http
 import server/private_rows
 import server/saved_state
 import ./access
+import ./payday
 import ./people
 import ./routes
 import ./state { database }
@@ -21,6 +22,7 @@ import ./state { database }
 claim never uses private_rows.read_as except [
   access.own,
   access.as_owner,
+  payday.pay,
   state.State.rules,
   state.State.invariants,
 ]

@@ -1,10 +1,13 @@
 // The server's routes.
 import server/backend
 import server/http
+import server/jobs
 import ./account
 import ./account_mail
 import ./entries
 import ./gifts
+import ./payday
+import ./payslips
 import ./people
 import ./reset
 import ./state { database }
@@ -21,12 +24,14 @@ pub fn add(edit router: backend.Router) {
   account.add_routes(edit router)
   entries.add_routes(edit router)
   gifts.add_routes(edit router)
+  payslips.add_routes(edit router)
   people.add_routes(edit router)
   reset.add_routes(edit router)
   terms.add_routes(edit router)
   backend.add_sign_out(edit router, database)
   router.background(() => account_mail.send_codes(database))
   router.background(() => account_mail.send_links(database))
+  router.background(() => jobs.every(database, "payday", 1h, payday.pay_if_due))
 }
 
 // Says who sent each request.

@@ -9,7 +9,7 @@ pub State is saved_state.Stored {
 
   fn rules(before: State, after: State, edit tx: Tx) {
     // A new table won't compile until it's listed here.
-    State { names, terms, balance: _, gifts, entries } = after
+    State { names, terms, balance: _, gifts, entries, payouts, shares } = after
     is_owner = tx.role >= Role.owner.rank()
 
     only_own_name = names.all_changes(before.names, (member_id, _, _) => member_id == tx.user_id)
@@ -36,6 +36,28 @@ pub State is saved_state.Stored {
     )
     kept_in_time = tx.keeps_rule("no entry is dated ahead, or back past a payday", in_time)
     proved require kept_in_time
+
+    in_turn = payouts.all_changes(before.payouts, (month, _, _) => may_pay(before, tx, month))
+    kept_in_turn = tx.keeps_rule("months are paid out in order, once they've ended", in_turn)
+    proved require kept_in_turn
+
+    is_final = payouts.all_old_rows(before.payouts, _ => false)
+      and shares.all_changes(
+        before.shares,
+        (key, _, _) => payouts.has(key.0) and not before.payouts.has(key.0),
+      )
+    kept_final = tx.keeps_rule("a payout never changes", is_final)
+    proved require kept_final
+
+    only_unpaid = entries.all_changes(before.entries, (_, old_entry, new_entry) => {
+      not is_paid_out(after, old_entry) and not is_paid_out(after, new_entry)
+    })
+
+    kept_entries = tx.keeps_rule("a month's entries never change once it's paid out", only_unpaid)
+    proved require kept_entries
+
+    adds_up = payouts.all_changes(before.payouts, (month, _, _) => minutes_add_up(after, month))
+    tx.guard_rule("no minute is lost or paid twice", adds_up)
   }
 
   // A release also tests these on the rows that it starts with.
@@ -43,8 +65,10 @@ pub State is saved_state.Stored {
     checks.guard_rule("the fund is never below zero", after.balance >= 0)
 
     given = after.gifts.total_change(before.gifts, cents_given)
+    paid = after.shares.total_change(before.shares, cents_paid)
     growth = i128(after.balance.units) - i128(before.balance.units)
-    kept_books = checks.keeps_rule("the fund is every gift less every payout", growth == given)
+    kept_books =
+      checks.keeps_rule("the fund is every gift less every payout", growth == given - paid)
     proved require kept_books
   }
 }
@@ -63,10 +87,53 @@ fn is_same_work(old_entry: Private<Entry>?, new_entry: Private<Entry>?) -> Bool 
   first.owner == second.owner and now == Entry { ..was, is_set_aside: now.is_set_aside }
 }
 
+// Only the owner can pay before payday.
+fn may_pay(db: State, tx: Tx, month: YearMonth) -> Bool {
+  today = db.today(tx.now)
+  month == db.next_to_pay(today)
+    and month < today.year_month()
+    and (tx.role >= Role.owner.rank() or calendar.payday(month) <= today)
+}
+
+fn is_paid_out(db: State, row: Private<Entry>?) -> Bool {
+  row is some(stored) and inside(stored) is some(entry) and db.payouts.has(entry.day.year_month())
+}
+
+// Whether this payout dealt with exactly the month's entries and what the last one left unpaid. It
+// audits payday.stet, so it shares no code with that.
+fn minutes_add_up(db: State, month: YearMonth) -> Bool {
+  var missing = Map<(Text, YearMonth), Int>()
+  for stored in db.entries.all_with_key(it => it.month, month).values() {
+    entry = inside(stored) else return false
+    if not entry.is_set_aside {
+      missing.get_or_insert((stored.owner, month), 0) += entry.minutes
+    }
+  }
+
+  for ((paid_with, stylist_id, worked), stored) in db.shares.all()
+      .from(calendar.previous(month))
+      .to_list() {
+    Share { due, paid } = inside(stored) else return false
+    missing.get_or_insert((stylist_id, worked), 0) += if paid_with == month {
+      -due.minutes
+    } else {
+      due.minutes - paid
+    }
+  }
+
+  missing.all((_, minutes) => minutes == 0)
+}
+
+// A proof can't follow a total through a function that might panic, so these two give 0 where they
+// would. No saved row gets there.
 fn cents_given(gift: Private<Gift>) -> Int { inside(gift)?.amount.units else 0 }
 
-// The rules read everyone's rows, and show them to nobody. This is never none, but a proof can't
-// follow a total through a function that might panic.
+fn cents_paid(stored: Private<Share>) -> Int {
+  share = inside(stored) else return 0
+  share.due.rate.units.checked_mul(share.paid) else 0
+}
+
+// The rules read everyone's rows, and show them to nobody. This is never none.
 fn inside<T>(stored: Private<T>) -> read T? {
   from stored
 

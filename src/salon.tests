@@ -1,4 +1,5 @@
 // What the scenes share. Each scene starts on the morning of March 1, 2027.
+import calls { Edit }
 import test_tabs { BrowserTab, css }
 import time { Date }
 import server/scenarios { TestClient, wait }
@@ -24,6 +25,12 @@ pub fn open_fund(rate: Rate) -> TestClient {
   owner
 }
 
+pub fn set_rate(rate: Rate) {
+  owner = signed_in("owner")
+  saved = owner.send(Server.terms.current()) else panic("the fund isn't open")
+  _ = owner.send(Server.terms.update(Edit.of(saved, Terms { ..saved, rate })))
+}
+
 pub fn stylist(name: Str) -> TestClient { invited(name, :stylist).0 }
 
 pub fn log_minutes(by: TestClient, minutes: Minutes, on: Date = day(3, 1)) {
@@ -36,6 +43,15 @@ pub fn gift_of(amount: GiftAmount, account_id: Text? = none) -> gifts.Details {
 
 pub fn give(owner: TestClient, amount: GiftAmount, account_id: Text? = none) {
   owner.send(Server.gifts.record(gift_of(amount, account_id)))
+}
+
+// Ann has 80 minutes and Bo has 40, at 50 cents each. The fund's $45.20 covers three quarters.
+pub fn short_march() {
+  (ann, bo) = (stylist("ann"), stylist("bo"))
+  log_minutes(ann, 50)
+  log_minutes(ann, 30)
+  log_minutes(bo, 40)
+  give(open_fund(0.5), 45.20)
 }
 
 pub fn figures(tab: BrowserTab) -> List<Text> { tab.texts(css(".stats .figure")) }

@@ -12,6 +12,7 @@ import ../share/calendar
 import ../share/extra_time { Minutes, Reason }
 import ../share/money { GiftAmount, Money, Rate }
 import ./roles { Role }
+import ./sharing { Share }
 
 // A form shows the message that follows each `where`.
 pub type UserName = Text
@@ -40,6 +41,28 @@ pub EntryIndexes is store.Indexes<Text, Private<Entry>> {
   }
 }
 
+// The totals of one month's payout, which say nothing about any one person. `fund` is what there
+// was to pay from. The minutes that were covered or carried include those from earlier months.
+pub data Payout {
+  paid_on: Date,
+  fund: Money,
+  amount: Money,
+  minutes_logged: Int,
+  minutes_covered: Int,
+  minutes_carried: Int,
+} where amount <= fund
+
+// The month that was paid out, the stylist, and the month in which the minutes were worked.
+pub type ShareKey = (YearMonth, Text, YearMonth)
+
+pub data ShareIndexes { stylist: store.Index<Text> }
+
+pub ShareIndexes is store.Indexes<ShareKey, Private<Share>> {
+  fn add_keys(edit self, _key: ShareKey, share: Private<Share>) { @stylist.add(share.owner) }
+}
+
+pub type Shares = store.Table<ShareKey, Private<Share>, store.InMemory, ShareIndexes>
+
 pub type State {
   // By user id. Show these to others, and not email addresses.
   pub names: store.Table<Text, UserName> = store.Table(),
@@ -51,6 +74,11 @@ pub type State {
 
   // By id. Each belongs to its stylist.
   pub entries: store.Table<Text, Private<Entry>, store.InMemory, EntryIndexes> = store.Table(),
+
+  pub payouts: store.Table<YearMonth, Payout> = store.Table(),
+
+  // Each belongs to its stylist. Whatever the latest payout's shares left unpaid is still owed.
+  pub shares: Shares = store.Table(),
 }
 
 pub State is store.Tables
@@ -78,4 +106,44 @@ fn local_date(saved_terms: Terms?, now: Moment) -> Date {
 // A day's minutes can be logged from that day until its month's payday.
 pub fn is_in_time(day: Date, today: Date) -> Bool {
   day <= today and today < calendar.payday(day.year_month())
+}
+
+// Payouts begin with the month of the earliest entry, and then skip none.
+pub fn State.next_to_pay(self, today: Date) -> YearMonth {
+  if @payouts.all().reversed().limit(1).keys() is [latest] { return calendar.next(latest) }
+
+  var month = today.year_month()
+  while @entries.all_by(it => it.month).before(month).count() > 0 {
+    month = calendar.previous(month)
+  }
+
+  month
+}
+
+pub fn State.add_payout(edit self, month: YearMonth, payout: Payout, shares: [Share]) {
+  @payouts.insert(month, payout)
+  paid = add_shares(edit @shares, month, shares)
+  @balance -= paid
+}
+
+// Returns what they come to. The proofs of the rules need these claims.
+fn add_shares(edit saved: Shares, month: YearMonth, shares: [Share]) -> Money {
+  claim saved.sum_change(old saved, cents_paid) == result.units
+  claim differ_only_in(month, saved, old saved)
+
+  var paid: Money = 0
+  for share in shares {
+    invariant saved.sum_change(old saved, cents_paid) == paid.units
+    invariant differ_only_in(month, saved, old saved)
+
+    stylist_id = share.due.stylist_id
+    paid += share.amount()
+    saved.insert((month, stylist_id, share.due.month), Private(stylist_id, share))
+  }
+
+  paid
+}
+
+spec fn differ_only_in(month: YearMonth, a: Shares, b: Shares) -> Bool {
+  every key: ShareKey { key.0 == month or identical(a.row(key), b.row(key)) }
 }

@@ -23,11 +23,36 @@ fn entry(
   })
 }
 
-// Ann has logged 20 minutes in March.
+// February's payout left Ann 6 minutes short, and she has logged 20 in March. There's $16 left.
 fn sample() -> State {
   var db = State {}
+  db.gifts.insert("first", Private("", Gift { giver: "Tip jar", amount: 20, day: day(2, 1) }))
+  db.balance = 20
+  db.entries.insert("february", entry("ann", day(2, 9), 10))
+  put_payout(edit db, 2, [(2, 10, 4)])
   db.entries.insert("march", entry("ann", day(3, 9)))
   db
+}
+
+fn month(number: Int) -> YearMonth { day(number, 1).year_month() }
+
+// Pays Ann a dollar a minute. Each line is the month worked, the minutes owed and the minutes paid.
+fn put_payout(edit db: State, number: Int, lines: [(Int, Int, Int)]) {
+  totals = Payout {
+    paid_on: day(4, 2),
+    fund: 0,
+    amount: 0,
+    minutes_logged: 0,
+    minutes_covered: 0,
+    minutes_carried: 0,
+  }
+
+  db.payouts.put(month(number), totals)
+  for (worked, minutes, paid) in lines {
+    due = sharing.Due { stylist_id: "ann", month: month(worked), rate: 1, minutes }
+    db.shares.put((month(number), "ann", month(worked)), Private("ann", Share { due, paid }))
+    db.balance -= Money.units(paid * 100)
+  }
 }
 
 // Returns the name of the rule that stops this user's edit, or none if it's allowed.
@@ -91,4 +116,37 @@ test "no entry is dated ahead, or back past a payday" {
   misdated = entry("ann", each(day(4, 3), day(1, 31)))
   expect broken_by("ann", db => db.entries.put(each("new", "march"), misdated))
     == "no entry is dated ahead, or back past a payday"
+}
+
+fn pay_march(edit db: State) { put_payout(edit db, 3, [(2, 6, 6), (3, 20, 10)]) }
+
+test "months are paid out in order, once they've ended" {
+  rule = "months are paid out in order, once they've ended"
+  expect broken_by("owner", pay_march) is none
+  expect broken_by("", today: day(4, 5), pay_march) is none
+  expect broken_by(each("", "ann"), today: day(4, 4), pay_march) == rule
+  expect broken_by("owner", today: day(3, 31), pay_march) == rule
+  expect broken_by("owner", today: day(6, 1), db => put_payout(edit db, 4, [])) == rule
+}
+
+test "a payout never changes, and nor do its entries" {
+  expect broken_by("owner", db => put_payout(edit db, 2, [each((2, 10, 0), (1, 5, 0))]))
+    == "a payout never changes"
+  expect broken_by("owner", db => db.payouts.remove(month(2))) is not none
+
+  rule = "a month's entries never change once it's paid out"
+  expect broken_by("ann", db => db.entries.remove("february")) == rule
+  expect broken_by("ann", today: day(3, 2), db => db.entries.put("new", entry("ann", day(2, 9))))
+    == rule
+}
+
+test "no minute is lost or paid twice" {
+  rule = "no minute is lost or paid twice"
+  expect broken_by("owner", db => put_payout(edit db, 3, [each((2, 6, 6), (3, 20, 10))])) == rule
+  expect broken_by("owner", db => put_payout(edit db, 3, [(2, 10, 10), (3, 20, 0)])) == rule
+}
+
+test "a payout can't exceed the fund" {
+  expect broken_by("owner", db => put_payout(edit db, 3, [(2, 6, 6), (3, 20, 11)]))
+    == "the fund is never below zero"
 }

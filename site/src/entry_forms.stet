@@ -27,7 +27,9 @@ pub view NewEntryForm(today: Date) {
     <h2>"Log extra time"</h2>
     <EntryFields draft={edit @draft}/>
     <button class="primary">"Log these minutes"</button>
-    <small class="muted">"There's no place for a name or a note, so the family stays private."</small>
+    <small class="muted">
+      "There's no place for a name or a note, so the family stays private."
+    </small>
   </form>
 }
 
@@ -45,7 +47,9 @@ pub view EntryEditor(entry: Entry, on.close) {
     >
       <h2>"Correct an entry"</h2>
       if entry.is_set_aside {
-        <p class="alert warning">"The owner has set this aside, so it won't be paid. It counts again once you've corrected it."</p>
+        <p class="alert warning">
+          "The owner has set this aside, so it won't be paid. It counts again once you've corrected it."
+        </p>
       }
       <EntryFields draft={edit @draft}/>
       <DialogButtons accept="Save" on.cancel={on.close()}/>
@@ -55,7 +59,12 @@ pub view EntryEditor(entry: Entry, on.close) {
 
 view EntryFields(edit draft: Draft<Details>) {
   <div class="stack tight">
-    <Field label="Minutes beyond a normal appointment" value={edit @draft.minutes} inputmode="numeric" required/>
+    <Field
+      label="Minutes beyond a normal appointment"
+      value={edit @draft.minutes}
+      inputmode="numeric"
+      required
+    />
     <div class="usual-minutes" role="group" aria-label="Usual lengths">
       for minutes in usual_minutes {
         <button

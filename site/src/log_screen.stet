@@ -21,7 +21,10 @@ view LogScreen() at "/my-minutes" in Shell {
     .sum(it => it.entry.details.minutes)
   var editing_id: Text? = none
 
-  <Heading title="My minutes" detail="Take the time that each child needs. Only you and the owner see this."/>
+  <Heading
+    title="My minutes"
+    detail="Take the time that each child needs. Only you and the owner see this."
+  />
   <div class="with-form">
     <NewEntryForm today={@me.today}/>
     <div class="stack">
@@ -47,9 +50,14 @@ view EntryTable(rows: List<OwnEntry>, on.correct: Text) {
     column("entry.details.minutes", "Minutes"),
     data_table.actions_column("Actions", width: 104),
   ]
-  live table = data_table.table(rows, row => row.entry.id, @columns, default_sort: "-entry.details.day")
+  live table =
+    data_table.table(rows, row => row.entry.id, @columns, default_sort: "-entry.details.day")
 
-  <data_table.Table table={@table} label="My entries" empty="The minutes that you log will be listed here.">
+  <data_table.Table
+    table={@table}
+    label="My entries"
+    empty="The minutes that you log will be listed here."
+  >
     view cell(row, field) {
       details = row.entry.details
       match field {
@@ -60,7 +68,9 @@ view EntryTable(rows: List<OwnEntry>, on.correct: Text) {
         }
         "entry.details.minutes" => "{details.minutes}"
         else => {
-          if row.may_change { <EntryButtons entry={row.entry} on.correct={on.correct(row.entry.id)}/> }
+          if row.may_change {
+            <EntryButtons entry={row.entry} on.correct={on.correct(row.entry.id)}/>
+          }
         }
       }
     }
@@ -72,7 +82,9 @@ view EntryButtons(entry: Entry, on.correct) {
   live decision = calls.deciding_on(entry)
   live name = "{words.minutes(entry.details.minutes)} on {short_date(entry.details.day)}"
 
-  <IconButton label="Correct {@name}" on.click={on.correct()}><Icon name={icons.pencil}/></IconButton>
+  <IconButton label="Correct {@name}" on.click={on.correct()}>
+    <Icon name={icons.pencil}/>
+  </IconButton>
   <IconButton
     label="Delete {@name}"
     on.click={

@@ -1,0 +1,32 @@
+// Pay as the page shows it.
+import fields
+import time { YearMonth }
+import ./money { Money, Rate }
+
+// Minutes that were owed at a payout, what became of them, and what was paid for them.
+pub data Tally { owed: Int, paid: Int, carried: Int, amount: Money }
+pub Tally is fields.Fields
+
+pub fn total(tallies: [Tally]) -> Tally {
+  Tally {
+    owed: tallies.sum(it => it.owed),
+    paid: tallies.sum(it => it.paid),
+    carried: tallies.sum(it => it.carried),
+    amount: tallies.sum(it => it.amount),
+  }
+}
+
+// The part of a payslip that's for the minutes worked in one month.
+pub data PayLine { month: YearMonth, rate: Rate, tally: Tally }
+pub PayLine is fields.Fields
+
+// One stylist's part of one month's payout. Its lines go from the oldest month to the newest.
+pub data Payslip {
+  month: YearMonth,
+  stylist_id: Text,
+  name: Text,
+  lines: List<PayLine>,
+  tally: Tally,
+}
+
+pub Payslip is fields.Fields

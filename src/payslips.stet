@@ -1,0 +1,36 @@
+// A stylist's own pay.
+import time { YearMonth }
+import server/backend { User }
+import ../share/payslip { PayLine, Payslip, Tally }
+import ./access
+import ./account
+import ./sharing { Share }
+import ./state { State }
+
+// Gives the newest first.
+export query mine(user: User, db: State) -> List<Payslip> {
+  by_month = access.own_shares(db, user)
+  by_month.map((month, shares) => from_shares(db, month, user.id, shares)).reversed()
+}
+
+pub fn from_shares(db: State, month: YearMonth, stylist_id: Str, shares: [Share]) -> Payslip {
+  lines = shares.map(line_for).sorted_by(line => line.month)
+  Payslip {
+    month,
+    stylist_id,
+    name: account.name_of(db, stylist_id),
+    tally: payslip.total(lines.map(line => line.tally)),
+    lines,
+  }
+}
+
+fn line_for(share: Share) -> PayLine {
+  tally = Tally {
+    owed: share.due.minutes,
+    paid: share.paid,
+    carried: share.carried(),
+    amount: share.amount(),
+  }
+
+  PayLine { month: share.due.month, rate: share.due.rate, tally }
+}
