@@ -9,6 +9,8 @@
   --font-size: 15px;
   --font-heading: "Iowan Old Style", "Palatino Linotype", Palatino, Georgia, serif;
   --background: light-dark(#fbf9f4, #171614);
+  --covered: light-dark(#3f7266, #7fb5a7);
+  --waiting: light-dark(#ecd3a2, #6b5630);
 }
 
 .short-form { max-width: 30rem }
@@ -25,6 +27,11 @@ td .badge { margin-inline: 0 }
 .usual-minutes button { min-height: 2.75rem; padding-inline: 0 }
 .usual-minutes [aria-pressed=true] { background: var(--primary); color: var(--primary-foreground) }
 .reasons { display: grid; grid-template-columns: 1fr 1fr; gap: 0.6rem }
+
+/* Pay */
+.large-figure { font: 600 2rem/1.1 var(--font-heading) }
+.payslip { display: grid; gap: 1.25rem }
+@media (min-width: 45rem) { .payslip { grid-template-columns: 1fr 2fr; align-items: start } }
 
 /* Signing in */
 .sign-in { width: 100%; max-width: 24rem; margin-inline: auto }

@@ -63,3 +63,5 @@ pub fn rows_of(tab: BrowserTab, label: Str) -> List<Text> {
     tab.texts(css("{rows}:nth-child({i + 1}) > *")).filter(cell => not cell.is_empty()).join(" | ")
   })
 }
+
+pub fn coverage(tab: BrowserTab) -> List<Text> { tab.texts(css(".coverage .row > *")) }

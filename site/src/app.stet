@@ -7,6 +7,7 @@ import ./layout { Layout, Shell }
 import ./account_screen
 import ./gifts_screen
 import ./log_screen
+import ./pay_screen
 import ./people_screen
 import ./reset_screens
 import ./settings_screen

@@ -55,6 +55,7 @@ view Links(me: Me) {
     }
     :stylist => {
       <Link to="my-minutes"><Icon name={icons.scissors}/>"My minutes"</Link>
+      <Link to="my-pay"><Icon name={icons.wallet}/>"My pay"</Link>
     }
     :supporter => {}
   }
@@ -75,6 +76,7 @@ view AccountMenu(me: Me) {
     }
     if me.role is :owner {
       <menus.MenuLink href="/my-minutes">"My minutes"</menus.MenuLink>
+      <menus.MenuLink href="/my-pay">"My pay"</menus.MenuLink>
       <menus.MenuLink href="/settings">"Settings"</menus.MenuLink>
     }
     <menus.MenuLink href="/account">"Your account"</menus.MenuLink>

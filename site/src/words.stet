@@ -1,6 +1,6 @@
 // How the page writes amounts and dates.
 import locale
-import time { Date }
+import time { Date, YearMonth }
 import ../../share/money { currency, Money }
 
 pub fn dollars(amount: Money) -> Text { locale.money(amount, currency) }
@@ -10,3 +10,4 @@ pub fn minutes(count: Int) -> Text {
 }
 
 pub fn short_date(day: Date) -> Text { locale.date(day, :month_and_day) }
+pub fn month_and_year(month: YearMonth) -> Text { locale.date(month.first_day(), :month_and_year) }

@@ -1,0 +1,36 @@
+// A stylist's own payslips.
+import ../../share/payslip { Payslip }
+import ../../src/payslips
+import ./coverage { Coverage }
+import ./layout { Heading, Shell }
+import ./parts { Stat }
+import ./words { dollars, month_and_year }
+
+view PayScreen() at "/my-pay" in Shell {
+  live slips = await Server.payslips.mine()
+  live so_far = payslip.total(@slips.map(slip => slip.tally))
+
+  // Each payslip takes over all that the one before it carried forward.
+  live waiting = @slips.first()?.tally.carried else 0
+
+  <Heading title="My pay" detail="If the fund is short, everyone is scaled down equally, and the rest is paid first next time."/>
+  <dl class="stats">
+    <Stat label="Earned so far" figure={dollars(@so_far.amount)}/>
+    <Stat label="Minutes covered" figure={@so_far.paid.with_commas()}/>
+    <Stat label="Minutes carried forward" figure={@waiting.with_commas()}/>
+  </dl>
+  if @slips.is_empty() {
+    <p class="empty">"Your first payslip will be here on payday, the 5th of the month after your first entry."</p>
+  }
+  for slip in @slips key slip.month { <PayslipCard slip={slip}/> }
+}
+
+view PayslipCard(slip: Payslip) {
+  <article class="card payslip">
+    <div class="stack tight">
+      <h2>"{month_and_year(slip.month)} payout"</h2>
+      <p class="large-figure">{dollars(slip.tally.amount)}</p>
+    </div>
+    <Coverage lines={slip.lines}/>
+  </article>
+}
