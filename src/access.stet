@@ -3,7 +3,7 @@
 import calls
 import time { YearMonth }
 import server/backend { Staff, User }
-import server/private_rows { Private }
+import server/private_rows { Private, Reader }
 import ./roles { Role }
 import ./sharing { Share }
 import ./state { Entry, State }
@@ -32,10 +32,12 @@ pub fn own<T>(user: User, stored: Private<T>) -> read T? {
 }
 
 // The owner may read any row. Only the server can make a `Staff`, from an owner's session.
-pub fn as_owner<T>(_staff: Staff, stored: Private<T>) -> read T {
+pub fn owners_reader(_staff: Staff, whose: Str) -> Reader { private_rows.read_as(whose) }
+
+pub fn as_owner<T>(staff: Staff, stored: Private<T>) -> read T {
   from stored
 
-  stored.read(private_rows.read_as(stored.owner)) else never
+  stored.read(owners_reader(staff, stored.owner)) else never
 }
 
 // Someone else's entry gets the same answer as one that's gone.

@@ -21,7 +21,7 @@ import ./state { database }
 // Only these can look inside a private row.
 claim never uses private_rows.read_as except [
   access.own,
-  access.as_owner,
+  access.owners_reader,
   payday.pay,
   state.State.rules,
   state.State.invariants,

@@ -7,6 +7,7 @@ import ./account_mail
 import ./entries
 import ./gifts
 import ./payday
+import ./payouts
 import ./payslips
 import ./people
 import ./reset
@@ -24,6 +25,7 @@ pub fn add(edit router: backend.Router) {
   account.add_routes(edit router)
   entries.add_routes(edit router)
   gifts.add_routes(edit router)
+  payouts.add_routes(edit router)
   payslips.add_routes(edit router)
   people.add_routes(edit router)
   reset.add_routes(edit router)

@@ -7,6 +7,7 @@ import ./layout { Layout, Shell }
 import ./account_screen
 import ./gifts_screen
 import ./log_screen
+import ./overview_screen
 import ./pay_screen
 import ./people_screen
 import ./reset_screens
@@ -22,7 +23,7 @@ view Home() at "/" in Shell {
 
   task go_on {
     match @me.role {
-      :owner => router.replace("/settings")
+      :owner => router.replace("/overview")
       :stylist => router.replace("/my-minutes")
       :supporter => router.replace("/account")
     }

@@ -13,8 +13,12 @@ pub view Coverage(lines: [PayLine]) {
         </div>
         <progress value="{tally.paid}" max="{tally.owed}" aria-label="Minutes covered"></progress>
         <div class="row">
-          <small class="muted">"{tally.paid.with_commas()} of {minutes(tally.owed)} at {dollars(line.rate)}"</small>
-          if tally.carried > 0 { <small class="end warning">"{tally.carried.with_commas()} carried forward"</small> }
+          <small class="muted">
+            "{tally.paid.with_commas()} of {minutes(tally.owed)} at {dollars(line.rate)}"
+          </small>
+          if tally.carried > 0 {
+            <small class="end warning">"{tally.carried.with_commas()} carried forward"</small>
+          }
         </div>
       </li>
     }

@@ -50,6 +50,7 @@ pub view Shell(children: view()) in Layout {
 view Links(me: Me) {
   match me.role {
     :owner => {
+      <Link to="overview"><Icon name={icons.house}/>"Overview"</Link>
       <Link to="gifts"><Icon name={icons.gift}/>"Gifts"</Link>
       <Link to="people"><Icon name={icons.users}/>"People"</Link>
     }

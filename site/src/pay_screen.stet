@@ -13,14 +13,19 @@ view PayScreen() at "/my-pay" in Shell {
   // Each payslip takes over all that the one before it carried forward.
   live waiting = @slips.first()?.tally.carried else 0
 
-  <Heading title="My pay" detail="If the fund is short, everyone is scaled down equally, and the rest is paid first next time."/>
+  <Heading
+    title="My pay"
+    detail="If the fund is short, everyone is scaled down equally, and the rest is paid first next time."
+  />
   <dl class="stats">
     <Stat label="Earned so far" figure={dollars(@so_far.amount)}/>
     <Stat label="Minutes covered" figure={@so_far.paid.with_commas()}/>
     <Stat label="Minutes carried forward" figure={@waiting.with_commas()}/>
   </dl>
   if @slips.is_empty() {
-    <p class="empty">"Your first payslip will be here on payday, the 5th of the month after your first entry."</p>
+    <p class="empty">
+      "Your first payslip will be here on payday, the 5th of the month after your first entry."
+    </p>
   }
   for slip in @slips key slip.month { <PayslipCard slip={slip}/> }
 }

@@ -1,0 +1,94 @@
+// The owner's first screen, which shows how the next payout is shaping up.
+import calls
+import icons { Icon }
+import locale
+import widgets/dialog
+import widgets/toasts
+import ../../share/calendar
+import ../../src/account
+import ../../src/payouts { PaySheet }
+import ./coverage { Coverage }
+import ./gift_forms { NewGiftDialog }
+import ./layout { Heading, Shell }
+import ./parts { Stat }
+import ./settings_screen { SetUpForm }
+import ./slip_table { SlipTable }
+import ./words { dollars, minutes, short_date }
+
+view OverviewScreen() at "/overview" in Shell {
+  live me = await Server.account.me()
+  live next = await Server.payouts.next()
+  var is_adding_gift = false
+
+  if @next is some(sheet) {
+    <Heading
+      title="{locale.month_name(sheet.month.month)}'s payout"
+      detail="This is how it stands today. It will be paid out on {short_date(calendar.payday(sheet.month))}."
+    >
+      if sheet.month < @me.today.year_month() { <PayNowButton sheet={sheet}/> }
+      <button class="primary" on.click={@is_adding_gift = true}>
+        <Icon name={icons.plus}/>"Record a gift"
+      </button>
+    </Heading>
+    <Forecast sheet={sheet}/>
+    if @is_adding_gift {
+      <NewGiftDialog today={@me.today} on.close={@is_adding_gift = false}/>
+    }
+  } else {
+    <Heading title="Welcome" detail="Set a rate, invite your stylists, and record the first gift."/>
+    <SetUpForm/>
+  }
+}
+
+view Forecast(sheet: PaySheet) {
+  live cost = sheet.lines.sum(line => line.rate * line.tally.owed)
+
+  <dl class="stats">
+    <Stat label="In the fund" figure={dollars(sheet.fund)}/>
+    <Stat label="Owed to stylists" figure={dollars(@cost)} note="for {minutes(sheet.tally.owed)}"/>
+    <Stat
+      label="To be paid"
+      figure={dollars(sheet.tally.amount)}
+      note="for {minutes(sheet.tally.paid)}"
+    />
+    <Stat label="Left afterward" figure={dollars(sheet.fund - sheet.tally.amount)}/>
+  </dl>
+  if sheet.slips.is_empty() {
+    <div class="empty">
+      <p>"No minutes are waiting. They'll show here as your stylists log them."</p>
+      <a href="/people">"Invite a stylist"</a>
+    </div>
+  } else {
+    <div class="card stack">
+      <h2>"The oldest minutes come first"</h2>
+      <Coverage lines={sheet.lines}/>
+      if @cost > sheet.fund {
+        <p class="alert warning">
+          "Another {dollars(@cost - sheet.fund)} in gifts would cover every minute."
+        </p>
+      } else {
+        <p class="alert success">"The fund covers every minute so far."</p>
+      }
+    </div>
+    <SlipTable slips={sheet.slips}/>
+  }
+}
+
+view PayNowButton(sheet: PaySheet) {
+  live decision = calls.deciding_on(sheet)
+  live month = locale.month_name(sheet.month.month)
+
+  <button
+    on.click={
+      question: Text = "Pay out {dollars(sheet.tally.amount)} now?"
+      detail: Text =
+        "This closes {@month}, so stylists can't log any more minutes for it. It can't be undone."
+      if await dialog.confirm(question, detail: detail, accept: "Pay out") {
+        await Server.payouts.pay_now(@decision.seen)
+        toasts.show("The month has been paid out.", kind: :success)
+      }
+    }
+  >
+    "Pay out {@month} now"
+  </button>
+}
