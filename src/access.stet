@@ -6,16 +6,18 @@ import server/backend { Staff, User }
 import server/private_rows { Private, Reader }
 import ./roles { Role }
 import ./sharing { Share }
-import ./state { Entry, State }
+import ./state { Entry, Gift, Payout, State }
 
 pub fn role_of(user: User) -> Role { roles.with_rank(user.role) }
 
 // Whoever may log minutes may also see their own entries and pay.
-pub type Action = log_minutes
+pub type Action = log_minutes | see_totals
 
 table refusal(role: Role, action: Action) -> Str? {
-  :owner or :stylist | :log_minutes => none
-  :supporter         | :log_minutes => "That's for the salon's stylists. If you're one, ask the owner to add you."
+  :owner or :stylist   | :log_minutes => none
+  :supporter           | :log_minutes => "That's for the salon's stylists. If you're one, ask the owner to add you."
+  :owner or :supporter | :see_totals  => none
+  :stylist             | :see_totals  => "The totals include other stylists' pay, so stylists don't see them."
 }
 
 pub fn permit(user: User, action: Action) {
@@ -63,4 +65,15 @@ pub fn own_shares(db: State, user: User) -> Map<YearMonth, List<Share>> {
   }
 
   by_month
+}
+
+pub fn own_gifts(db: State, user: User) -> List<Gift> {
+  rows = db.gifts.all_with_key(it => it.giver, user.id).values()
+  rows.filter_map(stored => some(copy try own(user, stored)))
+}
+
+// Each comes with its month, oldest first.
+pub fn payouts(db: State, user: User) -> List<(YearMonth, Payout)> {
+  permit(user, :see_totals)
+  db.payouts.all().to_list()
 }

@@ -13,6 +13,7 @@ test "each route keeps users apart" with scenarios {
   access_test.run(play, set_up_users, [
     :shared("/_calls/account/join"),
     :shared("/_calls/reset/*"),
+    :shared_reply("/_calls/supporters/monthly_totals"),
   ])
 }
 
@@ -34,6 +35,7 @@ test "only the owner can tell what a member's email address is" with scenarios {
 // This lists what a supporter may use, so that a route that's added later is refused too.
 const not_for_supporters = """
   /_calls/* except /_calls/account/* /_calls/reset/* /_calls/live /_calls/session /_calls/sign_out
+  /_calls/supporters/*
   """
 
 // This is called for each of two stylists, on one server.

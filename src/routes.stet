@@ -12,6 +12,7 @@ import ./payslips
 import ./people
 import ./reset
 import ./state { database }
+import ./supporters
 import ./terms
 
 pub fn config() -> http.Config {
@@ -29,6 +30,7 @@ pub fn add(edit router: backend.Router) {
   payslips.add_routes(edit router)
   people.add_routes(edit router)
   reset.add_routes(edit router)
+  supporters.add_routes(edit router)
   terms.add_routes(edit router)
   backend.add_sign_out(edit router, database)
   router.background(() => account_mail.send_codes(database))

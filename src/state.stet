@@ -23,6 +23,12 @@ pub data Terms { rate: Rate, time_zone: Text }
 
 pub data Gift { giver: UserName, amount: GiftAmount, day: Date }
 
+pub data GiftIndexes { giver: store.Index<Text> }
+
+pub GiftIndexes is store.Indexes<Text, Private<Gift>> {
+  fn add_keys(edit self, _id: Text, gift: Private<Gift>) { @giver.add(gift.owner) }
+}
+
 // The time that one haircut took beyond a normal appointment. It isn't paid if it's set aside.
 pub data Entry {
   day: Date,
@@ -70,7 +76,7 @@ pub type State {
   pub balance: Money = 0,
 
   // By id. Each belongs to its giver's account, or to "" if they have none.
-  pub gifts: store.Table<Text, Private<Gift>> = store.Table(),
+  pub gifts: store.Table<Text, Private<Gift>, store.InMemory, GiftIndexes> = store.Table(),
 
   // By id. Each belongs to its stylist.
   pub entries: store.Table<Text, Private<Entry>, store.InMemory, EntryIndexes> = store.Table(),

@@ -7,12 +7,14 @@ import ./layout { Layout, Shell }
 import ./account_screen
 import ./gifts_screen
 import ./log_screen
+import ./my_gifts_screen
 import ./overview_screen
 import ./pay_screen
 import ./people_screen
 import ./reset_screens
 import ./settings_screen
 import ./sign_in { SignInForm }
+import ./totals_screen
 
 // Stylists may share the salon's tablet, so signing out leaves nothing of theirs on it.
 const config = site.Config { erase_unsent_at_sign_out: true }
@@ -25,7 +27,7 @@ view Home() at "/" in Shell {
     match @me.role {
       :owner => router.replace("/overview")
       :stylist => router.replace("/my-minutes")
-      :supporter => router.replace("/account")
+      :supporter => router.replace("/months")
     }
   }
 }

@@ -58,7 +58,10 @@ view Links(me: Me) {
       <Link to="my-minutes"><Icon name={icons.scissors}/>"My minutes"</Link>
       <Link to="my-pay"><Icon name={icons.wallet}/>"My pay"</Link>
     }
-    :supporter => {}
+    :supporter => {
+      <Link to="months"><Icon name={icons.calendar_days}/>"The fund"</Link>
+      <Link to="my-gifts"><Icon name={icons.gift}/>"My gifts"</Link>
+    }
   }
 }
 
@@ -76,10 +79,11 @@ view AccountMenu(me: Me) {
       <Icon name={icons.chevron_down}/>
     }
     if me.role is :owner {
+      <menus.MenuLink href="/settings">"Settings"</menus.MenuLink>
       <menus.MenuLink href="/my-minutes">"My minutes"</menus.MenuLink>
       <menus.MenuLink href="/my-pay">"My pay"</menus.MenuLink>
-      <menus.MenuLink href="/settings">"Settings"</menus.MenuLink>
     }
+    if me.role is not :supporter { <menus.MenuLink href="/my-gifts">"My gifts"</menus.MenuLink> }
     <menus.MenuLink href="/account">"Your account"</menus.MenuLink>
     <menus.MenuItem on.click={Server.sign_out("/")}>"Sign out"</menus.MenuItem>
   </menus.Menu>

@@ -1,0 +1,96 @@
+// What the fund has covered, month by month. It's a supporter's first screen.
+import extra/data_table { column }
+import ../../src/supporters { MonthTotals }
+import ./clocks { Clocks }
+import ./layout { Shell }
+import ./parts { Stat }
+import ./words { dollars, minutes, month_and_year }
+
+view TotalsScreen() at "/months" in Shell {
+  live months = await Server.supporters.monthly_totals()
+  live covered = @months.sum(it => it.minutes_covered)
+
+  <title>"What the fund has covered · The Extra Time Fund"</title>
+  <div class="hero">
+    <h1>
+      if @covered == 0 {
+        "Every gift buys a child more time"
+      } else {
+        "The fund has covered " <strong>{minutes(@covered)}</strong> " of extra time"
+      }
+    </h1>
+    <p>"That's time for a long break or a second try, while every family pays the same price."</p>
+  </div>
+  if @months.first() is some(latest) {
+    <dl class="stats">
+      <Stat
+        label="Paid to stylists"
+        figure={dollars(@months.sum(it => it.paid))}
+        note="since the fund began"
+      />
+      <Stat
+        label="Minutes still waiting"
+        figure={latest.minutes_carried.with_commas()}
+        note="after the last payout"
+      />
+      <Stat label="Left in the fund" figure={dollars(latest.left)} note="after the last payout"/>
+    </dl>
+    <ClockChart months={@months[..min(12, @months.size)]}/>
+    <TotalsTable months={@months}/>
+  } else {
+    <p class="empty">
+      "Each month's totals will be here once it has been paid out, by the 5th of the next."
+    </p>
+  }
+}
+
+view ClockChart(months: [MonthTotals]) {
+  live per_clock = clocks.minutes_per_clock(months.map(it => it.minutes_covered).max() else 0)
+
+  <div class="card stack">
+    <div class="row">
+      <h2>"Minutes covered"</h2>
+      <small class="end muted">
+        "Each clock is {(@per_clock / 60).with_noun("hour", "hours")}."
+      </small>
+    </div>
+    for totals in months key totals.month {
+      <div class="clock-row">
+        <p>
+          <strong>{month_and_year(totals.month)}</strong>
+          <span class="muted">{minutes(totals.minutes_covered)}</span>
+        </p>
+        <Clocks minutes={totals.minutes_covered} per_clock={@per_clock}/>
+      </div>
+    }
+  </div>
+}
+
+view TotalsTable(months: List<MonthTotals>) {
+  live columns = [
+    column("month", "Month"),
+    column("minutes_logged", "Minutes logged"),
+    column("minutes_covered", "Covered"),
+    column("minutes_carried", "Still waiting"),
+    column("given", "New gifts"),
+    column("paid", "Paid"),
+    column("left", "Left"),
+  ]
+  live table = data_table.table(months, it => "{it.month}", @columns, default_sort: "-month")
+
+  <data_table.Table table={@table} label="Monthly totals">
+    view cell(totals, field) {
+      match field {
+        "month" => "{month_and_year(totals.month)}"
+        "given" => "{dollars(totals.given)}"
+        "paid" => "{dollars(totals.paid)}"
+        "left" => "{dollars(totals.left)}"
+        else => "{@table.cell_text(totals, field)}"
+      }
+    }
+  </data_table.Table>
+  if months.size > 10 { <data_table.Footer table={@table}/> }
+  <small class="muted">
+    "A payout covers the oldest minutes first, so it can cover more than its own month logged. New gifts are those since the payout before."
+  </small>
+}

@@ -1,0 +1,63 @@
+import test_tabs { css }
+import server/scenarios
+import ./account { joined, signed_in }
+import ./main { play }
+import ./people { invited }
+import ./salon { day, figures, give, log_minutes, open_fund, rows_of, short_march, skip_to }
+
+with scenarios
+
+test "a supporter sees the totals of the months that have been paid out" with test_tabs {
+  play(() => {
+    short_march()
+    skip_to(day(4, 5))
+    log_minutes(signed_in("ann"), 12, day(4, 5))
+    give(signed_in("owner"), 17.10)
+    skip_to(day(5, 5))
+
+    // Neither of these shows until May is paid out.
+    log_minutes(signed_in("ann"), 77, day(5, 5))
+    give(signed_in("owner"), 500)
+
+    tab = joined("sam").open_tab("/")
+    expect tab.is_visible("The fund has covered 124 minutes of extra time")
+    expect figures(tab) == ["$62.00", "8", "$0.30"]
+    expect rows_of(tab, "Monthly totals") == [
+      "April 2027 | 12 | 34 | 8 | $17.10 | $17.00 | $0.30",
+      "March 2027 | 120 | 90 | 30 | $45.20 | $45.00 | $0.20",
+    ]
+
+    expect tab.texts(css(".clock-row p > *"))
+      == ["April 2027", "34 minutes", "March 2027", "90 minutes"]
+    expect tab.count(css(".slice")) == 3
+    for minutes in [34, 60, 30] {
+      expect tab.count(css(".slice[stroke-dasharray='{minutes} 60']")) == 1
+    }
+  })
+}
+
+test "a new supporter is told what will appear" with test_tabs {
+  play(() => {
+    tab = joined("sam").open_tab("/")
+    expect tab.has_text(css(".empty"), "Each month's totals will be here")
+    tab.click("My gifts")
+    expect tab.has_text(css(".empty"), "To give, speak to the salon's owner.")
+  })
+}
+
+test "each giver sees their own gifts, but a stylist doesn't see the totals" with test_tabs {
+  play(() => {
+    (owner, (sam, sam_id), (ann, ann_id)) =
+      (open_fund(0.75), invited("sam"), invited("ann", :stylist))
+    give(owner, 40, sam_id)
+    give(owner, 10, sam_id)
+    give(owner, 7, ann_id)
+    give(owner, 900)
+
+    tab = sam.open_tab("/my-gifts")
+    expect figures(tab) == ["$50.00", "66 minutes"]
+    expect rows_of(tab, "My gifts") == ["Mar 1, 2027 | $40.00", "Mar 1, 2027 | $10.00"]
+    expect rows_of(ann.open_tab("/my-gifts"), "My gifts") == ["Mar 1, 2027 | $7.00"]
+    expect ann.send(Server.supporters.monthly_totals()) fails e and e.kind is :forbidden
+  })
+}
