@@ -1,6 +1,6 @@
 // Pay as the page shows it.
 import fields
-import time { YearMonth }
+import time { Date, YearMonth }
 import ./money { Money, Rate }
 
 // Minutes that were owed at a payout, what became of them, and what was paid for them.
@@ -27,6 +27,7 @@ pub data Payslip {
   name: Text,
   lines: List<PayLine>,
   tally: Tally,
+  handed_over_on: Date?,
 }
 
 pub Payslip is fields.Fields

@@ -30,6 +30,8 @@ td .badge { margin-inline: 0 }
 
 /* Pay */
 .large-figure { font: 600 2rem/1.1 var(--font-heading) }
+.reminder { padding: 0.8rem 1.1rem; border-radius: var(--radius); background: var(--selected) }
+.handed-over { display: inline-flex; gap: 0.25rem; align-items: center }
 .payslip { display: grid; gap: 1.25rem }
 @media (min-width: 45rem) { .payslip { grid-template-columns: 1fr 2fr; align-items: start } }
 

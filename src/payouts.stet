@@ -47,7 +47,7 @@ fn forecast(staff: Staff, db: State, month: YearMonth, rate: Rate) -> PaySheet {
   sheet_from(db, month, db.balance, shares)
 }
 
-fn sheet_from(db: State, month: YearMonth, fund: Money, shares: [Share]) -> PaySheet {
+pub fn sheet_from(db: State, month: YearMonth, fund: Money, shares: [Share]) -> PaySheet {
   var by_stylist = Map<Text, List<Share>>()
   for share in shares {
     by_stylist.get_or_insert(share.due.stylist_id, []).push(share)

@@ -21,6 +21,7 @@ pub fn from_shares(db: State, month: YearMonth, stylist_id: Str, shares: [Share]
     name: account.name_of(db, stylist_id),
     tally: payslip.total(lines.map(line => line.tally)),
     lines,
+    handed_over_on: db.handovers.get((month, stylist_id)),
   }
 }
 

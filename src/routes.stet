@@ -6,6 +6,7 @@ import ./account
 import ./account_mail
 import ./entries
 import ./gifts
+import ./history
 import ./payday
 import ./payouts
 import ./payslips
@@ -26,6 +27,7 @@ pub fn add(edit router: backend.Router) {
   account.add_routes(edit router)
   entries.add_routes(edit router)
   gifts.add_routes(edit router)
+  history.add_routes(edit router)
   payouts.add_routes(edit router)
   payslips.add_routes(edit router)
   people.add_routes(edit router)

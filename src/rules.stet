@@ -9,7 +9,7 @@ pub State is saved_state.Stored {
 
   fn rules(before: State, after: State, edit tx: Tx) {
     // A new table won't compile until it's listed here.
-    State { names, terms, balance: _, gifts, entries, payouts, shares } = after
+    State { names, terms, balance: _, gifts, entries, payouts, shares, handovers } = after
     is_owner = tx.role >= Role.owner.rank()
 
     only_own_name = names.all_changes(before.names, (member_id, _, _) => member_id == tx.user_id)
@@ -21,6 +21,10 @@ pub State is saved_state.Stored {
     same_gifts = gifts.all_changes(before.gifts, (_, _, _) => false)
     kept_gifts = tx.keeps_rule("only the owner records gifts", is_owner or same_gifts)
     proved require kept_gifts
+
+    same_handovers = handovers.all_changes(before.handovers, (_, _, _) => false)
+    kept_handovers = tx.keeps_rule("only the owner hands over pay", is_owner or same_handovers)
+    proved require kept_handovers
 
     only_own = entries.all_changes(before.entries, (_, old_entry, new_entry) => {
       is_own_change(tx, old_entry, new_entry) or (is_owner and is_same_work(old_entry, new_entry))

@@ -85,6 +85,9 @@ pub type State {
 
   // Each belongs to its stylist. Whatever the latest payout's shares left unpaid is still owed.
   pub shares: Shares = store.Table(),
+
+  // The day that the owner gave someone their pay, by the month that was paid out and the stylist.
+  pub handovers: store.Table<(YearMonth, Text), Date> = store.Table(),
 }
 
 pub State is store.Tables

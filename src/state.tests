@@ -150,3 +150,9 @@ test "a payout can't exceed the fund" {
   expect broken_by("owner", db => put_payout(edit db, 3, [(2, 6, 6), (3, 20, 11)]))
     == "the fund is never below zero"
 }
+
+test "only the owner hands over pay" {
+  key = (month(2), "ann")
+  expect broken_by("owner", db => db.handovers.put(key, day(4, 2))) is none
+  expect broken_by("ann", db => db.handovers.put(key, day(4, 2))) == "only the owner hands over pay"
+}

@@ -6,6 +6,7 @@ import ../../src/account
 import ./layout { Layout, Shell }
 import ./account_screen
 import ./gifts_screen
+import ./history_screens
 import ./log_screen
 import ./my_gifts_screen
 import ./overview_screen

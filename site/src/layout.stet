@@ -52,6 +52,7 @@ view Links(me: Me) {
     :owner => {
       <Link to="overview"><Icon name={icons.house}/>"Overview"</Link>
       <Link to="gifts"><Icon name={icons.gift}/>"Gifts"</Link>
+      <Link to="payouts"><Icon name={icons.wallet}/>"Payouts"</Link>
       <Link to="people"><Icon name={icons.users}/>"People"</Link>
     }
     :stylist => {

@@ -6,6 +6,7 @@ import widgets/dialog
 import widgets/toasts
 import ../../share/calendar
 import ../../src/account
+import ../../src/history { PastPayout }
 import ../../src/payouts { PaySheet }
 import ./coverage { Coverage }
 import ./gift_forms { NewGiftDialog }
@@ -13,11 +14,12 @@ import ./layout { Heading, Shell }
 import ./parts { Stat }
 import ./settings_screen { SetUpForm }
 import ./slip_table { SlipTable }
-import ./words { dollars, minutes, short_date }
+import ./words { dollars, minutes, month_and_year, short_date }
 
 view OverviewScreen() at "/overview" in Shell {
   live me = await Server.account.me()
   live next = await Server.payouts.next()
+  live past = await Server.history.list()
   var is_adding_gift = false
 
   if @next is some(sheet) {
@@ -30,6 +32,7 @@ view OverviewScreen() at "/overview" in Shell {
         <Icon name={icons.plus}/>"Record a gift"
       </button>
     </Heading>
+    for payout in @past if payout.to_hand_over > 0 key payout.month { <Reminder payout={payout}/> }
     <Forecast sheet={sheet}/>
     if @is_adding_gift {
       <NewGiftDialog today={@me.today} on.close={@is_adding_gift = false}/>
@@ -38,6 +41,15 @@ view OverviewScreen() at "/overview" in Shell {
     <Heading title="Welcome" detail="Set a rate, invite your stylists, and record the first gift."/>
     <SetUpForm/>
   }
+}
+
+view Reminder(payout: PastPayout) {
+  <div class="reminder row">
+    <p>
+      "You have {dollars(payout.to_hand_over)} to hand over from {month_and_year(payout.month)}."
+    </p>
+    <a class="end" href="/payouts/{payout.month}">"Open the pay sheet"</a>
+  </div>
 }
 
 view Forecast(sheet: PaySheet) {

@@ -4,7 +4,7 @@ import ../../src/payslips
 import ./coverage { Coverage }
 import ./layout { Heading, Shell }
 import ./parts { Stat }
-import ./words { dollars, month_and_year }
+import ./words { dollars, month_and_year, short_date }
 
 view PayScreen() at "/my-pay" in Shell {
   live slips = await Server.payslips.mine()
@@ -35,6 +35,11 @@ view PayslipCard(slip: Payslip) {
     <div class="stack tight">
       <h2>"{month_and_year(slip.month)} payout"</h2>
       <p class="large-figure">{dollars(slip.tally.amount)}</p>
+      if slip.handed_over_on is some(day) {
+        <p><span class="badge success">"Handed over {short_date(day)}"</span></p>
+      } else if slip.tally.amount > 0 {
+        <p><span class="badge">"Not handed over yet"</span></p>
+      }
     </div>
     <Coverage lines={slip.lines}/>
   </article>

@@ -1,0 +1,69 @@
+// Past payouts, and which stylists the owner has handed their pay.
+import calls
+import fields
+import time { Date, YearMonth }
+import server/backend { Now, Staff }
+import ../share/money { Money }
+import ./access
+import ./payouts { PaySheet }
+import ./state { State }
+
+pub data PastPayout {
+  month: YearMonth,
+  paid_on: Date,
+  minutes: Int,
+  amount: Money,
+  to_hand_over: Money,
+}
+
+pub PastPayout is fields.Fields
+
+// Gives the oldest first.
+export query list(staff: Staff, db: State) -> List<PastPayout> {
+  db.payouts.all().to_list().map(((month, payout)) => PastPayout {
+    month,
+    paid_on: payout.paid_on,
+    minutes: payout.minutes_covered,
+    amount: payout.amount,
+    to_hand_over: still_to_hand_over(saved_sheet(staff, db, month)),
+  })
+}
+
+export query sheet(staff: Staff, db: State, month: YearMonth) -> PaySheet {
+  saved_sheet(staff, db, month)
+}
+
+// A second tick is refused, since it may mean that someone is about to be paid twice.
+export mutation hand_over(
+  staff: Staff,
+  edit db: State,
+  now: Now,
+  month: YearMonth,
+  stylist_id: Text,
+) {
+  slips = saved_sheet(staff, db, month).slips
+  if not slips.any(slip => slip.stylist_id == stylist_id and slip.tally.amount > 0) {
+    fail calls.invalid("That payout has no pay for them.")
+  }
+
+  if db.handovers.has((month, stylist_id)) {
+    fail calls.invalid("That pay has already been handed over.")
+  }
+
+  today = db.today(now)
+  db.handovers.insert((month, stylist_id), today)
+}
+
+export mutation undo_handover(_: Staff, edit db: State, month: YearMonth, stylist_id: Text) {
+  db.handovers.remove((month, stylist_id))
+}
+
+fn saved_sheet(staff: Staff, db: State, month: YearMonth) -> PaySheet {
+  payout = db.payouts.get(month) else fail calls.not_found("That month hasn't been paid out.")
+  shares = db.shares.all().under(month).values().map(stored => copy access.as_owner(staff, stored))
+  payouts.sheet_from(db, month, payout.fund, shares)
+}
+
+fn still_to_hand_over(paid: PaySheet) -> Money {
+  paid.slips.filter(slip => slip.handed_over_on is none).sum(slip => slip.tally.amount)
+}

@@ -1,0 +1,59 @@
+import test_tabs { css }
+import server/scenarios
+import ./account { signed_in }
+import ./main { play }
+import ./payouts { february_is_ready, paying }
+import ./salon { coverage, day, figures, rows_of, set_rate, short_march, skip_to }
+import ./payslips
+
+with scenarios
+
+test "after payday the owner is reminded, downloads the sheet and ticks off each stylist"
+    with test_tabs {
+  play(() => {
+    short_march()
+    skip_to(day(4, 6))
+    set_rate(3)  // This mustn't change a past sheet.
+    tab = signed_in("owner").open_tab("/")
+    expect tab.is_visible("You have $45.00 to hand over from March 2027.")
+    tab.click("Open the pay sheet")
+    expect figures(tab) == ["$45.20", "$45.00", "30"]
+    expect coverage(tab)
+      == ["March 2027", "$45.00", "90 of 120 minutes at $0.50", "30 carried forward"]
+
+    tab.click("Download for payroll")
+    expect tab.downloads()[0].text().replace("\"", "").lines()[1..]
+      == ["ann,80,60,20,30.00", "bo,40,30,10,15.00"]
+
+    tab.click("Mark as handed over to ann")
+    tab.click("Mark as handed over to bo")
+    tab.click("Undo for bo")
+    expect rows_of(tab, "Pay by stylist") == [
+      "ann | 80 | 60 | 20 | $30.00 | Handed over Apr 6",
+      "bo | 40 | 30 | 10 | $15.00 | Mark as handed over",
+    ]
+
+    tab.click("Payouts")
+    expect rows_of(tab, "Past payouts") == ["March 2027 | Apr 5, 2027 | 90 | $45.00 | $15.00"]
+    expect signed_in("ann").open_tab("/my-pay").texts(css(".badge")) == ["Handed over Apr 6"]
+    expect signed_in("bo").open_tab("/my-pay").texts(css(".badge")) == ["Not handed over yet"]
+    tab.visit("/payouts/2027-04")
+    expect tab.is_visible("That month hasn't been paid out.")
+  })
+}
+
+test "pay is handed over once, by the owner, to someone who earned it" {
+  play(() => {
+    (owner, ann) = february_is_ready()
+    owner.send(paying(owner))
+    slip = copy ann.send(Server.payslips.mine())[0]
+    handing_over = Server.history.hand_over(slip.month, slip.stylist_id)
+    expect ann.send(handing_over) fails e and e.kind is :forbidden
+    expect ann.send(Server.history.sheet(slip.month)) fails e and e.kind is :forbidden
+    expect owner.send(Server.history.hand_over(slip.month, "nobody")) fails e
+      and e.message == "That payout has no pay for them."
+    owner.send(handing_over)
+    expect owner.send(handing_over) fails e
+      and e.message == "That pay has already been handed over."
+  })
+}
