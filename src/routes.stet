@@ -12,6 +12,7 @@ import ./payouts
 import ./payslips
 import ./people
 import ./reset
+import ./review
 import ./state { database }
 import ./supporters
 import ./terms
@@ -32,6 +33,7 @@ pub fn add(edit router: backend.Router) {
   payslips.add_routes(edit router)
   people.add_routes(edit router)
   reset.add_routes(edit router)
+  review.add_routes(edit router)
   supporters.add_routes(edit router)
   terms.add_routes(edit router)
   backend.add_sign_out(edit router, database)

@@ -13,6 +13,7 @@ import ./overview_screen
 import ./pay_screen
 import ./people_screen
 import ./reset_screens
+import ./review_screen
 import ./settings_screen
 import ./sign_in { SignInForm }
 import ./totals_screen

@@ -51,6 +51,7 @@ view Links(me: Me) {
   match me.role {
     :owner => {
       <Link to="overview"><Icon name={icons.house}/>"Overview"</Link>
+      <Link to="entries"><Icon name={icons.scissors}/>"Entries"</Link>
       <Link to="gifts"><Icon name={icons.gift}/>"Gifts"</Link>
       <Link to="payouts"><Icon name={icons.wallet}/>"Payouts"</Link>
       <Link to="people"><Icon name={icons.users}/>"People"</Link>

@@ -9,7 +9,7 @@ import ../../src/account
 import ../../src/entries { Entry, OwnEntry }
 import ./entry_forms { EntryEditor, NewEntryForm }
 import ./layout { Heading, Shell }
-import ./parts { IconButton, Stat }
+import ./parts { IconButton, ReasonFor, Stat }
 import ./words { dollars, short_date }
 
 view LogScreen() at "/my-minutes" in Shell {
@@ -62,10 +62,7 @@ view EntryTable(rows: List<OwnEntry>, on.correct: Text) {
       details = row.entry.details
       match field {
         "entry.details.day" => "{locale.date(details.day)}"
-        "entry.details.reason" => {
-          {details.reason.label}
-          if row.entry.is_set_aside { " " <span class="badge warning">"Set aside"</span> }
-        }
+        "entry.details.reason" => <ReasonFor entry={row.entry}/>
         "entry.details.minutes" => "{details.minutes}"
         else => {
           if row.may_change {

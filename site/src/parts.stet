@@ -1,4 +1,5 @@
 // Small views that several screens use.
+import ../../src/entries { Entry }
 
 // An input and its label. If what's typed is refused, Stet puts the reason after the label, inside
 // the div.
@@ -24,4 +25,9 @@ pub view DialogButtons(accept: Str, on.cancel) {
     <button type="button" on.click={on.cancel()}>"Cancel"</button>
     <button class="primary">{accept}</button>
   </footer>
+}
+
+pub view ReasonFor(entry: Entry) {
+  {entry.details.reason.label}
+  if entry.is_set_aside { " " <span class="badge warning">"Set aside"</span> }
 }

@@ -1,0 +1,43 @@
+// The owner's view of everyone's entries. They can set one aside, but can't rewrite it.
+import calls { Seen }
+import fields
+import time { YearMonth }
+import server/backend { Now, Staff }
+import server/private_rows { Private }
+import ./access
+import ./account
+import ./entries { Entry }
+import ./state { State }
+
+pub data SalonEntry { entry: Entry, stylist: Text }
+pub SalonEntry is fields.Fields
+
+pub data MonthLog { month: YearMonth, is_paid_out: Bool, rows: List<SalonEntry> }
+
+// With no month, this gives the one that will be paid next.
+export query month_log(staff: Staff, db: State, now: Now, wanted: YearMonth?) -> MonthLog {
+  month = wanted else db.next_to_pay(db.today(now))
+  stored_rows = db.entries.all_with_key(it => it.month, month).to_list()
+  rows = stored_rows.map(((id, stored)) => SalonEntry {
+    entry: entries.shown(id, access.as_owner(staff, stored)),
+    stylist: account.name_of(db, stored.owner),
+  })
+
+  MonthLog {
+    month,
+    is_paid_out: db.payouts.has(month),
+    rows: rows.sorted_by(row => (row.stylist[..], row.entry.details.minutes)),
+  }
+}
+
+export mutation set_aside(staff: Staff, edit db: State, seen: Seen<Entry>, is_set_aside: Bool) {
+  id = seen.value.id
+  stored = db.entries.get(id) else fail calls.not_found("That entry has been deleted.")
+  saved = access.as_owner(staff, stored)
+  if db.payouts.has(saved.day.year_month()) {
+    fail calls.invalid("That month has been paid out, so its entries can't be changed.")
+  }
+
+  seen.check_unchanged(entries.shown(id, saved))
+  db.entries.put(id, Private(stored.owner, state.Entry { ..saved, is_set_aside }))
+}

@@ -1,0 +1,59 @@
+import calls { Edit }
+import test_tabs { css }
+import server/scenarios
+import ./account { signed_in }
+import ./entries { Details, newest_entry }
+import ./main { play }
+import ./payouts { february_is_ready, paying }
+import ./salon { figures, rows_of, short_march }
+
+with scenarios
+
+test "an entry that's set aside doesn't count until its stylist corrects it" with test_tabs {
+  play(() => {
+    short_march()
+    office = signed_in("owner").open_tab("/entries")
+    expect figures(office) == ["120", "3"]
+    office.click("Set aside: bo's 40 minutes")
+    office.click("Count again: bo's 40 minutes")
+    office.click("Set aside: ann's 50 minutes")
+    expect figures(office) == ["70", "2"]
+    expect rows_of(office, "Entries") == [
+      "ann | Mar 1, 2027 | Long breaks | 30 | Set aside",
+      "ann | Mar 1, 2027 | Long breaks Set aside | 50 | Count again",
+      "bo | Mar 1, 2027 | Long breaks | 40 | Set aside",
+    ]
+
+    office.click("February")
+    expect figures(office) == ["0", "0"]
+    office.click("Overview")
+    expect figures(office)[1] == "$35.00"
+
+    chair = signed_in("ann").open_tab("/my-minutes")
+    expect figures(chair)[0] == "30"
+    chair.click("Correct 50 minutes on Mar 1")
+    chair.type(css("dialog [inputmode=numeric]"), "5")
+    chair.click("Save")
+    expect figures(chair)[0] == "35"
+  })
+}
+
+test "an entry can't be set aside by a stylist, unseen, or once it has been paid" {
+  play(() => {
+    (owner, ann) = february_is_ready()
+    seen = newest_entry(ann)
+    stale = Server.review.set_aside(Seen.of(seen), true)
+    expect ann.send(stale) fails e and e.kind is :forbidden
+    expect ann.send(Server.review.month_log(none)) fails e and e.kind is :forbidden
+    _ = ann.send(Server.entries.correct(seen.id, Edit.of(seen.details, Details {
+      ..seen.details,
+      minutes: 3,
+    })))
+
+    expect owner.send(stale) fails e and e.code == "changed_elsewhere"
+
+    owner.send(paying(owner))
+    expect owner.send(Server.review.set_aside(Seen.of(newest_entry(ann)), true)) fails e
+      and e.message.contains("has been paid out")
+  })
+}
