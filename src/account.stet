@@ -1,5 +1,5 @@
 // Joining, signing in, and a user's own account.
-import calls
+import calls { Edit }
 import time { Date }
 import server/backend { Now, Password, Session, User }
 import ../share/joining { anyone_may_join }
@@ -17,6 +17,12 @@ pub data Me { name: Text, role: Role, today: Date }
 
 export query me(user: User, db: State, now: Now) -> Me {
   Me { name: name_of(db, user.id), role: access.role_of(user), today: db.today(now) }
+}
+
+export mutation rename(user: User, edit db: State, change: Edit<UserName>) -> UserName {
+  name = change.over(db.names.get(user.id) else panic("every account has a name"))
+  db.names.put(user.id, name)
+  name
 }
 
 // The page calls this twice: the first call mails a code, and the second brings it. Without that, a

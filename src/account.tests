@@ -80,3 +80,13 @@ test "nobody joins without the code that was mailed to their address" with scena
     expect anonymous().send(Server.account.sign_in("bo@example.com", "a-password")) fails _
   })
 }
+
+test "the owner gives their real name" with scenarios, test_tabs {
+  play(() => {
+    owner = signed_in("owner")
+    tab = owner.open_tab("/account")
+    tab.type("Your name", "Noor")
+    tab.click("Save name")
+    expect owner.send(Server.account.me()).name == "Noor"
+  })
+}

@@ -19,15 +19,16 @@ pub Gift is fields.Fields
 
 pub data GiftBook { gifts: List<Gift>, balance: Money }
 
-fn details_of(staff: Staff, stored: Private<state.Gift>) -> Details {
+fn details_of(staff: Staff, db: State, stored: Private<state.Gift>) -> Details {
   state.Gift { giver, amount, day } = access.as_owner(staff, stored)
-  account_id = if stored.owner.is_empty() { none } else { some(stored.owner) }
+  account_id = if db.names.has(stored.owner) { some(stored.owner) } else { none }
   Details { giver, account_id, amount, day }
 }
 
 export query list(staff: Staff, db: State) -> GiftBook {
   newest_first = db.gifts.all().reversed()
-  gifts = newest_first.map(row => Gift { id: row.key(), details: details_of(staff, row.value()) })
+  gifts =
+    newest_first.map(row => Gift { id: row.key(), details: details_of(staff, db, row.value()) })
   GiftBook { gifts, balance: db.balance }
 }
 
@@ -61,7 +62,7 @@ export mutation delete(staff: Staff, edit db: State, seen: Seen<Gift>) {
 }
 
 fn find(staff: Staff, db: State, id: Str) -> Details {
-  details_of(staff, db.gifts.get(id) else fail calls.not_found("That gift has been deleted."))
+  details_of(staff, db, db.gifts.get(id) else fail calls.not_found("That gift has been deleted."))
 }
 
 fn checked_gift(db: State, tx: Tx, details: Details) -> Private<state.Gift> {

@@ -1,10 +1,12 @@
 import test_tabs { open_tab }
 import server/scenarios { TestClient, anonymous, checkpoint }
 import ./account { mailed_code, signed_in }
+import ./gifts { newest_gift }
 import ./main { play }
 import ./people
 import ./reset
 import ./roles { Role }
+import ./salon { give, rows_of }
 
 // Returns someone whom the owner has invited, and their account's id.
 pub fn invited(name: Str, role: Role = :supporter) -> (TestClient, Text) {
@@ -24,6 +26,7 @@ test "an owner invites someone as an owner, demotes them, and disables them"
   play(() => {
     (office, since) = (signed_in("owner").open_tab("/account"), checkpoint())
     office.click("People")
+    office.click("Invite someone")
     office.type("Their name", "ann")
     office.type("Their email", "ann@example.com")
     office.type("Their role", "owner")
@@ -32,9 +35,13 @@ test "an owner invites someone as an owner, demotes them, and disables them"
 
     ann = signed_in("ann")
     expect ann.send(Server.people.list()).size == 2
-    office.click("Make ann@example.com supporter")
+    office.click("Change ann@example.com")
+    office.click("Make supporter")
     expect ann.send(Server.people.list()) fails e and e.kind is :forbidden
-    office.click("Disable ann@example.com")
+    office.click("Change ann@example.com")
+    office.click("Disable")
+    expect rows_of(office, "Accounts")
+      == ["Owner | owner@example.com | Owner", "ann Disabled | ann@example.com | Supporter"]
     expect ann.send(Server.people.list()) fails e and e.kind is :signed_out
   })
 }
@@ -58,5 +65,15 @@ test "an owner can disable another, even the first, but not themselves" with sce
     ann.send(Server.people.set_disabled(id_of(ann, "owner"), true))
     expect first.send(Server.people.list()) fails e and e.kind is :signed_out
     expect ann.send(Server.people.set_disabled(ann_id, true)) fails e and e.kind is :forbidden
+  })
+}
+
+test "a gift stays in the fund if its giver's invitation is withdrawn" with scenarios {
+  play(() => {
+    owner = signed_in("owner")
+    owner.send(Server.people.invite("sam", "sam@example.com", :supporter))
+    give(owner, 10, id_of(owner, "sam"))
+    owner.send(Server.people.withdraw(id_of(owner, "sam")))
+    expect newest_gift(owner).details == salon.gift_of(10, none)
   })
 }

@@ -1,13 +1,38 @@
 // A user's own account.
+import editing { Draft }
+import widgets/toasts
 import ../../src/account
 import ./layout { Heading, Shell }
 import ./parts { Field }
 
 view AccountScreen() at "/account" in Shell {
   live me = await Server.account.me()
+
+  <Heading title="Your account" detail="Only you and the salon's owner see your name."/>
+  <NameForm name={@me.name}/>
+  <PasswordForm/>
+}
+
+view NameForm(name: account.UserName) {
+  var draft = Draft<account.UserName>.of(name)
+
+  <form
+    class="card short-form"
+    edits={edit @draft}
+    key={1}
+    on.submit={
+      await Server.account.rename(form)
+      toasts.show("Your name has been saved.", kind: :success)
+    }
+  >
+    <Field label="Your name" value={edit @draft} required autocomplete="name"/>
+    <button>"Save name"</button>
+  </form>
+}
+
+view PasswordForm() {
   var is_changed = false
 
-  <Heading title="Your account" detail="You're signed in as {@me.name}."/>
   <form
     class="card short-form"
     on.submit={
@@ -31,7 +56,7 @@ view AccountScreen() at "/account" in Shell {
       required
       autocomplete="new-password"
     />
-    <button class="primary">"Change password"</button>
+    <button>"Change password"</button>
     <p role="status">
       if @is_changed { "Your password has been changed." }
     </p>
