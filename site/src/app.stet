@@ -15,8 +15,8 @@ import ./people_screen
 import ./reset_screens
 import ./review_screen
 import ./settings_screen
-import ./sign_in { SignInForm }
 import ./totals_screen
+import ./welcome { Welcome }
 
 // Stylists may share the salon's tablet, so signing out leaves nothing of theirs on it.
 const config = site.Config { erase_unsent_at_sign_out: true }
@@ -39,7 +39,7 @@ view Home() at "/" in Shell {
 view ErrorPage(error: CallError) at else in Layout {
   // If a session has just ended, the layout is already offering a sign-in.
   if error.kind is :signed_out and not Server.session_ended {
-    <main class="flow narrow"><SignInForm/></main>
+    <Welcome/>
   } else {
     <main class="flow narrow">
       <h1>{error.message}</h1>
