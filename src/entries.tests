@@ -106,6 +106,7 @@ test "a stylist logs minutes, and sees what this month's are worth" with test_ta
     expect rows_of(tab, "My entries")
       == ["Mar 1, 2027 | Long breaks | 20", "Feb 27, 2027 | A second try | 7"]
     expect figures(tab) == ["20", "$15.00", "Apr 5"]
+    expect tab.has_text(css(".reminder"), "You have 7 minutes in February. It closes by Mar 5")
     expect tab.value("Day of the haircut") == "2027-03-01"
   })
 }

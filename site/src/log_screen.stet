@@ -2,6 +2,7 @@
 import calls
 import icons { Icon }
 import locale
+import time { YearMonth }
 import extra/data_table { column }
 import widgets/dialog
 import ../../share/calendar
@@ -16,9 +17,9 @@ view LogScreen() at "/my-minutes" in Shell {
   live me = await Server.account.me()
   live log = await Server.entries.mine()
   live month = @me.today.year_month()
-  live total = @log.entries
-    .filter(it => it.entry.details.day.year_month() == @month and not it.entry.is_set_aside)
-    .sum(it => it.entry.details.minutes)
+  live total = unpaid_minutes(@log.entries, @month)
+  live last_month = calendar.previous(@month)
+  live last_total = unpaid_minutes(@log.entries, @last_month)
   var editing_id: Text? = none
 
   <Heading
@@ -28,6 +29,11 @@ view LogScreen() at "/my-minutes" in Shell {
   <div class="with-form">
     <NewEntryForm today={@me.today}/>
     <div class="stack">
+      if @last_total > 0 {
+        <p class="reminder">
+          "You have {words.minutes(@last_total)} in {locale.month_name(@last_month.month)}. It closes by {short_date(calendar.payday(@last_month))}, so add any that you've missed."
+        </p>
+      }
       <dl class="stats">
         <Stat label="Minutes in {locale.month_name(@month.month)}" figure={@total.with_commas()}/>
         if @log.rate is some(rate) {
@@ -41,6 +47,13 @@ view LogScreen() at "/my-minutes" in Shell {
   if @log.entries.first_where(it => it.entry.id == @editing_id) is some(row) {
     <EntryEditor entry={row.entry} on.close={@editing_id = none}/>
   }
+}
+
+fn unpaid_minutes(rows: [OwnEntry], month: YearMonth) -> Int {
+  rows
+    .filter(it => it.may_change and not it.entry.is_set_aside)
+    .filter(it => it.entry.details.day.year_month() == month)
+    .sum(it => it.entry.details.minutes)
 }
 
 view EntryTable(rows: List<OwnEntry>, on.correct: Text) {
