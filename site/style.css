@@ -9,16 +9,21 @@
   --font-size: 15px;
   --font-heading: "Iowan Old Style", "Palatino Linotype", Palatino, Georgia, serif;
   --background: light-dark(#fbf9f4, #171614);
+  --selected: light-dark(#e6efe7, #22302b);
   --covered: light-dark(#3f7266, #7fb5a7);
   --waiting: light-dark(#ecd3a2, #6b5630);
 }
 
 .short-form { max-width: 30rem }
-td .badge { margin-inline: 0 }
+td .badge, td button.icon { margin-inline: 0 }
+.stats { margin-block: 0 1.25rem }
+.flow > :not(header) + .stats { margin-top: 1.5rem }
+.card p { margin: 0 }
+.alert, .reminder { max-width: none }
 
-/* A form, and beside it what the form adds to. */
-.with-form { display: grid; gap: 2.5rem; grid-template-columns: minmax(0, 1fr); align-items: start }
-@media (min-width: 60rem) { .with-form { grid-template-columns: 23rem minmax(0, 1fr) } }
+/* A card, with a list beside it if there's room. */
+.with-aside { display: grid; gap: 2.5rem; grid-template-columns: minmax(0, 1fr); align-items: start }
+@media (min-width: 60rem) { .with-aside { grid-template-columns: 23rem minmax(0, 1fr) } }
 
 .tight { --gap: 0.5rem }
 

@@ -20,7 +20,7 @@ test "an entry that's set aside doesn't count until its stylist corrects it" wit
     expect figures(office) == ["70", "2"]
     expect rows_of(office, "Entries") == [
       "ann | Mar 1, 2027 | Long breaks | 30 | Set aside",
-      "ann | Mar 1, 2027 | Long breaks Set aside | 50 | Count again",
+      "ann | Mar 1, 2027 | Long breaks Not counted | 50 | Count again",
       "bo | Mar 1, 2027 | Long breaks | 40 | Set aside",
     ]
 

@@ -55,7 +55,7 @@ test "each giver sees their own gifts, but a stylist doesn't see the totals" wit
     give(owner, 900)
 
     tab = sam.open_tab("/my-gifts")
-    expect figures(tab) == ["$50.00", "66 minutes"]
+    expect tab.texts(css(".large-figure, .card strong")) == ["$50.00", "66 minutes"]
     expect rows_of(tab, "My gifts") == ["Mar 1, 2027 | $40.00", "Mar 1, 2027 | $10.00"]
     expect rows_of(ann.open_tab("/my-gifts"), "My gifts") == ["Mar 1, 2027 | $7.00"]
     expect ann.send(Server.supporters.monthly_totals()) fails e and e.kind is :forbidden

@@ -2,6 +2,6 @@
 li { display: grid; gap: 0.4rem; margin: 0 }
 
 progress { appearance: none; width: 100%; height: 0.8rem; border: 0; border-radius: 1rem; overflow: hidden; background: var(--waiting) }
-progress::-webkit-progress-bar { background: var(--waiting) }
-progress::-webkit-progress-value { border-radius: 0; background: var(--covered) }
+progress::-webkit-progress-bar { height: 100%; background: var(--waiting) }
+progress::-webkit-progress-value { height: 100%; border-radius: 0; background: var(--covered) }
 progress::-moz-progress-bar { border-radius: 0; background: var(--covered) }

@@ -17,7 +17,7 @@ pub view Coverage(lines: [PayLine]) {
             "{tally.paid.with_commas()} of {minutes(tally.owed)} at {dollars(line.rate)}"
           </small>
           if tally.carried > 0 {
-            <small class="end warning">"{tally.carried.with_commas()} carried forward"</small>
+            <small class="end">"{tally.carried.with_commas()} carried forward"</small>
           }
         </div>
       </li>

@@ -26,7 +26,7 @@ view LogScreen() at "/my-minutes" in Shell {
     title="My minutes"
     detail="Take the time that each child needs. Only you and the owner see this."
   />
-  <div class="with-form">
+  <div class="with-aside">
     <NewEntryForm today={@me.today}/>
     <div class="stack">
       if @last_total > 0 {

@@ -1,9 +1,10 @@
 // A person's own gifts.
 import locale
 import extra/data_table { column }
+import ../../share/money { Money, Rate }
 import ../../src/supporters
+import ./clocks { Clocks }
 import ./layout { Heading, Shell }
-import ./parts { Stat }
 import ./words { dollars, minutes }
 
 view MyGiftsScreen() at "/my-gifts" in Shell {
@@ -19,21 +20,30 @@ view MyGiftsScreen() at "/my-gifts" in Shell {
       "To give, speak to the salon's owner. Once they've recorded your gift, it will be listed here."
     </p>
   } else {
-    <dl class="stats">
-      <Stat label="You've given" figure={dollars(@total)} note="Thank you."/>
-      if @giving.rate is some(rate) {
-        <Stat
-          label="That's enough for"
-          figure={minutes(@total.units / rate.units)}
-          note="at today's rate of {dollars(rate)} a minute"
-        />
-      }
-    </dl>
-    <data_table.Table table={@table} label="My gifts">
-      view cell(gift, field) {
-        if field == "day" { {locale.date(gift.day)} } else { {dollars(gift.amount)} }
-      }
-    </data_table.Table>
-    if @giving.gifts.size > 10 { <data_table.Footer table={@table}/> }
+    <div class="with-aside">
+      <Thanks total={@total} rate={@giving.rate}/>
+      <div class="stack">
+        <data_table.Table table={@table} label="My gifts">
+          view cell(gift, field) {
+            if field == "day" { "{locale.date(gift.day)}" } else { "{dollars(gift.amount)}" }
+          }
+        </data_table.Table>
+        if @giving.gifts.size > 10 { <data_table.Footer table={@table}/> }
+      </div>
+    </div>
   }
+}
+
+view Thanks(total: Money, rate: Rate?) {
+  <div class="card stack">
+    <h2>"Thank you for giving"</h2>
+    <p class="large-figure">{dollars(total)}</p>
+    if rate is some(price) {
+      bought = total.units / price.units
+      per_clock = clocks.minutes_per_clock(bought)
+      <p>"At today's rate, that's enough for " <strong>{minutes(bought)}</strong> "."</p>
+      <Clocks minutes={bought} per_clock={per_clock}/>
+      <small class="muted">{clocks.legend(per_clock)}</small>
+    }
+  </div>
 }

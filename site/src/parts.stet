@@ -29,5 +29,5 @@ pub view DialogButtons(accept: Str, on.cancel) {
 
 pub view ReasonFor(entry: Entry) {
   {entry.details.reason.label}
-  if entry.is_set_aside { " " <span class="badge warning">"Set aside"</span> }
+  if entry.is_set_aside { " " <span class="badge warning">"Not counted"</span> }
 }

@@ -31,7 +31,7 @@ view PayScreen() at "/my-pay" in Shell {
 }
 
 view PayslipCard(slip: Payslip) {
-  <article class="card payslip">
+  <div class="card payslip">
     <div class="stack tight">
       <h2>"{month_and_year(slip.month)} payout"</h2>
       <p class="large-figure">{dollars(slip.tally.amount)}</p>
@@ -42,5 +42,5 @@ view PayslipCard(slip: Payslip) {
       }
     </div>
     <Coverage lines={slip.lines}/>
-  </article>
+  </div>
 }

@@ -83,7 +83,7 @@ view SetAsideButton(entry: Entry, stylist: Str) {
   live verb = if entry.is_set_aside { "Count again" } else { "Set aside" }
 
   <button
-    class="ghost small"
+    class="small"
     aria-label="{@verb}: {stylist}'s {words.minutes(entry.details.minutes)}"
     on.click={await Server.review.set_aside(@decision.seen, not entry.is_set_aside)}
   >

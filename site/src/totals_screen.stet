@@ -50,9 +50,7 @@ view ClockChart(months: [MonthTotals]) {
   <div class="card stack">
     <div class="row">
       <h2>"Minutes covered"</h2>
-      <small class="end muted">
-        "Each clock is {(@per_clock / 60).with_noun("hour", "hours")}."
-      </small>
+      <small class="end muted">{clocks.legend(@per_clock)}</small>
     </div>
     for totals in months key totals.month {
       <div class="clock-row">
