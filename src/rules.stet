@@ -62,6 +62,12 @@ pub State is saved_state.Stored {
 
     adds_up = payouts.all_changes(before.payouts, (month, _, _) => minutes_add_up(after, month))
     tx.guard_rule("no minute is lost or paid twice", adds_up)
+
+    is_fair = payouts.all_changes(
+      before.payouts,
+      (month, _, _) => is_shared_out(after, month, before.balance),
+    )
+    tx.guard_rule("the oldest minutes are paid first, and a short month is scaled equally", is_fair)
   }
 
   // A release also tests these on the rows that it starts with.
@@ -126,6 +132,12 @@ fn minutes_add_up(db: State, month: YearMonth) -> Bool {
   }
 
   missing.all((_, minutes) => minutes == 0)
+}
+
+// Whether this payout's shares are those from `share_out`, which are proved to be fair.
+fn is_shared_out(db: State, month: YearMonth, fund: Money) -> Bool {
+  saved = db.shares.all().under(month).values().filter_map(stored => some(copy try inside(stored)))
+  saved == sharing.share_out(fund, saved.map(share => share.due))
 }
 
 // A proof can't follow a total through a function that might panic, so these two give 0 where they

@@ -146,9 +146,10 @@ test "no minute is lost or paid twice" {
   expect broken_by("owner", db => put_payout(edit db, 3, [(2, 10, 10), (3, 20, 0)])) == rule
 }
 
-test "a payout can't exceed the fund" {
-  expect broken_by("owner", db => put_payout(edit db, 3, [(2, 6, 6), (3, 20, 11)]))
-    == "the fund is never below zero"
+test "a payout can't skip older minutes, hold money back or exceed the fund" {
+  (february, march) = each((0, 16), (6, 9), (6, 11))
+  expect broken_by("owner", db => put_payout(edit db, 3, [(2, 6, february), (3, 20, march)]))
+    == "the oldest minutes are paid first, and a short month is scaled equally"
 }
 
 test "only the owner hands over pay" {
