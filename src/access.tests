@@ -2,9 +2,12 @@ import server/access_test { Customer }
 import server/scenarios { anonymous }
 import server/two_worlds
 import ./account { joined, signed_in }
+import ./entries
 import ./main { play }
+import ./payouts { february_is_ready, paying }
 import ./people { invited }
-import ./salon { give, log_minutes }
+import ./salon { day, gift_of, give, log_minutes, open_fund, stylist }
+import ./gifts
 
 // This finds each export by itself, and fails if a user can see or change what's another's, or use
 // what's only for the owner.
@@ -17,8 +20,8 @@ test "each route keeps users apart" with scenarios {
   ])
 }
 
-// The test above lets a `:shared` route send anything. This one plays a scene twice, changing only
-// a secret, and fails if any route then sends an outsider something different.
+// The test above lets a `:shared` route send anything. These play a scene twice, changing only
+// a secret, and fail if any route then sends an outsider something different.
 test "only the owner can tell what a member's email address is" with scenarios {
   set_time_limit(5m)
   two_worlds.run(play, worlds => {
@@ -32,6 +35,50 @@ test "only the owner can tell what a member's email address is" with scenarios {
   })
 }
 
+test "only a stylist and the owner can tell that an entry was logged" with scenarios {
+  set_time_limit(5m)
+  two_worlds.run(play, worlds => {
+    (_, ann, bo, sam) = (open_fund(1), stylist("ann"), stylist("bo"), joined("sam"))
+    _ = worlds.secretly(
+      owner: ann,
+      outsiders: [copy bo, sam, anonymous()],
+      () => ann.post_call(Server.entries.log(entries.Details { day: day(2, 20), minutes: 35 })),
+    )
+    log_minutes(bo, 10)
+  })
+}
+
+test "a payout doesn't reveal whose minutes it paid, or their days or reasons" with scenarios {
+  set_time_limit(5m)
+  two_worlds.run(play, worlds => {
+    ((owner, ann), bo, cy) = (february_is_ready(), stylist("bo"), stylist("cy"))
+    haircut = entries.Details { day: day(2, 9), minutes: 40, reason: :second_try }
+    _ = worlds.secretly_either(
+      owner: bo,
+      outsiders: [ann, joined("sam"), anonymous()],
+      () => bo.post_call(Server.entries.log(haircut)),
+      () => {
+        log_minutes(cy, 25, day(2, 26))
+        cy.post_call(Server.entries.log(entries.Details { ..haircut, minutes: 15 }))
+      },
+    )
+    owner.send(paying(owner))
+  })
+}
+
+test "only its giver and the owner can tell that a gift was made before payday" with scenarios {
+  set_time_limit(5m)
+  two_worlds.run(play, worlds => {
+    (owner, (sam, sam_id), (tia, tia_id)) = (open_fund(1), invited("sam"), invited("tia"))
+    _ = worlds.secretly(
+      owner: sam,
+      outsiders: [tia, stylist("ann"), anonymous()],
+      () => owner.post_call(Server.gifts.record(gift_of(80, sam_id))),
+    )
+    give(owner, 5, tia_id)
+  })
+}
+
 // This lists what a supporter may use, so that a route that's added later is refused too.
 const not_for_supporters = """
   /_calls/* except /_calls/account/* /_calls/reset/* /_calls/live /_calls/session /_calls/sign_out
@@ -40,14 +87,14 @@ const not_for_supporters = """
 
 // This is called for each of two stylists, on one server.
 fn set_up_users(name: Str) -> Customer {
-  ((stylist, stylist_id), owner) = (invited(name, :stylist), signed_in("owner"))
+  ((user, stylist_id), owner) = (invited(name, :stylist), signed_in("owner"))
   (supporter, signed_out) = (joined("friend-{name}"), joined("old-{name}"))
   expect signed_out.post("/_calls/sign_out", "").status() == 204
   (leaver, leaver_id) = invited("left-{name}", :owner)
   give(owner, 10, stylist_id)
-  log_minutes(stylist, 20)
+  log_minutes(user, 20)
   Customer {
-    people: [stylist, copy supporter],
+    people: [user, copy supporter],
     staff: [copy owner],
     staff_only: [
       "/_calls/gifts/*", "/_calls/history/*", "/_calls/payouts/*", "/_calls/people/*",
