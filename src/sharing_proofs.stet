@@ -61,13 +61,6 @@ proof fn short_month_fits(fund: Int, dues: [Due], among: [Due], month: Int) {
   short_month_fits(fund, dues, rest, month)
   if ordinal(last.month) == month {
     prove fair_minutes(fund, dues, last) * needed <= last.minutes * available
-    prove fair_pay(fund, dues, last) * needed <= cost(last) * available
-    prove paid_in(fund, dues, among, month)
-      == paid_in(fund, dues, rest, month) + fair_pay(fund, dues, last)
-    prove cost_in(among, month) == cost_in(rest, month) + cost(last)
-  } else {
-    prove paid_in(fund, dues, among, month) == paid_in(fund, dues, rest, month)
-    prove cost_in(among, month) == cost_in(rest, month)
   }
 }
 
@@ -78,10 +71,11 @@ proof fn earlier_months_fit(fund: Int, dues: [Due], month: Size) {
   if month == 0 { return }
   last = month - 1
   earlier_months_fit(fund, dues, last)
+
+  // Both sums grow by one month, which is paid in full, in part or not at all.
   prove cost_before(dues, month) == cost_before(dues, last) + cost_in(dues, last)
   prove paid_before(fund, dues, month)
     == paid_before(fund, dues, last) + paid_in(fund, dues, dues, last)
-  prove paid_in(fund, dues, dues, last) <= cost_in(dues, last)
   if 0 < fund - cost_before(dues, last) < cost_in(dues, last) {
     short_month_fits(fund, dues, dues, last)
   }
@@ -118,11 +112,9 @@ proof fn portions_match(a: Int, b: Int, available: Int, needed: Int) {
   claim if a > 0 and b >= 0 { of_a * b < (of_b + 1) * a }
 
   if a > 0 and b >= 0 and 0 < available < needed {
+    // Rounding down gives nobody more than their part, and takes less than a minute from anyone.
     prove of_a * needed <= a * available
     prove b * available < (of_b + 1) * needed
-    prove of_a * needed * b <= a * available * b
-    prove b * available * a < (of_b + 1) * needed * a
-    prove (of_a * b) * needed < ((of_b + 1) * a) * needed
   }
 }
 

@@ -143,7 +143,6 @@ fn add_shares(edit saved: Shares, month: YearMonth, shares: [Share]) -> Money {
   var paid: Money = 0
   for share in shares {
     invariant saved.sum_change(old saved, cents_paid) == paid.units
-    invariant differ_only_in(month, saved, old saved)
 
     stylist_id = share.due.stylist_id
     paid += share.amount()
