@@ -8,6 +8,7 @@ import ./people { invited }
 import ./salon {
   day, gift_of, give, log_minutes, open_fund, set_rate, short_march, skip_to, stylist,
 }
+import ./terms
 
 with scenarios
 
@@ -102,5 +103,21 @@ test "a gift can't be taken back once it has been paid out" {
       and e.message == refusal
     _ = owner.send(Server.gifts.correct(gift.id, Edit.of(gift.details, gift_of(45))))
     expect balance() == "0.00"
+  })
+}
+
+test "payday begins by the salon's clock" {
+  play(() => {
+    owner = signed_in("owner")
+    owner.send(Server.terms.set_up(terms.Terms { rate: 1, time_zone: "Pacific/Auckland" }))
+    log_minutes(stylist("ann"), 10, day(2, 20))
+    give(owner, 50)
+
+    // Auckland is 13 hours ahead, so its March 5 begins at 11:00 UTC on the 4th.
+    skip_to(day(3, 3))
+    wait(22h + 30m)
+    expect last_pay("ann").is_empty()
+    wait(1h)
+    expect last_pay("ann") == ["2027-02: 10 of 10 for 10.00"]
   })
 }
