@@ -34,6 +34,29 @@ test "the overview forecasts the payout, and follows a new gift" with test_tabs 
   })
 }
 
+test "the forecast lists the oldest month first, and prices each at its own rate" with test_tabs {
+  play(() => {
+    short_march()
+    skip_to(day(4, 6))
+    salon.set_rate(2)
+    log_minutes(signed_in("bo"), 50, day(4, 6))
+    give(signed_in("owner"), 40)
+    tab = signed_in("owner").open_tab("/")
+    expect figures(tab) == ["$40.20", "$115.00", "$39.00", "$1.20"]
+    expect rows_of(tab, "Pay by stylist")
+      == ["ann | 20 | 20 | 0 | $10.00", "bo | 60 | 22 | 38 | $29.00"]
+    expect coverage(tab) == [
+      "March 2027",
+      "$15.00",
+      "30 of 30 minutes at $0.50",
+      "April 2027",
+      "$24.00",
+      "12 of 50 minutes at $2.00",
+      "38 carried forward",
+    ]
+  })
+}
+
 test "a new owner is asked for a rate, and then sees an empty fund" with test_tabs {
   play(() => {
     tab = signed_in("owner").open_tab("/")

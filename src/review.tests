@@ -6,6 +6,7 @@ import ./entries { Details, newest_entry }
 import ./main { play }
 import ./payouts { february_is_ready, paying }
 import ./salon { figures, rows_of, short_march }
+import ./payslips
 
 with scenarios
 
@@ -55,5 +56,16 @@ test "an entry can't be set aside by a stylist, unseen, or once it has been paid
     owner.send(paying(owner))
     expect owner.send(Server.review.set_aside(Seen.of(newest_entry(ann)), true)) fails e
       and e.message.contains("has been paid out")
+  })
+}
+
+test "an entry that's set aside isn't paid, even if its stylist saves it as it was" {
+  play(() => {
+    (owner, ann) = february_is_ready()
+    entry = newest_entry(ann)
+    owner.send(Server.review.set_aside(Seen.of(entry), true))
+    _ = ann.send(Server.entries.correct(entry.id, Edit.of(entry.details, entry.details)))
+    owner.send(paying(owner))
+    expect ann.send(Server.payslips.mine()).is_empty()
   })
 }
