@@ -29,7 +29,7 @@ Start reading at src/sharing.stet, which divides the money. src/state.stet has t
 
 **Checked by the compiler:** an entry has no field for text. Only the five functions listed in src/main.stet can open a saved entry, gift or share, and the one that serves stylists and supporters is proved to open only their own.
 
-**Only tested:** that payday comes by itself, that the totals and everything else on the screens are right, and that no reply tells someone about another's entries, pay or gifts. The totals themselves can give something away in a very small salon, as NOTES.md says.
+**Only tested:** that pay is the covered minutes times the rate, that payday comes by itself, that the totals and everything else on the screens are right, and that no reply tells someone about another's entries, pay or gifts. The totals themselves can give something away in a very small salon, as NOTES.md says.
 
 ## The page's parts
 It uses Stet's look, data tables, dialogs, menus, toasts, tooltips, comboboxes and icons. It leaves out the tabs widget, since each screen has its own address. The clock faces and the bars are its own, since there's no part for charts.
