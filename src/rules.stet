@@ -80,6 +80,12 @@ pub State is saved_state.Stored {
     kept_books =
       checks.keeps_rule("the fund is every gift less every payout", growth == given - paid)
     proved require kept_books
+
+    are_filed_right = after.shares.all_changes(before.shares, (key, _, new_share) => {
+      if new_share is some(stored) { is_filed_under(key, stored) } else { true }
+    })
+
+    checks.guard_rule("a share is filed under its stylist and month", are_filed_right)
   }
 }
 
@@ -107,6 +113,16 @@ fn may_pay(db: State, tx: Tx, month: YearMonth) -> Bool {
 
 fn is_paid_out(db: State, row: Private<Entry>?) -> Bool {
   row is some(stored) and inside(stored) is some(entry) and db.payouts.has(entry.day.year_month())
+}
+
+// Minutes are counted by a share's key, they're paid by its `due`, and its owner gets to see it.
+fn is_filed_under(key: ShareKey, stored: Private<Share>) -> Bool {
+  (paid_with, stylist_id, worked) = key
+  inside(stored) is some(share)
+    and stored.owner == stylist_id
+    and share.due.stylist_id == stylist_id
+    and share.due.month == worked
+    and worked <= paid_with
 }
 
 // Whether this payout dealt with exactly the month's entries and what the last one left unpaid. It

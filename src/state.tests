@@ -152,6 +152,27 @@ test "a payout can't skip older minutes, hold money back or exceed the fund" {
     == "the oldest minutes are paid first, and a short month is scaled equally"
 }
 
+// Pays March, and then rewrites its share for February's minutes, which stays under Ann's key.
+fn misfile(edit db: State, owner: Str, stylist_id: Str, worked: Int) {
+  pay_march(edit db)
+  due = sharing.Due { stylist_id, month: month(worked), rate: 1, minutes: 6 }
+  db.shares.put((month(3), "ann", month(2)), Private(owner, Share { due, paid: 6 }))
+}
+
+test "a share's key, owner and due name the same stylist and the same month" {
+  expect broken_by("owner", db => misfile(edit db, "ann", "ann", 2)) is none
+
+  (owner, stylist_id, worked) =
+    each(("bo", "ann", 2), ("ann", "bo", 2), ("bo", "bo", 2), ("ann", "ann", 1))
+  expect broken_by("owner", db => misfile(edit db, owner, stylist_id, worked))
+    == "a share is filed under its stylist and month"
+}
+
+test "a payout has no share for a later month" {
+  expect broken_by("owner", db => put_payout(edit db, 3, [(2, 6, 6), (3, 20, 10), (4, 0, 0)]))
+    == "a share is filed under its stylist and month"
+}
+
 test "only the owner hands over pay" {
   key = (month(2), "ann")
   expect broken_by("owner", db => db.handovers.put(key, day(4, 2))) is none
