@@ -68,6 +68,11 @@ pub State is saved_state.Stored {
       (month, _, _) => is_shared_out(after, month, before.balance),
     )
     tx.guard_rule("the oldest minutes are paid first, and a short month is scaled equally", is_fair)
+
+    true_fund =
+      payouts.all_new_values(before.payouts, payout => payout.fund, fund => fund == before.balance)
+    kept_fund = tx.keeps_rule("a payout records the fund that it was paid from", true_fund)
+    proved require kept_fund
   }
 
   // A release also tests these on the rows that it starts with.
@@ -86,6 +91,11 @@ pub State is saved_state.Stored {
     })
 
     checks.guard_rule("a share is filed under its stylist and month", are_filed_right)
+
+    // A payout's shares only change along with it, so there's no need to start from those too.
+    totals_agree =
+      after.payouts.all_changes(before.payouts, (month, _, _) => has_true_totals(after, month))
+    checks.guard_rule("a payout's totals are those of its shares", totals_agree)
   }
 }
 
@@ -152,8 +162,23 @@ fn minutes_add_up(db: State, month: YearMonth) -> Bool {
 
 // Whether this payout's shares are those from `share_out`, which are proved to be fair.
 fn is_shared_out(db: State, month: YearMonth, fund: Money) -> Bool {
-  saved = db.shares.all().under(month).values().filter_map(stored => some(copy try inside(stored)))
+  saved = shares_of(db.shares, month)
   saved == sharing.share_out(fund, saved.map(share => share.due))
+}
+
+// Whether the figures that supporters see are those of the shares that were paid.
+fn has_true_totals(db: State, month: YearMonth) -> Bool {
+  payout = db.payouts.get(month) else return false
+  saved = shares_of(db.shares, month)
+  payout.amount.units == saved.sum(it => it.due.rate.units * it.paid)
+    and payout.minutes_logged
+      == saved.sum(it => if it.due.month == month { it.due.minutes } else { 0 })
+    and payout.minutes_covered == saved.sum(it => it.paid)
+    and payout.minutes_carried == saved.sum(it => it.due.minutes - it.paid)
+}
+
+fn shares_of(shares: Shares, month: YearMonth) -> List<Share> {
+  shares.all().under(month).values().filter_map(stored => some(copy try inside(stored)))
 }
 
 // A proof can't follow a total through a function that might panic, so these two give 0 where they

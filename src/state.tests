@@ -38,16 +38,21 @@ fn month(number: Int) -> YearMonth { day(number, 1).year_month() }
 
 // Pays Ann a dollar a minute. Each line is the month worked, the minutes owed and the minutes paid.
 fn put_payout(edit db: State, number: Int, lines: [(Int, Int, Int)]) {
+  amount = Money.units(lines.sum(((_, _, paid)) => paid * 100))
   totals = Payout {
     paid_on: day(4, 2),
-    fund: 0,
-    amount: 0,
-    minutes_logged: 0,
-    minutes_covered: 0,
-    minutes_carried: 0,
+    fund: max(db.balance, amount),  // A Payout can't say that it overspent.
+    amount,
+    minutes_logged: lines.sum(((worked, owed, _)) => if worked == number { owed } else { 0 }),
+    minutes_covered: lines.sum(((_, _, paid)) => paid),
+    minutes_carried: lines.sum(((_, owed, paid)) => owed - paid),
   }
 
   db.payouts.put(month(number), totals)
+  put_shares(edit db, number, lines)
+}
+
+fn put_shares(edit db: State, number: Int, lines: [(Int, Int, Int)]) {
   for (worked, minutes, paid) in lines {
     due = sharing.Due { stylist_id: "ann", month: month(worked), rate: 1, minutes }
     db.shares.put((month(number), "ann", month(worked)), Private("ann", Share { due, paid }))
@@ -130,7 +135,7 @@ test "months are paid out in order, once they've ended" {
 }
 
 test "a payout never changes, and nor do its entries" {
-  expect broken_by("owner", db => put_payout(edit db, 2, [each((2, 10, 0), (1, 5, 0))]))
+  expect broken_by("owner", db => put_shares(edit db, 2, [each((2, 10, 0), (1, 5, 0))]))
     == "a payout never changes"
   expect broken_by("owner", db => db.payouts.remove(month(2))) is not none
 
@@ -150,6 +155,22 @@ test "a payout can't skip older minutes, hold money back or exceed the fund" {
   (february, march) = each((0, 16), (6, 9), (6, 11))
   expect broken_by("owner", db => put_payout(edit db, 3, [(2, 6, february), (3, 20, march)]))
     == "the oldest minutes are paid first, and a short month is scaled equally"
+}
+
+fn misreport(edit db: State, slip: fn(edit Payout)) {
+  pay_march(edit db)
+  _ = db.payouts.update(month(3), slip)
+}
+
+test "a payout's totals are those of its shares and its fund" {
+  rule = "a payout's totals are those of its shares"
+  error = each(-1, 1)
+  expect broken_by("owner", db => misreport(edit db, it => it.amount -= 0.01)) == rule
+  expect broken_by("owner", db => misreport(edit db, it => it.minutes_logged += error)) == rule
+  expect broken_by("owner", db => misreport(edit db, it => it.minutes_covered += error)) == rule
+  expect broken_by("owner", db => misreport(edit db, it => it.minutes_carried += error)) == rule
+  expect broken_by("owner", db => misreport(edit db, it => it.fund += 0.01))
+    == "a payout records the fund that it was paid from"
 }
 
 // Pays March, and then rewrites its share for February's minutes, which stays under Ann's key.
