@@ -63,6 +63,12 @@ pub State is saved_state.Stored {
     adds_up = payouts.all_changes(before.payouts, (month, _, _) => minutes_add_up(after, month))
     tx.guard_rule("no minute is lost or paid twice", adds_up)
 
+    right_rates = shares.all_changes(before.shares, (key, _, new_share) => {
+      new_share is some(stored) and inside(stored)?.due.rate == rate_for(before, key)
+    })
+
+    tx.guard_rule("new minutes get the owner's rate, and carried ones keep theirs", right_rates)
+
     is_fair = payouts.all_changes(
       before.payouts,
       (month, _, _) => is_shared_out(after, month, before.balance),
@@ -158,6 +164,14 @@ fn minutes_add_up(db: State, month: YearMonth) -> Bool {
   }
 
   missing.all((_, minutes) => minutes == 0)
+}
+
+// This is none if no rate has been set, or if there's no share for the minutes to be carried from.
+fn rate_for(db: State, key: ShareKey) -> Rate? {
+  (paid_with, stylist_id, worked) = key
+  if worked >= paid_with { return db.terms?.rate }
+  earlier = try db.shares.get((calendar.previous(paid_with), stylist_id, worked))
+  inside(earlier)?.due.rate
 }
 
 // Whether this payout's shares are those from `share_out`, which are proved to be fair.

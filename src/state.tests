@@ -38,31 +38,43 @@ fn month(number: Int) -> YearMonth { day(number, 1).year_month() }
 
 // Pays Ann a dollar a minute. Each line is the month worked, the minutes owed and the minutes paid.
 fn put_payout(edit db: State, number: Int, lines: [(Int, Int, Int)]) {
-  amount = Money.units(lines.sum(((_, _, paid)) => paid * 100))
-  totals = Payout {
+  shares = lines.map(((worked, minutes, paid)) => anns_share(worked, minutes, paid))
+  put_totals(edit db, number, shares)
+  put_shares(edit db, number, shares)
+}
+
+fn anns_share(worked: Int, minutes: Int, paid: Int) -> Share {
+  Share { due: sharing.Due { stylist_id: "ann", month: month(worked), rate: 1, minutes }, paid }
+}
+
+fn put_totals(edit db: State, number: Int, shares: [Share]) {
+  amount = shares.sum(it => it.amount())
+  db.payouts.put(month(number), Payout {
     paid_on: day(4, 2),
     fund: max(db.balance, amount),  // A Payout can't say that it overspent.
     amount,
-    minutes_logged: lines.sum(((worked, owed, _)) => if worked == number { owed } else { 0 }),
-    minutes_covered: lines.sum(((_, _, paid)) => paid),
-    minutes_carried: lines.sum(((_, owed, paid)) => owed - paid),
-  }
-
-  db.payouts.put(month(number), totals)
-  put_shares(edit db, number, lines)
+    minutes_logged: shares.filter(it => it.due.month == month(number)).sum(it => it.due.minutes),
+    minutes_covered: shares.sum(it => it.paid),
+    minutes_carried: shares.sum(it => it.carried()),
+  })
 }
 
-fn put_shares(edit db: State, number: Int, lines: [(Int, Int, Int)]) {
-  for (worked, minutes, paid) in lines {
-    due = sharing.Due { stylist_id: "ann", month: month(worked), rate: 1, minutes }
-    db.shares.put((month(number), "ann", month(worked)), Private("ann", Share { due, paid }))
-    db.balance -= Money.units(paid * 100)
+fn put_shares(edit db: State, number: Int, shares: [Share]) {
+  for share in shares {
+    db.shares.put((month(number), "ann", share.due.month), Private("ann", share))
+    db.balance -= share.amount()
   }
 }
 
 // Returns the name of the rule that stops this user's edit, or none if it's allowed.
-fn broken_by(user_id: Str, today: Date = day(4, 2), make_edit: fn(edit State)) -> Text? {
-  before = sample()
+fn broken_by(
+  user_id: Str,
+  today: Date = day(4, 2),
+  rate: Rate? = 1,
+  make_edit: fn(edit State),
+) -> Text? {
+  var before = sample()
+  before.terms = rate.map(it => Terms { rate: it, time_zone: "UTC" })
   var after = copy before
   var tx = saved_state.fake_tx(user_id, today.start_of_day(), role_of(user_id).rank())
   make_edit(edit after)
@@ -135,8 +147,9 @@ test "months are paid out in order, once they've ended" {
 }
 
 test "a payout never changes, and nor do its entries" {
-  expect broken_by("owner", db => put_shares(edit db, 2, [each((2, 10, 0), (1, 5, 0))]))
-    == "a payout never changes"
+  expect broken_by("owner", db => put_shares(edit db, 2, [
+    each(anns_share(2, 10, 0), anns_share(1, 5, 0)),
+  ])) == "a payout never changes"
   expect broken_by("owner", db => db.payouts.remove(month(2))) is not none
 
   rule = "a month's entries never change once it's paid out"
@@ -155,6 +168,25 @@ test "a payout can't skip older minutes, hold money back or exceed the fund" {
   (february, march) = each((0, 16), (6, 9), (6, 11))
   expect broken_by("owner", db => put_payout(edit db, 3, [(2, 6, february), (3, 20, march)]))
     == "the oldest minutes are paid first, and a short month is scaled equally"
+}
+
+// Pays March fairly, given these rates for February's carried minutes and for March's own.
+fn pay_march_at(edit db: State, carried_rate: Rate, new_rate: Rate) {
+  shares = sharing.share_out(db.balance, [
+    sharing.Due { stylist_id: "ann", month: month(2), rate: carried_rate, minutes: 6 },
+    sharing.Due { stylist_id: "ann", month: month(3), rate: new_rate, minutes: 20 },
+  ])
+
+  put_totals(edit db, 3, shares)
+  put_shares(edit db, 3, shares)
+}
+
+test "new minutes get the owner's rate, and carried ones keep theirs" {
+  rule = "new minutes get the owner's rate, and carried ones keep theirs"
+  expect broken_by("owner", rate: 2, db => pay_march_at(edit db, 1, 2)) is none
+  expect broken_by("owner", rate: 2, db => pay_march_at(edit db, 1, each(1, 2.01))) == rule
+  expect broken_by("owner", rate: 2, db => pay_march_at(edit db, each(0.99, 2), 2)) == rule
+  expect broken_by("owner", rate: none, pay_march) == rule
 }
 
 fn misreport(edit db: State, slip: fn(edit Payout)) {
