@@ -2,14 +2,22 @@
 import time { Date, YearMonth }
 
 pub fn next(month: YearMonth) -> YearMonth {
+  claim month.months_until(result) == 1
+
   month.plus_months(1) else panic("the calendar ends with the year 9999")
 }
 
 pub fn previous(month: YearMonth) -> YearMonth {
+  claim result.months_until(month) == 1
+
   month.plus_months(-1) else panic("the calendar begins with the year 0")
 }
 
 // Stylists have until this day to catch up on the month's entries.
-pub fn payday(month: YearMonth) -> Date { next(month).first_day().with_day(5) }
+pub fn payday(month: YearMonth) -> Date {
+  claim month.months_until(result.year_month()) == 1 and result.day == 5
+
+  next(month).first_day().with_day(5)
+}
 
 expect payday(YearMonth { year: 2027, month: 12 }) == Date { year: 2028, month: 1, day: 5 }

@@ -89,6 +89,8 @@ export mutation delete(user: User, edit db: State, now: Now, seen: Seen<Entry>) 
 }
 
 fn check_open(db: State, now: Moment, day: Date) {
+  claim succeeds == (state.is_in_time(day, db.today(now)) and not db.is_paid(day.year_month()))
+
   if why_closed(db, db.today(now), day) is some(reason) { fail calls.invalid(reason, field: "day") }
 }
 

@@ -122,10 +122,26 @@ fn is_same_work(old_entry: Private<Entry>?, new_entry: Private<Entry>?) -> Bool 
 // Only the owner can pay before payday.
 fn may_pay(db: State, tx: Tx, month: YearMonth) -> Bool {
   today = db.today(tx.now)
-  month == db.next_to_pay(today)
+  db.is_next(month)
     and month < today.year_month()
     and (tx.role >= Role.owner.rank() or calendar.payday(month) <= today)
 }
+
+// This audits `next_to_pay`, so it uses neither that, nor calendar.stet, nor the entries' index.
+fn State.is_next(self, month: YearMonth) -> Bool {
+  claim result == @comes_next(month)
+
+  paid = @payouts.all().keys()
+  if not paid.is_empty() {
+    return paid.all(it => it < month) and paid.any(it => it.months_until(month) == 1)
+  }
+
+  logged = @entries.all().values()
+  logged.all(it => month_of(it) is some(worked) and worked >= month)
+    and logged.any(it => month_of(it) == month)
+}
+
+fn month_of(entry: Private<Entry>) -> YearMonth? { inside(entry)?.day.year_month() }
 
 fn is_paid_out(db: State, row: Private<Entry>?) -> Bool {
   row is some(stored) and inside(stored) is some(entry) and db.payouts.has(entry.day.year_month())

@@ -1,6 +1,7 @@
 // What the server saves. Rows are held in memory, and each change is synced to a log on disk before
 // the reply is sent. rules.stet has the rules that every change has to follow.
 part rules
+part rules_proofs
 
 import time { Date, YearMonth }
 import tzdata
@@ -119,14 +120,48 @@ pub fn is_in_time(day: Date, today: Date) -> Bool {
 
 // Payouts begin with the month of the earliest entry, and then skip none.
 pub fn State.next_to_pay(self, today: Date) -> YearMonth {
+  claim every month: YearMonth {
+    if month < today.year_month() { (result == month) == @comes_next(month) }
+  }
+
   if @payouts.all().reversed().limit(1).keys() is [latest] { return calendar.next(latest) }
 
-  var month = today.year_month()
-  while @entries.all_by(it => it.month).before(month).count() > 0 {
-    month = calendar.previous(month)
+  this_month = today.year_month()
+  earliest = @earliest_entry() else return this_month
+
+  // Entries are private, so this asks the index which month has that one. It finds none if a change
+  // of time zone has left every entry in next month.
+  var month = this_month
+  while not @is_logged_in(month, earliest) {
+    invariant month <= this_month
+    invariant @entries.row(earliest) is some(entry)
+      and month_of(entry) is some(worked)
+      and (worked <= month or worked > this_month)
+
+    month = month.plus_months(-1) else return this_month
   }
 
   month
+}
+
+// Returns the id of an entry from the earliest month that has any.
+fn State.earliest_entry(self) -> Text? {
+  claim if result is some(id) {
+    @entries.row(id) is some(entry)
+      and month_of(entry) is some(month)
+      and @has_no_entry_before(month)
+  } else {
+    every id: Text { @entries.row(id) is none }
+  }
+
+  [id] = @entries.all_by(it => it.month).limit(1).keys() else return none
+  id
+}
+
+fn State.is_logged_in(self, month: YearMonth, id: Text) -> Bool {
+  claim result == (@entries.row(id) is some(entry) and month_of(entry) == month)
+
+  @entries.all_with_key(it => it.month, month).keys().has(id)
 }
 
 pub fn State.add_payout(edit self, month: YearMonth, payout: Payout, shares: [Share]) {

@@ -75,6 +75,10 @@ fn broken_by(
 ) -> Text? {
   var before = sample()
   before.terms = rate.map(it => Terms { rate: it, time_zone: "UTC" })
+  broken_from(before, user_id, today, make_edit)
+}
+
+fn broken_from(before: State, user_id: Str, today: Date, make_edit: fn(edit State)) -> Text? {
   var after = copy before
   var tx = saved_state.fake_tx(user_id, today.start_of_day(), role_of(user_id).rank())
   make_edit(edit after)
@@ -143,7 +147,26 @@ test "months are paid out in order, once they've ended" {
   expect broken_by("", today: day(4, 5), pay_march) is none
   expect broken_by(each("", "ann"), today: day(4, 4), pay_march) == rule
   expect broken_by("owner", today: day(3, 31), pay_march) == rule
-  expect broken_by("owner", today: day(6, 1), db => put_payout(edit db, 4, [])) == rule
+  expect broken_by("owner", today: day(6, 1), db => put_payout(edit db, each(1, 4), [])) == rule
+}
+
+test "the first payout is for the month of the earliest entry" {
+  var before = State { terms: Terms { rate: 1, time_zone: "UTC" } }
+  rule = "months are paid out in order, once they've ended"
+  expect broken_from(before, "owner", day(6, 1), db => put_payout(edit db, 2, [])) == rule
+
+  before.entries.insert("a", entry("ann", day(3, 1)))
+  before.entries.insert("b", entry("ann", day(2, 28)))
+  expect broken_from(before, "owner", day(6, 1), db => put_payout(edit db, 2, [(2, 20, 0)])) is none
+  expect broken_from(before, "owner", day(6, 1), db => put_payout(edit db, 3, [(3, 20, 0)])) == rule
+  expect broken_from(before, "owner", day(6, 1), db => put_payout(edit db, 1, [])) == rule
+}
+
+test "an entry that a change of time zone left in next month doesn't make that the next to pay" {
+  var db = State {}
+  db.entries.insert("a", entry("ann", day(4, 1)))
+  expect db.next_to_pay(day(3, 31)) == month(3)
+  expect db.next_to_pay(day(9, 1)) == month(4)
 }
 
 test "a payout never changes, and nor do its entries" {
