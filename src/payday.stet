@@ -19,6 +19,8 @@ pub fn pay_if_due(edit db: State, edit tx: Tx) {
 
 // This reads everyone's rows with nobody signed in, so it mustn't return anything from them.
 pub fn pay(edit db: State, month: YearMonth, rate: Rate, today: Date) {
+  claim if (old db).is_valid() { db.is_valid() }
+
   shares = plan(db, month, rate, owner => private_rows.read_as(owner))
   payout = Payout {
     paid_on: today,
@@ -41,6 +43,10 @@ pub fn plan(db: State, month: YearMonth, rate: Rate, reader_for: fn(Str) -> Read
 }
 
 fn carried_into(db: State, month: YearMonth, reader_for: fn(Str) -> Reader) -> List<Due> {
+  claim if db.is_valid() {
+    every due in result { due.month < month }
+  }
+
   var dues = List<Due>()
   for stored in db.shares.all().under(calendar.previous(month)).values() {
     share = stored.read(reader_for(stored.owner)) else panic("that reader is for this row")
@@ -51,6 +57,8 @@ fn carried_into(db: State, month: YearMonth, reader_for: fn(Str) -> Reader) -> L
 }
 
 fn logged_in(db: State, month: YearMonth, rate: Rate, reader_for: fn(Str) -> Reader) -> List<Due> {
+  claim every due in result { due.month == month }
+
   var totals = Map<Text, Size>()
   for stored in db.entries.all_with_key(it => it.month, month).values() {
     entry = stored.read(reader_for(stored.owner)) else panic("that reader is for this row")

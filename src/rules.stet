@@ -79,11 +79,41 @@ pub State is saved_state.Stored {
       payouts.all_new_values(before.payouts, payout => payout.fund, fund => fund == before.balance)
     kept_fund = tx.keeps_rule("a payout records the fund that it was paid from", true_fund)
     proved require kept_fund
+
+    totals_agree =
+      payouts.all_changes(before.payouts, (month, _, _) => has_true_totals(after, month))
+    tx.guard_rule("a payout's totals are those of its shares", totals_agree)
+
+    filed_right = shares.all_changes(before.shares, (key, _, new_share) => {
+      new_share is some(stored) and is_filed_under(key, stored)
+    })
+
+    tx.guard_rule("a share is filed under its stylist and month", filed_right)
+
+    // These show that the guards on a payout, here and below, never refuse one. They rest on the
+    // rows' being valid before the change, which `invariants` proves.
+    if not tx.skips_proof {
+      proved require if before.is_valid() { after.balance >= 0 }
+      proved require if before.is_valid() { filed_right }
+    }
   }
 
   // A release also tests these on the rows that it starts with.
   fn invariants(before: State, after: State, edit checks: saved_state.Checks) {
-    checks.guard_rule("the fund is never below zero", after.balance >= 0)
+    is_solvent = after.balance >= 0
+    checks.guard_rule("the fund is never below zero", is_solvent)
+
+    // `rules` tests each new payout. These test them all at a start, when `before` is empty.
+    were_tested = before.payouts.size() > 0
+    all_filed = were_tested or are_all_filed(after)
+    checks.guard_rule("every share is filed under its stylist and month", all_filed)
+    all_agree = were_tested or after.payouts.all().keys().all(it => has_true_totals(after, it))
+    checks.guard_rule("every payout's totals are those of its shares", all_agree)
+
+    // Rows that pass those guards are valid.
+    proved require if before.is_valid() and is_solvent and all_filed and checks.have_passed() {
+      after.is_valid()
+    }
 
     given = after.gifts.total_change(before.gifts, cents_given)
     paid = after.shares.total_change(before.shares, cents_paid)
@@ -91,17 +121,6 @@ pub State is saved_state.Stored {
     kept_books =
       checks.keeps_rule("the fund is every gift less every payout", growth == given - paid)
     proved require kept_books
-
-    are_filed_right = after.shares.all_changes(before.shares, (key, _, new_share) => {
-      if new_share is some(stored) { is_filed_under(key, stored) } else { true }
-    })
-
-    checks.guard_rule("a share is filed under its stylist and month", are_filed_right)
-
-    // A payout's shares only change along with it, so there's no need to start from those too.
-    totals_agree =
-      after.payouts.all_changes(before.payouts, (month, _, _) => has_true_totals(after, month))
-    checks.guard_rule("a payout's totals are those of its shares", totals_agree)
   }
 }
 
@@ -145,6 +164,14 @@ fn month_of(entry: Private<Entry>) -> YearMonth? { inside(entry)?.day.year_month
 
 fn is_paid_out(db: State, row: Private<Entry>?) -> Bool {
   row is some(stored) and inside(stored) is some(entry) and db.payouts.has(entry.day.year_month())
+}
+
+fn are_all_filed(db: State) -> Bool {
+  claim result == db.has_filed_shares()
+
+  db.shares.all()
+    .to_list()
+    .all(((key, stored)) => db.payouts.has(key.0) and is_filed_under(key, stored))
 }
 
 // Minutes are counted by a share's key, they're paid by its `due`, and its owner gets to see it.

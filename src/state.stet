@@ -173,11 +173,25 @@ pub fn State.add_payout(edit self, month: YearMonth, payout: Payout, shares: [Sh
 // Returns what they come to. The proofs of the rules need these claims.
 fn add_shares(edit saved: Shares, month: YearMonth, shares: [Share]) -> Money {
   claim saved.sum_change(old saved, cents_paid) == result.units
+  claim result.units == shares.sum(share => share.amount().units)
   claim differ_only_in(month, saved, old saved)
+  claim every key: ShareKey {
+    identical(saved.row(key), (old saved).row(key))
+      or shares.any(share => key_for(month, share) == key)
+  }
+
+  claim every share in shares { is_saved(saved, month, share) }
 
   var paid: Money = 0
-  for share in shares {
+  for at, share in shares {
     invariant saved.sum_change(old saved, cents_paid) == paid.units
+    invariant paid.units == shares[..at].sum(done => done.amount().units)
+    invariant every key: ShareKey {
+      identical(saved.row(key), (old saved).row(key))
+        or shares[..at].any(done => key_for(month, done) == key)
+    }
+
+    invariant every done in shares[..at] { is_saved(saved, month, done) }
 
     stylist_id = share.due.stylist_id
     paid += share.amount()
