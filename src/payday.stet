@@ -5,7 +5,7 @@ import server/saved_state { Tx }
 import ../share/calendar
 import ../share/money { Rate }
 import ./sharing { Due, Share }
-import ./state { Payout, State }
+import ./state { key_for, Payout, ShareKey, State }
 
 // This runs every hour, so after a long outage it catches up by a month an hour.
 pub fn pay_if_due(edit db: State, edit tx: Tx) {
@@ -19,7 +19,10 @@ pub fn pay_if_due(edit db: State, edit tx: Tx) {
 
 // This reads everyone's rows with nobody signed in, so it mustn't return anything from them.
 pub fn pay(edit db: State, month: YearMonth, rate: Rate, today: Date) {
+  proved require db.terms?.rate == rate
   claim if (old db).is_valid() { db.is_valid() }
+  claim if (old db).is_valid() { db.has_every_minute(month) }
+  claim if (old db).is_valid() { db.has_right_rates(month) }
 
   shares = plan(db, month, rate, owner => private_rows.read_as(owner))
   payout = Payout {
@@ -38,29 +41,77 @@ pub fn pay(edit db: State, month: YearMonth, rate: Rate, today: Date) {
 
 // The shares that paying out this month would give, from the fund as it stands.
 pub fn plan(db: State, month: YearMonth, rate: Rate, reader_for: fn(Str) -> Reader) -> List<Share> {
-  dues = carried_into(db, month, reader_for) + logged_in(db, month, rate, reader_for)
-  sharing.share_out(db.balance, dues)
+  sharing.share_out(db.balance, owed(db, month, rate, reader_for))
+}
+
+fn owed(db: State, month: YearMonth, rate: Rate, reader_for: fn(Str) -> Reader) -> List<Due> {
+  claim if db.is_valid() and db.terms?.rate == rate { db.owes_just(month, result) }
+
+  carried_into(db, month, reader_for) + logged_in(db, month, rate, reader_for)
 }
 
 fn carried_into(db: State, month: YearMonth, reader_for: fn(Str) -> Reader) -> List<Due> {
   claim if db.is_valid() {
-    every due in result { due.month < month }
+    every due in result { is_carried_into(db, month, due) }
+  }
+
+  claim if db.is_valid() {
+    every key: ShareKey {
+      if key.0 == month { is_among(db, result, key) }
+    }
   }
 
   var dues = List<Due>()
-  for stored in db.shares.all().under(calendar.previous(month)).values() {
+  rows = db.shares.all().under(calendar.previous(month)).to_list()
+  for at, (_, stored) in rows {
+    invariant if db.is_valid() {
+      every due in dues { is_carried_into(db, month, due) }
+    }
+
+    invariant if db.is_valid() {
+      every (key, _) in rows[..at] { is_among(db, dues, (month, key.1, key.2)) }
+    }
+
     share = stored.read(reader_for(stored.owner)) else panic("that reader is for this row")
+    spec key = rows[at].0
+    prove state.share_before(db.shares, (month, key.1, key.2)) == share
+    prove if db.is_valid() {
+      key_for(month, share.due) == (month, key.1, key.2) and share.due.month < month
+    }
+
     if share.carried() > 0 { dues.push(Due { ..share.due, minutes: share.carried() }) }
   }
 
   dues
 }
 
+spec fn is_carried_into(db: State, month: YearMonth, due: Due) -> Bool {
+  share = state.share_before(db.shares, key_for(month, due)) else return false
+  due.month < month and due.minutes == share.carried() and due.rate == share.due.rate
+}
+
+spec fn is_among(db: State, dues: [Due], key: ShareKey) -> Bool {
+  state.minutes_carried(db.shares, key) == 0 or dues.any(due => key_for(key.0, due) == key)
+}
+
 fn logged_in(db: State, month: YearMonth, rate: Rate, reader_for: fn(Str) -> Reader) -> List<Due> {
-  claim every due in result { due.month == month }
+  claim every due in result {
+    due.month == month
+      and due.rate == rate
+      and due.minutes == db.minutes_logged(due.stylist_id, month)
+  }
+
+  claim every id: Text {
+    if db.minutes_logged(id, month) != 0 { result.any(due => due.stylist_id == id) }
+  }
 
   var totals = Map<Text, Size>()
-  for stored in db.entries.all_with_key(it => it.month, month).values() {
+  logged = db.entries_in(month)
+  for at, stored in logged {
+    invariant every id: Text {
+      (totals.get(id) else 0) == logged[..at].sum(it => state.minutes_for(id, it))
+    }
+
     entry = stored.read(reader_for(stored.owner)) else panic("that reader is for this row")
     if not entry.is_set_aside { totals.get_or_insert(stored.owner, 0) += entry.minutes }
   }

@@ -95,6 +95,8 @@ pub State is saved_state.Stored {
     if not tx.skips_proof {
       proved require if before.is_valid() { after.balance >= 0 }
       proved require if before.is_valid() { filed_right }
+      proved require if before.is_valid() { adds_up }
+      proved require if before.is_valid() { right_rates }
     }
   }
 
@@ -185,36 +187,66 @@ fn is_filed_under(key: ShareKey, stored: Private<Share>) -> Bool {
 }
 
 // Whether this payout dealt with exactly the month's entries and what the last one left unpaid. It
-// audits payday.stet, so it shares no code with that.
+// audits payday.stet, so all that it shares with that is proved.
 fn minutes_add_up(db: State, month: YearMonth) -> Bool {
-  var missing = Map<(Text, YearMonth), Int>()
-  for stored in db.entries.all_with_key(it => it.month, month).values() {
-    entry = inside(stored) else return false
-    if not entry.is_set_aside {
-      missing.get_or_insert((stored.owner, month), 0) += entry.minutes
+  claim result == db.has_every_minute(month)
+
+  logged = db.entries_in(month)
+  are_all_there =
+    logged.all(it => minutes_for(it.owner, it) == 0 or db.shares.has((month, it.owner, month)))
+
+  prove every id: Text {
+    if are_all_there and db.shares.row((month, id, month)) is none {
+      db.minutes_logged(id, month) == 0
+    }
+  } by {
+    prove every entry in logged { minutes_for(id, entry) == 0 }
+    prove logged.sum(it => minutes_for(id, it)) == 0
+  }
+
+  keys = db.shares.keys_in(:under(calendar.previous(month))) + db.shares.keys_in(:under(month))
+  prove every key: ShareKey {
+    if key.0 == month
+        and (db.shares.row(key) is not none or share_before(db.shares, key) is not none) {
+      keys.any(it => (month, it.1, it.2) == key)
     }
   }
 
-  for ((paid_with, stylist_id, worked), stored) in db.shares.all()
-      .from(calendar.previous(month))
-      .to_list() {
-    Share { due, paid } = inside(stored) else return false
-    missing.get_or_insert((stylist_id, worked), 0) += if paid_with == month {
-      -due.minutes
-    } else {
-      due.minutes - paid
-    }
+  are_all_there and keys.all(key => is_what_was_owed(db, (month, key.1, key.2)))
+}
+
+fn is_what_was_owed(db: State, key: ShareKey) -> Bool {
+  claim result == (minutes_at(db.shares, key) == db.minutes_owed(key))
+
+  (month, stylist_id, worked) = key
+  carried = share_at(db.shares, (calendar.previous(month), stylist_id, worked))?.carried() else 0
+  added = if worked == month {
+    db.entries_in(month).sum(it => minutes_for(stylist_id, it))
+  } else {
+    0
   }
 
-  missing.all((_, minutes) => minutes == 0)
+  minutes_at(db.shares, key) == carried + added
+}
+
+fn minutes_at(shares: Shares, key: ShareKey) -> Int { share_at(shares, key)?.due.minutes else 0 }
+
+// What an entry adds to this stylist's minutes.
+pub fn minutes_for(stylist_id: Str, stored: Private<Entry>) -> Int {
+  entry = inside(stored) else return 0
+  if stored.owner == stylist_id and not entry.is_set_aside { entry.minutes } else { 0 }
+}
+
+fn share_at(shares: Shares, key: ShareKey) -> Share? {
+  stored = try shares.get(key)
+  copy try inside(stored)
 }
 
 // This is none if no rate has been set, or if there's no share for the minutes to be carried from.
 fn rate_for(db: State, key: ShareKey) -> Rate? {
   (paid_with, stylist_id, worked) = key
   if worked >= paid_with { return db.terms?.rate }
-  earlier = try db.shares.get((calendar.previous(paid_with), stylist_id, worked))
-  inside(earlier)?.due.rate
+  share_at(db.shares, (calendar.previous(paid_with), stylist_id, worked))?.due.rate
 }
 
 // Whether this payout's shares are those from `share_out`, which are proved to be fair.

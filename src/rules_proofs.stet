@@ -37,12 +37,88 @@ spec fn State.has_no_entry_before(self, month: YearMonth) -> Bool {
   }
 }
 
-spec fn key_for(month: YearMonth, share: Share) -> ShareKey {
-  (month, share.due.stylist_id, share.due.month)
-}
+pub spec fn key_for(month: YearMonth, due: Due) -> ShareKey { (month, due.stylist_id, due.month) }
 
 spec fn is_saved(saved: Shares, month: YearMonth, share: Share) -> Bool {
-  saved.row(key_for(month, share)) is some(stored)
+  saved.row(key_for(month, share.due)) is some(stored)
     and stored.owner == share.due.stylist_id
     and inside(stored) == share
+}
+
+pub spec fn State.minutes_logged(self, stylist_id: Str, month: YearMonth) -> Int {
+  @entries.entries()
+    .filter(row => month_of(row.1) == month)
+    .sum(row => minutes_for(stylist_id, row.1))
+}
+
+// The share for the same stylist and the same month's work, in the payout before.
+pub spec fn share_before(shares: Shares, key: ShareKey) -> Share? {
+  share_at(shares, (try key.0.plus_months(-1), key.1, key.2))
+}
+
+pub spec fn minutes_carried(shares: Shares, key: ShareKey) -> Int {
+  share = share_before(shares, key) else return 0
+  share.due.minutes - share.paid
+}
+
+pub spec fn State.minutes_owed(self, key: ShareKey) -> Int {
+  (paid_with, stylist_id, worked) = key
+  added = if worked == paid_with { @minutes_logged(stylist_id, worked) } else { 0 }
+  minutes_carried(@shares, key) + added
+}
+
+pub spec fn State.rate_owed(self, key: ShareKey) -> Rate? {
+  if key.2 >= key.0 { @terms?.rate } else { share_before(@shares, key)?.due.rate }
+}
+
+pub spec fn State.has_every_minute(self, month: YearMonth) -> Bool {
+  every key: ShareKey {
+    if key.0 == month { minutes_at(@shares, key) == @minutes_owed(key) }
+  }
+}
+
+pub spec fn State.has_right_rates(self, month: YearMonth) -> Bool {
+  every key: ShareKey {
+    if key.0 == month and share_at(@shares, key) is some(share) {
+      @rate_owed(key) == share.due.rate
+    }
+  }
+}
+
+// Whether these are all the minutes that this month's payout has to deal with, and no others.
+pub spec fn State.owes_just(self, month: YearMonth, dues: [Due]) -> Bool {
+  are_right = every due in dues {
+    due.minutes == @minutes_owed(key_for(month, due))
+      and @rate_owed(key_for(month, due)) == due.rate
+      and due.month <= month
+  }
+
+  are_right and every key: ShareKey {
+    if key.0 == month and @minutes_owed(key) != 0 { dues.any(due => key_for(month, due) == key) }
+  }
+}
+
+proof fn same_items_in_any_order<T: Exact, K: Exact>(a: [T], b: [T], key: fn(T) -> K) {
+  require a.all_distinct(key), b.all_distinct(key)
+  require every x in a {
+    any y in b { identical(x, y) }
+  }
+
+  require every y in b {
+    any x in a { identical(x, y) }
+  }
+
+  claim is_permutation(a, b)
+
+  prove every x in a + b { a.count_of(x) == b.count_of(x) } by {
+    comes_once(a, x, key)
+    comes_once(b, x, key)
+  }
+}
+
+proof fn comes_once<T: Exact, K: Exact>(items: [T], item: T, key: fn(T) -> K) {
+  require items.all_distinct(key)
+  claim items.count_of(item) <= 1
+
+  if items.size > 0 { comes_once(items[..items.size - 1], item, key) }
 }

@@ -13,7 +13,7 @@ import ../share/calendar
 import ../share/extra_time { Minutes, Reason }
 import ../share/money { GiftAmount, Money, Rate }
 import ./roles { Role }
-import ./sharing { Share }
+import ./sharing { Due, Share }
 
 // A form shows the message that follows each `where`.
 pub type UserName = Text
@@ -164,6 +164,34 @@ fn State.is_logged_in(self, month: YearMonth, id: Text) -> Bool {
   @entries.all_with_key(it => it.month, month).keys().has(id)
 }
 
+pub fn State.entries_in(self, month: YearMonth) -> List<Private<Entry>> {
+  claim every stylist_id: Text {
+    result.sum(it => minutes_for(stylist_id, it)) == @minutes_logged(stylist_id, month)
+  }
+
+  rows = @entries.all_with_key(it => it.month, month).to_list()
+  spec expected = @entries.entries().filter(row => month_of(row.1) == month)
+  prove every (id, entry) in rows {
+    identical(@entries.row(id), some(entry)) and month_of(entry) == month
+  }
+
+  prove every row in rows {
+    any other in @entries.entries() { identical(row, other) }
+  }
+
+  prove every id: Text {
+    if @entries.row(id) is some(entry) and month_of(entry) == month { rows.any(row => row.0 == id) }
+  }
+
+  prove every (id, entry) in expected {
+    identical(@entries.row(id), some(entry)) and month_of(entry) == month
+  }
+
+  prove every (id, _) in expected { rows.any(row => row.0 == id) }
+  proof same_items_in_any_order(rows, expected, row => row.0)
+  rows.map(row => row.1)
+}
+
 pub fn State.add_payout(edit self, month: YearMonth, payout: Payout, shares: [Share]) {
   @payouts.insert(month, payout)
   paid = add_shares(edit @shares, month, shares)
@@ -177,7 +205,7 @@ fn add_shares(edit saved: Shares, month: YearMonth, shares: [Share]) -> Money {
   claim differ_only_in(month, saved, old saved)
   claim every key: ShareKey {
     identical(saved.row(key), (old saved).row(key))
-      or shares.any(share => key_for(month, share) == key)
+      or shares.any(share => key_for(month, share.due) == key)
   }
 
   claim every share in shares { is_saved(saved, month, share) }
@@ -188,7 +216,7 @@ fn add_shares(edit saved: Shares, month: YearMonth, shares: [Share]) -> Money {
     invariant paid.units == shares[..at].sum(done => done.amount().units)
     invariant every key: ShareKey {
       identical(saved.row(key), (old saved).row(key))
-        or shares[..at].any(done => key_for(month, done) == key)
+        or shares[..at].any(done => key_for(month, done.due) == key)
     }
 
     invariant every done in shares[..at] { is_saved(saved, month, done) }
