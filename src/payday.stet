@@ -3,7 +3,7 @@ import time { Date, YearMonth }
 import server/private_rows { Private, Reader }
 import server/saved_state { Tx }
 import ../share/calendar
-import ../share/money { Rate }
+import ../share/money { Money, Rate }
 import ./sharing { Due, Share }
 import ./state { key_for, Payout, ShareKey, State }
 
@@ -23,11 +23,22 @@ pub fn pay(edit db: State, month: YearMonth, rate: Rate, today: Date) {
   claim if (old db).is_valid() { db.is_valid() }
   claim if (old db).is_valid() { db.has_every_minute(month) }
   claim if (old db).is_valid() { db.has_right_rates(month) }
+  claim if (old db).is_valid() { db.has_fair_shares(month, old db.balance) }
+  claim if (old db).is_valid() { db.has_right_totals(month) }
 
   shares = plan(db, month, rate, owner => private_rows.read_as(owner))
-  payout = Payout {
+  payout = totals_of(shares, month, db.balance, today)
+  spec was_valid = db.is_valid()
+  db.add_payout(month, payout, shares)
+  proof if was_valid { state.right_in_any_order(db, month, payout, shares) }
+}
+
+fn totals_of(shares: [Share], month: YearMonth, fund: Money, today: Date) -> Payout {
+  claim state.sums_up(result, month, shares)
+
+  Payout {
     paid_on: today,
-    fund: db.balance,
+    fund,
     amount: shares.sum(share => share.amount()),
     minutes_logged: shares
       .filter(share => share.due.month == month)
@@ -35,8 +46,6 @@ pub fn pay(edit db: State, month: YearMonth, rate: Rate, today: Date) {
     minutes_covered: shares.sum(share => share.paid),
     minutes_carried: shares.sum(share => share.carried()),
   }
-
-  db.add_payout(month, payout, shares)
 }
 
 // The shares that paying out this month would give, from the fund as it stands.
@@ -46,6 +55,9 @@ pub fn plan(db: State, month: YearMonth, rate: Rate, reader_for: fn(Str) -> Read
 
 fn owed(db: State, month: YearMonth, rate: Rate, reader_for: fn(Str) -> Reader) -> List<Due> {
   claim if db.is_valid() and db.terms?.rate == rate { db.owes_just(month, result) }
+
+  // Saving two shares under one key would panic, and then nobody would be paid.
+  claim if db.is_valid() { result.all_distinct(due => key_for(month, due)) }
 
   carried_into(db, month, reader_for) + logged_in(db, month, rate, reader_for)
 }
@@ -61,8 +73,16 @@ fn carried_into(db: State, month: YearMonth, reader_for: fn(Str) -> Reader) -> L
     }
   }
 
+  claim if db.is_valid() { result.all_distinct(due => key_for(month, due)) }
+
   var dues = List<Due>()
   rows = db.shares.all().under(calendar.previous(month)).to_list()
+  prove every (key, _) in rows { key.0 == calendar.previous(month) }
+  prove rows.all_distinct(row => row.0)
+  prove every j in 0..rows.size {
+    every i in 0..j { (rows[i].0.1, rows[i].0.2) != (rows[j].0.1, rows[j].0.2) }
+  }
+
   for at, (_, stored) in rows {
     invariant if db.is_valid() {
       every due in dues { is_carried_into(db, month, due) }
@@ -70,6 +90,13 @@ fn carried_into(db: State, month: YearMonth, reader_for: fn(Str) -> Reader) -> L
 
     invariant if db.is_valid() {
       every (key, _) in rows[..at] { is_among(db, dues, (month, key.1, key.2)) }
+    }
+
+    invariant if db.is_valid() { dues.all_distinct(due => key_for(month, due)) }
+    invariant if db.is_valid() {
+      every due in dues {
+        every i in at..rows.size { (rows[i].0.1, rows[i].0.2) != (due.stylist_id, due.month) }
+      }
     }
 
     share = stored.read(reader_for(stored.owner)) else panic("that reader is for this row")
@@ -104,6 +131,8 @@ fn logged_in(db: State, month: YearMonth, rate: Rate, reader_for: fn(Str) -> Rea
   claim every id: Text {
     if db.minutes_logged(id, month) != 0 { result.any(due => due.stylist_id == id) }
   }
+
+  claim result.all_distinct(due => due.stylist_id)
 
   var totals = Map<Text, Size>()
   logged = db.entries_in(month)

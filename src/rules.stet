@@ -97,6 +97,8 @@ pub State is saved_state.Stored {
       proved require if before.is_valid() { filed_right }
       proved require if before.is_valid() { adds_up }
       proved require if before.is_valid() { right_rates }
+      proved require if before.is_valid() { is_fair }
+      proved require if before.is_valid() { totals_agree }
     }
   }
 
@@ -251,14 +253,18 @@ fn rate_for(db: State, key: ShareKey) -> Rate? {
 
 // Whether this payout's shares are those from `share_out`, which are proved to be fair.
 fn is_shared_out(db: State, month: YearMonth, fund: Money) -> Bool {
-  saved = shares_of(db.shares, month)
+  claim if db.is_valid() and db.has_fair_shares(month, fund) { result }
+
+  saved = shares_of(db, month)
   saved == sharing.share_out(fund, saved.map(share => share.due))
 }
 
 // Whether the figures that supporters see are those of the shares that were paid.
 fn has_true_totals(db: State, month: YearMonth) -> Bool {
+  claim if db.is_valid() and db.has_right_totals(month) { result }
+
   payout = db.payouts.get(month) else return false
-  saved = shares_of(db.shares, month)
+  saved = shares_of(db, month)
   payout.amount.units == saved.sum(it => it.due.rate.units * it.paid)
     and payout.minutes_logged
       == saved.sum(it => if it.due.month == month { it.due.minutes } else { 0 })
@@ -266,8 +272,23 @@ fn has_true_totals(db: State, month: YearMonth) -> Bool {
     and payout.minutes_carried == saved.sum(it => it.due.minutes - it.paid)
 }
 
-fn shares_of(shares: Shares, month: YearMonth) -> List<Share> {
-  shares.all().under(month).values().filter_map(stored => some(copy try inside(stored)))
+fn shares_of(db: State, month: YearMonth) -> List<Share> {
+  claim if db.is_valid() { holds_just(db.shares, month, result) }
+
+  keys = db.shares.keys_in(:under(month))
+  var shares = List<Share>()
+  for at, key in keys {
+    invariant shares.size == at
+    invariant if db.is_valid() {
+      every i, share in shares {
+        key_for(month, share.due) == keys[i] and share_at(db.shares, keys[i]) == share
+      }
+    }
+
+    shares.push(share_at(db.shares, key) else panic("that key has just been found"))
+  }
+
+  shares
 }
 
 // A proof can't follow a total through a function that might panic, so these two give 0 where they

@@ -122,3 +122,52 @@ proof fn comes_once<T: Exact, K: Exact>(items: [T], item: T, key: fn(T) -> K) {
 
   if items.size > 0 { comes_once(items[..items.size - 1], item, key) }
 }
+
+// Whether these are the shares of that month's payout, in some order.
+pub spec fn holds_just(saved: Shares, month: YearMonth, shares: [Share]) -> Bool {
+  are_saved = every share in shares { share_at(saved, key_for(month, share.due)) == share }
+  are_all = every key: ShareKey {
+    if key.0 == month and saved.row(key) is not none {
+      shares.any(share => key_for(month, share.due) == key)
+    }
+  }
+
+  are_saved and are_all and shares.all_distinct(share => key_for(month, share.due))
+}
+
+pub spec fn State.has_fair_shares(self, month: YearMonth, fund: Money) -> Bool {
+  every shares: List<Share> {
+    if holds_just(@shares, month, shares) { sharing.are_fair(fund, shares) }
+  }
+}
+
+pub spec fn State.has_right_totals(self, month: YearMonth) -> Bool {
+  payout = @payouts.row(month) else return false
+  every shares: List<Share> {
+    if holds_just(@shares, month, shares) { sums_up(payout, month, shares) }
+  }
+}
+
+pub spec fn sums_up(payout: Payout, month: YearMonth, shares: [Share]) -> Bool {
+  payout.amount.units == shares.sum(it => it.due.rate.units * it.paid)
+    and payout.minutes_logged
+      == shares.sum(it => if it.due.month == month { it.due.minutes } else { 0 })
+    and payout.minutes_covered == shares.sum(it => it.paid)
+    and payout.minutes_carried == shares.sum(it => it.due.minutes - it.paid)
+}
+
+// The table has its own order, which changes neither the totals nor what's fair.
+pub proof fn right_in_any_order(db: State, month: YearMonth, payout: Payout, shares: [Share]) {
+  require db.payouts.row(month) == payout, holds_just(db.shares, month, shares)
+  require sharing.are_fair(payout.fund, shares), sums_up(payout, month, shares)
+  claim db.has_fair_shares(month, payout.fund), db.has_right_totals(month)
+
+  prove every saved: List<Share> {
+    if holds_just(db.shares, month, saved) {
+      sharing.are_fair(payout.fund, saved) and sums_up(payout, month, saved)
+    }
+  } by {
+    same_items_in_any_order(shares, saved, share => key_for(month, share.due))
+    sharing.fair_in_any_order(payout.fund, shares, saved)
+  }
+}

@@ -55,6 +55,12 @@ pub fn share_out(fund: Money, dues: [Due]) -> List<Share> {
   shares
 }
 
+// Whether these are the shares that `share_out` gives for their dues.
+pub spec fn are_fair(fund: Money, shares: [Share]) -> Bool {
+  dues = shares.map(share => share.due)
+  every share in shares { share.paid == fair_minutes(fund.units, dues, share.due) }
+}
+
 // Whether `a` got as large a fraction as `b` would have with a whole minute more.
 spec fn is_favored(a: Share, b: Share) -> Bool {
   a.due.month == b.due.month

@@ -193,6 +193,8 @@ pub fn State.entries_in(self, month: YearMonth) -> List<Private<Entry>> {
 }
 
 pub fn State.add_payout(edit self, month: YearMonth, payout: Payout, shares: [Share]) {
+  claim if (old self).is_valid() { holds_just(@shares, month, shares) }
+
   @payouts.insert(month, payout)
   paid = add_shares(edit @shares, month, shares)
   @balance -= paid
@@ -209,6 +211,7 @@ fn add_shares(edit saved: Shares, month: YearMonth, shares: [Share]) -> Money {
   }
 
   claim every share in shares { is_saved(saved, month, share) }
+  claim shares.all_distinct(share => key_for(month, share.due))
 
   var paid: Money = 0
   for at, share in shares {
@@ -220,6 +223,7 @@ fn add_shares(edit saved: Shares, month: YearMonth, shares: [Share]) -> Money {
     }
 
     invariant every done in shares[..at] { is_saved(saved, month, done) }
+    invariant shares[..at].all_distinct(done => key_for(month, done.due))
 
     stylist_id = share.due.stylist_id
     paid += share.amount()
