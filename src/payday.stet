@@ -9,6 +9,13 @@ import ./state { key_for, Payout, ShareKey, State }
 
 // This runs every hour, so after a long outage it catches up by a month an hour.
 pub fn pay_if_due(edit db: State, edit tx: Tx) {
+  // Once there's a rate, the next month is paid from the 5th of the month after it.
+  spec date = (old db).today(old tx.now)
+  claim every next: YearMonth {
+    is_due = (next.months_until(date.year_month()), Int(date.day)) >= (1, 5)
+    if db.terms is not none and (old db).comes_next(next) and is_due { db.is_paid(next) }
+  }
+
   rate = db.terms?.rate else return
   today = db.today(tx.now)
   month = db.next_to_pay(today)

@@ -115,6 +115,11 @@ fn local_date(saved_terms: Terms?, now: Moment) -> Date {
 
 // A day's minutes can be logged from that day until its month's payday.
 pub fn is_in_time(day: Date, today: Date) -> Bool {
+  // The mutations and the rule both ask this, so only this claim would notice a slip in it.
+  spec months_ago = day.year_month().months_until(today.year_month())
+  claim result
+    == ((months_ago == 0 and day.day <= today.day) or (months_ago == 1 and today.day < 5))
+
   day <= today and today < calendar.payday(day.year_month())
 }
 
