@@ -5,15 +5,17 @@ import ./account { joined, signed_in }
 import ./entries
 import ./main { play }
 import ./payouts { february_is_ready, paying }
-import ./people { invited }
+import ./people { id_of, invited }
 import ./salon { day, gift_of, give, log_minutes, open_fund, stylist }
 import ./gifts
+import ./review
+import ./history
 
 // This finds each export by itself, and fails if a user can see or change what's another's, or use
 // what's only for the owner.
 test "each route keeps users apart" with scenarios {
   set_time_limit(5m)
-  access_test.run(play, set_up_users, [
+  access_test.run(play_after_payout, set_up_users, [
     :shared("/_calls/account/join"),
     :shared("/_calls/reset/*"),
     :shared_reply("/_calls/supporters/monthly_totals"),
@@ -25,7 +27,7 @@ test "each route keeps users apart" with scenarios {
 test "only the owner can tell what a member's email address is" with scenarios {
   set_time_limit(5m)
   two_worlds.run(play, worlds => {
-    (owner, (bo, _)) = (signed_in("owner"), invited("bo"))
+    (owner, (bo, _)) = (open_fund(1), invited("bo"))
     _ = worlds.secretly_either(
       owner: owner,
       outsiders: [bo, anonymous()],
@@ -79,20 +81,74 @@ test "only its giver and the owner can tell that a gift was made before payday" 
   })
 }
 
+test "a payout doesn't reveal whose gifts it was paid from" with scenarios {
+  set_time_limit(5m)
+  two_worlds.run(play, worlds => {
+    ((owner, ann), (sam, sam_id), (tia, tia_id)) =
+      (february_is_ready(), invited("sam"), invited("tia"))
+    give(owner, 5, tia_id)
+    _ = worlds.secretly_either(
+      owner: sam,
+      outsiders: [tia, ann, anonymous()],
+      () => owner.post_call(Server.gifts.record(gift_of(80, sam_id))),
+      () => {
+        give(owner, 30)
+        owner.post_call(Server.gifts.record(gift_of(50)))
+      },
+    )
+    owner.send(paying(owner))
+  })
+}
+
+// The fund covers everyone here. In a short month, a stylist's own fraction depends on the others.
+test "a stylist can't tell what another was paid, or whether it was handed over" with scenarios {
+  set_time_limit(5m)
+  two_worlds.run(play, worlds => {
+    ((owner, ann), (bo, bo_id)) = (february_is_ready(), invited("bo", :stylist))
+    _ = worlds.secretly_either(
+      owner: bo,
+      outsiders: [ann],
+      () => {
+        log_minutes(bo, 40, day(2, 9))
+        owner.send(paying(owner))
+        owner.post_call(Server.history.hand_over(day(2, 9).year_month(), bo_id))
+      },
+      () => owner.post_call(paying(owner)),
+    )
+  })
+}
+
 // This lists what a supporter may use, so that a route that's added later is refused too.
 const not_for_supporters = """
   /_calls/* except /_calls/account/* /_calls/reset/* /_calls/live /_calls/session /_calls/sign_out
   /_calls/supporters/*
   """
 
+// Both stylists have a payslip before the scene begins. A month is only paid once, so that can't be
+// left to `set_up_users`.
+fn play_after_payout(scene: fn()) {
+  play(() => {
+    owner = open_fund(1)
+    for i, name in access_test.names { log_minutes(stylist(name), 30 + 17 * i, day(2, 20)) }
+    give(owner, 50)
+    owner.send(paying(owner))
+    scene()
+  })
+}
+
 // This is called for each of two stylists, on one server.
 fn set_up_users(name: Str) -> Customer {
-  ((user, stylist_id), owner) = (invited(name, :stylist), signed_in("owner"))
+  (user, owner) = (signed_in(name), signed_in("owner"))
   (supporter, signed_out) = (joined("friend-{name}"), joined("old-{name}"))
   expect signed_out.post("/_calls/sign_out", "").status() == 204
   (leaver, leaver_id) = invited("left-{name}", :owner)
-  give(owner, 10, stylist_id)
+  give(
+    owner,
+    if name == access_test.names[0] { 123_456.78 } else { 876_543.21 },
+    id_of(owner, name),
+  )
   log_minutes(user, 20)
+  _ = owner.send(Server.review.month_log(day(2, 1).year_month()))
   Customer {
     people: [user, copy supporter],
     staff: [copy owner],
