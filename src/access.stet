@@ -6,7 +6,7 @@ import server/backend { Staff, User }
 import server/private_rows { Private, Reader }
 import ./roles { Role }
 import ./sharing { Share }
-import ./state { Entry, Gift, Payout, State }
+import ./state { Entry, Gift, Payout, ShareKey, State }
 
 pub fn role_of(user: User) -> Role { roles.with_rank(user.role) }
 
@@ -52,15 +52,19 @@ pub fn own_entry(db: State, user: User, id: Str) -> Entry {
 // Each comes with its id.
 pub fn own_entries(db: State, user: User) -> List<(Text, Entry)> {
   permit(user, :log_minutes)
-  rows = db.entries.all_with_key(it => it.stylist, user.id).to_list()
+  rows = entry_rows(db, user)
   rows.filter_map(((id, stored)) => some((id, copy try own(user, stored))))
 }
 
 // These are by the month that was paid out, oldest first.
 pub fn own_shares(db: State, user: User) -> Map<YearMonth, List<Share>> {
   permit(user, :log_minutes)
+  by_payout(user, share_rows(db, user))
+}
+
+fn by_payout(user: User, rows: [(ShareKey, Private<Share>)]) -> Map<YearMonth, List<Share>> {
   var by_month = Map<YearMonth, List<Share>>()
-  for (key, stored) in db.shares.all_with_key(it => it.stylist, user.id).to_list() {
+  for (key, stored) in rows {
     if own(user, stored) is some(share) { by_month.get_or_insert(key.0, []).push(share) }
   }
 
@@ -68,12 +72,104 @@ pub fn own_shares(db: State, user: User) -> Map<YearMonth, List<Share>> {
 }
 
 pub fn own_gifts(db: State, user: User) -> List<Gift> {
-  rows = db.gifts.all_with_key(it => it.giver, user.id).values()
-  rows.filter_map(stored => some(copy try own(user, stored)))
+  gift_rows(db, user).filter_map(((_, stored)) => some(copy try own(user, stored)))
 }
 
 // Each comes with its month, oldest first.
 pub fn payouts(db: State, user: User) -> List<(YearMonth, Payout)> {
+  claim fails == (user.role == Role.stylist.rank())
+
   permit(user, :see_totals)
   db.payouts.all().to_list()
+}
+
+// ## Finding someone's rows
+// privacy.stet relies on each of these giving all of the user's rows, and no others.
+
+pub spec fn rows_of<K, T>(user: User, rows: [(K, Private<T>)]) -> [(K, Private<T>)] {
+  rows.filter(row => row.1.owner == user.id)
+}
+
+fn entry_rows(db: State, user: User) -> List<(Text, Private<Entry>)> {
+  claim identical(result, rows_of(user, db.entries.entries()))
+
+  rows = db.entries.all_with_key(it => it.stylist, user.id).to_list()
+  spec expected = rows_of(user, db.entries.entries())
+  prove every (key, stored) in rows {
+    identical(db.entries.row(key), some(stored)) and stored.owner == user.id
+  }
+
+  prove every row in rows {
+    any other in db.entries.entries() { identical(row, other) }
+  }
+
+  prove every key: Text {
+    if db.entries.row(key) is some(stored) and stored.owner == user.id {
+      rows.any(row => row.0 == key)
+    }
+  }
+
+  prove every (key, stored) in expected {
+    identical(db.entries.row(key), some(stored)) and stored.owner == user.id
+  }
+
+  prove every (key, _) in expected { rows.any(row => row.0 == key) }
+  proof same_members_sorted(rows, expected, (a, b) => a.0 < b.0)
+  rows
+}
+
+fn share_rows(db: State, user: User) -> List<(ShareKey, Private<Share>)> {
+  claim identical(result, rows_of(user, db.shares.entries()))
+
+  rows = db.shares.all_with_key(it => it.stylist, user.id).to_list()
+  spec expected = rows_of(user, db.shares.entries())
+  prove every (key, stored) in rows {
+    identical(db.shares.row(key), some(stored)) and stored.owner == user.id
+  }
+
+  prove every row in rows {
+    any other in db.shares.entries() { identical(row, other) }
+  }
+
+  prove every key: ShareKey {
+    if db.shares.row(key) is some(stored) and stored.owner == user.id {
+      rows.any(row => row.0 == key)
+    }
+  }
+
+  prove every (key, stored) in expected {
+    identical(db.shares.row(key), some(stored)) and stored.owner == user.id
+  }
+
+  prove every (key, _) in expected { rows.any(row => row.0 == key) }
+  proof same_members_sorted(rows, expected, (a, b) => a.0 < b.0)
+  rows
+}
+
+fn gift_rows(db: State, user: User) -> List<(Text, Private<Gift>)> {
+  claim identical(result, rows_of(user, db.gifts.entries()))
+
+  rows = db.gifts.all_with_key(it => it.giver, user.id).to_list()
+  spec expected = rows_of(user, db.gifts.entries())
+  prove every (key, stored) in rows {
+    identical(db.gifts.row(key), some(stored)) and stored.owner == user.id
+  }
+
+  prove every row in rows {
+    any other in db.gifts.entries() { identical(row, other) }
+  }
+
+  prove every key: Text {
+    if db.gifts.row(key) is some(stored) and stored.owner == user.id {
+      rows.any(row => row.0 == key)
+    }
+  }
+
+  prove every (key, stored) in expected {
+    identical(db.gifts.row(key), some(stored)) and stored.owner == user.id
+  }
+
+  prove every (key, _) in expected { rows.any(row => row.0 == key) }
+  proof same_members_sorted(rows, expected, (a, b) => a.0 < b.0)
+  rows
 }

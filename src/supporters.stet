@@ -5,7 +5,7 @@ import time { Date, YearMonth }
 import server/backend { User }
 import ../share/money { Money, Rate }
 import ./access
-import ./state { State }
+import ./state { Payout, State }
 
 // `given` is what joined the fund between the payout before and this one, net of any corrections.
 pub data MonthTotals {
@@ -22,8 +22,12 @@ pub MonthTotals is fields.Fields
 
 // Gives the newest first.
 export query monthly_totals(user: User, db: State) -> List<MonthTotals> {
+  totals_for(access.payouts(db, user)).reversed()
+}
+
+fn totals_for(payouts: [(YearMonth, Payout)]) -> List<MonthTotals> {
   var months = List<MonthTotals>()
-  for (month, payout) in access.payouts(db, user) {
+  for (month, payout) in payouts {
     left_before = months.last()?.left else 0
     months.push(MonthTotals {
       month,
@@ -36,7 +40,7 @@ export query monthly_totals(user: User, db: State) -> List<MonthTotals> {
     })
   }
 
-  months.reversed()
+  months
 }
 
 // These are numbered for each giver, since gaps in the saved ids would count other people's gifts.

@@ -1,0 +1,61 @@
+// Proves that what stylists and givers are sent depends on nobody else's rows. Each function here
+// runs a query on two States that have just the user's own rows in common. Nothing calls them.
+import time { YearMonth }
+import server/backend { Now, User }
+import ./access { rows_of }
+import ./entries
+import ./payslips
+import ./state { State }
+import ./supporters
+
+pub fn gifts_are_private(user: User, a: State, b: State) -> ProofOnly<Bool> fails nothing {
+  proved require identical(rows_of(user, a.gifts.entries()), rows_of(user, b.gifts.entries()))
+  proved require a.terms == b.terms
+  claim result
+
+  first = outcome(() => supporters.my_gifts(user, a))
+  second = outcome(() => supporters.my_gifts(user, b))
+  proof_only(identical(first, second))
+}
+
+pub fn pay_is_private(user: User, a: State, b: State) -> ProofOnly<Bool> fails nothing {
+  proved require identical(rows_of(user, a.shares.entries()), rows_of(user, b.shares.entries()))
+  proved require a.names.row(user.id) == b.names.row(user.id)
+  proved require every month: YearMonth {
+    a.handovers.row((month, user.id)) == b.handovers.row((month, user.id))
+  }
+
+  claim result
+
+  first = outcome(() => payslips.mine(user, a))
+  second = outcome(() => payslips.mine(user, b))
+  proof_only(identical(first, second))
+}
+
+pub fn entries_are_private(user: User, now: Now, a: State, b: State) -> ProofOnly<Bool>
+    fails nothing {
+  proved require identical(rows_of(user, a.entries.entries()), rows_of(user, b.entries.entries()))
+  proved require a.terms == b.terms
+  proved require every month: YearMonth { a.is_paid(month) == b.is_paid(month) }
+  claim result
+
+  first = outcome(() => entries.mine(user, a, now))
+  second = outcome(() => entries.mine(user, b, now))
+  proof_only(identical(first, second))
+}
+
+pub fn totals_show_only_payouts(user: User, a: State, b: State) -> ProofOnly<Bool> fails nothing {
+  proved require identical(a.payouts.entries(), b.payouts.entries())
+  claim result
+
+  first = outcome(() => supporters.monthly_totals(user, a))
+  second = outcome(() => supporters.monthly_totals(user, b))
+  proof_only(identical(first, second))
+}
+
+// A refusal could give something away too.
+type Outcome<T, E> = replied(T) | refused(E)
+
+fn outcome<T, E>(query: fn() -> T fails E) -> Outcome<T, E> {
+  :replied(query() catch refusal { return :refused(refusal) })
+}
