@@ -1,4 +1,5 @@
 import server/access_test { Customer }
+import server/request_search
 import server/scenarios { anonymous }
 import server/two_worlds
 import ./account { joined, signed_in }
@@ -22,7 +23,13 @@ test "each route keeps users apart" with scenarios {
   ])
 }
 
-// The test above lets a `:shared` route send anything. These play a scene twice, changing only
+// The proofs say nothing of a call that panics, which this would find.
+test "no request panics or breaks a rule" (seed: request_search.Seed) with scenarios {
+  set_time_limit(5m)
+  request_search.run(play_after_payout, seed, set_up_users, requests: 250)
+}
+
+// The first test lets a `:shared` route send anything. These play a scene twice, changing only
 // a secret, and fail if any route then sends an outsider something different.
 test "only the owner can tell what a member's email address is" with scenarios {
   set_time_limit(5m)

@@ -133,6 +133,14 @@ test "only its stylist logs, corrects or deletes an entry" {
   expect (broken_by(other, db => db.entries.put("march", set_aside)) is none) == (other == "owner")
 }
 
+// This won't compile once an entry has another field, so that someone asks if it could name a
+// child.
+test "an entry is only a day, a number of minutes and a reason from a list" {
+  stored = entry("ann", day(3, 9))
+  Entry { day: _, minutes: _, reason, logged_at: _, is_set_aside: _ } = inside(stored) else never
+  expect Reason.all.has(reason)
+}
+
 test "no entry is dated ahead, or back past a payday" {
   misdated = entry("ann", each(day(4, 3), day(1, 31)))
   expect broken_by("ann", db => db.entries.put(each("new", "march"), misdated))
@@ -247,6 +255,13 @@ test "a share's key, owner and due name the same stylist and the same month" {
 test "a payout has no share for a later month" {
   expect broken_by("owner", db => put_payout(edit db, 3, [(2, 6, 6), (3, 20, 10), (4, 0, 0)]))
     == "a share is filed under its stylist and month"
+}
+
+test "rows that are already saved are tested too" {
+  var before = State { balance: 4 }
+  put_shares(edit before, 2, [anns_share(2, 10, 4)])  // It belongs to no payout.
+  expect broken_from(before, "owner", day(4, 2), _ => {})
+    == "every share is filed under its stylist and month"
 }
 
 test "only the owner hands over pay" {
