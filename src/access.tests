@@ -26,7 +26,7 @@ test "each route keeps users apart" with scenarios {
 // The proofs say nothing of a call that panics, which this would find.
 test "no request panics or breaks a rule" (seed: request_search.Seed) with scenarios {
   set_time_limit(5m)
-  request_search.run(play_after_payout, seed, set_up_users, requests: 250)
+  request_search.run(play_after_payout, seed, set_up_users)
 }
 
 // The first test lets a `:shared` route send anything. These play a scene twice, changing only
