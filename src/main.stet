@@ -15,7 +15,7 @@ import server/saved_state
 import ./access
 import ./payday
 import ./people
-import ./privacy
+import ./privacy  // so that its claims are proved
 import ./routes
 import ./state { database }
 

@@ -124,6 +124,7 @@ spec fn is_carried_into(db: State, month: YearMonth, due: Due) -> Bool {
   due.month < month and due.minutes == share.carried() and due.rate == share.due.rate
 }
 
+// Whether any minutes that are carried into this key have a due.
 spec fn is_among(db: State, dues: [Due], key: ShareKey) -> Bool {
   state.minutes_carried(db.shares, key) == 0 or dues.any(due => key_for(key.0, due) == key)
 }

@@ -1,5 +1,6 @@
 // The rules about saved data. They run after every change, whichever mutation or job made it, and
-// if one is broken, nothing is saved. A `keeps_rule` is also proved for every such change.
+// if one is broken, nothing is saved. A `keeps_rule` is also proved for every such change, and so
+// is a `guard_rule` that a `proved require` names.
 part of state
 
 pub State is saved_state.Stored {
@@ -150,145 +151,8 @@ fn may_pay(db: State, tx: Tx, month: YearMonth) -> Bool {
     and (tx.role >= Role.owner.rank() or calendar.payday(month) <= today)
 }
 
-// This audits `next_to_pay`, so it uses neither that, nor calendar.stet, nor the entries' index.
-fn State.is_next(self, month: YearMonth) -> Bool {
-  claim result == @comes_next(month)
-
-  paid = @payouts.all().keys()
-  if not paid.is_empty() {
-    return paid.all(it => it < month) and paid.any(it => it.months_until(month) == 1)
-  }
-
-  logged = @entries.all().values()
-  logged.all(it => month_of(it) is some(worked) and worked >= month)
-    and logged.any(it => month_of(it) == month)
-}
-
-fn month_of(entry: Private<Entry>) -> YearMonth? { inside(entry)?.day.year_month() }
-
 fn is_paid_out(db: State, row: Private<Entry>?) -> Bool {
   row is some(stored) and inside(stored) is some(entry) and db.payouts.has(entry.day.year_month())
-}
-
-fn are_all_filed(db: State) -> Bool {
-  claim result == db.has_filed_shares()
-
-  db.shares.all()
-    .to_list()
-    .all(((key, stored)) => db.payouts.has(key.0) and is_filed_under(key, stored))
-}
-
-// Minutes are counted by a share's key, they're paid by its `due`, and its owner gets to see it.
-fn is_filed_under(key: ShareKey, stored: Private<Share>) -> Bool {
-  (paid_with, stylist_id, worked) = key
-  inside(stored) is some(share)
-    and stored.owner == stylist_id
-    and share.due.stylist_id == stylist_id
-    and share.due.month == worked
-    and worked <= paid_with
-}
-
-// Whether this payout dealt with exactly the month's entries and what the last one left unpaid. It
-// audits payday.stet, so all that it shares with that is proved.
-fn minutes_add_up(db: State, month: YearMonth) -> Bool {
-  claim result == db.has_every_minute(month)
-
-  logged = db.entries_in(month)
-  are_all_there =
-    logged.all(it => minutes_for(it.owner, it) == 0 or db.shares.has((month, it.owner, month)))
-
-  prove every id: Text {
-    if are_all_there and db.shares.row((month, id, month)) is none {
-      db.minutes_logged(id, month) == 0
-    }
-  } by {
-    prove every entry in logged { minutes_for(id, entry) == 0 }
-    prove logged.sum(it => minutes_for(id, it)) == 0
-  }
-
-  keys = db.shares.keys_in(:under(calendar.previous(month))) + db.shares.keys_in(:under(month))
-  prove every key: ShareKey {
-    if key.0 == month
-        and (db.shares.row(key) is not none or share_before(db.shares, key) is not none) {
-      keys.any(it => (month, it.1, it.2) == key)
-    }
-  }
-
-  are_all_there and keys.all(key => is_what_was_owed(db, (month, key.1, key.2)))
-}
-
-fn is_what_was_owed(db: State, key: ShareKey) -> Bool {
-  claim result == (minutes_at(db.shares, key) == db.minutes_owed(key))
-
-  (month, stylist_id, worked) = key
-  carried = share_at(db.shares, (calendar.previous(month), stylist_id, worked))?.carried() else 0
-  added = if worked == month {
-    db.entries_in(month).sum(it => minutes_for(stylist_id, it))
-  } else {
-    0
-  }
-
-  minutes_at(db.shares, key) == carried + added
-}
-
-fn minutes_at(shares: Shares, key: ShareKey) -> Int { share_at(shares, key)?.due.minutes else 0 }
-
-// What an entry adds to this stylist's minutes.
-pub fn minutes_for(stylist_id: Str, stored: Private<Entry>) -> Int {
-  entry = inside(stored) else return 0
-  if stored.owner == stylist_id and not entry.is_set_aside { entry.minutes } else { 0 }
-}
-
-fn share_at(shares: Shares, key: ShareKey) -> Share? {
-  stored = try shares.get(key)
-  copy try inside(stored)
-}
-
-// This is none if no rate has been set, or if there's no share for the minutes to be carried from.
-fn rate_for(db: State, key: ShareKey) -> Rate? {
-  (paid_with, stylist_id, worked) = key
-  if worked >= paid_with { return db.terms?.rate }
-  share_at(db.shares, (calendar.previous(paid_with), stylist_id, worked))?.due.rate
-}
-
-// Whether this payout's shares are those from `share_out`, which are proved to be fair.
-fn is_shared_out(db: State, month: YearMonth, fund: Money) -> Bool {
-  claim if db.is_valid() and db.has_fair_shares(month, fund) { result }
-
-  saved = shares_of(db, month)
-  saved == sharing.share_out(fund, saved.map(share => share.due))
-}
-
-// Whether the figures that supporters see are those of the shares that were paid.
-fn has_true_totals(db: State, month: YearMonth) -> Bool {
-  claim if db.is_valid() and db.has_right_totals(month) { result }
-
-  payout = db.payouts.get(month) else return false
-  saved = shares_of(db, month)
-  payout.amount.units == saved.sum(it => it.due.rate.units * it.paid)
-    and payout.minutes_logged
-      == saved.sum(it => if it.due.month == month { it.due.minutes } else { 0 })
-    and payout.minutes_covered == saved.sum(it => it.paid)
-    and payout.minutes_carried == saved.sum(it => it.due.minutes - it.paid)
-}
-
-fn shares_of(db: State, month: YearMonth) -> List<Share> {
-  claim if db.is_valid() { holds_just(db.shares, month, result) }
-
-  keys = db.shares.keys_in(:under(month))
-  var shares = List<Share>()
-  for at, key in keys {
-    invariant shares.size == at
-    invariant if db.is_valid() {
-      every i, share in shares {
-        key_for(month, share.due) == keys[i] and share_at(db.shares, keys[i]) == share
-      }
-    }
-
-    shares.push(share_at(db.shares, key) else panic("that key has just been found"))
-  }
-
-  shares
 }
 
 // A proof can't follow a total through a function that might panic, so these two give 0 where they

@@ -1,7 +1,8 @@
 // What the server saves. Rows are held in memory, and each change is synced to a log on disk before
 // the reply is sent. rules.stet has the rules that every change has to follow.
 part rules
-part rules_proofs
+part audit
+part audit_proofs
 
 import time { Date, YearMonth }
 import tzdata

@@ -1,6 +1,8 @@
-// What the tests in rules.stet mean, said of the rows themselves and not of a walk through them.
+// What the tests in audit.stet mean, said of the rows themselves and not of a walk through them.
 // The claims on the code that pays use these. None of this is in the built program.
 part of state
+
+// ## What every change starts from, and keeps true
 
 pub spec fn State.is_valid(self) -> Bool { @balance >= 0 and @has_filed_shares() }
 
@@ -11,6 +13,8 @@ spec fn State.has_filed_shares(self) -> Bool {
 }
 
 pub proof fn new_state_is_valid() { claim State {}.is_valid() }
+
+// ## Which month is next
 
 // Whether it follows the latest payout, or if there's been none, has the earliest entry.
 pub spec fn State.comes_next(self, month: YearMonth) -> Bool {
@@ -37,13 +41,9 @@ spec fn State.has_no_entry_before(self, month: YearMonth) -> Bool {
   }
 }
 
-pub spec fn key_for(month: YearMonth, due: Due) -> ShareKey { (month, due.stylist_id, due.month) }
+// ## What a payout owes
 
-spec fn is_saved(saved: Shares, month: YearMonth, share: Share) -> Bool {
-  saved.row(key_for(month, share.due)) is some(stored)
-    and stored.owner == share.due.stylist_id
-    and inside(stored) == share
-}
+pub spec fn key_for(month: YearMonth, due: Due) -> ShareKey { (month, due.stylist_id, due.month) }
 
 pub spec fn State.minutes_logged(self, stylist_id: Str, month: YearMonth) -> Int {
   @entries.entries()
@@ -98,29 +98,12 @@ pub spec fn State.owes_just(self, month: YearMonth, dues: [Due]) -> Bool {
   }
 }
 
-proof fn same_items_in_any_order<T: Exact, K: Exact>(a: [T], b: [T], key: fn(T) -> K) {
-  require a.all_distinct(key), b.all_distinct(key)
-  require every x in a {
-    any y in b { identical(x, y) }
-  }
+// ## What a payout saves
 
-  require every y in b {
-    any x in a { identical(x, y) }
-  }
-
-  claim is_permutation(a, b)
-
-  prove every x in a + b { a.count_of(x) == b.count_of(x) } by {
-    comes_once(a, x, key)
-    comes_once(b, x, key)
-  }
-}
-
-proof fn comes_once<T: Exact, K: Exact>(items: [T], item: T, key: fn(T) -> K) {
-  require items.all_distinct(key)
-  claim items.count_of(item) <= 1
-
-  if items.size > 0 { comes_once(items[..items.size - 1], item, key) }
+spec fn is_saved(saved: Shares, month: YearMonth, share: Share) -> Bool {
+  saved.row(key_for(month, share.due)) is some(stored)
+    and stored.owner == share.due.stylist_id
+    and inside(stored) == share
 }
 
 // Whether these are the shares of that month's payout, in some order.
@@ -170,4 +153,31 @@ pub proof fn right_in_any_order(db: State, month: YearMonth, payout: Payout, sha
     same_items_in_any_order(shares, saved, share => key_for(month, share.due))
     sharing.fair_in_any_order(payout.fund, shares, saved)
   }
+}
+
+// ## Lists with no repeats
+
+proof fn same_items_in_any_order<T: Exact, K: Exact>(a: [T], b: [T], key: fn(T) -> K) {
+  require a.all_distinct(key), b.all_distinct(key)
+  require every x in a {
+    any y in b { identical(x, y) }
+  }
+
+  require every y in b {
+    any x in a { identical(x, y) }
+  }
+
+  claim is_permutation(a, b)
+
+  prove every x in a + b { a.count_of(x) == b.count_of(x) } by {
+    comes_once(a, x, key)
+    comes_once(b, x, key)
+  }
+}
+
+proof fn comes_once<T: Exact, K: Exact>(items: [T], item: T, key: fn(T) -> K) {
+  require items.all_distinct(key)
+  claim items.count_of(item) <= 1
+
+  if items.size > 0 { comes_once(items[..items.size - 1], item, key) }
 }
