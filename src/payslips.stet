@@ -1,5 +1,5 @@
 // A stylist's own pay.
-import time { YearMonth }
+import time { Date, YearMonth }
 import server/backend { User }
 import ../share/payslip { PayLine, Payslip, Tally }
 import ./access
@@ -14,14 +14,26 @@ export query mine(user: User, db: State) -> List<Payslip> {
 }
 
 pub fn from_shares(db: State, month: YearMonth, stylist_id: Str, shares: [Share]) -> Payslip {
+  name = account.name_of(db, stylist_id)
+  slip_for(month, stylist_id, name, shares, db.handovers.get((month, stylist_id)))
+}
+
+// This isn't given the State, which keeps the proof in privacy.stet short.
+fn slip_for(
+  month: YearMonth,
+  stylist_id: Str,
+  name: Str,
+  shares: [Share],
+  handed_over_on: Date?,
+) -> Payslip {
   lines = shares.map(line_for).sorted_by(line => line.month)
   Payslip {
     month,
     stylist_id,
-    name: account.name_of(db, stylist_id),
+    name,
     tally: payslip.total(lines.map(line => line.tally)),
     lines,
-    handed_over_on: db.handovers.get((month, stylist_id)),
+    handed_over_on,
   }
 }
 
