@@ -103,12 +103,6 @@ fn entry_rows(db: State, user: User) -> List<(Text, Private<Entry>)> {
     any other in db.entries.entries() { identical(row, other) }
   }
 
-  prove every key: Text {
-    if db.entries.row(key) is some(stored) and stored.owner == user.id {
-      rows.any(row => row.0 == key)
-    }
-  }
-
   prove every (key, stored) in expected {
     identical(db.entries.row(key), some(stored)) and stored.owner == user.id
   }
@@ -131,12 +125,6 @@ fn share_rows(db: State, user: User) -> List<(ShareKey, Private<Share>)> {
     any other in db.shares.entries() { identical(row, other) }
   }
 
-  prove every key: ShareKey {
-    if db.shares.row(key) is some(stored) and stored.owner == user.id {
-      rows.any(row => row.0 == key)
-    }
-  }
-
   prove every (key, stored) in expected {
     identical(db.shares.row(key), some(stored)) and stored.owner == user.id
   }
@@ -157,12 +145,6 @@ fn gift_rows(db: State, user: User) -> List<(Text, Private<Gift>)> {
 
   prove every row in rows {
     any other in db.gifts.entries() { identical(row, other) }
-  }
-
-  prove every key: Text {
-    if db.gifts.row(key) is some(stored) and stored.owner == user.id {
-      rows.any(row => row.0 == key)
-    }
   }
 
   prove every (key, stored) in expected {

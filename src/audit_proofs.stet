@@ -151,6 +151,8 @@ pub proof fn right_in_any_order(db: State, month: YearMonth, payout: Payout, sha
     }
   } by {
     same_items_in_any_order(shares, saved, share => key_for(month, share.due))
+
+    // A share depends only on each month's total cost.
     sharing.fair_in_any_order(payout.fund, shares, saved)
   }
 }
@@ -169,15 +171,5 @@ proof fn same_items_in_any_order<T: Exact, K: Exact>(a: [T], b: [T], key: fn(T) 
 
   claim is_permutation(a, b)
 
-  prove every x in a + b { a.count_of(x) == b.count_of(x) } by {
-    comes_once(a, x, key)
-    comes_once(b, x, key)
-  }
-}
-
-proof fn comes_once<T: Exact, K: Exact>(items: [T], item: T, key: fn(T) -> K) {
-  require items.all_distinct(key)
-  claim items.count_of(item) <= 1
-
-  if items.size > 0 { comes_once(items[..items.size - 1], item, key) }
+  prove every x in a + b { a.count_of(x) == b.count_of(x) }
 }

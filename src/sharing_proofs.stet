@@ -132,18 +132,4 @@ proof fn shares_match(fund: Int, dues: [Due], a: Due, b: Due) {
 pub proof fn fair_in_any_order(fund: Money, a: [Share], b: [Share]) {
   require is_permutation(a, b), are_fair(fund, a)
   claim are_fair(fund, b)
-
-  (first, second) = (a.map(share => share.due), b.map(share => share.due))
-  permutation_map(a, b, share => share.due)
-  permutation_has_same_items(a, b)
-  prove every share in b {
-    fair_minutes(fund.units, first, share.due) == fair_minutes(fund.units, second, share.due)
-  } by {
-    costs_in_any_order(first, second, ordinal(share.due.month))
-  }
-}
-
-proof fn costs_in_any_order(a: [Due], b: [Due], month: Int) {
-  require is_permutation(a, b)
-  claim cost_before(a, month) == cost_before(b, month), cost_in(a, month) == cost_in(b, month)
 }

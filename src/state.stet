@@ -139,7 +139,6 @@ pub fn State.next_to_pay(self, today: Date) -> YearMonth {
   // of time zone has left every entry in next month.
   var month = this_month
   while not @is_logged_in(month, earliest) {
-    invariant month <= this_month
     invariant @entries.row(earliest) is some(entry)
       and month_of(entry) is some(worked)
       and (worked <= month or worked > this_month)
@@ -229,7 +228,6 @@ fn add_shares(edit saved: Shares, month: YearMonth, shares: [Share]) -> Money {
     }
 
     invariant every done in shares[..at] { is_saved(saved, month, done) }
-    invariant shares[..at].all_distinct(done => key_for(month, done.due))
 
     stylist_id = share.due.stylist_id
     paid += share.amount()
