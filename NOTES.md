@@ -26,6 +26,7 @@
 
 ## Other rules
 - Payday is the 5th of the next month, by the salon's time zone. The app pays by itself, in the first hour of that day. The owner can pay sooner, from the 1st.
+- Payouts begin with the month of the earliest entry, even if that's set aside. After that every month has one, even with nothing to pay.
 - Nothing is paid until the owner has set a rate. Until then, the time zone is UTC.
 - A month is paid at the rate that's set when it's paid out, from all the gifts recorded by then.
 - Only whole minutes are paid. A share is rounded down, so equal minutes always get equal pay, and the few cents or dollars that this leaves stay in the fund.

@@ -9,7 +9,7 @@ Open http://127.0.0.1:8081, sign in, set the rate, and invite the stylists from 
     stet prove --thorough
     stet test --thorough --scripts
 
-Start reading at src/sharing.stet, which divides the money. src/state.stet has the data, src/rules.stet has the rules that every change follows, and src/access.stet says who may see what. The screens are in site/src/.
+Start reading at src/sharing.stet, which divides the money. src/state.stet has the data, src/rules.stet has the rules that every change follows, src/audit.stet tests a payout for them, and src/access.stet says who may see what. The screens are in site/src/.
 
 ## What's proved, and what's only tested
 
@@ -19,17 +19,38 @@ Start reading at src/sharing.stet, which divides the money. src/state.stet has t
 - A month is paid in full if the fund covers it and those before it. Otherwise everyone in it gets the same fraction, which is all that the remaining money allows, rounded down to whole minutes.
 
 **Proved of every change that the server can make:**
-- The fund is every gift less all the pay.
+- The fund is every gift less all the pay, and never goes below zero.
 - Only the owner changes gifts, the rate, the time zone or what has been handed over.
 - Only its stylist logs, corrects or deletes an entry. The owner can only set it aside or count it again.
-- A month is paid out only once, and only after it has ended. Its payout and its entries then never change.
-- Only the month that's next is paid out, and only the owner can do that before payday. No entry is dated ahead, or back past a payday. Working out today's date, the payday and which month is next is only tested.
+- No entry is dated ahead, or back past a payday, which is the 5th of the next month.
+- A month is paid out only once, only after it has ended, and before payday only by the owner. Its payout and its entries then never change.
+- The first payout is for the month of the earliest entry, and each later one is for the month after the last.
 
-**Checked on every change,** which isn't saved if it fails: the fund isn't below zero, a payout's shares are those that the proved function gives, and no minute is lost or paid twice.
+**Proved of every payout that it saves:**
+- It deals with exactly that month's entries, less those set aside, and the minutes that the last payout left unpaid. So no minute is lost or paid twice.
+- Its shares are those that the function above gives for the whole fund, so the oldest minutes come first and a short month is scaled equally.
+- New minutes get the rate that the owner has set, and carried ones keep theirs.
+- Its saved fund is the fund that it was paid from. Its amount, and its minutes logged, covered and carried, are the sums of its shares.
+- Each share is counted for, paid to and owned by the same stylist, and is filed under the month that was worked.
 
-**Checked by the compiler:** an entry has no field for text. Only the five functions listed in src/main.stet can open a saved entry, gift or share, and the one that serves stylists and supporters is proved to open only their own.
+**Proved of payday:** once there's a rate, the hourly job pays the next month if its payday has come, and none of the rules above refuses that payout.
 
-**Only tested:** that pay is the covered minutes times the rate, that payday comes by itself, that the totals and everything else on the screens are right, and that no reply tells someone about another's entries, pay or gifts. The totals themselves can give something away in a very small salon, as NOTES.md says.
+**Proved of what stylists and supporters are sent,** in src/privacy.stet, which covers refusals too:
+- Someone's payslips depend only on their own shares, handovers and name. In a short month, their own share does tell them how far the fund stretched.
+- Their list of entries depends only on their own entries, the rate, the date and which months have been paid out.
+- Their list of gifts depends only on their own gifts and the owner's settings.
+- The monthly totals depend only on the payouts' saved totals, and a stylist is refused them. The totals themselves can give something away in a very small salon, as NOTES.md says.
+
+**Where the proofs stop.** They take Stet's store and sign-in on trust, and take the salon's date as it's given. They say nothing of a call that panics, as it would if a number overflowed, which saves nothing. The proofs of privacy cover just those four queries, and not how long a reply takes. The proofs about changes don't cover rows that another release saved.
+
+**Checked at run time.** Every rule about changes and payouts above is also tested on each change, which isn't saved if it fails. That only the owner sets someone else's name is checked in that way, and isn't proved. A new release won't start unless the saved fund adds up and isn't below zero, every share is filed rightly, and every payout's totals are those of its shares.
+
+**Checked by the compiler:** the tests don't compile if an entry gains a field, and today none of its fields is text. Only the five functions listed in src/main.stet can open a saved entry, gift or share, though any code can tell whose it is, and an entry's or a share's month. No change may skip its proof.
+
+**Only tested:**
+- That payday comes by itself and doesn't panic, that the owner's valid requests and the stylists' are accepted, and that payslips and monthly totals show the saved figures rightly. src/ledger.tests compares those with a ledger kept by hand, over generated histories with changes of rate, early payouts and outages.
+- Working out the salon's date, the owner's forecasts and pay sheets, and everything on the screens.
+- That no other route tells someone about another's entries, pay or gifts.
 
 ## The page's parts
 It uses Stet's look, data tables, dialogs, menus, toasts, tooltips, comboboxes and icons. It leaves out the tabs widget, since each screen has its own address. The clock faces and the bars are its own, since there's no part for charts.
