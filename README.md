@@ -37,7 +37,7 @@ Start reading at src/sharing.stet, which divides the money. src/state.stet has t
 
 **Proved of what stylists and supporters are sent,** in src/privacy.stet, which covers refusals too:
 - Someone's payslips depend only on their own shares, handovers and name. In a short month, their own share does tell them how far the fund stretched.
-- Their list of entries depends only on their own entries, the rate, the date and which months have been paid out.
+- Their list of entries depends only on their own entries, the owner's settings, the time and which months have been paid out.
 - Their list of gifts depends only on their own gifts and the owner's settings.
 - The monthly totals depend only on the payouts' saved totals, and a stylist is refused them. The totals themselves can give something away in a very small salon, as NOTES.md says.
 
