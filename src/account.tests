@@ -15,6 +15,13 @@ pub fn joined(name: Str) -> TestClient {
   as_user(name).with_login(post_join(name, mailed_code(name, since)))
 }
 
+// Gets as far as someone can with a mailbox of their own and no help from the owner.
+pub fn uninvited(name: Str) -> TestClient {
+  since = checkpoint()
+  if post_join(name, none).status() != 200 { return anonymous() }
+  as_user(name).with_login(post_join(name, mailed_code(name, since)))
+}
+
 fn post_join(name: Str, code: Text?) -> Reply {
   anonymous().post_call(Server.account.join(name, "{name}@example.com", "a-password", code))
 }

@@ -1,6 +1,6 @@
 import test_tabs { css }
 import server/scenarios
-import ./account { joined, signed_in }
+import ./account { joined, signed_in, uninvited }
 import ./main { play }
 import ./people { invited }
 import ./salon { day, figures, give, log_minutes, open_fund, rows_of, short_march, skip_to }
@@ -59,5 +59,15 @@ test "each giver sees their own gifts, but a stylist doesn't see the totals" wit
     expect rows_of(tab, "My gifts") == ["Mar 1, 2027 | $40.00", "Mar 1, 2027 | $10.00"]
     expect rows_of(ann.open_tab("/my-gifts"), "My gifts") == ["Mar 1, 2027 | $7.00"]
     expect ann.send(Server.supporters.monthly_totals()) fails e and e.kind is :forbidden
+  })
+}
+
+// Ann was paid $30, so March's total of $45 would tell her that Bo got $15.
+test "a stylist can't read the totals from a second account of her own" {
+  play(() => {
+    short_march()
+    skip_to(day(4, 5))
+    expect uninvited("ann-at-home").send(Server.supporters.monthly_totals()) fails e
+      and e.kind is :signed_out
   })
 }
