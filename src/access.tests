@@ -2,7 +2,7 @@ import server/access_test { Customer }
 import server/request_search
 import server/scenarios { anonymous }
 import server/two_worlds
-import ./account { joined, signed_in }
+import ./account { joined, signed_in, uninvited }
 import ./entries
 import ./main { play }
 import ./payouts { february_is_ready, paying }
@@ -122,6 +122,20 @@ test "a stylist can't tell what another was paid, or whether it was handed over"
       },
       () => owner.post_call(paying(owner)),
     )
+  })
+}
+
+// A stylist can be this outsider too, so it mustn't learn even what a supporter does.
+test "someone whom the owner hasn't let in can't tell that anything was given or paid"
+    with scenarios {
+  set_time_limit(5m)
+  two_worlds.run(play, worlds => {
+    (owner, ann) = (open_fund(1), stylist("ann"))
+    _ = worlds.secretly(owner: ann, outsiders: [uninvited("eve")], () => {
+      log_minutes(ann, 30, day(2, 20))
+      give(owner, 100)
+      owner.post_call(paying(owner))
+    })
   })
 }
 
