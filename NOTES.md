@@ -1,7 +1,7 @@
 # Notes
 
 ## Open questions
-- **Should just anyone be able to join?** Today anyone can, as a supporter. So the monthly totals are as good as public, and a stylist could read them from a second account. If the salon has only one or two stylists, a total gives away someone's pay. To go by invitation alone, set `anyone_may_join` to false in share/joining.stet.
+- **Should just anyone be able to join?** Today the owner invites everyone, supporters too. Otherwise a stylist could read the monthly totals from a second account, and work out a colleague's pay. Accounts that people made for themselves in an earlier version still work, so disable any in People that you don't know. To let anyone join, set `anyone_may_join` to true in share/joining.stet, and remove the two tests that use `uninvited`.
 - **What does "the app pays" mean?** It works out each stylist's pay and takes that out of the fund. It moves no real money: the owner hands that over, and ticks it off.
 - **Which rate do carried minutes get, if the rate has changed?** They keep the rate of their own month's payout, so lowering the rate can't shrink what a payout has already carried forward.
 - **May the owner see the entries?** The brief doesn't say. They may, since they answer for the money.
@@ -10,7 +10,7 @@
 - **The owner** sets the rate, records gifts, sees every entry and payslip, and invites people. An owner who also cuts hair logs minutes like any stylist.
 - **A stylist** logs, corrects and deletes their own entries. They see their own entries, their own pay and any gifts of their own, and not the fund or its totals.
 - **A supporter** sees the totals of each month that has been paid out, and their own gifts.
-- **A visitor** can only sign in or join.
+- **A visitor** can only sign in, or choose a password from a link that was mailed to them.
 
 ## Rules that always hold
 1. Payouts never exceed the fund. The fund is every gift less every payout, and is never below zero.

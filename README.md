@@ -4,7 +4,7 @@ A web app for a sensory-friendly salon. Stylists log the minutes that a haircut 
 
     OWNER_EMAIL=you@example.com OWNER_PASSWORD=… stet run --watch
 
-Open http://127.0.0.1:8081, sign in, set the rate, and invite the stylists from People. With no mail settings, invitations and codes are printed in the log. That command and the tests need Node 22.15 or later.
+Open http://127.0.0.1:8081, sign in, set the rate, and invite the stylists and supporters from People. With no mail settings, invitations are printed in the log. That command and the tests need Node 22.15 or later.
 
     stet prove --thorough
     stet test --thorough --scripts
@@ -50,7 +50,7 @@ Start reading at src/sharing.stet, which divides the money. src/state.stet has t
 **Only tested:**
 - That payday comes by itself and doesn't panic, that the owner's valid requests and the stylists' are accepted, and that payslips and monthly totals show the saved figures rightly. src/ledger.tests compares those with a ledger kept by hand, over generated histories with changes of rate, early payouts and outages.
 - Working out the salon's date, the owner's forecasts and pay sheets, and everything on the screens.
-- That no other route tells someone about another's entries, pay or gifts.
+- That no other route tells someone about another's entries, pay or gifts, and that someone who wasn't invited learns nothing about the fund.
 
 ## The page's parts
 It uses Stet's look, data tables, dialogs, menus, toasts, tooltips, comboboxes and icons. It leaves out the tabs widget, since each screen has its own address. The clock faces and the bars are its own, since there's no part for charts.
