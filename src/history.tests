@@ -1,3 +1,4 @@
+import calls { Edit }
 import test_tabs { css }
 import server/scenarios
 import ./account { signed_in }
@@ -39,6 +40,22 @@ test "after payday the owner is reminded, downloads the sheet and ticks off each
     expect signed_in("bo").open_tab("/my-pay").texts(css(".badge")) == ["Not handed over yet"]
     tab.visit("/payouts/2027-04")
     expect tab.is_visible("That month hasn't been paid out.")
+  })
+}
+
+test "the payroll sheet tells apart two stylists who have the same name" with test_tabs {
+  play(() => {
+    short_march()
+    _ = signed_in("bo").send(Server.account.rename(Edit.of("bo", "ann")))
+    skip_to(day(4, 6))
+    tab = signed_in("owner").open_tab("/payouts/2027-03")
+    tab.click("Download for payroll")
+    payees = tab.downloads()[0].text().lines()[1..].map(line => {
+      cells = line.split(',').list()
+      cells[..cells.size - 4].join(",")  // The last four are figures.
+    })
+
+    expect payees.size == 2 and payees[0] != payees[1]
   })
 }
 
