@@ -1,10 +1,12 @@
 import calls { Edit }
 import test_tabs { css }
 import server/scenarios
-import ./account { signed_in }
+import ./account { signed_in, UserName }
 import ./main { play }
 import ./payouts { february_is_ready, paying }
-import ./salon { coverage, day, figures, rows_of, set_rate, short_march, skip_to }
+import ./salon {
+  coverage, day, figures, log_minutes, rows_of, set_rate, short_march, skip_to, stylist,
+}
 import ./payslips
 
 with scenarios
@@ -57,6 +59,38 @@ test "the payroll sheet tells apart two stylists who have the same name" with te
 
     expect payees.size == 2 and payees[0] != payees[1]
   })
+}
+
+// Only an address is one person's for good. Bo takes Ann's name unless he's given another.
+test "whatever stylists call themselves, the owner can tell whose minutes and pay are whose" (
+  anns_name: UserName,
+  bos_name: UserName?,
+) with test_tabs {
+  set_time_limit(5m)
+  play(() => {
+    (owner, ann) = february_is_ready()
+    bo = stylist("bo")
+    log_minutes(bo, 47, day(2, 9))
+    _ = ann.send(Server.account.rename(Edit.of("ann", anns_name)))
+    _ = bo.send(Server.account.rename(Edit.of("bo", bos_name else anns_name)))
+
+    tab = owner.open_tab("/entries")
+    expect_each_as_their_own(rows_of(tab, "Entries"))
+    tab.click("Overview")
+    expect_each_as_their_own(rows_of(tab, "Pay by stylist"))
+    owner.send(paying(owner))
+    tab.visit("/payouts/2027-02")
+    expect_each_as_their_own(rows_of(tab, "Pay by stylist"))
+    tab.click("Download for payroll")
+    expect_each_as_their_own(tab.downloads()[0].text().lines().map(line => Text(line)))
+  })
+}
+
+fn expect_each_as_their_own(rows: [Text]) {
+  for (email, minutes) in [("ann@example.com", "30"), ("bo@example.com", "47")] {
+    expect rows.count(row => row.cut_text(email).1?.contains(minutes) == true) == 1
+    expect rows.count(row => row.contains(email)) == 1
+  }
 }
 
 test "pay is handed over once, by the owner, to someone who earned it" {
