@@ -36,5 +36,6 @@
 - A gift can be corrected or deleted, unless that would take back money that has been paid out.
 - A gift can be from someone who has no account. The owner can credit it to their account later.
 - Supporters get no running total for the current month, since each rise in it would be one appointment.
+- Anyone can change their own name, even to someone else's. So wherever the owner sees a stylist's entries or pay, they also see the address that the stylist signs in with.
 - Someone who stops being a stylist is still paid what they're owed, and the owner sees it on the pay sheet.
 - An owner can make another owner, who can then demote or disable them.

@@ -26,14 +26,14 @@ test "after payday the owner is reminded, downloads the sheet and ticks off each
 
     tab.click("Download for payroll")
     expect tab.downloads()[0].text().replace("\"", "").lines()[1..]
-      == ["ann,80,60,20,30.00", "bo,40,30,10,15.00"]
+      == ["ann,ann@example.com,80,60,20,30.00", "bo,bo@example.com,40,30,10,15.00"]
 
-    tab.click("Mark as handed over to ann")
-    tab.click("Mark as handed over to bo")
-    tab.click("Undo for bo")
+    tab.click("Mark as handed over to ann@example.com")
+    tab.click("Mark as handed over to bo@example.com")
+    tab.click("Undo for bo@example.com")
     expect rows_of(tab, "Pay by stylist") == [
-      "ann | 80 | 60 | 20 | $30.00 | Handed over Apr 6",
-      "bo | 40 | 30 | 10 | $15.00 | Mark as handed over",
+      "ann | ann@example.com | 80 | 60 | 20 | $30.00 | Handed over Apr 6",
+      "bo | bo@example.com | 40 | 30 | 10 | $15.00 | Mark as handed over",
     ]
 
     tab.click("Payouts")

@@ -21,8 +21,10 @@ test "the overview forecasts the payout, and follows a new gift" with test_tabs 
     owner = signed_in("owner")
     tab = owner.open_tab("/")
     expect figures(tab) == ["$45.20", "$60.00", "$45.00", "$0.20"]
-    expect rows_of(tab, "Pay by stylist")
-      == ["ann | 80 | 60 | 20 | $30.00", "bo | 40 | 30 | 10 | $15.00"]
+    expect rows_of(tab, "Pay by stylist") == [
+      "ann | ann@example.com | 80 | 60 | 20 | $30.00",
+      "bo | bo@example.com | 40 | 30 | 10 | $15.00",
+    ]
     expect coverage(tab)
       == ["March 2027", "$45.00", "90 of 120 minutes at $0.50", "30 carried forward"]
     expect tab.is_visible("Another $14.80 in gifts would cover every minute.")
@@ -43,8 +45,10 @@ test "the forecast lists the oldest month first, and prices each at its own rate
     give(signed_in("owner"), 40)
     tab = signed_in("owner").open_tab("/")
     expect figures(tab) == ["$40.20", "$115.00", "$39.00", "$1.20"]
-    expect rows_of(tab, "Pay by stylist")
-      == ["ann | 20 | 20 | 0 | $10.00", "bo | 60 | 22 | 38 | $29.00"]
+    expect rows_of(tab, "Pay by stylist") == [
+      "ann | ann@example.com | 20 | 20 | 0 | $10.00",
+      "bo | bo@example.com | 60 | 22 | 38 | $29.00",
+    ]
     expect coverage(tab) == [
       "March 2027",
       "$15.00",

@@ -1,6 +1,5 @@
 // The owner's view of everyone's entries. They can set one aside, but can't rewrite it.
 import calls { Seen }
-import fields
 import time { YearMonth }
 import server/backend { Now, Staff }
 import server/private_rows { Private }
@@ -9,8 +8,7 @@ import ./account
 import ./entries { Entry }
 import ./state { State }
 
-pub data SalonEntry { entry: Entry, stylist: Text }
-pub SalonEntry is fields.Fields
+pub data SalonEntry { entry: Entry, stylist_id: Text, stylist: Text }
 
 pub data MonthLog { month: YearMonth, is_paid_out: Bool, rows: List<SalonEntry> }
 
@@ -20,6 +18,7 @@ export query month_log(staff: Staff, db: State, now: Now, wanted: YearMonth?) ->
   stored_rows = db.entries.all_with_key(it => it.month, month).to_list()
   rows = stored_rows.map(((id, stored)) => SalonEntry {
     entry: entries.shown(id, access.as_owner(staff, stored)),
+    stylist_id: stored.owner,
     stylist: account.name_of(db, stored.owner),
   })
 

@@ -15,14 +15,14 @@ test "an entry that's set aside doesn't count until its stylist corrects it" wit
     short_march()
     office = signed_in("owner").open_tab("/entries")
     expect figures(office) == ["120", "3"]
-    office.click("Set aside: bo's 40 minutes")
-    office.click("Count again: bo's 40 minutes")
-    office.click("Set aside: ann's 50 minutes")
+    office.click("Set aside: bo@example.com's 40 minutes")
+    office.click("Count again: bo@example.com's 40 minutes")
+    office.click("Set aside: ann@example.com's 50 minutes")
     expect figures(office) == ["70", "2"]
     expect rows_of(office, "Entries") == [
-      "ann | Mar 1, 2027 | Long breaks | 30 | Set aside",
-      "ann | Mar 1, 2027 | Long breaks Not counted | 50 | Count again",
-      "bo | Mar 1, 2027 | Long breaks | 40 | Set aside",
+      "ann | ann@example.com | Mar 1, 2027 | Long breaks | 30 | Set aside",
+      "ann | ann@example.com | Mar 1, 2027 | Long breaks Not counted | 50 | Count again",
+      "bo | bo@example.com | Mar 1, 2027 | Long breaks | 40 | Set aside",
     ]
 
     office.click("February")

@@ -7,6 +7,8 @@ import time { YearMonth }
 import extra/data_table { column }
 import ../../src/history
 import ../../src/payouts { PaySheet }
+import ../../src/people { Person }
+import ./addresses { email_of }
 import ./coverage { Coverage }
 import ./layout { Heading, Shell }
 import ./parts { Stat }
@@ -51,13 +53,16 @@ view HistoryScreen() at "/payouts" in Shell {
 
 view SheetScreen(month: YearMonth) at "/payouts/{month}" in Shell {
   live sheet = await Server.history.sheet(month)
+  live everyone = await Server.people.list()
   live tally = @sheet.tally
 
   <Heading
     title="{month_and_year(month)} payout"
     detail="The app moves no money. Pay each stylist your usual way, and tick them off here."
   >
-    <button on.click={Files.download(File([spreadsheet(@sheet)], "extra-time-{month}.csv"))}>
+    <button
+      on.click={Files.download(File([spreadsheet(@sheet, @everyone)], "extra-time-{month}.csv"))}
+    >
       <Icon name={icons.download}/>"Download for payroll"
     </button>
   </Heading>
@@ -66,19 +71,22 @@ view SheetScreen(month: YearMonth) at "/payouts/{month}" in Shell {
     <Stat label="Paid" figure={dollars(@tally.amount)} note="for {minutes(@tally.paid)}"/>
     <Stat label="Minutes carried forward" figure={@tally.carried.with_commas()}/>
   </dl>
-  <SlipTable slips={@sheet.slips} is_paid_out={true}/>
+  <SlipTable slips={@sheet.slips} everyone={@everyone} is_paid_out={true}/>
   if not @sheet.lines.is_empty() {
     <div class="card stack"><h2>"What it covered"</h2><Coverage lines={@sheet.lines}/></div>
   }
 }
 
-fn spreadsheet(sheet: PaySheet) -> Text {
+fn spreadsheet(sheet: PaySheet, everyone: [Person]) -> Text {
   var writer = csv.Writer.for_people(',')
-  writer.write_row(["Stylist", "Minutes owed", "Minutes covered", "Minutes carried", "Pay"])
+  writer.write_row([
+    "Stylist", "Email", "Minutes owed", "Minutes covered", "Minutes carried", "Pay",
+  ])
   for slip in sheet.slips {
     tally = slip.tally
     writer.write_row([
       slip.name,
+      email_of(everyone, slip.stylist_id),
       "{tally.owed}",
       "{tally.paid}",
       "{tally.carried}",

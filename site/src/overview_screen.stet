@@ -8,6 +8,7 @@ import ../../share/calendar
 import ../../src/account
 import ../../src/history { PastPayout }
 import ../../src/payouts { PaySheet }
+import ../../src/people { Person }
 import ./coverage { Coverage }
 import ./gift_forms { NewGiftDialog }
 import ./layout { Heading, Shell }
@@ -20,6 +21,7 @@ view OverviewScreen() at "/overview" in Shell {
   live me = await Server.account.me()
   live next = await Server.payouts.next()
   live past = await Server.history.list()
+  live everyone = await Server.people.list()
   var is_adding_gift = false
 
   if @next is some(sheet) {
@@ -33,7 +35,7 @@ view OverviewScreen() at "/overview" in Shell {
       </button>
     </Heading>
     for payout in @past if payout.to_hand_over > 0 key payout.month { <Reminder payout={payout}/> }
-    <Forecast sheet={sheet}/>
+    <Forecast sheet={sheet} everyone={@everyone}/>
     if @is_adding_gift {
       <NewGiftDialog today={@me.today} on.close={@is_adding_gift = false}/>
     }
@@ -52,7 +54,7 @@ view Reminder(payout: PastPayout) {
   </div>
 }
 
-view Forecast(sheet: PaySheet) {
+view Forecast(sheet: PaySheet, everyone: List<Person>) {
   live cost = sheet.lines.sum(line => line.rate * line.tally.owed)
 
   <dl class="stats">
@@ -82,7 +84,7 @@ view Forecast(sheet: PaySheet) {
         <p class="alert success">"The fund covers every minute so far."</p>
       }
     </div>
-    <SlipTable slips={sheet.slips}/>
+    <SlipTable slips={sheet.slips} everyone={everyone}/>
   }
 }
 

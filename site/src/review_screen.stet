@@ -1,5 +1,6 @@
 // Where the owner looks over a month's entries before it's paid.
 import calls
+import fields
 import icons { Icon }
 import locale
 import time { YearMonth }
@@ -7,7 +8,9 @@ import extra/data_table { column }
 import ../../share/calendar
 import ../../src/account
 import ../../src/entries { Entry }
+import ../../src/people { Person }
 import ../../src/review { MonthLog }
+import ./addresses { email_of }
 import ./layout { Heading, Shell }
 import ./parts { ReasonFor, Stat }
 import ./words { month_and_year }
@@ -15,6 +18,7 @@ import ./words { month_and_year }
 view ReviewScreen(month: YearMonth? = none) at "/entries" in Shell {
   live me = await Server.account.me()
   live log = await Server.review.month_log(month)
+  live everyone = await Server.people.list()
   live detail = if @log.is_paid_out {
     "This month has been paid out, so its entries are final."
   } else {
@@ -36,19 +40,29 @@ view ReviewScreen(month: YearMonth? = none) at "/entries" in Shell {
       }
     </nav>
   </Heading>
-  <MonthEntries log={@log} key={@log.month}/>
+  <MonthEntries log={@log} everyone={@everyone} key={@log.month}/>
 }
 
-view MonthEntries(log: MonthLog) {
+data EntryRow { entry: Entry, stylist: Text, email: Text }
+EntryRow is fields.Fields
+
+view MonthEntries(log: MonthLog, everyone: List<Person>) {
+  live rows = log.rows.map(it => EntryRow {
+    entry: it.entry,
+    stylist: it.stylist,
+    email: email_of(everyone, it.stylist_id),
+  })
+
   live columns = [
-    column("stylist", "Stylist", filter: true),
+    column("stylist", "Stylist", cell_class: "wrap"),
+    column("email", "Email", filter: true),
     column("entry.details.day", "Day"),
     column("entry.details.reason", "For"),
     column("entry.details.minutes", "Minutes"),
     data_table.actions_column("Actions", width: 140),
   ]
   live table =
-    data_table.table(log.rows, row => row.entry.id, @columns, default_sort: "-entry.details.day")
+    data_table.table(@rows, row => row.entry.id, @columns, default_sort: "-entry.details.day")
   live counted = @table.matching_rows().filter(row => not row.entry.is_set_aside)
 
   <dl class="stats">
@@ -69,7 +83,7 @@ view MonthEntries(log: MonthLog) {
         "entry.details.reason" => <ReasonFor entry={row.entry}/>
         "actions" => {
           if not log.is_paid_out {
-            <SetAsideButton entry={row.entry} stylist={row.stylist}/>
+            <SetAsideButton entry={row.entry} email={row.email}/>
           }
         }
         else => "{@table.cell_text(row, field)}"
@@ -78,13 +92,13 @@ view MonthEntries(log: MonthLog) {
   </data_table.DataTable>
 }
 
-view SetAsideButton(entry: Entry, stylist: Str) {
+view SetAsideButton(entry: Entry, email: Str) {
   live decision = calls.deciding_on(entry)
   live verb = if entry.is_set_aside { "Count again" } else { "Set aside" }
 
   <button
     class="small"
-    aria-label="{@verb}: {stylist}'s {words.minutes(entry.details.minutes)}"
+    aria-label="{@verb}: {email}'s {words.minutes(entry.details.minutes)}"
     on.click={await Server.review.set_aside(@decision.seen, not entry.is_set_aside)}
   >
     {@verb}

@@ -1,45 +1,54 @@
 // Every stylist's part of one payout.
+import fields
 import icons { Icon }
 import extra/data_table { column }
 import ../../share/payslip { Payslip }
 import ../../src/history
+import ../../src/people { Person }
+import ./addresses { email_of }
 import ./parts { IconButton }
 import ./words { dollars, short_date }
 
-pub view SlipTable(slips: List<Payslip>, is_paid_out: Bool = false) {
+data SlipRow { slip: Payslip, email: Text }
+SlipRow is fields.Fields
+
+pub view SlipTable(slips: List<Payslip>, everyone: List<Person>, is_paid_out: Bool = false) {
+  live rows = slips.map(slip => SlipRow { slip, email: email_of(everyone, slip.stylist_id) })
   live figures: List<data_table.Column> = [
-    column("name", "Stylist"),
-    column("tally.owed", "Minutes owed"),
-    column("tally.paid", "Covered"),
-    column("tally.carried", "Carried"),
-    column("tally.amount", "Pay"),
+    column("slip.name", "Stylist", cell_class: "wrap"),
+    column("email", "Email"),
+    column("slip.tally.owed", "Minutes owed"),
+    column("slip.tally.paid", "Covered"),
+    column("slip.tally.carried", "Carried"),
+    column("slip.tally.amount", "Pay"),
   ]
   live status = column("status", "Status", numeric: true, has_data: false)
   live columns = if is_paid_out { @figures + [@status] } else { @figures }
-  live table = data_table.table(slips, slip => slip.stylist_id, @columns, default_sort: "name")
+  live table =
+    data_table.table(@rows, row => row.slip.stylist_id, @columns, default_sort: "slip.name")
 
   <data_table.Table
     table={@table}
     label="Pay by stylist"
     empty="Nobody has minutes in this payout."
   >
-    view cell(slip, field) {
+    view cell(row, field) {
       match field {
-        "tally.amount" => <strong>{dollars(slip.tally.amount)}</strong>
-        "status" => <Handover slip={slip}/>
-        else => "{@table.cell_text(slip, field)}"
+        "slip.tally.amount" => <strong>{dollars(row.slip.tally.amount)}</strong>
+        "status" => <Handover slip={row.slip} email={row.email}/>
+        else => "{@table.cell_text(row, field)}"
       }
     }
   </data_table.Table>
   if slips.size > 10 { <data_table.Footer table={@table}/> }
 }
 
-view Handover(slip: Payslip) {
+view Handover(slip: Payslip, email: Str) {
   if slip.handed_over_on is some(day) {
     <span class="handed-over">
       <span class="badge success">"Handed over {short_date(day)}"</span>
       <IconButton
-        label="Undo for {slip.name}"
+        label="Undo for {email}"
         on.click={await Server.history.undo_handover(slip.month, slip.stylist_id)}
       >
         <Icon name={icons.undo_2}/>
@@ -48,7 +57,7 @@ view Handover(slip: Payslip) {
   } else if slip.tally.amount > 0 {
     <button
       class="small"
-      aria-label="Mark as handed over to {slip.name}"
+      aria-label="Mark as handed over to {email}"
       on.click={await Server.history.hand_over(slip.month, slip.stylist_id)}
     >
       "Mark as handed over"
