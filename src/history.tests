@@ -108,3 +108,26 @@ test "pay is handed over once, by the owner, to someone who earned it" {
       and e.message == "That pay has already been handed over."
   })
 }
+
+test "an Undo from a screen that's out of date leaves a later handover alone" with test_tabs {
+  play(() => {
+    (owner, _) = february_is_ready()
+    owner.send(paying(owner))
+    scenarios.wait(14h + 55m)
+    laptop = owner.open_tab("/payouts/2027-02", browser: "laptop")
+    laptop.click("Mark as handed over to ann@example.com")
+    laptop.set_network(:offline)
+
+    // That tick was a mistake, and Ann gets her pay after midnight.
+    scenarios.wait(10m)
+    desk = owner.open_tab("/payouts/2027-02")
+    desk.click("Undo for ann@example.com")
+    desk.click("Mark as handed over to ann@example.com")
+
+    laptop.set_network(:ok)
+    laptop.click("Undo for ann@example.com")
+    scenarios.wait(1m)
+    expect rows_of(desk, "Pay by stylist")
+      == ["ann | ann@example.com | 30 | 30 | 0 | $30.00 | Handed over Mar 2"]
+  })
+}
