@@ -1,9 +1,10 @@
 // Past payouts, and which stylists the owner has handed their pay.
-import calls
+import calls { Seen }
 import fields
 import time { Date, YearMonth }
 import server/backend { Now, Staff }
 import ../share/money { Money }
+import ../share/payslip { Payslip }
 import ./access
 import ./payouts { PaySheet }
 import ./state { State }
@@ -54,7 +55,12 @@ export mutation hand_over(
   db.handovers.insert((month, stylist_id), today)
 }
 
-export mutation undo_handover(_: Staff, edit db: State, month: YearMonth, stylist_id: Text) {
+export mutation undo_handover(staff: Staff, edit db: State, seen: Seen<Payslip>) {
+  Payslip { month, stylist_id, .. } = seen.value
+  slips = saved_sheet(staff, db, month).slips
+  slip = slips.first_where(it => it.stylist_id == stylist_id)
+    else fail calls.invalid("That payout has no pay for them.")
+  seen.check_unchanged(slip)
   db.handovers.remove((month, stylist_id))
 }
 

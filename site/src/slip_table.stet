@@ -1,4 +1,5 @@
 // Every stylist's part of one payout.
+import calls
 import fields
 import icons { Icon }
 import extra/data_table { column }
@@ -44,12 +45,14 @@ pub view SlipTable(slips: List<Payslip>, everyone: List<Person>, is_paid_out: Bo
 }
 
 view Handover(slip: Payslip, email: Str) {
+  live decision = calls.deciding_on(slip)
+
   if slip.handed_over_on is some(day) {
     <span class="handed-over">
       <span class="badge success">"Handed over {short_date(day)}"</span>
       <IconButton
         label="Undo for {email}"
-        on.click={await Server.history.undo_handover(slip.month, slip.stylist_id)}
+        on.click={await Server.history.undo_handover(@decision.seen)}
       >
         <Icon name={icons.undo_2}/>
       </IconButton>
