@@ -61,6 +61,15 @@ test "the forecast lists the oldest month first, and prices each at its own rate
   })
 }
 
+test "before payday, the overview doesn't say that this month's minutes are covered"
+    with test_tabs {
+  play(() => {
+    (owner, ann) = february_is_ready()
+    log_minutes(ann, 240, day(3, 1))
+    expect not owner.open_tab("/overview").is_visible("The fund covers every minute so far.")
+  })
+}
+
 test "a new owner is asked for a rate, and then sees an empty fund" with test_tabs {
   play(() => {
     tab = signed_in("owner").open_tab("/")
