@@ -1,13 +1,15 @@
 import tasks
 import test_tabs { css }
 import server/scenarios { TestClient }
+import ../share/extra_time { Minutes }
 import ./account { signed_in }
-import ./entries
+import ./entries { newest_entry }
 import ./gifts { newest_gift }
 import ./main { play }
 import ./salon {
   coverage, day, figures, give, log_minutes, open_fund, rows_of, short_march, skip_to,
 }
+import ./review
 
 with scenarios
 
@@ -67,6 +69,34 @@ test "before payday, the overview doesn't say that this month's minutes are cove
     (owner, ann) = february_is_ready()
     log_minutes(ann, 240, day(3, 1))
     expect not owner.open_tab("/overview").is_visible("The fund covers every minute so far.")
+  })
+}
+
+// The overview may speak of February alone, but only if it says so.
+test "what the overview says is waiting or covered is true while two months are open" (
+  february: Minutes,
+  is_set_aside: Bool,
+  march: Minutes,
+  dollars: u8,
+) with test_tabs {
+  set_time_limit(5m)
+  play(() => {
+    (owner, ann) = (open_fund(1), salon.stylist("ann"))
+    log_minutes(ann, february, day(2, 20))
+    owner.send(Server.review.set_aside(Seen.of(newest_entry(ann)), is_set_aside))
+    log_minutes(ann, march, day(3, 1))
+    if dollars > 0 { give(owner, Money.units(Int(dollars) * 100)) }
+
+    verdict = owner.open_tab("/overview").texts(css("main .alert, main .empty p")).join(" ")
+    var owed: Int = if is_set_aside { 0 } else { february }
+    if not verdict.contains("February") { owed += march }
+    if owed == 0 {
+      expect verdict.starts_with("No minutes are waiting")
+    } else if owed <= dollars {
+      expect verdict.starts_with("The fund covers every minute")
+    } else {
+      expect verdict.starts_with("Another ${owed - dollars}.00 in gifts")
+    }
   })
 }
 
