@@ -29,11 +29,14 @@ test "the overview forecasts the payout, and follows a new gift" with test_tabs 
     ]
     expect coverage(tab)
       == ["March 2027", "$45.00", "90 of 120 minutes at $0.50", "30 carried forward"]
-    expect tab.is_visible("Another $14.80 in gifts would cover every minute.")
+    expect tab.is_visible("Another $14.80 in gifts would cover every minute in March's payout.")
     expect not tab.is_visible("Pay out March now")
 
     give(owner, 14.80)
-    expect scenarios.becomes_true(15s, () => tab.is_visible("The fund covers every minute so far."))
+    expect scenarios.becomes_true(
+      15s,
+      () => tab.is_visible("The fund covers every minute in March's payout so far."),
+    )
     expect figures(tab) == ["$60.00", "$60.00", "$60.00", "$0.00"]
   })
 }
@@ -68,7 +71,8 @@ test "before payday, the overview doesn't say that this month's minutes are cove
   play(() => {
     (owner, ann) = february_is_ready()
     log_minutes(ann, 240, day(3, 1))
-    expect not owner.open_tab("/overview").is_visible("The fund covers every minute so far.")
+    expect owner.open_tab("/overview").texts(css("main .alert"))
+      == ["The fund covers every minute in February's payout so far."]
   })
 }
 

@@ -57,6 +57,9 @@ view Reminder(payout: PastPayout) {
 view Forecast(sheet: PaySheet, everyone: List<Person>) {
   live cost = sheet.lines.sum(line => line.rate * line.tally.owed)
 
+  // Until payday there may be newer minutes too, which this payout leaves for the next.
+  live month = locale.month_name(sheet.month.month)
+
   <dl class="stats">
     <Stat label="In the fund" figure={dollars(sheet.fund)}/>
     <Stat label="Owed to stylists" figure={dollars(@cost)} note="for {minutes(sheet.tally.owed)}"/>
@@ -69,7 +72,9 @@ view Forecast(sheet: PaySheet, everyone: List<Person>) {
   </dl>
   if sheet.slips.is_empty() {
     <div class="empty">
-      <p>"No minutes are waiting. They'll show here as your stylists log them."</p>
+      <p>
+        "No minutes are waiting for {@month}'s payout. They'll show here as your stylists log them."
+      </p>
       <a href="/people">"Invite a stylist"</a>
     </div>
   } else {
@@ -78,10 +83,10 @@ view Forecast(sheet: PaySheet, everyone: List<Person>) {
       <Coverage lines={sheet.lines}/>
       if @cost > sheet.fund {
         <p class="alert warning">
-          "Another {dollars(@cost - sheet.fund)} in gifts would cover every minute."
+          "Another {dollars(@cost - sheet.fund)} in gifts would cover every minute in {@month}'s payout."
         </p>
       } else {
-        <p class="alert success">"The fund covers every minute so far."</p>
+        <p class="alert success">"The fund covers every minute in {@month}'s payout so far."</p>
       }
     </div>
     <SlipTable slips={sheet.slips} everyone={everyone}/>
