@@ -1,9 +1,14 @@
+import calls { Edit }
 import test_tabs { css }
 import server/scenarios
 import ./account { joined, signed_in, uninvited }
+import ./gifts { newest_gift }
 import ./main { play }
+import ./payouts { february_is_ready, paying }
 import ./people { invited }
-import ./salon { day, figures, give, log_minutes, open_fund, rows_of, short_march, skip_to }
+import ./salon {
+  day, figures, gift_of, give, log_minutes, open_fund, rows_of, short_march, skip_to,
+}
 
 with scenarios
 
@@ -33,6 +38,21 @@ test "a supporter sees the totals of the months that have been paid out" with te
     for minutes in [34, 60, 30] {
       expect tab.count(css(".slice[stroke-dasharray='{minutes} 60']")) == 1
     }
+  })
+}
+
+test "the totals explain new gifts that a correction has lowered" with test_tabs {
+  play(() => {
+    (owner, _) = february_is_ready()
+    owner.send(paying(owner))
+    mistyped = newest_gift(owner)
+    _ = owner.send(Server.gifts.correct(mistyped.id, Edit.of(mistyped.details, gift_of(40))))
+    give(owner, 25)
+    skip_to(day(4, 5))
+
+    tab = joined("sam").open_tab("/")
+    expect rows_of(tab, "Monthly totals")[0] == "March 2027 | 0 | 0 | 0 | -$35.00 | $0.00 | $35.00"
+    expect tab.screen().contains("any corrections to earlier gifts")
   })
 }
 
