@@ -34,6 +34,7 @@
 - An entry is for 1 to 240 minutes. Neither an entry nor a gift can be dated in the future.
 - The owner can set an entry aside, or count it again, until its month is paid out. Its stylist sees that, and correcting the entry makes it count again.
 - A gift can be corrected or deleted, unless that would take back money that has been paid out.
+- Supporters see a gift, or a correction to one, in the totals of the next payout, whatever day it's dated. So a month's new gifts can be below zero.
 - A gift can be from someone who has no account. The owner can credit it to their account later.
 - Supporters get no running total for the current month, since each rise in it would be one appointment.
 - Anyone can change their own name, even to someone else's. So wherever the owner sees a stylist's entries or pay, they also see the address that the stylist signs in with.
