@@ -41,7 +41,7 @@ Start reading at src/sharing.stet, which divides the money. src/state.stet has t
 - Their list of gifts depends only on their own gifts and the owner's settings.
 - The monthly totals depend only on the payouts' saved totals, and a stylist is refused them. The totals themselves can give something away in a very small salon, as NOTES.md says.
 
-**Where the proofs stop.** They take Stet's store and sign-in on trust, and take the salon's date as it's given. They say nothing of a call that panics, as it would if a number overflowed, which saves nothing. The proofs of privacy cover just those four queries, and not how long a reply takes. The proofs about changes don't cover rows that another release saved.
+**Where the proofs stop.** They take Stet's store and sign-in on trust, and take the salon's date as it's given. They say nothing of a call that panics, as it would if a number overflowed, which saves nothing. They take every entry and gift as true, so false minutes are paid like any others. The proofs of privacy cover just those four queries, one account at a time, and not how long a reply takes. The proofs about changes don't cover rows that another release saved.
 
 **Checked at run time.** Every rule about changes and payouts above is also tested on each change, which isn't saved if it fails. That only the owner sets someone else's name is checked in that way, and isn't proved. A new release won't start unless the saved fund adds up and isn't below zero, every share is filed rightly, and every payout's totals are those of its shares.
 
@@ -49,6 +49,7 @@ Start reading at src/sharing.stet, which divides the money. src/state.stet has t
 
 **Only tested:**
 - That payday comes by itself and doesn't panic, that the owner's valid requests and the stylists' are accepted, and that payslips and monthly totals show the saved figures rightly. src/ledger.tests compares those with a ledger kept by hand, over generated histories with changes of rate, early payouts and outages.
+- That a stylist can't change a month's entries once its payday has come but before it's paid out, and that an entry that's set aside counts again only if it's corrected or the owner says so.
 - Working out the salon's date, the owner's forecasts and pay sheets, and everything on the screens.
 - That no other route tells someone about another's entries, pay or gifts, and that someone who wasn't invited learns nothing about the fund.
 
