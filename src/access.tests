@@ -1,3 +1,4 @@
+import calls { Seen }
 import server/access_test { Customer }
 import server/request_search
 import server/scenarios { anonymous }
@@ -26,7 +27,7 @@ test "each route keeps users apart" with scenarios {
 // The proofs say nothing of a call that panics, which this would find.
 test "no request panics or breaks a rule" (seed: request_search.Seed) with scenarios {
   set_time_limit(5m)
-  request_search.run(play_after_payout, seed, set_up_users)
+  request_search.run(play_after_payout, seed, set_up_search)
 }
 
 // The first test lets a `:shared` route send anything. These play a scene twice, changing only
@@ -180,4 +181,15 @@ fn set_up_users(name: Str) -> Customer {
     refused: [(signed_out, "/_calls/account/me"), (supporter, not_for_supporters)],
     leavers: [(leaver, owner.new_call(Server.people.set_disabled(leaver_id, true)))],
   }
+}
+
+// The search won't come upon a handover that it can undo by chance.
+fn set_up_search(name: Str) -> Customer {
+  (customer, owner) = (set_up_users(name), signed_in("owner"))
+  (february, id) = (day(2, 1).year_month(), id_of(owner, name))
+  owner.send(Server.history.hand_over(february, id))
+  slips = owner.send(Server.history.sheet(february)).slips
+  slip = slips.first_where(it => it.stylist_id == id) else panic("both stylists were paid")
+  owner.send(Server.history.undo_handover(Seen.of(slip)))
+  customer
 }
