@@ -3,18 +3,13 @@
 ## Open questions
 - **Should the owner get time to check entries, or a way to cancel minutes after a payout?** Today there's neither, and no limit on a day's entries. Ten minutes before payday, a stylist can log 200 hours on one day, and take 99% of a $500 fund. The rest is carried for good, ahead of everyone's later minutes. A stylist can also bring back an entry that's set aside, by changing it and changing it back. The app could pay only what the owner has approved, or close the month some days before it pays.
 - **What should happen to a mistake that a payout has used?** Today it stands. A gift that bounces or was mistyped can't be lowered by more than is left in the fund, so the app may owe pay that the salon never received. A mistyped rate stays on the minutes that were carried, and minutes that weren't logged by the 4th can't be added. The owner could instead record an adjustment against the next payout.
-- **Should supporters see the totals of a very quiet month?** Today they do. With one entry, the minutes are that appointment's. With one stylist, the amount is their pay, and with one gift, it's that gift. A stylist who is made a supporter sees past months too, so if there were two stylists, they can work out the other's pay. The app could merge small months, or round the totals.
-- **Should just anyone be able to join?** Today the owner invites everyone, supporters too. Otherwise a stylist could read the monthly totals from a second account, and work out a colleague's pay. Accounts that people made for themselves in an earlier version still work, so disable any in People that you don't know. To let anyone join, set `anyone_may_join` to true in share/joining.stet, and remove the two tests that use `uninvited`.
-- **What does "the app pays" mean?** It works out each stylist's pay and takes that out of the fund. It moves no real money: the owner hands that over, and ticks it off.
-- **Which rate do carried minutes get, if the rate has changed?** They keep the rate of their own month's payout, so lowering the rate can't shrink what a payout has already carried forward.
 - **Should the payroll download leave out pay that's been handed over?** Today it lists everyone, and doesn't show the ticks, so someone who was paid by hand could be paid again from the file.
-- **May the owner see the entries?** The brief doesn't say. They may, since they answer for the money.
 
 ## Who may see and do what
 - **The owner** sets the rate, records gifts, sees every entry and payslip, and invites people. An owner who also cuts hair logs minutes like any stylist.
 - **A stylist** logs, corrects and deletes their own entries. They see their own entries, their own pay and any gifts of their own, and not the fund or its totals.
-- **A supporter** sees the totals of each month that has been paid out, and their own gifts.
-- **A visitor** can only sign in, or choose a password from a link that was mailed to them.
+- **A supporter** sees the exact totals of every month that has been paid out, however quiet it was, and their own gifts.
+- **A visitor** can only sign in, or choose a password from a link that was mailed to them. Everyone needs the owner's invitation, supporters too. Accounts that people made for themselves in an earlier version work until the owner disables them.
 
 ## Rules that always hold
 1. Payouts never exceed the fund. The fund is every gift less every payout, and is never below zero.
@@ -30,9 +25,10 @@
 
 ## Other rules
 - Payday is the 5th of the next month, by the salon's time zone. The app pays by itself, in the first hour of that day. The owner can pay sooner, from the 1st.
+- The app moves no real money. It works out each stylist's pay and takes that out of the fund, and the owner hands it over and ticks it off.
 - Payouts begin with the month of the earliest entry, even if that's set aside. After that every month has one, even with nothing to pay.
 - Nothing is paid until the owner has set a rate. Until then, the time zone is UTC.
-- A month is paid at the rate that's set when it's paid out, from all the gifts recorded by then.
+- A month is paid at the rate that's set when it's paid out, from all the gifts recorded by then. Minutes that are carried forward keep that rate.
 - Only whole minutes are paid. A share is rounded down, so equal minutes always get equal pay, and the few cents or dollars that this leaves stay in the fund.
 - A stylist can log, correct or delete a month's entries until its payday begins, or until it's paid out if that's sooner. So nobody can jump the queue by backdating.
 - An entry is for 1 to 240 minutes. Neither an entry nor a gift can be dated in the future.

@@ -11,6 +11,9 @@ Open http://127.0.0.1:8081, sign in, set the rate, and invite the stylists and s
 
 Start reading at src/sharing.stet, which divides the money. src/state.stet has the data, src/rules.stet has the rules that every change follows, src/audit.stet tests a payout for them, and src/access.stet says who may see what. The screens are in site/src/.
 
+## What the owner should know
+**In a very small salon, the monthly totals can give something away.** Supporters see them exactly, however quiet the month. With one entry, the minutes are that appointment's. With one stylist, the amount is their pay, and with one gift, it's that gift. A stylist who is made a supporter sees past months too, so if there were two stylists, they can work out the other's pay.
+
 ## What's proved, and what's only tested
 
 **Proved of the function that divides the money,** for any fund and any unpaid minutes, unless the numbers overflow and it stops:
@@ -39,7 +42,7 @@ Start reading at src/sharing.stet, which divides the money. src/state.stet has t
 - Someone's payslips depend only on their own shares, handovers and name. In a short month, their own share does tell them how far the fund stretched.
 - Their list of entries depends only on their own entries, the owner's settings, the time and which months have been paid out.
 - Their list of gifts depends only on their own gifts and the owner's settings.
-- The monthly totals depend only on the payouts' saved totals, and a stylist is refused them. The totals themselves can give something away in a very small salon, as NOTES.md says.
+- The monthly totals depend only on the payouts' saved totals, and a stylist is refused them. The totals themselves can give something away, as the section above says.
 
 **Where the proofs stop.** They take Stet's store and sign-in on trust, and take the salon's date as it's given. They say nothing of a call that panics, as it would if a number overflowed, which saves nothing. They take every entry and gift as true, so false minutes are paid like any others. The proofs of privacy cover just those four queries, one account at a time, and not how long a reply takes. The proofs about changes don't cover rows that another release saved.
 
