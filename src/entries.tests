@@ -11,6 +11,14 @@ pub fn newest_entry(stylist: TestClient) -> Entry {
   copy stylist.send(Server.entries.mine()).entries[0].entry
 }
 
+pub fn change_minutes(stylist: TestClient, entry: Entry, minutes: Minutes) {
+  change_entry(stylist, entry, Details { ..entry.details, minutes })
+}
+
+pub fn change_entry(stylist: TestClient, entry: Entry, details: Details) {
+  _ = stylist.send(Server.entries.correct(entry.id, Edit.of(entry.details, details)))
+}
+
 test "a stylist can't see, correct or delete another's entry, and nor can the owner rewrite it" {
   play(() => {
     (ann, bo) = (stylist("ann"), stylist("bo"))

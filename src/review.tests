@@ -2,10 +2,12 @@ import calls { Edit }
 import test_tabs { css }
 import server/scenarios
 import ./account { signed_in }
-import ./entries { Details, newest_entry }
+import ./entries { change_minutes, Details, newest_entry }
 import ./main { play }
 import ./payouts { february_is_ready, paying }
-import ./salon { figures, rows_of, short_march }
+import ./salon {
+  day, figures, give, log_minutes, open_fund, rows_of, short_march, skip_to, stylist,
+}
 import ./payslips
 
 with scenarios
@@ -67,5 +69,20 @@ test "an entry that's set aside isn't paid, even if its stylist saves it as it w
     _ = ann.send(Server.entries.correct(entry.id, Edit.of(entry.details, entry.details)))
     owner.send(paying(owner))
     expect ann.send(Server.payslips.mine()).is_empty()
+  })
+}
+
+test "an entry that's set aside, changed and changed back isn't paid" {
+  play(() => {
+    (owner, ann) = (open_fund(1), stylist("ann"))
+    give(owner, 500)
+    skip_to(day(3, 12))
+    log_minutes(ann, 150, day(3, 10))
+    owner.send(Server.review.set_aside(Seen.of(newest_entry(ann)), true))
+    change_minutes(ann, newest_entry(ann), 149)
+    change_minutes(ann, newest_entry(ann), 150)
+
+    skip_to(day(4, 5))
+    expect signed_in("ann").send(Server.payslips.mine()).map(slip => slip.tally.amount) == []
   })
 }
