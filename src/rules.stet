@@ -34,6 +34,15 @@ pub State is saved_state.Stored {
     kept_own = tx.keeps_rule("only its stylist logs, corrects or deletes an entry", only_own)
     proved require kept_own
 
+    // An owner who cuts hair corrects their own entries as any stylist does.
+    stays_aside = entries.all_changes(before.entries, (_, old_entry, new_entry) => {
+      not (is_set_aside(old_entry) and is_counted(new_entry))
+        or (is_owner and is_same_work(old_entry, new_entry))
+    })
+
+    kept_aside = tx.keeps_rule("only the owner makes a set-aside entry count again", stays_aside)
+    proved require kept_aside
+
     in_time = entries.all_new_values(
       before.entries,
       entry => inside(entry)?.day,
@@ -142,6 +151,12 @@ fn is_same_work(old_entry: Private<Entry>?, new_entry: Private<Entry>?) -> Bool 
   (some(was), some(now)) = (inside(first), inside(second)) else return false
   first.owner == second.owner and now == Entry { ..was, is_set_aside: now.is_set_aside }
 }
+
+fn is_set_aside(row: Private<Entry>?) -> Bool {
+  row is some(stored) and inside(stored) is some(entry) and entry.is_set_aside
+}
+
+fn is_counted(row: Private<Entry>?) -> Bool { row is not none and not is_set_aside(row) }
 
 // Only the owner can pay before payday.
 fn may_pay(db: State, tx: Tx, month: YearMonth) -> Bool {

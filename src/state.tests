@@ -133,6 +133,21 @@ test "only its stylist logs, corrects or deletes an entry" {
   expect (broken_by(other, db => db.entries.put("march", set_aside)) is none) == (other == "owner")
 }
 
+test "only the owner makes a set-aside entry count again" {
+  rule = "only the owner makes a set-aside entry count again"
+  by = each("ann", "owner")
+  var before = sample()
+  before.entries.put("march", entry(by, day(3, 9), is_set_aside: true))
+  (as_it_was, corrected) = (entry(by, day(3, 9)), entry(by, day(3, 9), 5))
+  expect broken_from(before, "owner", day(4, 2), db => db.entries.put("march", as_it_was)) is none
+  expect broken_from(before, by, day(4, 2), db => db.entries.put("march", corrected)) == rule
+  expect (broken_from(before, by, day(4, 2), db => db.entries.put("march", as_it_was)) == rule)
+    == (by == "ann")
+
+  still_aside = entry(by, day(3, 9), 5, is_set_aside: true)
+  expect broken_from(before, by, day(4, 2), db => db.entries.put("march", still_aside)) is none
+}
+
 // This won't compile once an entry has another field, so that someone asks if it could name a
 // child.
 test "an entry is only a day, a number of minutes and a reason from a list" {
