@@ -1,7 +1,7 @@
 # Notes
 
 ## Open questions
-- **Should the owner get time to check entries, or a way to cancel minutes after a payout?** Today there's neither, and no limit on a day's entries. Ten minutes before payday, a stylist can log 200 hours on one day, and take 99% of a $500 fund. The rest is carried for good, ahead of everyone's later minutes. A stylist can also bring back an entry that's set aside, by changing it and changing it back. The app could pay only what the owner has approved, or close the month some days before it pays.
+- **Should the owner get time to check entries, or a way to cancel minutes after a payout?** Today there's neither, and no limit on a day's entries. Ten minutes before payday, a stylist can log 200 hours on one day, and take 99% of a $500 fund. The rest is carried for good, ahead of everyone's later minutes. The app could pay only what the owner has approved, or close the month some days before it pays.
 - **What should happen to a mistake that a payout has used?** Today it stands. A gift that bounces or was mistyped can't be lowered by more than is left in the fund, so the app may owe pay that the salon never received. A mistyped rate stays on the minutes that were carried, and minutes that weren't logged by the 4th can't be added. The owner could instead record an adjustment against the next payout.
 - **Should the payroll download leave out pay that's been handed over?** Today it lists everyone, and doesn't show the ticks, so someone who was paid by hand could be paid again from the file.
 
@@ -22,6 +22,7 @@
 8. Only the owner records gifts, sets the rate, or marks pay as handed over.
 9. Stylists see only their own entries and pay.
 10. Supporters see only monthly totals and their own gifts, and nothing about any appointment.
+11. Only an owner makes a set-aside entry count again.
 
 ## Other rules
 - Payday is the 5th of the next month, by the salon's time zone. The app pays by itself, in the first hour of that day. The owner can pay sooner, from the 1st.
@@ -32,7 +33,8 @@
 - Only whole minutes are paid. A share is rounded down, so equal minutes always get equal pay, and the few cents or dollars that this leaves stay in the fund.
 - A stylist can log, correct or delete a month's entries until its payday begins, or until it's paid out if that's sooner. So nobody can jump the queue by backdating.
 - An entry is for 1 to 240 minutes. Neither an entry nor a gift can be dated in the future.
-- The owner can set an entry aside, or count it again, until its month is paid out. Its stylist sees that, and correcting the entry makes it count again.
+- The owner can set an entry aside, or count it again, until its month is paid out. Whatever is still set aside then isn't paid.
+- A stylist's correction leaves an entry set aside, and so does an owner's correction of their own. Both see it marked as corrected and waiting, until the owner counts it again or its month is paid out. Saving it unchanged isn't a correction. The overview says how many are waiting, with a link for each month.
 - A gift can be corrected or deleted, unless that would take back money that has been paid out.
 - Supporters see a gift, or a correction to one, in the totals of the next payout, whatever day it's dated. So a month's new gifts can be below zero.
 - A gift can be from someone who has no account. The owner can credit it to their account later.

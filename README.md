@@ -25,6 +25,7 @@ Start reading at src/sharing.stet, which divides the money. src/state.stet has t
 - The fund is every gift less all the pay, and never goes below zero.
 - Only the owner changes gifts, the rate, the time zone or what has been handed over.
 - Only its stylist logs, corrects or deletes an entry. The owner can only set it aside or count it again.
+- Only an owner makes a set-aside entry count again, and no correction does.
 - No entry is dated ahead, or back past a payday, which is the 5th of the next month.
 - A month is paid out only once, only after it has ended, and before payday only by the owner. Its payout and its entries then never change.
 - The first payout is for the month of the earliest entry, and each later one is for the month after the last.
@@ -52,7 +53,8 @@ Start reading at src/sharing.stet, which divides the money. src/state.stet has t
 
 **Only tested:**
 - That payday comes by itself and doesn't panic, that the owner's valid requests and the stylists' are accepted, and that payslips and monthly totals show the saved figures rightly. src/ledger.tests compares those with a ledger kept by hand, over generated histories with changes of rate, early payouts and outages.
-- That a stylist can't change a month's entries once its payday has come but before it's paid out, and that an entry that's set aside counts again only if it's corrected or the owner says so.
+- That a stylist can't change a month's entries once its payday has come but before it's paid out.
+- That an entry is marked as corrected and waiting, and the overview's count of those.
 - Working out the salon's date, the owner's forecasts and pay sheets, and everything on the screens.
 - That no other route tells someone about another's entries, pay or gifts, and that someone who wasn't invited learns nothing about the fund.
 

@@ -13,7 +13,8 @@ import ./state { State }
 pub data Details { day: Date, minutes: Minutes, reason: Reason = :breaks }
 pub Details is fields.Fields
 
-pub data Entry { key id: Text, details: Details, is_set_aside: Bool }
+// One that's set aside and then corrected is waiting for the owner, until its month is paid out.
+pub data Entry { key id: Text, details: Details, is_set_aside: Bool, is_waiting: Bool }
 pub Entry is fields.Fields
 
 pub data OwnEntry { entry: Entry, may_change: Bool }
@@ -21,16 +22,17 @@ pub OwnEntry is fields.Fields
 
 pub data OwnLog { entries: List<OwnEntry>, rate: Rate? }
 
-pub fn shown(id: Str, saved: state.Entry) -> Entry {
-  state.Entry { day, minutes, reason, is_set_aside, .. } = saved
-  Entry { id, details: Details { day, minutes, reason }, is_set_aside }
+pub fn shown(db: State, id: Str, saved: state.Entry) -> Entry {
+  state.Entry { day, minutes, reason, is_set_aside, is_corrected, .. } = saved
+  is_waiting = is_corrected and not db.payouts.has(day.year_month())
+  Entry { id, details: Details { day, minutes, reason }, is_set_aside, is_waiting }
 }
 
 export query mine(user: User, db: State, now: Now) -> OwnLog {
   today = db.today(now)
   oldest_first = access.own_entries(db, user).sorted_by(((_, entry)) => entry.logged_at)
   entries = oldest_first.reversed().map(((id, saved)) => OwnEntry {
-    entry: shown(id, saved),
+    entry: shown(db, id, saved),
     may_change: why_closed(db, today, saved.day) is none,
   })
 
@@ -67,13 +69,14 @@ export mutation correct(
 ) -> Details {
   saved = access.own_entry(db, user, id)
   check_open(db, now, saved.day)
-  details = change.over(shown(id, saved).details)
+  was = shown(db, id, saved).details
+  details = change.over(was)
   check_open(db, now, details.day)
 
-  // Saving the form as it was isn't a correction, so that leaves an entry set aside.
-  if details != shown(id, saved).details {
+  // Saving the form as it was isn't a correction, so the owner isn't asked to look again.
+  if details != was {
     Details { day, minutes, reason } = details
-    corrected = state.Entry { ..saved, day, minutes, reason, is_set_aside: false }
+    corrected = state.Entry { ..saved, day, minutes, reason, is_corrected: saved.is_set_aside }
     db.entries.put(id, Private(user.id, corrected))
   }
 
@@ -84,7 +87,7 @@ export mutation delete(user: User, edit db: State, now: Now, seen: Seen<Entry>) 
   id = seen.value.id
   saved = access.own_entry(db, user, id)
   check_open(db, now, saved.day)
-  seen.check_unchanged(shown(id, saved))
+  seen.check_unchanged(shown(db, id, saved))
   db.entries.remove(id)
 }
 

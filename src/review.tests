@@ -12,7 +12,7 @@ import ./payslips
 
 with scenarios
 
-test "an entry that's set aside doesn't count until its stylist corrects it" with test_tabs {
+test "an entry that's set aside doesn't count until the owner counts it again" with test_tabs {
   play(() => {
     short_march()
     office = signed_in("owner").open_tab("/entries")
@@ -37,7 +37,16 @@ test "an entry that's set aside doesn't count until its stylist corrects it" wit
     chair.click("Correct 50 minutes on Mar 1")
     chair.type(css("dialog [inputmode=numeric]"), "5")
     chair.click("Save")
-    expect figures(chair)[0] == "35"
+    expect figures(chair)[0] == "30"
+
+    office.visit("/entries")
+    office.click("Count again: ann@example.com's 5 minutes")
+    chair.reload()
+    expect figures(chair)[0] == "35" and chair.count(css("td .badge")) == 0
+
+    // That cleared the mark, so it doesn't come back.
+    office.click("Set aside: ann@example.com's 5 minutes")
+    expect office.texts(css("td .badge")) == ["Not counted"]
   })
 }
 
@@ -67,12 +76,13 @@ test "an entry that's set aside isn't paid, even if its stylist saves it as it w
     entry = newest_entry(ann)
     owner.send(Server.review.set_aside(Seen.of(entry), true))
     _ = ann.send(Server.entries.correct(entry.id, Edit.of(entry.details, entry.details)))
+    expect not newest_entry(ann).is_waiting
     owner.send(paying(owner))
     expect ann.send(Server.payslips.mine()).is_empty()
   })
 }
 
-test "an entry that's set aside, changed and changed back isn't paid" {
+test "an entry that's set aside, changed and changed back waits, and isn't paid" with test_tabs {
   play(() => {
     (owner, ann) = (open_fund(1), stylist("ann"))
     give(owner, 500)
@@ -82,7 +92,45 @@ test "an entry that's set aside, changed and changed back isn't paid" {
     change_minutes(ann, newest_entry(ann), 149)
     change_minutes(ann, newest_entry(ann), 150)
 
+    office = owner.open_tab("/overview")
+    expect office.is_visible("1 corrected entry is waiting for you.")
+    office.click("See 1 in March 2027")
+    for tab in [office, ann.open_tab("/my-minutes")] {
+      expect tab.texts(css("td .badge")) == ["Not counted", "Corrected, waiting for the owner"]
+      tab.close()
+    }
+
     skip_to(day(4, 5))
     expect signed_in("ann").send(Server.payslips.mine()).map(slip => slip.tally.amount) == []
+    expect signed_in("ann").open_tab("/my-minutes", browser: "chair").texts(css("td .badge"))
+      == ["Not counted"]
+    expect signed_in("owner")
+      .open_tab("/overview", browser: "desk")
+      .is_visible("No corrected entries are waiting for you.")
+  })
+}
+
+test "the overview counts corrected entries in every unpaid month, even with no rate"
+    with test_tabs {
+  play(() => {
+    (owner, ann) = (signed_in("owner"), stylist("ann"))
+    for (on, is_set_aside, corrected) in [
+      (day(2, 9), true, 15),
+      (day(2, 9), false, 15),
+      (day(3, 1), true, 15),
+      (day(3, 1), true, 15),
+      (day(3, 1), true, 20),
+    ] {
+      log_minutes(ann, 20, on)
+      owner.send(Server.review.set_aside(Seen.of(newest_entry(ann)), is_set_aside))
+      change_minutes(ann, newest_entry(ann), corrected)
+      scenarios.wait(1s)
+    }
+
+    tab = owner.open_tab("/overview")
+    expect tab.is_visible("3 corrected entries are waiting for you.")
+    expect tab.texts(css(".reminder a")) == ["See 1 in February 2027", "See 2 in March 2027"]
+    tab.click("See 2 in March 2027")
+    expect tab.is_visible("Entries for March 2027")
   })
 }

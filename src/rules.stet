@@ -145,11 +145,12 @@ fn is_own_change(tx: Tx, old_entry: Private<Entry>?, new_entry: Private<Entry>?)
     and (new_entry is none or new_entry?.owner == tx.user_id)
 }
 
-// Whether the two differ at most in being set aside.
+// Whether the two differ at most in being set aside, or marked as corrected.
 fn is_same_work(old_entry: Private<Entry>?, new_entry: Private<Entry>?) -> Bool {
   (some(first), some(second)) = (old_entry, new_entry) else return false
   (some(was), some(now)) = (inside(first), inside(second)) else return false
-  first.owner == second.owner and now == Entry { ..was, is_set_aside: now.is_set_aside }
+  first.owner == second.owner
+    and now == Entry { ..was, is_set_aside: now.is_set_aside, is_corrected: now.is_corrected }
 }
 
 fn is_set_aside(row: Private<Entry>?) -> Bool {

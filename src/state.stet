@@ -31,13 +31,15 @@ pub GiftIndexes is store.Indexes<Text, Private<Gift>> {
   fn add_keys(edit self, _id: Text, gift: Private<Gift>) { @giver.add(gift.owner) }
 }
 
-// The time that one haircut took beyond a normal appointment. It isn't paid if it's set aside.
+// The time that one haircut took beyond a normal appointment. It isn't paid if it's set aside,
+// and it's marked as corrected if its stylist has changed it since then.
 pub data Entry {
   day: Date,
   minutes: Minutes,
   reason: Reason,
   logged_at: Moment,
   is_set_aside: Bool = false,
+  is_corrected: Bool = false,
 }
 
 pub data EntryIndexes { stylist: store.Index<Text>, month: store.Index<YearMonth> }

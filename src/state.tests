@@ -152,7 +152,8 @@ test "only the owner makes a set-aside entry count again" {
 // child.
 test "an entry is only a day, a number of minutes and a reason from a list" {
   stored = entry("ann", day(3, 9))
-  Entry { day: _, minutes: _, reason, logged_at: _, is_set_aside: _ } = inside(stored) else never
+  Entry { day: _, minutes: _, reason, logged_at: _, is_set_aside: _, is_corrected: _ } =
+    inside(stored) else never
   expect Reason.all.has(reason)
 }
 

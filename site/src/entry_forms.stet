@@ -48,7 +48,7 @@ pub view EntryEditor(entry: Entry, on.close) {
       <h2>"Correct an entry"</h2>
       if entry.is_set_aside {
         <p class="alert warning">
-          "The owner has set this aside, so it won't be paid. It counts again once you've corrected it."
+          "The owner has set this aside, so it won't be paid unless they count it again. They'll see that you've corrected it."
         </p>
       }
       <EntryFields draft={edit @draft}/>

@@ -9,6 +9,7 @@ import ../../src/account
 import ../../src/history { PastPayout }
 import ../../src/payouts { PaySheet }
 import ../../src/people { Person }
+import ../../src/review { UnpaidMonth }
 import ./coverage { Coverage }
 import ./gift_forms { NewGiftDialog }
 import ./layout { Heading, Shell }
@@ -22,6 +23,7 @@ view OverviewScreen() at "/overview" in Shell {
   live next = await Server.payouts.next()
   live past = await Server.history.list()
   live everyone = await Server.people.list()
+  live unpaid = await Server.review.unpaid_months()
   var is_adding_gift = false
 
   if @next is some(sheet) {
@@ -34,6 +36,7 @@ view OverviewScreen() at "/overview" in Shell {
         <Icon name={icons.plus}/>"Record a gift"
       </button>
     </Heading>
+    <EntriesToCheck months={@unpaid}/>
     for payout in @past if payout.to_hand_over > 0 key payout.month { <Reminder payout={payout}/> }
     <Forecast sheet={sheet} everyone={@everyone}/>
     if @is_adding_gift {
@@ -42,6 +45,26 @@ view OverviewScreen() at "/overview" in Shell {
   } else {
     <Heading title="Welcome" detail="Set a rate, invite your stylists, and record the first gift."/>
     <SetUpForm/>
+    <EntriesToCheck months={@unpaid}/>
+  }
+}
+
+view EntriesToCheck(months: List<UnpaidMonth>) {
+  live waiting = months.sum(it => it.waiting)
+
+  if @waiting == 0 {
+    <p class="muted">"No corrected entries are waiting for you."</p>
+  } else {
+    <div class="reminder row">
+      <p>"{@waiting.with_noun("corrected entry is", "corrected entries are")} waiting for you."</p>
+      <div class="end row">
+        for unpaid in months if unpaid.waiting > 0 key unpaid.month {
+          <a href="/entries?month={unpaid.month}">
+            "See {unpaid.waiting} in {month_and_year(unpaid.month)}"
+          </a>
+        }
+      </div>
+    </div>
   }
 }
 

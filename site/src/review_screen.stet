@@ -22,7 +22,7 @@ view ReviewScreen(month: YearMonth? = none) at "/entries" in Shell {
   live detail = if @log.is_paid_out {
     "This month has been paid out, so its entries are final."
   } else {
-    "If one looks like a mistake, set it aside. Its stylist will see that, and can correct it."
+    "If one looks like a mistake, set it aside. Its stylist can correct it, but only you can count it again."
   }
 
   <Heading title="Entries for {month_and_year(@log.month)}" detail={@detail}>
