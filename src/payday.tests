@@ -121,3 +121,23 @@ test "payday begins by the salon's clock" {
     expect last_pay("ann") == ["2027-02: 10 of 10 for 10.00"]
   })
 }
+
+test "minutes that are logged just before payday take nothing from a colleague" {
+  play(() => {
+    (owner, _, bo) = (open_fund(1), stylist("ann"), stylist("bo"))
+    give(owner, 500)
+    log_minutes(bo, 120)
+    skip_to(day(4, 4))
+    wait(11h + 50m)
+    ann = signed_in("ann")
+    for number in 0..50 {
+      log_minutes(ann, 240, day(3, 1 + number / 2)) catch e {
+        expect e.message == "March 2027 is closed, so its minutes can't be changed."
+      }
+    }
+
+    skip_to(day(4, 5))
+    expect last_pay("bo") == ["2027-03: 120 of 120 for 120.00"]
+    expect last_pay("ann").is_empty()
+  })
+}
