@@ -70,6 +70,26 @@ pub State is saved_state.Stored {
     kept_entries = tx.keeps_rule("a month's entries never change once it's paid out", only_unpaid)
     proved require kept_entries
 
+    // Unless it's paid out sooner, a month closes on the 3rd of the next.
+    today = before.today(tx.now)
+    counts_the_same = entries.all_changes(before.entries, (_, old_entry, new_entry) => {
+      (is_owner and is_same_work(old_entry, new_entry))
+        or not (counts_when_closed(old_entry, today) or counts_when_closed(new_entry, today))
+    })
+
+    kept_count = tx.keeps_rule("only the owner changes what a closed month counts", counts_the_same)
+    proved require kept_count
+
+    is_frozen = entries.all_changes(before.entries, (_, old_entry, new_entry) => {
+      (is_owner and is_same_work(old_entry, new_entry))
+        or not (is_closed(old_entry, today) or is_closed(new_entry, today))
+        or (month_in(old_entry) == month_in(new_entry) and not has_come(5, old_entry, today))
+    })
+
+    kept_frozen =
+      tx.keeps_rule("a closed month keeps its entries, which freeze at payday", is_frozen)
+    proved require kept_frozen
+
     adds_up = payouts.all_changes(before.payouts, (month, _, _) => minutes_add_up(after, month))
     tx.guard_rule("no minute is lost or paid twice", adds_up)
 
@@ -158,6 +178,21 @@ fn is_set_aside(row: Private<Entry>?) -> Bool {
 }
 
 fn is_counted(row: Private<Entry>?) -> Bool { row is not none and not is_set_aside(row) }
+
+fn counts_when_closed(row: Private<Entry>?, today: Date) -> Bool {
+  is_counted(row) and is_closed(row, today)
+}
+
+fn is_closed(row: Private<Entry>?, today: Date) -> Bool { has_come(3, row, today) }
+
+// Whether that day of the month after the entry's has begun. This audits the mutations, so it
+// doesn't use calendar.stet.
+fn has_come(day_of_month: Int, row: Private<Entry>?, today: Date) -> Bool {
+  month_in(row) is some(month)
+    and (month.months_until(today.year_month()), Int(today.day)) >= (1, day_of_month)
+}
+
+fn month_in(row: Private<Entry>?) -> YearMonth? { month_of(try row) }
 
 // Only the owner can pay before payday.
 fn may_pay(db: State, tx: Tx, month: YearMonth) -> Bool {

@@ -163,6 +163,57 @@ test "no entry is dated ahead, or back past a payday" {
     == "no entry is dated ahead, or back past a payday"
 }
 
+const no_entry: Private<Entry>? = none
+
+// Returns the rule that stops Ann's entry in March from being replaced with this, on that day.
+fn broken_by_replacing(was: Private<Entry>?, with_this: Private<Entry>?, today: Date) -> Text? {
+  var before = sample()
+  before.entries.remove("march")
+  if was is some(row) { before.entries.put("march", row) }
+  broken_from(before, "ann", today, db => {
+    if with_this is some(row) { db.entries.put("march", row) } else { db.entries.remove("march") }
+  })
+}
+
+test "only the owner changes what a closed month counts" {
+  rule = "only the owner changes what a closed month counts"
+  (march, april) = (some(entry("ann", day(3, 9))), some(entry("ann", day(4, 1))))
+  (lowered, set_aside) = (entry("ann", day(3, 9), 5), entry("ann", day(3, 9), is_set_aside: true))
+  for (was, now) in [
+    (no_entry, march),
+    (march, no_entry),
+    (march, april),
+    (april, march),
+    (march, some(lowered)),
+    (march, some(set_aside)),
+  ] {
+    expect broken_by_replacing(was, now, day(4, 2)) is none
+    expect broken_by_replacing(was, now, day(4, 3)) == rule
+  }
+
+  expect broken_by_replacing(march, none, each(day(5, 1), day(4, 30))) == rule
+  expect broken_by("owner", today: day(4, 6), db => db.entries.put("march", set_aside)) is none
+  expect broken_by(
+    "owner",
+    today: day(4, 3),
+    db => db.entries.put("new", entry("owner", day(3, 9))),
+  ) == rule
+}
+
+test "a closed month keeps its entries, which freeze at payday" {
+  rule = "a closed month keeps its entries, which freeze at payday"
+  march = some(entry("ann", day(3, 9), is_set_aside: true))
+  april = some(entry("ann", day(4, 1), is_set_aside: true))
+  for (was, now) in [(no_entry, march), (march, no_entry), (march, april), (april, march)] {
+    expect broken_by_replacing(was, now, day(4, 2)) is none
+    expect broken_by_replacing(was, now, day(4, 3)) == rule
+  }
+
+  lowered = entry("ann", day(3, 9), 5, is_set_aside: true)
+  expect broken_by_replacing(march, lowered, day(4, 4)) is none
+  expect broken_by_replacing(march, lowered, day(4, 5)) == rule
+}
+
 fn pay_march(edit db: State) { put_payout(edit db, 3, [(2, 6, 6), (3, 20, 10)]) }
 
 test "months are paid out in order, once they've ended" {
