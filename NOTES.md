@@ -1,8 +1,7 @@
 # Notes
 
 ## Open questions
-- **Should the owner get time to check entries, or a way to cancel minutes after a payout?** Today there's neither, and no limit on a day's entries. Ten minutes before payday, a stylist can log 200 hours on one day, and take 99% of a $500 fund. The rest is carried for good, ahead of everyone's later minutes. The app could pay only what the owner has approved, or close the month some days before it pays.
-- **What should happen to a mistake that a payout has used?** Today it stands. A gift that bounces or was mistyped can't be lowered by more than is left in the fund, so the app may owe pay that the salon never received. A mistyped rate stays on the minutes that were carried, and minutes that weren't logged by the 4th can't be added. The owner could instead record an adjustment against the next payout.
+- **What should happen to a mistake that a payout has used?** Today it stands. A gift that bounces or was mistyped can't be lowered by more than is left in the fund, so the app may owe pay that the salon never received. A mistyped rate stays on the minutes that were carried, and minutes that weren't logged by the 2nd can't be added. The owner could instead record an adjustment against the next payout.
 - **Should the payroll download leave out pay that's been handed over?** Today it lists everyone, and doesn't show the ticks, so someone who was paid by hand could be paid again from the file.
 
 ## Who may see and do what
@@ -23,6 +22,7 @@
 9. Stylists see only their own entries and pay.
 10. Supporters see only monthly totals and their own gifts, and nothing about any appointment.
 11. Only an owner makes a set-aside entry count again.
+12. Once a month has closed, nothing that a stylist does changes which minutes its payout counts.
 
 ## Other rules
 - Payday is the 5th of the next month, by the salon's time zone. The app pays by itself, in the first hour of that day. The owner can pay sooner, from the 1st.
@@ -31,7 +31,10 @@
 - Nothing is paid until the owner has set a rate. Until then, the time zone is UTC.
 - A month is paid at the rate that's set when it's paid out, from all the gifts recorded by then. Minutes that are carried forward keep that rate.
 - Only whole minutes are paid. A share is rounded down, so equal minutes always get equal pay, and the few cents or dollars that this leaves stay in the fund.
-- A stylist can log, correct or delete a month's entries until its payday begins, or until it's paid out if that's sooner. So nobody can jump the queue by backdating.
+- A month closes to stylists when the 3rd of the next begins, by the salon's time zone, or when it's paid out if that's sooner. From then on they can't log, correct or delete its entries, or move one into it or out of it. That goes for an owner's own minutes too.
+- The exception is an entry that's set aside. Its stylist can still correct that, within its month, until payday begins or the month is paid out.
+- From the 3rd until the payout, the overview asks the owner to check that month, even if no rate is set. A stylist's screen gives the last day to log this month, and last month too while that's open.
+- The salon's date follows the time zone that's set now. So if the owner moves it west just after a month has closed, that month is open again until the 3rd begins there, unless it has been paid out.
 - An entry is for 1 to 240 minutes. Neither an entry nor a gift can be dated in the future.
 - The owner can set an entry aside, or count it again, until its month is paid out. Whatever is still set aside then isn't paid.
 - A stylist's correction leaves an entry set aside, and so does an owner's correction of their own. Both see it marked as corrected and waiting, until the owner counts it again or its month is paid out. Saving it unchanged isn't a correction. The overview says how many are waiting, with a link for each month.

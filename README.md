@@ -1,6 +1,6 @@
 # The Extra Time Fund
 
-A web app for a sensory-friendly salon. Stylists log the minutes that a haircut took beyond a normal appointment, and the owner records gifts. On the 5th of each month the app shares the fund among the unpaid minutes, oldest first, and gives the owner a pay sheet. Supporters see how many minutes the fund has covered. NOTES.md has the rules, and the questions that the brief leaves open.
+A web app for a sensory-friendly salon. Stylists log the minutes that a haircut took beyond a normal appointment, and the owner records gifts. A month closes on the 3rd of the next, so that the owner can check it. On the 5th the app shares the fund among the unpaid minutes, oldest first, and gives the owner a pay sheet. Supporters see how many minutes the fund has covered. NOTES.md has the rules, and the questions that the brief leaves open.
 
     OWNER_EMAIL=you@example.com OWNER_PASSWORD=… stet run --watch
 
@@ -12,6 +12,8 @@ Open http://127.0.0.1:8081, sign in, set the rate, and invite the stylists and s
 Start reading at src/sharing.stet, which divides the money. src/state.stet has the data, src/rules.stet has the rules that every change follows, src/audit.stet tests a payout for them, and src/access.stet says who may see what. The screens are in site/src/.
 
 ## What the owner should know
+**Check each month after it closes.** Until then, a stylist can delete an entry that you've set aside and log it anew, and the new one counts. From the 3rd they can't, so you have the last word. If you pay on the 1st or the 2nd, check just before you do.
+
 **In a very small salon, the monthly totals can give something away.** Supporters see them exactly, however quiet the month. With one entry, the minutes are that appointment's. With one stylist, the amount is their pay, and with one gift, it's that gift. A stylist who is made a supporter sees past months too, so if there were two stylists, they can work out the other's pay.
 
 ## What's proved, and what's only tested
@@ -26,6 +28,7 @@ Start reading at src/sharing.stet, which divides the money. src/state.stet has t
 - Only the owner changes gifts, the rate, the time zone or what has been handed over.
 - Only its stylist logs, corrects or deletes an entry. The owner can only set it aside or count it again.
 - Only an owner makes a set-aside entry count again, and no correction does.
+- From the 3rd of the next month, only the owner's setting an entry aside or counting it again changes which of a month's minutes count. No entry joins or leaves that month, and from the 5th none is corrected.
 - No entry is dated ahead, or back past a payday, which is the 5th of the next month.
 - A month is paid out only once, only after it has ended, and before payday only by the owner. Its payout and its entries then never change.
 - The first payout is for the month of the earliest entry, and each later one is for the month after the last.
@@ -53,8 +56,7 @@ Start reading at src/sharing.stet, which divides the money. src/state.stet has t
 
 **Only tested:**
 - That payday comes by itself and doesn't panic, that the owner's valid requests and the stylists' are accepted, and that payslips and monthly totals show the saved figures rightly. src/ledger.tests compares those with a ledger kept by hand, over generated histories with changes of rate, early payouts and outages.
-- That a stylist can't change a month's entries once its payday has come but before it's paid out.
-- That an entry is marked as corrected and waiting, and the overview's count of those.
+- That an entry is marked as corrected and waiting, the overview's count of those, and its request to check a month.
 - Working out the salon's date, the owner's forecasts and pay sheets, and everything on the screens.
 - That no other route tells someone about another's entries, pay or gifts, and that someone who wasn't invited learns nothing about the fund.
 

@@ -1,4 +1,4 @@
-// When a month is paid out.
+// When a month closes, and when it's paid out.
 import time { Date, YearMonth }
 
 pub fn next(month: YearMonth) -> YearMonth {
@@ -13,7 +13,13 @@ pub fn previous(month: YearMonth) -> YearMonth {
   month.plus_months(-1) else panic("the calendar begins with the year 0")
 }
 
-// Stylists have until this day to catch up on the month's entries.
+// The month closes to stylists when this day ends, which gives the owner two days to check it.
+pub fn last_day_to_log(month: YearMonth) -> Date {
+  claim month.months_until(result.year_month()) == 1 and result.day == 2
+
+  next(month).first_day().with_day(2)
+}
+
 pub fn payday(month: YearMonth) -> Date {
   claim month.months_until(result.year_month()) == 1 and result.day == 5
 

@@ -2,9 +2,10 @@
 import calls { Edit, Seen }
 import codec
 import fields
-import time { Date }
+import time { Date, YearMonth }
 import server/backend { After, Now, Tx, User }
 import server/private_rows { Private }
+import ../share/calendar
 import ../share/extra_time { Minutes, Reason }
 import ../share/money { Rate }
 import ./access
@@ -17,10 +18,10 @@ pub Details is fields.Fields
 pub data Entry { key id: Text, details: Details, is_set_aside: Bool, is_waiting: Bool }
 pub Entry is fields.Fields
 
-pub data OwnEntry { entry: Entry, may_change: Bool }
+pub data OwnEntry { entry: Entry, may_correct: Bool, may_delete: Bool }
 pub OwnEntry is fields.Fields
 
-pub data OwnLog { entries: List<OwnEntry>, rate: Rate? }
+pub data OwnLog { entries: List<OwnEntry>, rate: Rate?, is_last_month_open: Bool }
 
 pub fn shown(db: State, id: Str, saved: state.Entry) -> Entry {
   state.Entry { day, minutes, reason, is_set_aside, is_corrected, .. } = saved
@@ -31,12 +32,17 @@ pub fn shown(db: State, id: Str, saved: state.Entry) -> Entry {
 export query mine(user: User, db: State, now: Now) -> OwnLog {
   today = db.today(now)
   oldest_first = access.own_entries(db, user).sorted_by(((_, entry)) => entry.logged_at)
-  entries = oldest_first.reversed().map(((id, saved)) => OwnEntry {
-    entry: shown(db, id, saved),
-    may_change: why_closed(db, today, saved.day) is none,
+  entries = oldest_first.reversed().map(((id, saved)) => {
+    is_open = why_closed(db, today, saved.day) is none
+    OwnEntry {
+      entry: shown(db, id, saved),
+      may_correct: is_open or may_correct_late(db, today, saved),
+      may_delete: is_open,
+    }
   })
 
-  OwnLog { entries, rate: db.terms?.rate }
+  is_last_month_open = not db.has_closed(calendar.previous(today.year_month()), today)
+  OwnLog { entries, rate: db.terms?.rate, is_last_month_open }
 }
 
 // The id is random, since gaps in a counter would tell a stylist when others log their minutes.
@@ -68,10 +74,10 @@ export mutation correct(
   change: Edit<Details>,
 ) -> Details {
   saved = access.own_entry(db, user, id)
-  check_open(db, now, saved.day)
+  check_correction(db, now, saved, saved.day)
   was = shown(db, id, saved).details
   details = change.over(was)
-  check_open(db, now, details.day)
+  check_correction(db, now, saved, details.day)
 
   // Saving the form as it was isn't a correction, so the owner isn't asked to look again.
   if details != was {
@@ -91,8 +97,27 @@ export mutation delete(user: User, edit db: State, now: Now, seen: Seen<Entry>) 
   db.entries.remove(id)
 }
 
+// Refuses a correction that leaves the entry on this day, or moves it there, if it's too late.
+fn check_correction(db: State, now: Moment, saved: state.Entry, day: Date) {
+  month = saved.day.year_month()
+  if not may_correct_late(db, db.today(now), saved) {
+    check_open(db, now, day)
+  } else if day.year_month() != month {
+    fail calls.invalid("{name_of(month)} is closed, so this entry has to stay in it.", field: "day")
+  }
+}
+
+// This can't change what's paid, since only the owner can count the entry again.
+fn may_correct_late(db: State, today: Date, saved: state.Entry) -> Bool {
+  month = saved.day.year_month()
+  saved.is_set_aside
+    and db.has_closed(month, today)
+    and state.is_in_time(saved.day, today)
+    and not db.payouts.has(month)
+}
+
 fn check_open(db: State, now: Moment, day: Date) {
-  claim succeeds == (state.is_in_time(day, db.today(now)) and not db.is_paid(day.year_month()))
+  claim succeeds == (day <= db.today(now) and not db.has_closed(day.year_month(), db.today(now)))
 
   if why_closed(db, db.today(now), day) is some(reason) { fail calls.invalid(reason, field: "day") }
 }
@@ -100,6 +125,8 @@ fn check_open(db: State, now: Moment, day: Date) {
 // Returns why a stylist can't add or change this day's entries, or none if they can.
 fn why_closed(db: State, today: Date, day: Date) -> Text? {
   if day > today { return "That day hasn't come yet." }
-  if state.is_in_time(day, today) and not db.payouts.has(day.year_month()) { return none }
-  "{time.month_names[day.month - 1]} {day.year} is closed, so its minutes can't be changed."
+  if not db.has_closed(day.year_month(), today) { return none }
+  "{name_of(day.year_month())} is closed, so its minutes can't be changed."
 }
+
+fn name_of(month: YearMonth) -> Text { "{time.month_names[month.month - 1]} {month.year}" }

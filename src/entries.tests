@@ -43,17 +43,17 @@ test "a supporter has no log" {
   })
 }
 
-test "last month can be logged and changed until its payday" {
+test "last month can be logged and changed until it closes" {
   play(() => {
     ann = stylist("ann")
     closed = "February 2027 is closed, so its minutes can't be changed."
-    skip_to(day(3, 4))
+    skip_to(day(3, 2))
     log_minutes(ann, 20, day(2, 27))
     february = newest_entry(ann)
-    log_minutes(ann, 30, day(3, 4))
+    log_minutes(ann, 30, day(3, 2))
     march = newest_entry(ann)
 
-    skip_to(day(3, 5))
+    skip_to(day(3, each(3, 5)))
     expect log_minutes(ann, 20, day(2, 28)) fails e and e.message == closed
     expect ann.send(Server.entries.delete(Seen.of(february))) fails e and e.message == closed
     for (moved, target) in [(february, march), (march, february)] {
@@ -61,7 +61,8 @@ test "last month can be logged and changed until its payday" {
       expect ann.send(moving) fails e and e.message == closed
     }
 
-    expect ann.send(Server.entries.mine()).entries.map(it => it.may_change) == [true, false]
+    expect ann.send(Server.entries.mine()).entries.map(it => (it.may_correct, it.may_delete))
+      == [(true, true), (false, false)]
   })
 }
 
@@ -113,8 +114,10 @@ test "a stylist logs minutes, and sees what this month's are worth" with test_ta
 
     expect rows_of(tab, "My entries")
       == ["Mar 1, 2027 | Long breaks | 20", "Feb 27, 2027 | A second try | 7"]
-    expect figures(tab) == ["20", "$15.00", "Apr 5"]
-    expect tab.has_text(css(".reminder"), "You have 7 minutes in February. It closes by Mar 5")
+    expect figures(tab) == ["20", "$15.00", "Apr 2", "Apr 5"]
+    expect tab.texts(css(".reminder")) == [
+      "You have 7 minutes in February. The last day to log any that you've missed is Mar 2, and payday is Mar 5, unless the owner pays sooner.",
+    ]
     expect tab.value("Day of the haircut") == "2027-03-01"
   })
 }
@@ -127,10 +130,10 @@ test "a stylist corrects an entry, and then deletes it" with test_tabs {
     tab.click("Correct 200 minutes on Mar 1")
     tab.type(css("dialog [inputmode=numeric]"), "25")
     tab.click("Save")
-    expect figures(tab) == ["25"]
+    expect figures(tab) == ["25", "Apr 2"]
     tab.click("Delete 25 minutes on Mar 1")
     tab.click("Delete")
-    expect figures(tab) == ["0"]
+    expect figures(tab) == ["0", "Apr 2"]
   })
 }
 
@@ -141,7 +144,7 @@ test "minutes are logged once, whatever the network does" with test_tabs {
     tab.set_network(each(:lost_request(1), :lost_reply(1), :repeat(5s)))
     tab.click("Log these minutes")
     scenarios.wait(45s)
-    expect figures(tab) == ["30"]
+    expect figures(tab) == ["30", "Apr 2"]
   })
 }
 

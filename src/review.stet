@@ -31,7 +31,7 @@ export query month_log(staff: Staff, db: State, now: Now, wanted: YearMonth?) ->
 }
 
 // `waiting` counts the entries that were set aside and then corrected.
-pub data UnpaidMonth { month: YearMonth, waiting: Int }
+pub data UnpaidMonth { month: YearMonth, has_closed: Bool, waiting: Int }
 
 // Gives the oldest first. It ends with next month, where a change of time zone can leave an entry.
 export query unpaid_months(staff: Staff, db: State, now: Now) -> List<UnpaidMonth> {
@@ -39,7 +39,7 @@ export query unpaid_months(staff: Staff, db: State, now: Now) -> List<UnpaidMont
   var months = List<UnpaidMonth>(), month = db.next_to_pay(today)
   while month <= calendar.next(today.year_month()) {
     waiting = db.entries_in(month).count(stored => access.as_owner(staff, stored).is_corrected)
-    months.push(UnpaidMonth { month, waiting })
+    months.push(UnpaidMonth { month, has_closed: db.has_closed(month, today), waiting })
     month = calendar.next(month)
   }
 

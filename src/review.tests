@@ -1,14 +1,16 @@
 import calls { Edit }
+import tasks
 import test_tabs { css }
-import server/scenarios
+import server/scenarios { TestClient }
 import ./account { signed_in }
-import ./entries { change_minutes, Details, newest_entry }
+import ./entries { change_entry, change_minutes, Details, newest_entry }
 import ./main { play }
 import ./payouts { february_is_ready, paying }
 import ./salon {
   day, figures, give, log_minutes, open_fund, rows_of, short_march, skip_to, stylist,
 }
 import ./payslips
+import ./terms { Terms }
 
 with scenarios
 
@@ -101,7 +103,7 @@ test "an entry that's set aside, changed and changed back waits, and isn't paid"
     }
 
     skip_to(day(4, 5))
-    expect signed_in("ann").send(Server.payslips.mine()).map(slip => slip.tally.amount) == []
+    expect pay_of("ann") == []
     expect signed_in("ann").open_tab("/my-minutes", browser: "chair").texts(css("td .badge"))
       == ["Not counted"]
     expect signed_in("owner")
@@ -132,5 +134,125 @@ test "the overview counts corrected entries in every unpaid month, even with no 
     expect tab.texts(css(".reminder a")) == ["See 1 in February 2027", "See 2 in March 2027"]
     tab.click("See 2 in March 2027")
     expect tab.is_visible("Entries for March 2027")
+  })
+}
+
+// ## The owner's days to check a month
+
+fn pay_of(name: Str) -> List<Text> {
+  signed_in(name).send(Server.payslips.mine()).map(slip => "{slip.tally.amount}")
+}
+
+const march_is_closed = "March 2027 is closed, so its minutes can't be changed."
+
+test "a month closes as the salon's 3rd begins, and the owner is asked to check it" with test_tabs {
+  set_time_limit(5m)
+  play(() => {
+    _ = stylist("ann")
+    give(signed_in("owner"), 500)
+    signed_in("owner").send(Server.terms.set_up(Terms { rate: 1, time_zone: "Pacific/Honolulu" }))
+
+    // Honolulu is 10 hours behind, so its April 3 begins at 10:00 UTC.
+    skip_to(day(4, 2))
+    scenarios.wait(21h + 59m)
+    ann = signed_in("ann")
+    log_minutes(ann, 20, day(3, 31))
+    march = newest_entry(ann)
+    log_minutes(ann, 10, day(4, 1))
+    april = newest_entry(ann)
+    (office, chair) = (signed_in("owner").open_tab("/overview"), ann.open_tab("/my-minutes"))
+    expect office.count(css(".reminder")) == 0 and chair.count(css(".reminder")) == 1
+
+    scenarios.wait(day(4, 3).start_of_day() + 10h - Clock.now())
+    expect log_minutes(ann, 5, day(3, 31)) fails e and e.message == march_is_closed
+    expect change_minutes(ann, march, 15) fails e and e.message == march_is_closed
+    expect ann.send(Server.entries.delete(Seen.of(march))) fails e and e.message == march_is_closed
+    expect change_entry(ann, april, Details { ..april.details, day: day(3, 31) }) fails e
+      and e.message == march_is_closed
+    log_minutes(ann, 5, day(4, 3))
+
+    scenarios.wait(2m)
+    expect chair.count(css(".reminder")) == 0
+      and not chair.is_visible("Correct 20 minutes on Mar 31")
+    expect office.texts(css(".reminder p"))
+      == ["March 2027 has closed to stylists. Please check it before it's paid out."]
+    office.click("Check the entries for March 2027")
+    expect rows_of(office, "Entries")
+      == ["ann | ann@example.com | Mar 31, 2027 | Long breaks | 20 | Set aside"]
+    office.close()
+    chair.close()
+
+    skip_to(day(4, 5))
+    expect pay_of("ann") == ["20.00"]
+    expect signed_in("owner").open_tab("/overview").texts(css(".reminder p"))
+      == ["You have $20.00 to hand over from March 2027."]
+  })
+}
+
+test "the owner is asked to check each closed month that's unpaid, even with no rate"
+    with test_tabs {
+  play(() => {
+    log_minutes(stylist("ann"), 20, day(2, 9))
+    skip_to(day(5, 2))
+    expect signed_in("owner").open_tab("/overview").texts(css(".reminder a"))
+      == ["Check the entries for February 2027", "Check the entries for March 2027"]
+  })
+}
+
+// On April 3 the owner sets aside Ann's only entry, of 150 minutes on March 10.
+fn set_aside_after_closing() -> (TestClient, TestClient) {
+  give(open_fund(1), 500)
+  skip_to(day(3, 10))
+  log_minutes(stylist("ann"), 150, day(3, 10))
+  skip_to(day(4, 3))
+  (owner, ann) = (signed_in("owner"), signed_in("ann"))
+  owner.send(Server.review.set_aside(Seen.of(newest_entry(ann)), true))
+  (owner, ann)
+}
+
+test "after the close, an entry can be corrected within its month while it's set aside"
+    with test_tabs {
+  play(() => {
+    (owner, ann) = set_aside_after_closing()
+    skip_to(day(4, 4))
+    entry = newest_entry(ann)
+    expect ann.send(Server.entries.delete(Seen.of(entry))) fails e and e.message == march_is_closed
+    expect change_entry(ann, entry, Details { ..entry.details, day: day(4, 1) }) fails e
+      and e.message == "March 2027 is closed, so this entry has to stay in it."
+
+    chair = ann.open_tab("/my-minutes")
+    expect not chair.is_visible("Delete 150 minutes on Mar 10")
+    chair.click("Correct 150 minutes on Mar 10")
+    chair.type(css("dialog [inputmode=numeric]"), "15")
+    chair.click("Save")
+    chair.close()
+
+    // The owner can't count a figure that they haven't seen.
+    expect owner.send(Server.review.set_aside(Seen.of(entry), false)) fails e
+      and e.code == "changed_elsewhere"
+    owner.send(Server.review.set_aside(Seen.of(newest_entry(ann)), false))
+    expect change_minutes(ann, newest_entry(ann), 150) fails e and e.message == march_is_closed
+    skip_to(day(4, 5))
+    expect pay_of("ann") == ["15.00"]
+  })
+}
+
+test "a correction that races the owner's Count again is never paid unseen" {
+  play(() => {
+    (owner, ann) = set_aside_after_closing()
+    change_minutes(ann, newest_entry(ann), 15)
+    entry = newest_entry(ann)
+    raised = Edit.of(entry.details, Details { ..entry.details, minutes: 150 })
+    racers = [
+      owner.new_call(Server.review.set_aside(Seen.of(entry), false)),
+      ann.new_call(Server.entries.correct(entry.id, raised)),
+    ]
+
+    simulate(only: [], () => {
+      statuses = tasks.map_index(racers.size, i => racers[i].send().status())
+      expect statuses.all(it => it < 500) and statuses.count(it => it == 200) == 1
+      owner.send(paying(owner))
+      expect pay_of("ann") == if statuses[0] == 200 { ["15.00"] } else { [] }
+    })
   })
 }

@@ -116,14 +116,22 @@ fn local_date(saved_terms: Terms?, now: Moment) -> Date {
   zone.to_local(now).date
 }
 
-// A day's minutes can be logged from that day until its month's payday.
+// An entry can be given this day from when it comes until its month's payday, at the latest.
 pub fn is_in_time(day: Date, today: Date) -> Bool {
-  // The mutations and the rule both ask this, so only this claim would notice a slip in it.
+  // A mutation and a rule both ask this, so only this claim would notice a slip in it.
   spec months_ago = day.year_month().months_until(today.year_month())
   claim result
     == ((months_ago == 0 and day.day <= today.day) or (months_ago == 1 and today.day < 5))
 
   day <= today and today < calendar.payday(day.year_month())
+}
+
+// Whether stylists are done with this month, apart from correcting what's set aside.
+pub fn State.has_closed(self, month: YearMonth, today: Date) -> Bool {
+  spec is_late = (month.months_until(today.year_month()), Int(today.day)) >= (1, 3)
+  claim result == (is_late or @is_paid(month))
+
+  @payouts.has(month) or (month < today.year_month() and calendar.last_day_to_log(month) < today)
 }
 
 // Payouts begin with the month of the earliest entry, and then skip none.

@@ -29,15 +29,22 @@ view LogScreen() at "/my-minutes" in Shell {
   <div class="with-aside">
     <NewEntryForm today={@me.today}/>
     <div class="stack">
-      if @last_total > 0 {
+      if @log.is_last_month_open {
         <p class="reminder">
-          "You have {words.minutes(@last_total)} in {locale.month_name(@last_month.month)}. It closes by {short_date(calendar.payday(@last_month))}, so add any that you've missed."
+          "You have {words.minutes(@last_total)} in {locale.month_name(@last_month.month)}. The last day to log any that you've missed is {short_date(calendar.last_day_to_log(@last_month))}, and payday is {short_date(calendar.payday(@last_month))}, unless the owner pays sooner."
         </p>
       }
       <dl class="stats">
         <Stat label="Minutes in {locale.month_name(@month.month)}" figure={@total.with_commas()}/>
         if @log.rate is some(rate) {
           <Stat label="Worth" figure={dollars(rate * @total)} note="at {dollars(rate)} a minute"/>
+        }
+        <Stat
+          label="Last day to log"
+          figure={short_date(calendar.last_day_to_log(@month))}
+          note="or sooner"
+        />
+        if @log.rate is not none {
           <Stat label="Payday" figure={short_date(calendar.payday(@month))} note="or sooner"/>
         }
       </dl>
@@ -51,7 +58,7 @@ view LogScreen() at "/my-minutes" in Shell {
 
 fn unpaid_minutes(rows: [OwnEntry], month: YearMonth) -> Int {
   rows
-    .filter(it => it.may_change and not it.entry.is_set_aside)
+    .filter(it => it.may_correct and not it.entry.is_set_aside)
     .filter(it => it.entry.details.day.year_month() == month)
     .sum(it => it.entry.details.minutes)
 }
@@ -78,8 +85,12 @@ view EntryTable(rows: List<OwnEntry>, on.correct: Text) {
         "entry.details.reason" => <ReasonFor entry={row.entry}/>
         "entry.details.minutes" => "{details.minutes}"
         else => {
-          if row.may_change {
-            <EntryButtons entry={row.entry} on.correct={on.correct(row.entry.id)}/>
+          if row.may_correct {
+            <EntryButtons
+              entry={row.entry}
+              may_delete={row.may_delete}
+              on.correct={on.correct(row.entry.id)}
+            />
           }
         }
       }
@@ -88,21 +99,23 @@ view EntryTable(rows: List<OwnEntry>, on.correct: Text) {
   if rows.size > 10 { <data_table.Footer table={@table}/> }
 }
 
-view EntryButtons(entry: Entry, on.correct) {
+view EntryButtons(entry: Entry, may_delete: Bool, on.correct) {
   live decision = calls.deciding_on(entry)
   live name = "{words.minutes(entry.details.minutes)} on {short_date(entry.details.day)}"
 
   <IconButton label="Correct {@name}" on.click={on.correct()}>
     <Icon name={icons.pencil}/>
   </IconButton>
-  <IconButton
-    label="Delete {@name}"
-    on.click={
-      if await dialog.confirm("Delete {@name}?", accept: "Delete", is_destructive: true) {
-        await Server.entries.delete(@decision.seen)
+  if may_delete {
+    <IconButton
+      label="Delete {@name}"
+      on.click={
+        if await dialog.confirm("Delete {@name}?", accept: "Delete", is_destructive: true) {
+          await Server.entries.delete(@decision.seen)
+        }
       }
-    }
-  >
-    <Icon name={icons.trash_2}/>
-  </IconButton>
+    >
+      <Icon name={icons.trash_2}/>
+    </IconButton>
+  }
 }

@@ -52,6 +52,13 @@ view OverviewScreen() at "/overview" in Shell {
 view EntriesToCheck(months: List<UnpaidMonth>) {
   live waiting = months.sum(it => it.waiting)
 
+  for unpaid in months if unpaid.has_closed key unpaid.month {
+    name = month_and_year(unpaid.month)
+    <div class="reminder row">
+      <p>"{name} has closed to stylists. Please check it before it's paid out."</p>
+      <a class="end" href="/entries?month={unpaid.month}">"Check the entries for {name}"</a>
+    </div>
+  }
   if @waiting == 0 {
     <p class="muted">"No corrected entries are waiting for you."</p>
   } else {
@@ -124,7 +131,7 @@ view PayNowButton(sheet: PaySheet) {
     on.click={
       question: Text = "Pay out {dollars(sheet.tally.amount)} now?"
       detail: Text =
-        "This closes {@month}, so stylists can't log any more minutes for it. It can't be undone."
+        "Nobody can then log or change minutes for {@month}, and any that are set aside won't be paid. It can't be undone."
       if await dialog.confirm(question, detail: detail, accept: "Pay out") {
         await Server.payouts.pay_now(@decision.seen)
         toasts.show("The month has been paid out.", kind: :success)
