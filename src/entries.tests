@@ -3,6 +3,7 @@ import server/scenarios { TestClient }
 import ./account { joined, signed_in }
 import ./main { play }
 import ./salon { day, figures, log_minutes, open_fund, rows_of, skip_to, stylist }
+import ./review
 import ./terms { Terms }
 
 with scenarios
@@ -90,6 +91,31 @@ test "a screen that's out of date can't correct or delete an entry" {
     late = Edit.of(seen.details, Details { ..seen.details, minutes: 5 })
     expect ann.send(Server.entries.correct(seen.id, late)) fails e and e.code == "changed_elsewhere"
     expect ann.send(Server.entries.delete(Seen.of(seen))) fails e and e.code == "changed_elsewhere"
+  })
+}
+
+pub fn has_left(minutes: Int) -> Text {
+  "A day can hold 480 minutes at most, and that day has {minutes} left."
+}
+
+test "a stylist's day holds 480 minutes at most, set aside or not" {
+  play(() => {
+    (owner, ann, bo) = (open_fund(1), stylist("ann"), stylist("bo"))
+    skip_to(day(3, 11))
+    log_minutes(ann, 240, day(3, 10))
+    log_minutes(ann, 200, day(3, 10))
+    long = newest_entry(ann)
+    expect log_minutes(ann, 41, day(3, 10)) fails e and e.message == has_left(40)
+    log_minutes(ann, 40, day(3, 10))
+    log_minutes(bo, 240, day(3, 10))
+
+    log_minutes(ann, 30, day(3, 11))
+    short = newest_entry(ann)
+    moved = Details { ..short.details, day: day(3, 10) }
+    expect change_entry(ann, short, moved) fails e and e.message == has_left(0)
+    expect change_minutes(ann, long, 201) fails e and e.message == has_left(0)
+    owner.send(Server.review.set_aside(Seen.of(long), true))
+    expect change_entry(ann, short, moved) fails e and e.message == has_left(0)
   })
 }
 
