@@ -41,6 +41,20 @@ spec fn State.has_no_entry_before(self, month: YearMonth) -> Bool {
   }
 }
 
+// ## What a day holds
+
+pub spec fn State.minutes_on(self, stylist_id: Text, day: Date) -> Int {
+  @entries.entries().sum(row => adds_to(stylist_id, day, row.1))
+}
+
+spec fn adds_to(stylist_id: Text, day: Date, entry: Private<Entry>) -> Int {
+  if is_on(stylist_id, day, entry) { minutes_in(entry) } else { 0 }
+}
+
+spec fn is_on(stylist_id: Text, day: Date, entry: Private<Entry>) -> Bool {
+  entry.owner == stylist_id and inside(entry)?.day == day
+}
+
 // ## What a payout owes
 
 pub spec fn key_for(month: YearMonth, due: Due) -> ShareKey { (month, due.stylist_id, due.month) }

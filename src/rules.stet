@@ -51,6 +51,16 @@ pub State is saved_state.Stored {
     kept_in_time = tx.keeps_rule("no entry is dated ahead, or back past a payday", in_time)
     proved require kept_in_time
 
+    // A day that an earlier release saved with more can stay as it is.
+    days_fit = entries.all_changes(before.entries, (_, _, new_entry) => {
+      stored = new_entry else return true
+      day = inside(stored)?.day else return false
+      total_on(after, stored.owner, day) <= max(480, total_on(before, stored.owner, day))
+    })
+
+    kept_days = tx.keeps_rule("no change raises a stylist's day above 480 minutes", days_fit)
+    proved require kept_days
+
     in_turn = payouts.all_changes(before.payouts, (month, _, _) => may_pay(before, tx, month))
     kept_in_turn = tx.keeps_rule("months are paid out in order, once they've ended", in_turn)
     proved require kept_in_turn
@@ -193,6 +203,14 @@ fn has_come(day_of_month: Int, row: Private<Entry>?, today: Date) -> Bool {
 }
 
 fn month_in(row: Private<Entry>?) -> YearMonth? { month_of(try row) }
+
+fn total_on(db: State, stylist_id: Text, day: Date) -> Int {
+  claim result == db.minutes_on(stylist_id, day)
+
+  db.entries_on(stylist_id, day).sum(minutes_in)
+}
+
+fn minutes_in(entry: Private<Entry>) -> Int { inside(entry)?.minutes else 0 }
 
 // Only the owner can pay before payday.
 fn may_pay(db: State, tx: Tx, month: YearMonth) -> Bool {

@@ -42,12 +42,17 @@ pub data Entry {
   is_corrected: Bool = false,
 }
 
-pub data EntryIndexes { stylist: store.Index<Text>, month: store.Index<YearMonth> }
+pub type EntryIndexes {
+  pub stylist: store.Index<Text>,
+  pub month: store.Index<YearMonth>,
+  workday: store.Index<(Text, Date)>,  // This would show appointments, so it isn't `pub`.
+}
 
 pub EntryIndexes is store.Indexes<Text, Private<Entry>> {
   fn add_keys(edit self, _id: Text, entry: Private<Entry>) {
     @stylist.add(entry.owner)
     @month.add(entry.read_for_index(@month).day.year_month())
+    @workday.add((entry.owner, entry.read_for_index(@workday).day))
   }
 }
 
@@ -200,6 +205,35 @@ pub fn State.entries_in(self, month: YearMonth) -> List<Private<Entry>> {
 
   prove every (id, entry) in expected {
     identical(@entries.row(id), some(entry)) and month_of(entry) == month
+  }
+
+  prove every (id, _) in expected { rows.any(row => row.0 == id) }
+  proof same_items_in_any_order(rows, expected, row => row.0)
+  rows.map(row => row.1)
+}
+
+fn State.entries_on(self, stylist_id: Text, day: Date) -> List<Private<Entry>> {
+  claim result.sum(minutes_in) == @minutes_on(stylist_id, day)
+  claim every entry in result { entry.owner == stylist_id }
+
+  rows = @entries.all_with_key(it => it.workday, (stylist_id, day)).to_list()
+  spec expected = @entries.entries().filter(row => is_on(stylist_id, day, row.1))
+  prove every (id, entry) in rows {
+    identical(@entries.row(id), some(entry)) and is_on(stylist_id, day, entry)
+  }
+
+  prove every row in rows {
+    any other in @entries.entries() { identical(row, other) }
+  }
+
+  prove every id: Text {
+    if @entries.row(id) is some(entry) and is_on(stylist_id, day, entry) {
+      rows.any(row => row.0 == id)
+    }
+  }
+
+  prove every (id, entry) in expected {
+    identical(@entries.row(id), some(entry)) and is_on(stylist_id, day, entry)
   }
 
   prove every (id, _) in expected { rows.any(row => row.0 == id) }

@@ -148,6 +148,35 @@ test "only the owner makes a set-aside entry count again" {
   expect broken_from(before, by, day(4, 2), db => db.entries.put("march", still_aside)) is none
 }
 
+test "no change raises a stylist's day above 480 minutes" {
+  rule = "no change raises a stylist's day above 480 minutes"
+  (full, overfull) = (day(4, 1), day(3, 10))
+  var before = sample()
+  for (id, minutes) in [("a", 240), ("b", 200), ("c", 30)] {
+    before.entries.insert(id, entry("ann", full, minutes, is_set_aside: id == "b"))
+  }
+
+  for id in ["x", "y", "z"] { before.entries.insert(id, entry("ann", overfull, 230)) }
+  for (id, row, is_allowed) in [
+    ("new", entry("ann", full, 10), true),
+    ("new", entry("ann", full, 11), false),
+    ("new", entry("bo", full, 240), true),
+    ("c", entry("ann", full, 40), true),
+    ("c", entry("ann", full, 41), false),
+    ("march", entry("ann", full, 11), false),
+    ("new", entry("ann", overfull, 1), false),
+    ("x", entry("ann", overfull, 229), true),
+    ("x", entry("ann", overfull, 231), false),
+    ("x", entry("ann", day(3, 11), 240), true),
+  ] {
+    broken = broken_from(before, row.owner, day(4, 2), db => db.entries.put(id, row))
+    expect if is_allowed { broken is none } else { broken == rule }
+  }
+
+  set_aside = entry("ann", overfull, 230, is_set_aside: true)
+  expect broken_from(before, "owner", day(4, 2), db => db.entries.put("x", set_aside)) is none
+}
+
 // This won't compile once an entry has another field, so that someone asks if it could name a
 // child.
 test "an entry is only a day, a number of minutes and a reason from a list" {
