@@ -23,6 +23,7 @@
 10. Supporters see only monthly totals and their own gifts, and nothing about any appointment.
 11. Only an owner makes a set-aside entry count again.
 12. Once a month has closed, nothing that a stylist does changes which minutes its payout counts.
+13. No change raises a stylist's day above 480 minutes.
 
 ## Other rules
 - Payday is the 5th of the next month, by the salon's time zone. The app pays by itself, in the first hour of that day. The owner can pay sooner, from the 1st.
@@ -36,6 +37,8 @@
 - From the 3rd until the payout, the overview asks the owner to check that month, even if no rate is set. A stylist's screen gives the last day to log this month, and last month too while that's open.
 - The salon's date follows the time zone that's set now. So if the owner moves it west just after a month has closed, that month is open again until the 3rd begins there, unless it has been paid out.
 - An entry is for 1 to 240 minutes. Neither an entry nor a gift can be dated in the future.
+- A stylist's entries for one day total 480 minutes at most, set aside or not. A new entry or a correction that would raise a day above that is refused, with how many minutes the day has left as it's saved.
+- A day that an earlier version saved with more stays as it is, and is paid. Its entries can be lowered, moved or deleted while the month is open.
 - The owner can set an entry aside, or count it again, until its month is paid out. Whatever is still set aside then isn't paid.
 - A stylist's correction leaves an entry set aside, and so does an owner's correction of their own. Both see it marked as corrected and waiting, until the owner counts it again or its month is paid out. Saving it unchanged isn't a correction. The overview says how many are waiting, with a link for each month.
 - A gift can be corrected or deleted, unless that would take back money that has been paid out.

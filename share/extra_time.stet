@@ -2,6 +2,9 @@
 
 pub type Minutes = Int where 1 <= it <= 240, "Enter from 1 to 240 minutes."
 
+// The most that one stylist's entries for a day can add up to, whether or not they're set aside.
+pub const max_minutes_a_day = 480
+
 pub table Reason | label: Str {
   breaks         | "Long breaks"
   second_try     | "A second try"

@@ -1,7 +1,7 @@
 // Who may see and do what. An export that takes `Staff` is for the owner alone, and any other asks
 // these functions, and doesn't test the user itself.
 import calls
-import time { YearMonth }
+import time { Date, YearMonth }
 import server/backend { Staff, User }
 import server/private_rows { Private, Reader }
 import ./roles { Role }
@@ -54,6 +54,12 @@ pub fn own_entries(db: State, user: User) -> List<(Text, Entry)> {
   permit(user, :log_minutes)
   rows = entry_rows(db, user)
   rows.filter_map(((id, stored)) => some((id, copy try own(user, stored))))
+}
+
+pub fn own_minutes_on(db: State, user: User, day: Date) -> Int {
+  claim result == db.minutes_on(user.id, day)
+
+  db.own_entries_on(user, day).sum(stored => own(user, stored)?.minutes else 0)
 }
 
 // These are by the month that was paid out, oldest first.

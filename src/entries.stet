@@ -6,7 +6,7 @@ import time { Date, YearMonth }
 import server/backend { After, Now, Tx, User }
 import server/private_rows { Private }
 import ../share/calendar
-import ../share/extra_time { Minutes, Reason }
+import ../share/extra_time { max_minutes_a_day, Minutes, Reason }
 import ../share/money { Rate }
 import ./access
 import ./state { State }
@@ -57,12 +57,10 @@ NewEntry is backend.Change {
     access.permit(user, :log_minutes)
     Details { day, minutes, reason } = @details
     check_open(db, tx.now, day)
-    db.entries.insert(@id, Private(user.id, state.Entry {
-      day,
-      minutes,
-      reason,
-      logged_at: tx.now,
-    }))
+    check_room(db, user, day, minutes)
+    entry = state.Entry { day, minutes, reason, logged_at: tx.now }
+    db.entries.insert(@id, Private(user.id, entry))
+    proof state.days_follow(old db, db, @id, user.id, entry)
   }
 }
 
@@ -82,8 +80,10 @@ export mutation correct(
   // Saving the form as it was isn't a correction, so the owner isn't asked to look again.
   if details != was {
     Details { day, minutes, reason } = details
+    check_room(db, user, day, if day == saved.day { minutes - saved.minutes } else { minutes })
     corrected = state.Entry { ..saved, day, minutes, reason, is_corrected: saved.is_set_aside }
     db.entries.put(id, Private(user.id, corrected))
+    proof state.days_follow(old db, db, id, user.id, corrected)
   }
 
   details
@@ -127,6 +127,15 @@ fn why_closed(db: State, today: Date, day: Date) -> Text? {
   if day > today { return "That day hasn't come yet." }
   if not db.has_closed(day.year_month(), today) { return none }
   "{name_of(day.year_month())} is closed, so its minutes can't be changed."
+}
+
+// A day that was saved with too many minutes has none left, but can be lowered.
+fn check_room(db: State, user: User, day: Date, added: Int) {
+  left = max(max_minutes_a_day - access.own_minutes_on(db, user, day), 0)
+  if added > left {
+    reason = "A day can hold {max_minutes_a_day} minutes at most, and that day has {left} left."
+    fail calls.invalid(reason, field: "minutes")
+  }
 }
 
 fn name_of(month: YearMonth) -> Text { "{time.month_names[month.month - 1]} {month.year}" }

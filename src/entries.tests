@@ -1,7 +1,9 @@
+import tasks
 import test_tabs { css }
 import server/scenarios { TestClient }
 import ./account { joined, signed_in }
-import ./main { play }
+import ./main { play, play_on_old_data }
+import ./payslips
 import ./salon { day, figures, log_minutes, open_fund, rows_of, skip_to, stylist }
 import ./review
 import ./terms { Terms }
@@ -119,7 +121,49 @@ test "a stylist's day holds 480 minutes at most, set aside or not" {
   })
 }
 
+test "a day that an earlier release saved with more is paid, and can only be lowered" {
+  play_on_old_data(() => {
+    skip_to(day(3, 12))
+    ann = signed_in("ann")
+    expect log_minutes(ann, 1, day(3, 10)) fails e and e.message == has_left(0)
+    change_minutes(ann, newest_entry(ann), 200)
+    expect change_minutes(ann, newest_entry(ann), 201) fails e and e.message == has_left(0)
+    entry = newest_entry(ann)
+    change_entry(ann, entry, Details { ..entry.details, reason: :other })
+
+    is_deleted = each(false, true)
+    if is_deleted { ann.send(Server.entries.delete(Seen.of(newest_entry(ann)))) }
+    skip_to(day(4, 5))
+    expect ann.send(Server.payslips.mine()).map(slip => slip.tally.amount)
+      == if is_deleted { [480] } else { [680] }
+  })
+}
+
+test "entries that race for the end of a day don't overfill it" {
+  play(() => {
+    ann = stylist("ann")
+    log_minutes(ann, 100)
+    simulate(only: [], () => {
+      details = Details { day: day(3, 1), minutes: 150 }
+      statuses = tasks.map_index(3, _ => ann.post_call(Server.entries.log(details)).status())
+      expect statuses.sorted() == [200, 200, 400]
+    })
+  })
+}
+
 // ## Through the page
+
+test "a stylist is told how many minutes a day has left" with test_tabs {
+  play(() => {
+    ann = stylist("ann")
+    log_minutes(ann, 240)
+    log_minutes(ann, 200)
+    tab = ann.open_tab("/my-minutes")
+    tab.click("45 minutes")
+    tab.click("Log these minutes")
+    expect tab.is_visible(has_left(40))
+  })
+}
 
 test "a stylist logs minutes, and sees what this month's are worth" with test_tabs {
   play(() => {

@@ -18,7 +18,7 @@ import ./gifts
 with scenarios
 
 type Stylist = ann | bo | cy
-type Fate = kept | set_aside | deleted
+type Fate = kept | set_aside | corrected | deleted
 data Haircut { by: Stylist, minutes: Minutes, fate: Fate? }  // With none it's kept, as most are.
 type Haircuts = List<Haircut> where it.size <= 5
 type RateCents = Int where 1 <= it <= 1000
@@ -42,10 +42,15 @@ data Ledger {
 fn Ledger.close(edit self, month: YearMonth, events: Month) {
   @cents += events.gift
   @newly_given += events.gift
-  if events.haircuts.any(it => it.fate != :deleted) { @has_begun = true }
+  var saved = List<Haircut>()
+  for haircut in events.haircuts {
+    if fits(haircut, saved) and haircut.fate != :deleted { saved.push(haircut) }
+  }
+
+  if not saved.is_empty() { @has_begun = true }
   if not @has_begun { return }
 
-  counted = events.haircuts.filter(it => (it.fate else :kept) == :kept)
+  counted = saved.filter(it => (it.fate else :kept) == :kept)
   @debts.push(Stylist.all.map(who => {
     minutes = counted.filter(it => it.by == who).sum(it => Int(it.minutes))
     Debt { stylist: who, month, rate: events.rate, minutes }
@@ -74,13 +79,26 @@ fn Ledger.close(edit self, month: YearMonth, events: Month) {
   @newly_given = 0
 }
 
+// A month's haircuts are all on one day.
+fn fits(haircut: Haircut, saved: [Haircut]) -> Bool {
+  saved.filter(it => it.by == haircut.by).sum(it => Int(it.minutes)) + haircut.minutes <= 480
+}
+
 fn log_haircut(haircut: Haircut, on: Date) {
   client = signed_in(haircut.by.name)
-  log_minutes(client, haircut.minutes, on)
+  log_minutes(client, haircut.minutes, on) catch e {
+    expect e.message.starts_with("A day can hold 480 minutes")
+    return
+  }
+
   entry = copy client.send(Server.entries.mine()).entries[0].entry
   match haircut.fate else :kept {
     :kept => {}
     :set_aside => signed_in("owner").send(Server.review.set_aside(Seen.of(entry), true))
+    :corrected => {
+      signed_in("owner").send(Server.review.set_aside(Seen.of(entry), true))
+      entries.change_entry(client, entry, entries.Details { ..entry.details, reason: :other })
+    }
     :deleted => client.send(Server.entries.delete(Seen.of(entry)))
   }
 
@@ -159,4 +177,10 @@ test "three months wait at three rates, and are then paid off in turn" {
     Month { haircuts: [], gift: 15_029, rate: 50, payment: :on_payday },
     Month { haircuts: [], gift: 1, rate: 50, payment: :early },
   ])
+}
+
+test "minutes that don't fit in a day aren't paid" {
+  haircuts =
+    [Fate.deleted, :corrected, :kept, :kept].map(fate => Haircut { by: :ann, minutes: 200, fate })
+  play_history([Month { haircuts, gift: 30_000, rate: 10, payment: :on_payday }])
 }

@@ -56,5 +56,7 @@ export mutation set_aside(staff: Staff, edit db: State, seen: Seen<Entry>, is_se
 
   seen.check_unchanged(entries.shown(db, id, saved))
   is_corrected = saved.is_corrected and is_set_aside
-  db.entries.put(id, Private(stored.owner, state.Entry { ..saved, is_set_aside, is_corrected }))
+  decided = state.Entry { ..saved, is_set_aside, is_corrected }
+  db.entries.put(id, Private(stored.owner, decided))
+  proof state.days_follow(old db, db, id, stored.owner, decided)
 }

@@ -6,6 +6,7 @@ part audit_proofs
 
 import time { Date, YearMonth }
 import tzdata
+import server/backend { User }
 import server/members
 import server/private_rows { Private }
 import server/saved_state { Tx }
@@ -210,6 +211,11 @@ pub fn State.entries_in(self, month: YearMonth) -> List<Private<Entry>> {
   prove every (id, _) in expected { rows.any(row => row.0 == id) }
   proof same_items_in_any_order(rows, expected, row => row.0)
   rows.map(row => row.1)
+}
+
+// Only the server can make a `User`, so nobody can ask about someone else's day.
+pub fn State.own_entries_on(self, user: User, day: Date) -> List<Private<Entry>> {
+  @entries_on(user.id, day)
 }
 
 fn State.entries_on(self, stylist_id: Text, day: Date) -> List<Private<Entry>> {
