@@ -1,5 +1,5 @@
 import calls { Edit }
-import test_tabs { css }
+import test_tabs { BrowserTab, css }
 import server/scenarios
 import ./account { signed_in, UserName }
 import ./main { play }
@@ -42,6 +42,26 @@ test "after payday the owner is reminded, downloads the sheet and ticks off each
     expect signed_in("bo").open_tab("/my-pay").texts(css(".badge")) == ["Not handed over yet"]
     tab.visit("/payouts/2027-04")
     expect tab.is_visible("That month hasn't been paid out.")
+  })
+}
+
+fn download_payroll(tab: BrowserTab) -> List<Text> {
+  tab.click("Download for payroll")
+  file = tab.downloads().last() else panic("nothing was downloaded")
+  file.text().replace("\"", "").replace("\u{feff}", "").lines().map(line => Text(line))
+}
+
+test "the payroll file shows who has been paid by hand, and what's still to pay" with test_tabs {
+  play(() => {
+    short_march()
+    skip_to(day(4, 6))
+    tab = signed_in("owner").open_tab("/payouts/2027-03")
+    tab.click("Mark as handed over to ann@example.com")
+    expect download_payroll(tab) == [
+      "Stylist,Email,Minutes owed,Minutes covered,Minutes carried,Pay,Handed over,Still to pay",
+      "ann,ann@example.com,80,60,20,30.00,2027-04-06,0.00",
+      "bo,bo@example.com,40,30,10,15.00,,15.00",
+    ]
   })
 }
 
