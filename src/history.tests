@@ -1,6 +1,6 @@
 import calls { Edit }
 import test_tabs { BrowserTab, css }
-import server/scenarios
+import server/scenarios { TestClient }
 import ./account { signed_in, UserName }
 import ./main { play }
 import ./payouts { february_is_ready, paying }
@@ -63,6 +63,47 @@ test "the payroll file shows who has been paid by hand, and what's still to pay"
       "bo,bo@example.com,40,30,10,15.00,,15.00",
     ]
   })
+}
+
+type Payee = ann | bo
+type Ticks = List<Payee> where it.size <= 4
+
+// Each press ticks someone off, or undoes that. The file comes from a screen that may have missed
+// them all.
+test "paying what the payroll file says is still to pay gives each stylist their pay once" (
+  presses: Ticks,
+  is_behind: Bool,
+) with test_tabs {
+  set_time_limit(5m)
+  play(() => {
+    (owner, _) = february_is_ready()
+    log_minutes(stylist("bo"), 47, day(2, 9))
+    owner.send(paying(owner))
+    laptop = owner.open_tab("/payouts/2027-02")
+    laptop.set_network(:offline)
+    for payee in presses {
+      slip = february_slip(owner, payee.name)
+      if slip.handed_over_on is none {
+        owner.send(Server.history.hand_over(slip.month, slip.stylist_id))
+      } else {
+        owner.send(Server.history.undo_handover(Seen.of(slip)))
+      }
+    }
+
+    laptop.set_network(:ok)
+    if not is_behind { laptop.reload() }
+    rows = download_payroll(laptop)
+    for (payee, pay) in [(Payee.ann, "30.00"), (:bo, "47.00")] {
+      is_paid = presses.count(it => it == payee) % 2 == 1
+      ending: Text = if is_paid { ",{pay},2027-03-01,0.00" } else { ",{pay},,{pay}" }
+      expect rows[1 + Int(payee)].ends_with(ending)
+    }
+  })
+}
+
+fn february_slip(owner: TestClient, name: Str) -> Payslip {
+  slips = owner.send(Server.history.sheet(day(2, 1).year_month())).slips
+  slips.first_where(it => it.name == name) else panic("they have no pay")
 }
 
 test "the payroll sheet tells apart two stylists who have the same name" with test_tabs {
