@@ -2,7 +2,6 @@
 
 ## Open questions
 - **What should happen to a mistake that a payout has used?** Today it stands. A gift that bounces or was mistyped can't be lowered by more than is left in the fund, so the app may owe pay that the salon never received. A mistyped rate stays on the minutes that were carried, and minutes that weren't logged by the 2nd can't be added. The owner could instead record an adjustment against the next payout.
-- **Should the payroll download leave out pay that's been handed over?** Today it lists everyone, and doesn't show the ticks, so someone who was paid by hand could be paid again from the file.
 
 ## Who may see and do what
 - **The owner** sets the rate, records gifts, sees every entry and payslip, and invites people. An owner who also cuts hair logs minutes like any stylist.
@@ -46,5 +45,6 @@
 - A gift can be from someone who has no account. The owner can credit it to their account later.
 - Supporters get no running total for the current month, since each rise in it would be one appointment.
 - Anyone can change their own name, even to someone else's. So wherever the owner sees a stylist's entries or pay, they also see the address that the stylist signs in with.
+- The payroll file lists everyone in the payout, and ends with two columns. "Handed over" has the day, as 2027-04-06, or is empty. "Still to pay" is 0.00 once it's handed over, and otherwise the pay. The file has the server's figures at the moment of the download, so it can't be made offline.
 - Someone who stops being a stylist is still paid what they're owed, and the owner sees it on the pay sheet.
 - An owner can make another owner, who can then demote or disable them.

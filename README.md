@@ -58,7 +58,7 @@ Start reading at src/sharing.stet, which divides the money. src/state.stet has t
 **Only tested:**
 - That payday comes by itself and doesn't panic, that the owner's valid requests and the stylists' are accepted, and that payslips and monthly totals show the saved figures rightly. src/ledger.tests compares those with a ledger kept by hand, over generated histories with changes of rate, early payouts and outages.
 - That an entry is marked as corrected and waiting, the overview's count of those, and its request to check a month.
-- Working out the salon's date, the owner's forecasts and pay sheets, and everything on the screens.
+- Working out the salon's date, the owner's forecasts and pay sheets, the payroll file, and everything on the screens.
 - That no other route tells someone about another's entries, pay or gifts, and that someone who wasn't invited learns nothing about the fund.
 
 ## The page's parts

@@ -31,3 +31,7 @@ pub data Payslip {
 }
 
 pub Payslip is fields.Fields
+
+pub fn Payslip.still_to_pay(self) -> Money {
+  if @handed_over_on is none { @tally.amount } else { 0 }
+}

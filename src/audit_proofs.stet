@@ -58,7 +58,10 @@ spec fn is_on(stylist_id: Text, day: Date, entry: Private<Entry>) -> Bool {
 // Saving an entry takes the old row's minutes from its day, and adds the new row's to its own.
 pub proof fn days_follow(was: State, db: State, id: Text, owner: Text, entry: Entry) {
   require db.entries.differs_only_at(was.entries, id)
-  require db.entries.row(id) is some(row) and row.owner == owner and inside(row) is some(saved) and identical(saved, entry)
+  require db.entries.row(id) is some(row)
+    and row.owner == owner
+    and inside(row) is some(saved)
+    and identical(saved, entry)
   claim every stylist_id: Text, day: Date {
     taken = if was.entries.row(id) is some(row) { adds_to(stylist_id, day, row) } else { 0 }
     added: Int = if stylist_id == owner and day == entry.day { entry.minutes } else { 0 }

@@ -26,7 +26,7 @@ export query list(staff: Staff, db: State) -> List<PastPayout> {
     paid_on: payout.paid_on,
     minutes: payout.minutes_covered,
     amount: payout.amount,
-    to_hand_over: still_to_hand_over(saved_sheet(staff, db, month)),
+    to_hand_over: saved_sheet(staff, db, month).slips.sum(slip => slip.still_to_pay()),
   })
 }
 
@@ -68,8 +68,4 @@ fn saved_sheet(staff: Staff, db: State, month: YearMonth) -> PaySheet {
   payout = db.payouts.get(month) else fail calls.not_found("That month hasn't been paid out.")
   shares = db.shares.all().under(month).values().map(stored => copy access.as_owner(staff, stored))
   payouts.sheet_from(db, month, payout.fund, shares)
-}
-
-fn still_to_hand_over(paid: PaySheet) -> Money {
-  paid.slips.filter(slip => slip.handed_over_on is none).sum(slip => slip.tally.amount)
 }

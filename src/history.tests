@@ -26,7 +26,7 @@ test "after payday the owner is reminded, downloads the sheet and ticks off each
 
     tab.click("Download for payroll")
     expect tab.downloads()[0].text().replace("\"", "").lines()[1..]
-      == ["ann,ann@example.com,80,60,20,30.00", "bo,bo@example.com,40,30,10,15.00"]
+      == ["ann,ann@example.com,80,60,20,30.00,,30.00", "bo,bo@example.com,40,30,10,15.00,,15.00"]
 
     tab.click("Mark as handed over to ann@example.com")
     tab.click("Mark as handed over to bo@example.com")
@@ -80,7 +80,6 @@ test "paying what the payroll file says is still to pay gives each stylist their
     log_minutes(stylist("bo"), 47, day(2, 9))
     owner.send(paying(owner))
     laptop = owner.open_tab("/payouts/2027-02")
-    laptop.set_network(:offline)
     for payee in presses {
       slip = february_slip(owner, payee.name)
       if slip.handed_over_on is none {
@@ -90,7 +89,6 @@ test "paying what the payroll file says is still to pay gives each stylist their
       }
     }
 
-    laptop.set_network(:ok)
     if not is_behind { laptop.reload() }
     rows = download_payroll(laptop)
     for (payee, pay) in [(Payee.ann, "30.00"), (:bo, "47.00")] {
@@ -115,7 +113,7 @@ test "the payroll sheet tells apart two stylists who have the same name" with te
     tab.click("Download for payroll")
     payees = tab.downloads()[0].text().lines()[1..].map(line => {
       cells = line.split(',').list()
-      cells[..cells.size - 4].join(",")  // The last four are figures.
+      cells[..cells.size - 6].join(",")  // The last six are about their pay.
     })
 
     expect payees.size == 2 and payees[0] != payees[1]

@@ -61,7 +61,11 @@ view SheetScreen(month: YearMonth) at "/payouts/{month}" in Shell {
     detail="The app moves no money. Pay each stylist your usual way, and tick them off here."
   >
     <button
-      on.click={Files.download(File([spreadsheet(@sheet, @everyone)], "extra-time-{month}.csv"))}
+      on.click={
+        // The screen may have missed a handover, and payroll would then pay it again.
+        latest = await Server.history.sheet(month)
+        Files.download(File([spreadsheet(latest, @everyone)], "extra-time-{month}.csv"))
+      }
     >
       <Icon name={icons.download}/>"Download for payroll"
     </button>
@@ -80,7 +84,8 @@ view SheetScreen(month: YearMonth) at "/payouts/{month}" in Shell {
 fn spreadsheet(sheet: PaySheet, everyone: [Person]) -> Text {
   var writer = csv.Writer.for_people(',')
   writer.write_row([
-    "Stylist", "Email", "Minutes owed", "Minutes covered", "Minutes carried", "Pay",
+    "Stylist", "Email", "Minutes owed", "Minutes covered", "Minutes carried", "Pay", "Handed over",
+    "Still to pay",
   ])
   for slip in sheet.slips {
     tally = slip.tally
@@ -91,6 +96,8 @@ fn spreadsheet(sheet: PaySheet, everyone: [Person]) -> Text {
       "{tally.paid}",
       "{tally.carried}",
       "{tally.amount}",
+      slip.handed_over_on.map(day => "{day}") else "",
+      "{slip.still_to_pay()}",
     ])
   }
 

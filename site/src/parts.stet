@@ -30,5 +30,7 @@ pub view DialogButtons(accept: Str, on.cancel) {
 pub view ReasonFor(entry: Entry) {
   {entry.details.reason.label}
   if entry.is_set_aside { " " <span class="badge warning">"Not counted"</span> }
-  if entry.is_waiting { " " <span class="badge">"Corrected, waiting for the owner"</span> }
+  if entry.is_waiting {
+    " " <span class="badge">"Corrected, waiting for the owner"</span>
+  }
 }
