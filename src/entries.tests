@@ -2,7 +2,7 @@ import tasks
 import test_tabs { css }
 import server/scenarios { TestClient }
 import ./account { joined, signed_in }
-import ./main { play, play_on_old_data }
+import ./main { play }
 import ./payslips
 import ./salon { day, figures, log_minutes, open_fund, rows_of, skip_to, stylist }
 import ./review
@@ -122,7 +122,8 @@ test "a stylist's day holds 480 minutes at most, set aside or not" {
 }
 
 test "a day that an earlier release saved with more is paid, and can only be lowered" {
-  play_on_old_data(() => {
+  play(() => {
+    salon.restore_old_data()
     skip_to(day(3, 12))
     ann = signed_in("ann")
     expect log_minutes(ann, 1, day(3, 10)) fails e and e.message == has_left(0)

@@ -2,7 +2,7 @@
 import calls { Edit }
 import test_tabs { BrowserTab, css }
 import time { Date }
-import server/scenarios { TestClient, wait }
+import server/scenarios { TestClient, kill, start, wait }
 import ../share/extra_time { Minutes }
 import ../share/money { GiftAmount, Rate }
 import ./account { signed_in }
@@ -52,6 +52,18 @@ pub fn short_march() {
   log_minutes(ann, 30)
   log_minutes(bo, 40)
   give(open_fund(0.5), 45.20)
+}
+
+// The first release saved these files in a scene, on March 10. Bo's $30 for February was handed
+// over on March 1, Ann has three entries of 240 minutes on March 10, and the fund has $1,000.
+const old_store = embed "first_release/"
+
+// Restarts the server on that data.
+pub fn restore_old_data() {
+  kill()
+  scenarios.remove_file("data/state.end")
+  for (name, contents) in old_store { scenarios.write_file("data/{name}", contents) }
+  start([])
 }
 
 pub fn figures(tab: BrowserTab) -> List<Text> { tab.texts(css(".stats .figure")) }
