@@ -190,3 +190,27 @@ test "an Undo from a screen that's out of date leaves a later handover alone" wi
       == ["ann | ann@example.com | 30 | 30 | 0 | $30.00 | Handed over Mar 2"]
   })
 }
+
+test "an old Undo leaves alone a later handover from the same day" with test_tabs {
+  set_time_limit(5m)
+  play(() => {
+    short_march()
+    skip_to(day(4, 6))
+    owner = signed_in("owner")
+    laptop = owner.open_tab("/payouts/2027-03", browser: "laptop")
+    laptop.click("Mark as handed over to ann@example.com")
+    laptop.set_network(:offline)
+
+    scenarios.wait(10m)
+    desk = owner.open_tab("/payouts/2027-03")
+    desk.click("Undo for ann@example.com")
+    desk.click("Mark as handed over to ann@example.com")
+
+    laptop.set_network(:ok)
+    laptop.click("Undo for ann@example.com")
+    scenarios.wait(1m)
+    expect rows_of(desk, "Pay by stylist")[0].ends_with("$30.00 | Handed over Apr 6")
+    desk.click("Undo for ann@example.com")
+    expect rows_of(desk, "Pay by stylist")[0].ends_with("$30.00 | Mark as handed over")
+  })
+}
