@@ -214,3 +214,48 @@ test "an old Undo leaves alone a later handover from the same day" with test_tab
     expect rows_of(desk, "Pay by stylist")[0].ends_with("$30.00 | Mark as handed over")
   })
 }
+
+type Press = tick | undo_now | undo_as_seen(presses_ago: u8) | wait_a_day | restart
+type Presses = List<Press> where it.size <= 12
+
+test "an Undo erases only the handover that its screen showed" (presses: Presses) {
+  set_time_limit(5m)
+  play(() => {
+    (owner, _) = february_is_ready()
+    owner.send(paying(owner))
+
+    // Handovers are numbered here. Each screen is a payslip, and the handover that it showed.
+    var current: Int? = none, screens = List<(Payslip, Int?)>()
+    for number, press in [Press.tick] + presses {
+      slip = february_slip(owner, "ann")
+      screens.push((slip, current))
+      match press {
+        :tick => if current is none {
+          owner.send(Server.history.hand_over(slip.month, slip.stylist_id))
+          current = number
+        }
+        :undo_now => {
+          owner.send(Server.history.undo_handover(Seen.of(slip)))
+          current = none
+        }
+        :undo_as_seen(ago) => {
+          (seen, shown) = screens[screens.size - 1 - ago % screens.size]
+          undoing = Server.history.undo_handover(Seen.of(seen))
+          if shown == current {
+            owner.send(undoing)
+            current = none
+          } else {
+            expect owner.send(undoing) fails e and e.code == "changed_elsewhere"
+          }
+        }
+        :wait_a_day => scenarios.move_clock(24h)
+        :restart => {
+          scenarios.kill()
+          scenarios.start([])
+        }
+      }
+
+      expect (february_slip(owner, "ann").handed_over_on is none) == (current is none)
+    }
+  })
+}
