@@ -45,6 +45,7 @@
 - A gift can be from someone who has no account. The owner can credit it to their account later.
 - Supporters get no running total for the current month, since each rise in it would be one appointment.
 - Anyone can change their own name, even to someone else's. So wherever the owner sees a stylist's entries or pay, they also see the address that the stylist signs in with.
+- An Undo is refused unless its screen showed the very handover that stands now, even if both ticks were made on the same day.
 - The payroll file lists everyone in the payout, and ends with two columns. "Handed over" has the day, as 2027-04-06, or is empty. "Still to pay" is 0.00 once it's handed over, and otherwise the pay. The file has the server's figures at the moment of the download, so it can't be made offline.
 - Someone who stops being a stylist is still paid what they're owed, and the owner sees it on the pay sheet.
 - An owner can make another owner, who can then demote or disable them.

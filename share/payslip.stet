@@ -28,6 +28,7 @@ pub data Payslip {
   lines: List<PayLine>,
   tally: Tally,
   handed_over_on: Date?,
+  handover_id: Text?,  // so that an Undo can't be taken for that of a later handover
 }
 
 pub Payslip is fields.Fields

@@ -2,12 +2,12 @@
 import calls { Seen }
 import fields
 import time { Date, YearMonth }
-import server/backend { Now, Staff }
+import server/backend { Staff, Tx }
 import ../share/money { Money }
 import ../share/payslip { Payslip }
 import ./access
 import ./payouts { PaySheet }
-import ./state { State }
+import ./state { Handover, State }
 
 pub data PastPayout {
   month: YearMonth,
@@ -38,7 +38,7 @@ export query sheet(staff: Staff, db: State, month: YearMonth) -> PaySheet {
 export mutation hand_over(
   staff: Staff,
   edit db: State,
-  now: Now,
+  edit tx: Tx,
   month: YearMonth,
   stylist_id: Text,
 ) {
@@ -51,8 +51,8 @@ export mutation hand_over(
     fail calls.invalid("That pay has already been handed over.")
   }
 
-  today = db.today(now)
-  db.handovers.insert((month, stylist_id), today)
+  handover = Handover { day: db.today(tx.now), id: tx.new_id() }
+  db.handovers.insert((month, stylist_id), handover)
 }
 
 export mutation undo_handover(staff: Staff, edit db: State, seen: Seen<Payslip>) {

@@ -259,3 +259,18 @@ test "an Undo erases only the handover that its screen showed" (presses: Presses
     }
   })
 }
+
+test "a handover that an earlier release saved stands, and is told apart from a later one" {
+  play(() => {
+    salon.restore_old_data()
+    owner = signed_in("owner")
+    slip = february_slip(owner, "bo")
+    expect slip.handed_over_on == day(3, 1) and slip.still_to_pay() == 0
+
+    undoing = Server.history.undo_handover(Seen.of(slip))
+    owner.send(undoing)
+    owner.send(Server.history.hand_over(slip.month, slip.stylist_id))
+    expect february_slip(owner, "bo").handed_over_on == day(3, 1)
+    expect owner.send(undoing) fails e and e.code == "changed_elsewhere"
+  })
+}

@@ -1,11 +1,11 @@
 // A stylist's own pay.
-import time { Date, YearMonth }
+import time { YearMonth }
 import server/backend { User }
 import ../share/payslip { PayLine, Payslip, Tally }
 import ./access
 import ./account
 import ./sharing { Share }
-import ./state { State }
+import ./state { Handover, State }
 
 // Gives the newest first.
 export query mine(user: User, db: State) -> List<Payslip> {
@@ -24,7 +24,7 @@ fn slip_for(
   stylist_id: Str,
   name: Str,
   shares: [Share],
-  handed_over_on: Date?,
+  handover: Handover?,
 ) -> Payslip {
   lines = shares.map(line_for).sorted_by(line => line.month)
   Payslip {
@@ -33,7 +33,8 @@ fn slip_for(
     name,
     tally: payslip.total(lines.map(line => line.tally)),
     lines,
-    handed_over_on,
+    handed_over_on: handover?.day,
+    handover_id: handover?.id,
   }
 }
 

@@ -79,6 +79,16 @@ pub ShareIndexes is store.Indexes<ShareKey, Private<Share>> {
 
 pub type Shares = store.Table<ShareKey, Private<Share>, store.InMemory, ShareIndexes>
 
+// The day that the owner gave someone their pay. The id tells apart two ticks on the same day.
+pub data Handover { day: Date, id: Text }
+
+pub Handover is store.Row {
+  version = 2
+
+  // The first release saved only the day. No later tick gets this id.
+  fn upgrade(take day: Date) -> Handover { Handover { day, id: "" } }
+}
+
 pub type State {
   // By user id. Show these to others, and not email addresses.
   pub names: store.Table<Text, UserName> = store.Table(),
@@ -96,8 +106,8 @@ pub type State {
   // Each belongs to its stylist. Whatever the latest payout's shares left unpaid is still owed.
   pub shares: Shares = store.Table(),
 
-  // The day that the owner gave someone their pay, by the month that was paid out and the stylist.
-  pub handovers: store.Table<(YearMonth, Text), Date> = store.Table(),
+  // By the month that was paid out, and the stylist.
+  pub handovers: store.Table<(YearMonth, Text), Handover> = store.Table(),
 }
 
 pub State is store.Tables

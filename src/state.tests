@@ -362,6 +362,7 @@ test "rows that are already saved are tested too" {
 
 test "only the owner hands over pay" {
   key = (month(2), "ann")
-  expect broken_by("owner", db => db.handovers.put(key, day(4, 2))) is none
-  expect broken_by("ann", db => db.handovers.put(key, day(4, 2))) == "only the owner hands over pay"
+  handover = Handover { day: day(4, 2), id: "a" }
+  expect broken_by("owner", db => db.handovers.put(key, handover)) is none
+  expect broken_by("ann", db => db.handovers.put(key, handover)) == "only the owner hands over pay"
 }
