@@ -57,7 +57,8 @@ Start reading at src/sharing.stet, which divides the money. src/state.stet has t
 
 **Only tested:**
 - That payday comes by itself and doesn't panic, that the owner's valid requests and the stylists' are accepted, and that payslips and monthly totals show the saved figures rightly. src/ledger.tests compares those with a ledger kept by hand, over generated histories with changes of rate, early payouts and outages.
-- That an entry is marked as corrected and waiting, the overview's count of those, and its request to check a month.
+- That a stylist's change is taken whenever the rules allow it, that an entry is marked as corrected and waiting, the overview's count of those, and its request to check a month. src/timesheet.tests compares those with a timesheet kept by hand, over generated steps around a month's close.
+- That an Undo erases only the handover that its screen showed, and that the first release's data still opens. src/first_release/ has a sample of it.
 - Working out the salon's date, the owner's forecasts and pay sheets, the payroll file, and everything on the screens.
 - That no other route tells someone about another's entries, pay or gifts, and that someone who wasn't invited learns nothing about the fund.
 
