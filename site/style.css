@@ -24,6 +24,7 @@ td .badge, td button.icon { margin-inline: 0 }
 /* A card, with a list beside it if there's room. */
 .with-aside { display: grid; gap: 2.5rem; grid-template-columns: minmax(0, 1fr); align-items: start }
 @media (min-width: 60rem) { .with-aside { grid-template-columns: 23rem minmax(0, 1fr) } }
+.with-aside .stats { grid-template-columns: repeat(auto-fit, minmax(8.5rem, 1fr)) }
 
 .tight { --gap: 0.5rem }
 

@@ -163,6 +163,9 @@ test "a stylist is told how many minutes a day has left" with test_tabs {
     tab.click("45 minutes")
     tab.click("Log these minutes")
     expect tab.is_visible(has_left(40))
+    tab.type("Day of the haircut", "2027-02-28")
+    tab.click("Log these minutes")
+    expect rows_of(tab, "My entries").last() == "Feb 28, 2027 | Long breaks | 45"
   })
 }
 

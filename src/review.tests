@@ -223,6 +223,7 @@ test "after the close, an entry can be corrected within its month while it's set
     chair = ann.open_tab("/my-minutes")
     expect not chair.is_visible("Delete 150 minutes on Mar 10")
     chair.click("Correct 150 minutes on Mar 10")
+    expect chair.has_text(css("dialog .alert"), "any correction that you make before Apr 5.")
     chair.type(css("dialog [inputmode=numeric]"), "15")
     chair.click("Save")
     chair.close()

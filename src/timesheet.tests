@@ -1,7 +1,6 @@
 // Plays generated steps around the close of February, and compares what's taken, shown and paid
 // with a timesheet that's kept by hand. That follows NOTES.md, and shares no code with the server.
 import calls { Seen }
-import time { Date }
 import server/scenarios { TestClient }
 import ./entries { change_entry, Details, Entry }
 import ./main { play }

@@ -3,6 +3,7 @@ import editing { Draft }
 import time { Date }
 import widgets/dialog
 import widgets/toasts
+import ../../share/calendar
 import ../../share/extra_time { Minutes, Reason }
 import ../../src/entries { Details, Entry }
 import ./parts { DialogButtons, Field }
@@ -47,8 +48,9 @@ pub view EntryEditor(entry: Entry, on.close) {
     >
       <h2>"Correct an entry"</h2>
       if entry.is_set_aside {
+        payday = calendar.payday(entry.details.day.year_month())
         <p class="alert warning">
-          "The owner has set this aside, so it won't be paid unless they count it again. They'll see that you've corrected it."
+          "The owner has set this aside, so it won't be paid unless they count it again. They'll see any correction that you make before {words.short_date(payday)}."
         </p>
       }
       <EntryFields draft={edit @draft}/>

@@ -66,7 +66,7 @@ fn unpaid_minutes(rows: [OwnEntry], month: YearMonth) -> Int {
 view EntryTable(rows: List<OwnEntry>, on.correct: Text) {
   live columns = [
     column("entry.details.day", "Day"),
-    column("entry.details.reason", "For"),
+    column("entry.details.reason", "For", cell_class: "wrap"),
     column("entry.details.minutes", "Minutes"),
     data_table.actions_column("Actions", width: 104),
   ]

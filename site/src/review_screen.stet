@@ -57,7 +57,7 @@ view MonthEntries(log: MonthLog, everyone: List<Person>) {
     column("stylist", "Stylist", cell_class: "wrap"),
     column("email", "Email", filter: true),
     column("entry.details.day", "Day"),
-    column("entry.details.reason", "For"),
+    column("entry.details.reason", "For", cell_class: "wrap"),
     column("entry.details.minutes", "Minutes"),
     data_table.actions_column("Actions", width: 140),
   ]
