@@ -199,6 +199,25 @@ test "the owner is asked to check each closed month that's unpaid, even with no 
   })
 }
 
+test "a month stays closed when a change of time zone turns the salon's date back" {
+  play(() => {
+    (owner, ann) = february_is_ready()
+    skip_to(day(3, 2))
+    scenarios.wait(13h)
+    for time_zone in ["Pacific/Honolulu", "Pacific/Pago_Pago"] {
+      saved = owner.send(Server.terms.current()) else panic("the fund is open")
+      _ = owner.send(Server.terms.update(Edit.of(saved, Terms { ..saved, time_zone })))
+      expect ann.send(Server.account.me()).today == day(3, 2)
+      expect log_minutes(ann, 240, day(2, 9)) fails e and e.message.contains("2027 is closed")
+      expect owner.send(Server.review.unpaid_months())[0].has_closed
+    }
+
+    owner.send(Server.review.set_aside(Seen.of(newest_entry(ann)), true))
+    change_minutes(ann, newest_entry(ann), 15)
+    log_minutes(ann, 5, day(3, 2))
+  })
+}
+
 // On April 3 the owner sets aside Ann's only entry, of 150 minutes on March 10.
 fn set_aside_after_closing() -> (TestClient, TestClient) {
   give(open_fund(1), 500)
