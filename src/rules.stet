@@ -100,6 +100,13 @@ pub State is saved_state.Stored {
       tx.keeps_rule("a closed month keeps its entries, which freeze at payday", is_frozen)
     proved require kept_frozen
 
+    // A change of time zone can turn the date back, though not far enough to reach an older month.
+    last_month = calendar.previous(today.year_month())
+    stays_closed =
+      not before.has_closed(last_month, today) or after.has_closed(last_month, after.today(tx.now))
+    kept_closed = tx.keeps_rule("last month stays closed once it has closed", stays_closed)
+    proved require kept_closed
+
     adds_up = payouts.all_changes(before.payouts, (month, _, _) => minutes_add_up(after, month))
     tx.guard_rule("no minute is lost or paid twice", adds_up)
 

@@ -243,6 +243,13 @@ test "a closed month keeps its entries, which freeze at payday" {
   expect broken_by_replacing(march, lowered, day(4, 5)) == rule
 }
 
+test "last month stays closed once it has closed" {
+  west = Terms { rate: 1, time_zone: "Pacific/Honolulu" }
+  expect broken_by("owner", today: day(4, each(2, 4)), db => db.terms = west) is none
+  expect broken_by("owner", today: day(4, 3), db => db.terms = west)
+    == "last month stays closed once it has closed"
+}
+
 fn pay_march(edit db: State) { put_payout(edit db, 3, [(2, 6, 6), (3, 20, 10)]) }
 
 test "months are paid out in order, once they've ended" {
