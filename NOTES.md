@@ -31,10 +31,9 @@
 - Nothing is paid until the owner has set a rate. Until then, the time zone is UTC.
 - A month is paid at the rate that's set when it's paid out, from all the gifts recorded by then. Minutes that are carried forward keep that rate.
 - Only whole minutes are paid. A share is rounded down, so equal minutes always get equal pay, and the few cents or dollars that this leaves stay in the fund.
-- A month closes to stylists when the 3rd of the next begins, by the salon's time zone, or when it's paid out if that's sooner. From then on they can't log, correct or delete its entries, or move one into it or out of it. That goes for an owner's own minutes too.
+- A month closes to stylists when the 3rd of the next begins, by the salon's time zone, or when it's paid out if that's sooner. From then on they can't log, correct or delete its entries, or move one into it or out of it. That goes for an owner's own minutes too. A change of time zone doesn't reopen it.
 - The exception is an entry that's set aside. Its stylist can still correct that, within its month, until payday begins or the month is paid out.
 - From the 3rd until the payout, the overview asks the owner to check that month, even if no rate is set. A stylist's screen gives the last day to log this month, and last month too while that's open.
-- The salon's date follows the time zone that's set now. So if the owner moves it west just after a month has closed, that month is open again until the 3rd begins there, unless it has been paid out.
 - An entry is for 1 to 240 minutes. Neither an entry nor a gift can be dated in the future.
 - A stylist's entries for one day total 480 minutes at most, set aside or not. A new entry or a correction that would raise a day above that is refused, with how many minutes the day has left as it's saved.
 - A day that an earlier version saved with more stays as it is, and is paid. Its entries can be lowered, moved or deleted while the month is open.

@@ -28,7 +28,7 @@ Start reading at src/sharing.stet, which divides the money. src/state.stet has t
 - Only the owner changes gifts, the rate, the time zone or what has been handed over.
 - Only its stylist logs, corrects or deletes an entry. The owner can only set it aside or count it again.
 - Only an owner makes a set-aside entry count again, and no correction does.
-- From the 3rd of the next month, only the owner's setting an entry aside or counting it again changes which of a month's minutes count. No entry joins or leaves that month, and from the 5th none is corrected.
+- From the 3rd of the next month, only the owner's setting an entry aside or counting it again changes which of a month's minutes count. No entry joins or leaves that month, and from the 5th none is corrected. Once last month has closed, no change of time zone reopens it.
 - No change raises a stylist's day above 480 minutes, counting those that are set aside. A day that was saved with more can't rise.
 - No entry is dated ahead, or back past a payday, which is the 5th of the next month.
 - A month is paid out only once, only after it has ended, and before payday only by the owner. Its payout and its entries then never change.

@@ -111,6 +111,7 @@ fn check_correction(db: State, now: Moment, saved: state.Entry, day: Date) {
 fn may_correct_late(db: State, today: Date, saved: state.Entry) -> Bool {
   month = saved.day.year_month()
   saved.is_set_aside
+    and month < today.year_month()
     and db.has_closed(month, today)
     and state.is_in_time(saved.day, today)
     and not db.payouts.has(month)

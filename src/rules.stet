@@ -82,9 +82,10 @@ pub State is saved_state.Stored {
 
     // Unless it's paid out sooner, a month closes on the 3rd of the next.
     today = before.today(tx.now)
+    latest = max(today, before.terms?.date_reached else today)
     counts_the_same = entries.all_changes(before.entries, (_, old_entry, new_entry) => {
       (is_owner and is_same_work(old_entry, new_entry))
-        or not (counts_when_closed(old_entry, today) or counts_when_closed(new_entry, today))
+        or not (counts_when_closed(old_entry, latest) or counts_when_closed(new_entry, latest))
     })
 
     kept_count = tx.keeps_rule("only the owner changes what a closed month counts", counts_the_same)
@@ -92,7 +93,7 @@ pub State is saved_state.Stored {
 
     is_frozen = entries.all_changes(before.entries, (_, old_entry, new_entry) => {
       (is_owner and is_same_work(old_entry, new_entry))
-        or not (is_closed(old_entry, today) or is_closed(new_entry, today))
+        or not (is_closed(old_entry, latest) or is_closed(new_entry, latest))
         or (month_in(old_entry) == month_in(new_entry) and not has_come(5, old_entry, today))
     })
 

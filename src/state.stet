@@ -22,7 +22,8 @@ pub type UserName = Text
   where not it.is_blank() and it.char_count() <= 100, "Enter a name of up to 100 characters."
 
 // What the owner decides for the whole salon. The time zone says when a day or a month ends.
-pub data Terms { rate: Rate, time_zone: Text }
+// `date_reached` is the latest date that the salon had seen when these were saved.
+pub data Terms { rate: Rate, time_zone: Text, date_reached: Date? = none }
 
 pub data Gift { giver: UserName, amount: GiftAmount, day: Date }
 
@@ -126,6 +127,9 @@ pub const store_options: saved_state.Options = saved_state.Options {
 // The date on the salon's calendar.
 pub fn State.today(self, now: Moment) -> Date { local_date(@terms, now) }
 
+// This is today, unless a change of time zone has just turned the date back. Months close by it.
+pub fn State.latest_date(self, today: Date) -> Date { max(today, @terms?.date_reached else today) }
+
 fn local_date(saved_terms: Terms?, now: Moment) -> Date {
   terms = saved_terms else return time.date(now)
   zone = tzdata.load(terms.time_zone) else panic("only a known time zone is saved")
@@ -144,10 +148,12 @@ pub fn is_in_time(day: Date, today: Date) -> Bool {
 
 // Whether stylists are done with this month, apart from correcting what's set aside.
 pub fn State.has_closed(self, month: YearMonth, today: Date) -> Bool {
-  spec is_late = (month.months_until(today.year_month()), Int(today.day)) >= (1, 3)
+  spec date = @latest_date(today)
+  spec is_late = (month.months_until(date.year_month()), Int(date.day)) >= (1, 3)
   claim result == (is_late or @is_paid(month))
 
-  @payouts.has(month) or (month < today.year_month() and calendar.last_day_to_log(month) < today)
+  latest = @latest_date(today)
+  @payouts.has(month) or (month < latest.year_month() and calendar.last_day_to_log(month) < latest)
 }
 
 // Payouts begin with the month of the earliest entry, and then skip none.

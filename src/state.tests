@@ -248,6 +248,11 @@ test "last month stays closed once it has closed" {
   expect broken_by("owner", today: day(4, each(2, 4)), db => db.terms = west) is none
   expect broken_by("owner", today: day(4, 3), db => db.terms = west)
     == "last month stays closed once it has closed"
+
+  var before = sample()
+  before.terms = Terms { ..west, date_reached: day(4, 3) }
+  expect broken_from(before, "ann", day(4, 3), db => db.entries.remove("march"))
+    == "only the owner changes what a closed month counts"
 }
 
 fn pay_march(edit db: State) { put_payout(edit db, 3, [(2, 6, 6), (3, 20, 10)]) }
