@@ -1,6 +1,6 @@
 # The Extra Time Fund
 
-A web app for a sensory-friendly salon. Stylists log the minutes that a haircut took beyond a normal appointment, and the owner records gifts. A month closes on the 3rd of the next, so that the owner can check it. On the 5th the app shares the fund among the unpaid minutes, oldest first, and gives the owner a pay sheet. Supporters see how many minutes the fund has covered. NOTES.md has the rules, and the questions that the brief leaves open.
+A web app for a sensory-friendly salon. Stylists log the minutes that a haircut took beyond a normal appointment, and the owner records gifts. A month closes on the 3rd of the next, so that the owner can check it. On the 5th the app shares the fund among the unpaid minutes, oldest first, and gives the owner a pay sheet. Supporters see how many minutes the fund has covered. NOTES.md has the rules, and the question that's still open.
 
     OWNER_EMAIL=you@example.com OWNER_PASSWORD=… stet run --watch
 
@@ -53,7 +53,7 @@ Start reading at src/sharing.stet, which divides the money. src/state.stet has t
 
 **Checked at run time.** Every rule about changes and payouts above is also tested on each change, which isn't saved if it fails. That only the owner sets someone else's name is checked in that way, and isn't proved. A new release won't start unless the saved fund adds up and isn't below zero, every share is filed rightly, and every payout's totals are those of its shares.
 
-**Checked by the compiler:** the tests don't compile if an entry gains a field, and today none of its fields is text. Only the five functions listed in src/main.stet can open a saved entry, gift or share, though any code can tell whose it is, and an entry's or a share's month. No change may skip its proof.
+**Checked by the compiler:** the tests don't compile if an entry gains a field, and today none of its fields is text. Only the five functions listed in src/main.stet can open a saved entry, gift or share, though any code can tell whose it is, and an entry's or a share's month. src/state.stet can also find a stylist's entries by day, and only gives those to the rules and to that stylist. No change may skip its proof.
 
 **Only tested:**
 - That payday comes by itself and doesn't panic, that the owner's valid requests and the stylists' are accepted, and that payslips and monthly totals show the saved figures rightly. src/ledger.tests compares those with a ledger kept by hand, over generated histories with changes of rate, early payouts and outages.
