@@ -1,11 +1,11 @@
 # Notes
 
 ## Open questions
-- **What should happen to a mistake that a payout has used?** Today it stands. A gift that bounces or was mistyped can't be lowered by more than is left in the fund, so the app may owe pay that the salon never received. A mistyped rate stays on the minutes that were carried, and minutes that weren't logged by the 2nd can't be added. The owner could instead record an adjustment against the next payout.
+- **Should a month from before the first payout take late minutes?** Today it can't, since it's never paid out. Until the first payout, a stylist who asks about any closed month is told to ask after the payout, even if payouts will begin with a later month. A more exact answer would tell them whether a colleague had logged anything.
 
 ## Who may see and do what
-- **The owner** sets the rate, records gifts, sees every entry and payslip, and invites people. An owner who also cuts hair logs minutes like any stylist.
-- **A stylist** logs, corrects and deletes their own entries. They see their own entries, their own pay and any gifts of their own, and not the fund or its totals.
+- **The owner** sets the rate, records gifts, sees every entry and payslip, approves or declines late minutes, strikes unpaid ones, and invites people. An owner who also cuts hair logs minutes and asks for late ones like any stylist, and may approve their own.
+- **A stylist** logs, corrects and deletes their own entries, and asks for late minutes. They see their own entries, requests, strikes and pay, and any gifts of their own, and not the fund or its totals.
 - **A supporter** sees the exact totals of every month that has been paid out, however quiet it was, and their own gifts.
 - **A visitor** can only sign in, or choose a password from a link that was mailed to them. Everyone needs the owner's invitation, supporters too. Accounts that people made for themselves in an earlier version work until the owner disables them.
 
@@ -13,23 +13,25 @@
 1. Payouts never exceed the fund. The fund is every gift less every payout, and is never below zero.
 2. Unpaid minutes from earlier months are covered before newer ones.
 3. If money is short, everyone with minutes in that month is scaled down equally.
-4. A minute that isn't paid is carried forward. None is lost, and none is paid twice.
-5. Months are paid out once each, in order, and only after they've ended. A payout never changes, and nor do the entries that it counted.
-6. An entry can't name a child: it's a day, a number of minutes and a reason from a fixed list.
-7. Nobody logs or rewrites minutes in someone else's name.
+4. A minute that isn't paid is carried forward, unless an owner strikes it. For each stylist and paid-out month, the minutes counted, plus those approved, less those struck, equal those paid plus those still owed, which are never below zero.
+5. Months are paid out once each, in order, and only after they've ended. A payout never changes, and nor do its payslips, the entries that it counted, or the approvals and strikes that it took in.
+6. An entry or a request can't name a child: it's a day, a number of minutes and a reason from a fixed list. A strike has no free text either.
+7. Nobody logs, asks for or rewrites minutes in someone else's name.
 8. Only the owner records gifts, sets the rate, or marks pay as handed over.
-9. Stylists see only their own entries and pay.
+9. Stylists see only their own entries, requests, strikes and pay.
 10. Supporters see only monthly totals and their own gifts, and nothing about any appointment.
 11. Only an owner makes a set-aside entry count again.
 12. Once a month has closed, nothing that a stylist does changes which minutes its payout counts.
-13. No change raises a stylist's day above 480 minutes.
+13. No change raises a stylist's day above 480 minutes, counting requests that are waiting or approved.
+14. Only an owner adds to or strikes from what's owed for a paid-out month.
+15. A month's minutes all have one rate.
 
 ## Other rules
 - Payday is the 5th of the next month, by the salon's time zone. The app pays by itself, in the first hour of that day. The owner can pay sooner, from the 1st.
 - The app moves no real money. It works out each stylist's pay and takes that out of the fund, and the owner hands it over and ticks it off.
 - Payouts begin with the month of the earliest entry, even if that's set aside. After that every month has one, even with nothing to pay.
 - Nothing is paid until the owner has set a rate. Until then, the time zone is UTC.
-- A month is paid at the rate that's set when it's paid out, from all the gifts recorded by then. Minutes that are carried forward keep that rate.
+- A month is paid at the rate that's set when it's paid out, from all the gifts recorded by then. Minutes that are carried forward keep that rate, and late ones get it too. If a month had no minutes that counted, the first payout that takes some in fixes its rate, at the one that's set then.
 - Only whole minutes are paid. A share is rounded down, so equal minutes always get equal pay, and the few cents or dollars that this leaves stay in the fund.
 - A month closes to stylists when the 3rd of the next begins, by the salon's time zone, or when it's paid out if that's sooner. From then on they can't log, correct or delete its entries, or move one into it or out of it. That goes for an owner's own minutes too. A change of time zone doesn't reopen it.
 - The exception is an entry that's set aside. Its stylist can still correct that, within its month, until payday begins or the month is paid out.
@@ -39,6 +41,15 @@
 - A day that an earlier version saved with more stays as it is, and is paid. Its entries can be lowered, moved or deleted while the month is open.
 - The owner can set an entry aside, or count it again, until its month is paid out. Whatever is still set aside then isn't paid.
 - A stylist's correction leaves an entry set aside, and so does an owner's correction of their own. Both see it marked as corrected and waiting, until the owner counts it again or its month is paid out. Saving it unchanged isn't a correction. The overview says how many are waiting, with a link for each month.
+- A stylist can ask for late minutes, with an entry's day, minutes and reason, in the three latest months that have been paid out. If the month has closed but isn't paid out, they're told to ask after the payout. Waiting and approved requests count with that day's entries toward the 480 minutes, and a strike gives no day its room back.
+- A request counts for nothing until an owner approves it. It waits through any number of payouts, even once its month is too old to ask for, and its stylist can withdraw it while it waits. Declining and withdrawing are final, though the stylist can ask again. Every request stays listed.
+- The overview says how many requests are waiting. The owner sees each beside that stylist's entries and other requests for that day.
+- An owner can strike a stylist's minutes from any paid-out month, as a "Typing mistake", "Logged twice" or "Something else". The limit is what the last payout carried for that stylist and month, less what's been struck since, and a refusal says how many that is. So late minutes can't be struck until a payout has carried them, and pay is never taken back.
+- The next payout takes in every approval and strike, and its forecast shows them at once. Until then an owner can undo either: an approval goes back to waiting, and a strike is no longer listed. After that they're final, and stay listed.
+- Approving, declining, withdrawing, striking and undoing are refused if what the screen showed has changed since.
+- Late and struck minutes change what's owed for the month that was worked. So late ones come before newer months' minutes, and are scaled and carried with the rest of their month.
+- A payslip and the pay sheet show the late and struck minutes that the payout took in, by month worked, even if that leaves nothing to pay. "Minutes owed" is after these changes, in the payroll file too.
+- A payout's "Minutes logged" includes the late minutes that it took in, less those struck, so it can be below zero. Supporters get no other figure for them.
 - A gift can be corrected or deleted, unless that would take back money that has been paid out.
 - Supporters see a gift, or a correction to one, in the totals of the next payout, whatever day it's dated. So a month's new gifts can be below zero.
 - A gift can be from someone who has no account. The owner can credit it to their account later.
