@@ -141,3 +141,16 @@ test "minutes that are logged just before payday take nothing from a colleague" 
     expect last_pay("ann").is_empty()
   })
 }
+
+test "minutes that the second release carried are paid by this one" {
+  play(() => {
+    skip_to(day(4, 6))
+    salon.restore_old_data(:second)
+    expect last_pay("ann") == ["2027-03: 30 of 150 for 30.00"]
+    set_rate(2)
+    give(signed_in("owner"), 160)
+    skip_to(day(5, 5))
+    expect last_pay("ann") == ["2027-03: 120 of 120 for 120.00"]
+    expect last_pay("bo") == ["2027-03: 40 of 40 for 40.00"]
+  })
+}

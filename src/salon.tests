@@ -56,13 +56,20 @@ pub fn short_march() {
 
 // The first release saved these files in a scene, on March 10. Bo's $30 for February was handed
 // over on March 1, Ann has three entries of 240 minutes on March 10, and the fund has $1,000.
-const old_store = embed "first_release/"
+const first_store = embed "first_release/"
 
-// Restarts the server on that data.
-pub fn restore_old_data() {
+// The second release saved these on April 5, after it had paid out $40 for Ann's 150 minutes and
+// Bo's 50, at a dollar each. Sam is a supporter.
+const second_store = embed "second_release/"
+
+pub type Release = first | second
+
+// Restarts the server on the data that it saved.
+pub fn restore_old_data(release: Release = :first) {
   kill()
   scenarios.remove_file("data/state.end")
-  for (name, contents) in old_store { scenarios.write_file("data/{name}", contents) }
+  files = if release is :first { first_store } else { second_store }
+  for (name, contents) in files { scenarios.write_file("data/{name}", contents) }
   start([])
 }
 
