@@ -2,7 +2,8 @@
 
 pub type Minutes = Int where 1 <= it <= 240, "Enter from 1 to 240 minutes."
 
-// The most that one stylist's entries for a day can add up to, whether or not they're set aside.
+// The most that one stylist's entries for a day can add up to, whether or not they're set aside,
+// along with their requests that are waiting or approved.
 pub const max_minutes_a_day = 480
 
 pub table Reason | label: Str {

@@ -6,11 +6,11 @@ import server/backend { Staff, User }
 import server/private_rows { Private, Reader }
 import ./roles { Role }
 import ./sharing { Share }
-import ./state { Entry, Gift, Payout, ShareKey, State }
+import ./state { Entry, Gift, Payout, Request, ShareKey, State }
 
 pub fn role_of(user: User) -> Role { roles.with_rank(user.role) }
 
-// Whoever may log minutes may also see their own entries and pay.
+// Whoever may log minutes may also ask for late ones, and see their own rows and pay.
 pub type Action = log_minutes | see_totals
 
 table refusal(role: Role, action: Action) -> Str? {
@@ -60,6 +60,28 @@ pub fn own_minutes_on(db: State, user: User, day: Date) -> Int {
   claim result == db.minutes_on(user.id, day)
 
   db.own_entries_on(user, day).sum(stored => own(user, stored)?.minutes else 0)
+}
+
+// Someone else's request gets the same answer as one that was never made.
+pub fn own_request(db: State, user: User, id: Str) -> Request {
+  permit(user, :log_minutes)
+  if db.requests.get(id) is some(stored) and own(user, stored) is some(request) { return request }
+  fail calls.not_found("There's no such request.")
+}
+
+// Each comes with its id.
+pub fn own_requests(db: State, user: User) -> List<(Text, Request)> {
+  permit(user, :log_minutes)
+  rows = db.requests.all_with_key(it => it.stylist, user.id).to_list()
+  rows.filter_map(((id, stored)) => some((id, copy try own(user, stored))))
+}
+
+pub fn own_minutes_asked(db: State, user: User, day: Date) -> Int {
+  claim result == db.minutes_asked(user.id, day)
+
+  db.own_requests_on(user, day).sum(stored => {
+    if own(user, stored) is some(request) and request.takes_room() { request.minutes } else { 0 }
+  })
 }
 
 // These are by the month that was paid out, oldest first.

@@ -69,6 +69,30 @@ pub proof fn days_follow(was: State, db: State, id: Text, owner: Text, entry: En
   }
 }
 
+// The minutes of that day's requests that are waiting or approved.
+pub spec fn State.minutes_asked(self, stylist_id: Text, day: Date) -> Int {
+  @requests.entries().sum(row => asks_for(stylist_id, day, row.1))
+}
+
+spec fn asks_for(stylist_id: Text, day: Date, request: Private<Request>) -> Int {
+  if is_asked_on(stylist_id, day, request) { room_taken(request) } else { 0 }
+}
+
+spec fn is_asked_on(stylist_id: Text, day: Date, request: Private<Request>) -> Bool {
+  request.owner == stylist_id and inside(request)?.day == day
+}
+
+// A new request adds its minutes to its day.
+pub proof fn asking_follows(was: State, db: State, id: Text, owner: Text, request: Request) {
+  require db.requests.differs_only_at(was.requests, id), was.requests.row(id) is none
+  require db.requests.row(id) is some(row)
+    and row.owner == owner
+    and inside(row) is some(saved)
+    and identical(saved, request)
+  claim db.minutes_asked(owner, request.day)
+    <= was.minutes_asked(owner, request.day) + request.minutes
+}
+
 // ## What a payout owes
 
 pub spec fn key_for(month: YearMonth, due: Due) -> ShareKey { (month, due.stylist_id, due.month) }
@@ -186,6 +210,37 @@ pub proof fn right_in_any_order(db: State, month: YearMonth, payout: Payout, sha
 }
 
 // ## Lists with no repeats
+
+// The requests that an index has found are those that a walk through them all would pick.
+pub proof fn are_the_rows(
+  requests: Requests,
+  rows: [(Text, Private<Request>)],
+  is_wanted: fn(Private<Request>) -> Bool,
+) {
+  spec expected = requests.entries().filter(row => is_wanted(row.1))
+
+  require rows.all_distinct(row => row.0)
+  require every (id, value) in rows {
+    identical(requests.row(id), some(value)) and is_wanted(value)
+  }
+
+  require every id: Text {
+    if requests.row(id) is some(value) and is_wanted(value) { rows.any(row => row.0 == id) }
+  }
+
+  claim is_permutation(rows, expected)
+
+  prove every row in rows {
+    any other in requests.entries() { identical(row, other) }
+  }
+
+  prove every (id, value) in expected {
+    identical(requests.row(id), some(value)) and is_wanted(value)
+  }
+
+  prove every (id, _) in expected { rows.any(row => row.0 == id) }
+  same_items_in_any_order(rows, expected, row => row.0)
+}
 
 proof fn same_items_in_any_order<T: Exact, K: Exact>(a: [T], b: [T], key: fn(T) -> K) {
   require a.all_distinct(key), b.all_distinct(key)

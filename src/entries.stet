@@ -57,7 +57,7 @@ NewEntry is backend.Change {
     access.permit(user, :log_minutes)
     Details { day, minutes, reason } = @details
     check_open(db, tx.now, day)
-    check_room(db, user, day, minutes)
+    check_room(access.own_minutes_on(db, user, day), minutes)
     entry = state.Entry { day, minutes, reason, logged_at: tx.now }
     db.entries.insert(@id, Private(user.id, entry))
     proof state.days_follow(old db, db, @id, user.id, entry)
@@ -80,7 +80,8 @@ export mutation correct(
   // Saving the form as it was isn't a correction, so the owner isn't asked to look again.
   if details != was {
     Details { day, minutes, reason } = details
-    check_room(db, user, day, if day == saved.day { minutes - saved.minutes } else { minutes })
+    added = if day == saved.day { minutes - saved.minutes } else { minutes }
+    check_room(access.own_minutes_on(db, user, day), added)
     corrected = state.Entry { ..saved, day, minutes, reason, is_corrected: saved.is_set_aside }
     db.entries.put(id, Private(user.id, corrected))
     proof state.days_follow(old db, db, id, user.id, corrected)
@@ -131,12 +132,12 @@ fn why_closed(db: State, today: Date, day: Date) -> Text? {
 }
 
 // A day that was saved with too many minutes has none left, but can be lowered.
-fn check_room(db: State, user: User, day: Date, added: Int) {
-  left = max(max_minutes_a_day - access.own_minutes_on(db, user, day), 0)
+pub fn check_room(held: Int, added: Int) {
+  left = max(max_minutes_a_day - held, 0)
   if added > left {
     reason = "A day can hold {max_minutes_a_day} minutes at most, and that day has {left} left."
     fail calls.invalid(reason, field: "minutes")
   }
 }
 
-fn name_of(month: YearMonth) -> Text { "{time.month_names[month.month - 1]} {month.year}" }
+pub fn name_of(month: YearMonth) -> Text { "{time.month_names[month.month - 1]} {month.year}" }

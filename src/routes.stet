@@ -11,6 +11,7 @@ import ./payday
 import ./payouts
 import ./payslips
 import ./people
+import ./requests
 import ./reset
 import ./review
 import ./state { database }
@@ -32,6 +33,7 @@ pub fn add(edit router: backend.Router) {
   payouts.add_routes(edit router)
   payslips.add_routes(edit router)
   people.add_routes(edit router)
+  requests.add_routes(edit router)
   reset.add_routes(edit router)
   review.add_routes(edit router)
   supporters.add_routes(edit router)

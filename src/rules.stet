@@ -10,7 +10,7 @@ pub State is saved_state.Stored {
 
   fn rules(before: State, after: State, edit tx: Tx) {
     // A new table won't compile until it's listed here.
-    State { names, terms, balance: _, gifts, entries, payouts, shares, handovers } = after
+    State { names, terms, balance: _, gifts, entries, payouts, shares, handovers, requests } = after
     is_owner = tx.role >= Role.owner.rank()
 
     only_own_name = names.all_changes(before.names, (member_id, _, _) => member_id == tx.user_id)
@@ -107,6 +107,38 @@ pub State is saved_state.Stored {
       not before.has_closed(last_month, today) or after.has_closed(last_month, after.today(tx.now))
     kept_closed = tx.keeps_rule("last month stays closed once it has closed", stays_closed)
     proved require kept_closed
+
+    own_requests = requests.all_changes(before.requests, (_, old_request, new_request) => {
+      is_own_request(tx, old_request, new_request)
+    })
+
+    kept_requests = tx.keeps_rule(
+      "only its stylist makes or withdraws a request, and nobody rewrites it",
+      own_requests,
+    )
+    proved require kept_requests
+
+    stays_ended = requests.all_old_rows(before.requests, request => takes_room(request))
+    kept_ended = tx.keeps_rule("a request that's declined or withdrawn never changes", stays_ended)
+    proved require kept_ended
+
+    is_recent = requests.all_new_values(
+      before.requests,
+      request => inside(request)?.day,
+      given => given is some(day) and is_lately_paid(before, day.year_month()),
+    )
+    kept_recent = tx.keeps_rule("a request is for one of the last three months paid", is_recent)
+    proved require kept_recent
+
+    // Only a new request can raise such a day, since its entries are final.
+    requests_fit = requests.all_changes(before.requests, (_, old_request, new_request) => {
+      (none, some(stored)) = (old_request, new_request) else return true
+      day = inside(stored)?.day else return false
+      total_on(after, stored.owner, day) + asked_on(after, stored.owner, day) <= 480
+    })
+
+    kept_room = tx.keeps_rule("no request raises a stylist's day above 480 minutes", requests_fit)
+    proved require kept_room
 
     adds_up = payouts.all_changes(before.payouts, (month, _, _) => minutes_add_up(after, month))
     tx.guard_rule("no minute is lost or paid twice", adds_up)
@@ -219,6 +251,36 @@ fn total_on(db: State, stylist_id: Text, day: Date) -> Int {
 }
 
 fn minutes_in(entry: Private<Entry>) -> Int { inside(entry)?.minutes else 0 }
+
+// A request is none before it's made. It's never removed, and only where it stands can change.
+fn is_own_request(tx: Tx, old_row: Private<Request>?, new_row: Private<Request>?) -> Bool {
+  stored = new_row else return false
+  now = inside(stored) else return false
+  is_own = tx.role >= Role.stylist.rank() and stored.owner == tx.user_id
+  first = old_row else return is_own and now.standing is :waiting
+  was = inside(first) else return false
+  first.owner == stored.owner
+    and now == Request { ..was, standing: now.standing, revision: now.revision }
+    and (now.standing is not :withdrawn or (is_own and was.standing is :waiting))
+}
+
+fn takes_room(stored: Private<Request>) -> Bool {
+  inside(stored) is some(request) and request.standing is not :withdrawn | :declined
+}
+
+fn room_taken(stored: Private<Request>) -> Int {
+  if takes_room(stored) { inside(stored)?.minutes else 0 } else { 0 }
+}
+
+fn asked_on(db: State, stylist_id: Text, day: Date) -> Int {
+  claim result == db.minutes_asked(stylist_id, day)
+
+  db.requests_on(stylist_id, day).sum(room_taken)
+}
+
+fn is_lately_paid(db: State, month: YearMonth) -> Bool {
+  db.payouts.has(month) and db.last_paid() is some(latest) and month.months_until(latest) < 3
+}
 
 // Only the owner can pay before payday.
 fn may_pay(db: State, tx: Tx, month: YearMonth) -> Bool {

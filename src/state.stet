@@ -1,5 +1,6 @@
 // What the server saves. Rows are held in memory, and each change is synced to a log on disk before
 // the reply is sent. rules.stet has the rules that every change has to follow.
+part adjustments
 part rules
 part audit
 part audit_proofs
@@ -109,6 +110,9 @@ pub type State {
 
   // By the month that was paid out, and the stylist.
   pub handovers: store.Table<(YearMonth, Text), Handover> = store.Table(),
+
+  // By id. Each belongs to its stylist.
+  pub requests: Requests = store.Table(),
 }
 
 pub State is store.Tables

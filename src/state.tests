@@ -378,3 +378,82 @@ test "only the owner hands over pay" {
   expect broken_by("owner", db => db.handovers.put(key, handover)) is none
   expect broken_by("ann", db => db.handovers.put(key, handover)) == "only the owner hands over pay"
 }
+
+fn request(
+  stylist_id: Str,
+  standing: Standing = :waiting,
+  minutes: Minutes = 5,
+  on: Date = day(2, 9),
+) -> Private<Request> {
+  Private(stylist_id, Request {
+    day: on,
+    minutes,
+    reason: :breaks,
+    asked_at: Moment.epoch(),
+    standing,
+  })
+}
+
+// Returns the rule that stops this user from replacing a request of Ann's, which stood as `was`.
+fn broken_by_request(user_id: Str, was: Standing, with_this: Private<Request>?) -> Text? {
+  var before = sample()
+  before.requests.put("late", request("ann", was))
+  broken_from(before, user_id, day(4, 2), db => {
+    if with_this is some(row) { db.requests.put("late", row) } else { db.requests.remove("late") }
+  })
+}
+
+test "only its stylist makes or withdraws a request, and nobody rewrites it" {
+  rule = "only its stylist makes or withdraws a request, and nobody rewrites it"
+  expect broken_by("ann", db => db.requests.put("new", request("ann"))) is none
+  expect broken_by_request("ann", :waiting, request("ann", :withdrawn)) is none
+  expect broken_by_request("ann", :approved(month(3)), request("ann", :withdrawn)) == rule
+  expect broken_by("sam", db => db.requests.put("new", request("sam"))) == rule
+  for other in ["bo", "owner", ""] {
+    expect broken_by(other, db => db.requests.put("new", request("ann"))) == rule
+    expect broken_by_request(other, :waiting, request("ann", :withdrawn)) == rule
+  }
+
+  for anyone in ["ann", "owner"] {
+    expect broken_by_request(anyone, :waiting, none) == rule
+    for row in [request("bo"), request("ann", minutes: 6), request("ann", on: day(2, 8))] {
+      expect broken_by_request(anyone, :waiting, row) == rule
+    }
+  }
+}
+
+test "a request that's declined or withdrawn never changes" {
+  expect broken_by_request("owner", each(Standing.declined, Standing.withdrawn), request("ann"))
+    == "a request that's declined or withdrawn never changes"
+}
+
+test "a request is for one of the last three months paid" {
+  var before = sample()
+  for number in 3..=5 { put_payout(edit before, number, []) }
+  for number in 1..=6 {
+    row = request("ann", on: day(number, 1))
+    broken = broken_from(before, "ann", day(7, 4), db => db.requests.put("new", row))
+    expect (broken is none) == (3 <= number <= 5)
+    expect broken is none or broken == "a request is for one of the last three months paid"
+  }
+}
+
+test "no request raises a stylist's day above 480 minutes" {
+  var before = sample()
+  for id, standing in [Standing.waiting, :approved(month(3)), :declined, :withdrawn] {
+    before.requests.put("{id}", request("ann", standing, 200))
+  }
+
+  (fitting, too_long) = (request("ann", minutes: 70), request("ann", minutes: 71))
+  expect broken_from(before, "ann", day(4, 2), db => db.requests.put("new", fitting)) is none
+  expect broken_from(before, "ann", day(4, 2), db => db.requests.put("new", too_long))
+    == "no request raises a stylist's day above 480 minutes"
+}
+
+// As with an entry, this won't compile once a request has another field.
+test "a request has no free text" {
+  stored = request("ann")
+  Request { day: _, minutes: _, reason, asked_at: _, standing: _, revision: _ } =
+    inside(stored) else never
+  expect Reason.all.has(reason)
+}

@@ -7,6 +7,7 @@ import ./layout { Layout, Shell }
 import ./account_screen
 import ./gifts_screen
 import ./history_screens
+import ./late_screen
 import ./log_screen
 import ./my_gifts_screen
 import ./overview_screen

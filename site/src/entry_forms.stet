@@ -1,11 +1,12 @@
-// The forms that log extra minutes and correct them.
+// The forms that log extra minutes, correct them and ask for late ones.
 import editing { Draft }
-import time { Date }
+import time { Date, YearMonth }
 import widgets/dialog
 import widgets/toasts
 import ../../share/calendar
 import ../../share/extra_time { Minutes, Reason }
 import ../../src/entries { Details, Entry }
+import ../../src/requests
 import ./parts { DialogButtons, Field }
 import ./words
 
@@ -31,6 +32,33 @@ pub view NewEntryForm(today: Date) {
     <small class="muted">
       "There's no place for a name or a note, so the family stays private."
     </small>
+  </form>
+}
+
+// `months` are those that can be asked for, oldest first.
+pub view NewRequestForm(months: List<YearMonth>) {
+  var draft = Draft<Details>.blank()
+
+  <form
+    class="card"
+    edits={edit @draft}
+    key={1}
+    on.submit={
+      await Server.requests.ask(form)
+      form.reset()
+      toasts.show("Your request is waiting for the owner.", kind: :success)
+    }
+  >
+    <h2>"Ask for late minutes"</h2>
+    <p class="muted">
+      match months.map(words.month_and_year)[..] {
+        [] => "No month has been paid out yet."
+        [only] => "You can ask for a day in {only}."
+        [first, .., last] => "You can ask for a day from {first} to {last}."
+      }
+    </p>
+    <EntryFields draft={edit @draft}/>
+    <button class="primary">"Ask for these minutes"</button>
   </form>
 }
 

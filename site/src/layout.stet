@@ -58,6 +58,7 @@ view Links(me: Me) {
     }
     :stylist => {
       <Link to="my-minutes"><Icon name={icons.scissors}/>"My minutes"</Link>
+      <Link to="my-late-minutes"><Icon name={icons.clock_plus}/>"Late minutes"</Link>
       <Link to="my-pay"><Icon name={icons.wallet}/>"My pay"</Link>
     }
     :supporter => {
@@ -83,6 +84,7 @@ view AccountMenu(me: Me) {
     if me.role is :owner {
       <menus.MenuLink href="/settings">"Settings"</menus.MenuLink>
       <menus.MenuLink href="/my-minutes">"My minutes"</menus.MenuLink>
+      <menus.MenuLink href="/my-late-minutes">"My late minutes"</menus.MenuLink>
       <menus.MenuLink href="/my-pay">"My pay"</menus.MenuLink>
     }
     if me.role is not :supporter { <menus.MenuLink href="/my-gifts">"My gifts"</menus.MenuLink> }

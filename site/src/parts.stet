@@ -1,5 +1,6 @@
 // Small views that several screens use.
 import ../../src/entries { Entry }
+import ../../src/requests { Request }
 
 // An input and its label. If what's typed is refused, Stet puts the reason after the label, inside
 // the div.
@@ -32,5 +33,14 @@ pub view ReasonFor(entry: Entry) {
   if entry.is_set_aside { " " <span class="badge warning">"Not counted"</span> }
   if entry.is_waiting {
     " " <span class="badge">"Corrected, waiting for the owner"</span>
+  }
+}
+
+pub view RequestStatus(request: Request) {
+  match request.status {
+    :waiting => <span class="badge warning">"Waiting"</span>
+    :withdrawn => <span class="badge">"Withdrawn"</span>
+    :declined => <span class="badge">"Declined"</span>
+    :approved | :taken_in => <span class="badge success">"Approved"</span>
   }
 }
