@@ -34,6 +34,10 @@ td .badge, td button.icon { margin-inline: 0 }
 .usual-minutes [aria-pressed=true] { background: var(--primary); color: var(--primary-foreground) }
 .reasons { display: grid; grid-template-columns: 1fr 1fr; gap: 0.6rem }
 
+/* Adjustments */
+.same-day { margin: 0; padding: 0; list-style: none }
+.same-day li { margin: 0 }
+
 /* Pay */
 .large-figure { font: 600 2rem/1.1 var(--font-heading) }
 .reminder { padding: 0.8rem 1.1rem; border-radius: var(--radius); background: var(--selected) }

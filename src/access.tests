@@ -175,7 +175,7 @@ fn set_up_users(name: Str) -> Customer {
     people: [user, copy supporter],
     staff: [copy owner],
     staff_only: [
-      "/_calls/gifts/*", "/_calls/history/*", "/_calls/payouts/*", "/_calls/people/*",
+      "/_calls/approvals/*", "/_calls/gifts/*", "/_calls/history/*", "/_calls/payouts/*", "/_calls/people/*",
       "/_calls/review/*", "/_calls/terms/*",
     ],
     refused: [(signed_out, "/_calls/account/me"), (supporter, not_for_supporters)],

@@ -4,6 +4,7 @@ import server/http
 import server/jobs
 import ./account
 import ./account_mail
+import ./approvals
 import ./entries
 import ./gifts
 import ./history
@@ -27,6 +28,7 @@ pub fn config() -> http.Config {
 // A file's add_routes serves its queries and mutations.
 pub fn add(edit router: backend.Router) {
   account.add_routes(edit router)
+  approvals.add_routes(edit router)
   entries.add_routes(edit router)
   gifts.add_routes(edit router)
   history.add_routes(edit router)

@@ -118,6 +118,14 @@ pub State is saved_state.Stored {
     )
     proved require kept_requests
 
+    only_withdrawals = requests.all_changes(before.requests, (_, old_request, new_request) => {
+      standing_of(old_request) is none | some(:waiting)
+        and standing_of(new_request) is some(:waiting | :withdrawn)
+    })
+
+    kept_decisions = tx.keeps_rule("only the owner decides a request", is_owner or only_withdrawals)
+    proved require kept_decisions
+
     stays_ended = requests.all_old_rows(before.requests, request => takes_room(request))
     kept_ended = tx.keeps_rule("a request that's declined or withdrawn never changes", stays_ended)
     proved require kept_ended
@@ -263,6 +271,8 @@ fn is_own_request(tx: Tx, old_row: Private<Request>?, new_row: Private<Request>?
     and now == Request { ..was, standing: now.standing, revision: now.revision }
     and (now.standing is not :withdrawn or (is_own and was.standing is :waiting))
 }
+
+fn standing_of(row: Private<Request>?) -> Standing? { inside(try row)?.standing }
 
 fn takes_room(stored: Private<Request>) -> Bool {
   inside(stored) is some(request) and request.standing is not :withdrawn | :declined

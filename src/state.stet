@@ -7,7 +7,7 @@ part audit_proofs
 
 import time { Date, YearMonth }
 import tzdata
-import server/backend { User }
+import server/backend { Staff, User }
 import server/members
 import server/private_rows { Private }
 import server/saved_state { Tx }
@@ -236,6 +236,16 @@ pub fn State.entries_in(self, month: YearMonth) -> List<Private<Entry>> {
 // Only the server can make a `User`, so nobody can ask about someone else's day.
 pub fn State.own_entries_on(self, user: User, day: Date) -> List<Private<Entry>> {
   @entries_on(user.id, day)
+}
+
+// The owner may ask about anyone's. Each comes with its id.
+pub fn State.anyones_entries_on(
+  self,
+  _staff: Staff,
+  stylist_id: Text,
+  day: Date,
+) -> List<(Text, Private<Entry>)> {
+  @entries.all_with_key(it => it.workday, (stylist_id, day)).to_list()
 }
 
 fn State.entries_on(self, stylist_id: Text, day: Date) -> List<Private<Entry>> {

@@ -422,6 +422,17 @@ test "only its stylist makes or withdraws a request, and nobody rewrites it" {
   }
 }
 
+test "only the owner decides a request" {
+  (was, now) = each(
+    (Standing.waiting, Standing.declined),
+    (Standing.waiting, Standing.approved(month(3))),
+    (Standing.approved(month(3)), Standing.waiting),
+  )
+  expect broken_by_request("owner", was, request("ann", now)) is none
+  expect broken_by_request(each("ann", "bo", "sam", ""), was, request("ann", now))
+    == "only the owner decides a request"
+}
+
 test "a request that's declined or withdrawn never changes" {
   expect broken_by_request("owner", each(Standing.declined, Standing.withdrawn), request("ann"))
     == "a request that's declined or withdrawn never changes"

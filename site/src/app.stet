@@ -5,6 +5,7 @@ import site
 import ../../src/account
 import ./layout { Layout, Shell }
 import ./account_screen
+import ./adjustments_screen
 import ./gifts_screen
 import ./history_screens
 import ./late_screen

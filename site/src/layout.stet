@@ -54,6 +54,7 @@ view Links(me: Me) {
       <Link to="entries"><Icon name={icons.scissors}/>"Entries"</Link>
       <Link to="gifts"><Icon name={icons.gift}/>"Gifts"</Link>
       <Link to="payouts"><Icon name={icons.wallet}/>"Payouts"</Link>
+      <Link to="adjustments"><Icon name={icons.clock_plus}/>"Adjustments"</Link>
       <Link to="people"><Icon name={icons.users}/>"People"</Link>
     }
     :stylist => {

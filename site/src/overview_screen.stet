@@ -6,6 +6,7 @@ import widgets/dialog
 import widgets/toasts
 import ../../share/calendar
 import ../../src/account
+import ../../src/approvals
 import ../../src/history { PastPayout }
 import ../../src/payouts { PaySheet }
 import ../../src/people { Person }
@@ -24,6 +25,7 @@ view OverviewScreen() at "/overview" in Shell {
   live past = await Server.history.list()
   live everyone = await Server.people.list()
   live unpaid = await Server.review.unpaid_months()
+  live requests_waiting = await Server.approvals.count_waiting()
   var is_adding_gift = false
 
   if @next is some(sheet) {
@@ -37,6 +39,7 @@ view OverviewScreen() at "/overview" in Shell {
       </button>
     </Heading>
     <EntriesToCheck months={@unpaid}/>
+    <RequestsToDecide waiting={@requests_waiting}/>
     for payout in @past if payout.to_hand_over > 0 key payout.month { <Reminder payout={payout}/> }
     <Forecast sheet={sheet} everyone={@everyone}/>
     if @is_adding_gift {
@@ -71,6 +74,19 @@ view EntriesToCheck(months: List<UnpaidMonth>) {
           </a>
         }
       </div>
+    </div>
+  }
+}
+
+view RequestsToDecide(waiting: Int) {
+  if waiting == 0 {
+    <p class="muted">"No requests for late minutes are waiting for you."</p>
+  } else {
+    <div class="reminder row">
+      <p>
+        "{waiting.with_noun("request for late minutes is", "requests for late minutes are")} waiting for you."
+      </p>
+      <a class="end" href="/adjustments">"See the requests"</a>
     </div>
   }
 }

@@ -1,0 +1,20 @@
+// Where the owner puts right a month that has been paid out.
+import ../../src/approvals
+import ../../src/people
+import ./layout { Heading, Shell }
+import ./request_tables { DecidedRequests, WaitingRequests }
+
+view AdjustmentsScreen() at "/adjustments" in Shell {
+  live days = await Server.approvals.list()
+  live everyone = await Server.people.list()
+
+  <Heading title="Adjustments" detail="Put right a month that has been paid out."/>
+  <section class="stack">
+    <h2>"Late minutes that are waiting for you"</h2>
+    <WaitingRequests days={@days} everyone={@everyone}/>
+  </section>
+  <section class="stack">
+    <h2>"Earlier requests"</h2>
+    <DecidedRequests days={@days} everyone={@everyone}/>
+  </section>
+}
