@@ -24,12 +24,14 @@ pub fn Request.with_standing(self, standing: Standing) -> Request {
 
 pub type RequestIndexes {
   pub stylist: store.Index<Text>,
+  payout: store.Index<YearMonth>,
   workday: store.Index<(Text, Date)>,  // This would show appointments, so it isn't `pub`.
 }
 
 pub RequestIndexes is store.Indexes<Text, Private<Request>> {
   fn add_keys(edit self, _id: Text, request: Private<Request>) {
     @stylist.add(request.owner)
+    if request.read_for_index(@payout).standing is :approved(month) { @payout.add(month) }
     @workday.add((request.owner, request.read_for_index(@workday).day))
   }
 }
@@ -44,6 +46,48 @@ pub fn State.last_paid(self) -> YearMonth? {
 
   [latest] = @payouts.all().reversed().limit(1).keys() else return none
   latest
+}
+
+// The payout that would take in an approval or a strike that's made now.
+pub fn State.taking_payout(self) -> YearMonth {
+  claim @comes_next(result)
+
+  calendar.next(@last_paid() else panic("there's nothing to put right before the first payout"))
+}
+
+// The late minutes that this month's payout takes in, by the share that they join.
+pub fn State.late_in(self, month: YearMonth, reader_for: fn(Str) -> Reader) -> Map<ShareKey, Size> {
+  claim every key: ShareKey {
+    if key.0 == month { (result.get(key) else 0) == @minutes_late(key) }
+  }
+
+  claim every key, _ in result { key.0 == month and key.2 < month }
+
+  var totals = Map<ShareKey, Size>()
+  approved = @approved_for(month)
+  for at, stored in approved {
+    invariant every key: ShareKey {
+      (totals.get(key) else 0) == approved[..at].sum(it => late_for(key, it))
+    }
+
+    invariant every key, _ in totals { key.0 == month and key.2 < month }
+
+    request = opened(stored, reader_for)
+    totals.get_or_insert((month, stored.owner, request.day.year_month()), 0) += request.minutes
+  }
+
+  totals
+}
+
+fn State.approved_for(self, month: YearMonth) -> List<Private<Request>> {
+  claim every request in result { payout_of(request) == month }
+  claim every key: ShareKey {
+    if key.0 == month { result.sum(it => late_for(key, it)) == @minutes_late(key) }
+  }
+
+  rows = @requests.all_with_key(it => it.payout, month).to_list()
+  proof are_the_rows(@requests, rows, it => payout_of(it) == month)
+  rows.map(row => row.1)
 }
 
 // Only the server can make a `User`, so nobody can ask about someone else's day.

@@ -38,6 +38,21 @@ export query count_waiting(staff: Staff, db: State) -> Int {
   db.requests.all().values().count(stored => access.as_owner(staff, stored).standing is :waiting)
 }
 
+export mutation approve(staff: Staff, edit db: State, seen: Seen<Request>) {
+  requests.check_waiting(access.as_owner(staff, find(db, seen)))
+  decide(staff, edit db, seen, :approved(db.taking_payout()))
+}
+
+export mutation undo(staff: Staff, edit db: State, seen: Seen<Request>) {
+  :approved(payout) = access.as_owner(staff, find(db, seen)).standing
+    else fail calls.invalid("That request isn't approved, so there's nothing to undo.")
+  if db.payouts.has(payout) {
+    fail calls.invalid("A payout has taken in that approval, so it's final.")
+  }
+
+  decide(staff, edit db, seen, :waiting)
+}
+
 export mutation decline(staff: Staff, edit db: State, seen: Seen<Request>) {
   requests.check_waiting(access.as_owner(staff, find(db, seen)))
   decide(staff, edit db, seen, :declined)

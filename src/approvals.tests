@@ -1,11 +1,22 @@
 import test_tabs { css }
-import server/scenarios
+import server/scenarios { TestClient }
 import ./account { signed_in }
 import ./main { play }
+import ./payday { last_pay }
 import ./requests { ask_for, has_left, nearly_full_day, paid_march }
-import ./salon { day, rows_of }
+import ./salon { day, rows_of, set_rate, skip_to }
 
 with scenarios
+
+pub fn approve_now(request: Request) {
+  signed_in("owner").send(Server.approvals.approve(Seen.of(request)))
+}
+
+// The request as the owner's screen shows it now.
+pub fn refreshed(owner: TestClient, request: Request) -> Request {
+  all = owner.send(Server.approvals.list()).flat_map(it => it.requests)
+  all.first_where(it => it.id == request.id) else panic("every request stays listed")
+}
 
 test "the owner sees a request beside that day's entries, and declines it" with test_tabs {
   play(() => {
@@ -47,5 +58,87 @@ test "a request that has been withdrawn can't be declined, nor the other way rou
       and e.message == "That request has been withdrawn."
     expect ann.send(Server.requests.withdraw(second)) fails e
       and e.message == "That request has been declined."
+  })
+}
+
+test "only what stands approved on payday is paid, and the rest can wait" with test_tabs {
+  set_time_limit(5m)
+  play(() => {
+    paid_march(500)
+    (owner, ann) = (signed_in("owner"), signed_in("ann"))
+    [ten, twenty, thirty, forty] = [10, 20, 30, 40].map(it => ask_for(ann, it)) else never
+    ann.send(Server.requests.withdraw(Seen.of(ten)))
+    owner.send(Server.approvals.decline(Seen.of(twenty)))
+    tab = owner.open_tab("/adjustments")
+    tab.click("Approve ann@example.com's 30 minutes on Mar 12")
+    tab.click("Approve ann@example.com's 40 minutes on Mar 12")
+    tab.click("Undo approving ann@example.com's 40 minutes on Mar 12")
+    tab.click("Overview")
+    expect tab.is_visible("1 request for late minutes is waiting for you.")
+    tab.close()
+
+    expect ann.send(Server.requests.withdraw(Seen.of(thirty))) fails e
+      and e.message == "That request has been approved."
+    expect approve_now(ten) fails e and e.message == "That request has been withdrawn."
+    expect approve_now(twenty) fails e and e.message == "That request has been declined."
+
+    skip_to(day(5, 5))
+    expect last_pay("ann") == ["2027-03: 30 of 30 for 30.00"]
+    skip_to(day(5, 10))
+    approve_now(refreshed(signed_in("owner"), forty))
+    expect rows_of(signed_in("ann").open_tab("/my-late-minutes"), "My requests") == [
+      "Mar 12, 2027 | Long breaks | 40 | Approved For the May 2027 payout",
+      "Mar 12, 2027 | Long breaks | 30 | Approved Final, in the April 2027 payout",
+      "Mar 12, 2027 | Long breaks | 20 | Declined",
+      "Mar 12, 2027 | Long breaks | 10 | Withdrawn",
+    ]
+
+    skip_to(day(6, 5))
+    expect last_pay("ann") == ["2027-03: 40 of 40 for 40.00"]
+  })
+}
+
+test "a request can still be approved once its month is too old to ask for" {
+  play(() => {
+    paid_march(500)
+    skip_to(day(7, 4))
+    request = ask_for(signed_in("ann"), 5, day(3, 30))
+    skip_to(day(7, 6))
+    approve_now(request)
+    skip_to(day(8, 5))
+    expect last_pay("ann") == ["2027-03: 5 of 5 for 5.00"]
+  })
+}
+
+test "a month that had no minutes gets its rate from the first payout that takes some in" {
+  play(() => {
+    paid_march(500)
+    skip_to(day(5, 10))
+    approve_now(ask_for(signed_in("ann"), 10, day(4, 20)))
+    skip_to(day(5, 20))
+    set_rate(2)
+    skip_to(day(6, 5))
+    expect last_pay("ann") == ["2027-04: 10 of 10 for 20.00"]
+
+    skip_to(day(6, 10))
+    set_rate(3)
+    approve_now(ask_for(signed_in("ann"), 5, day(4, 21)))
+    skip_to(day(7, 5))
+    expect last_pay("ann") == ["2027-04: 5 of 5 for 10.00"]
+  })
+}
+
+test "a screen from before an undo can't approve again, or undo a later approval" {
+  play(() => {
+    paid_march(500)
+    owner = signed_in("owner")
+    request = ask_for(owner, 10)  // An owner may approve their own.
+    approve_now(request)
+    undoing = Server.approvals.undo(Seen.of(refreshed(owner, request)))
+    owner.send(undoing)
+    expect owner.send(undoing) fails e and e.message.ends_with("nothing to undo.")
+    expect approve_now(request) fails e and e.code == "changed_elsewhere"
+    approve_now(refreshed(owner, request))
+    expect owner.send(undoing) fails e and e.code == "changed_elsewhere"
   })
 }

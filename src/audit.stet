@@ -26,6 +26,14 @@ fn are_all_filed(db: State) -> Bool {
     .all(((key, stored)) => db.payouts.has(key.0) and is_filed_under(key, stored))
 }
 
+fn have_one_rate(db: State) -> Bool {
+  claim result == db.has_one_rate_a_month()
+
+  db.shares.all()
+    .to_list()
+    .all(((key, stored)) => inside(stored)?.due.rate == db.rate_of(key.2, any_reader))
+}
+
 // Minutes are counted by a share's key, they're paid by its `due`, and its owner gets to see it.
 fn is_filed_under(key: ShareKey, stored: Private<Share>) -> Bool {
   (paid_with, stylist_id, worked) = key
@@ -36,7 +44,8 @@ fn is_filed_under(key: ShareKey, stored: Private<Share>) -> Bool {
     and worked <= paid_with
 }
 
-// Whether this payout dealt with exactly the month's entries and what the last one left unpaid.
+// Whether this payout dealt with exactly the month's entries, what the last one left unpaid, and
+// the late minutes that were approved for it.
 fn minutes_add_up(db: State, month: YearMonth) -> Bool {
   claim result == db.has_every_minute(month)
 
@@ -53,28 +62,38 @@ fn minutes_add_up(db: State, month: YearMonth) -> Bool {
     prove logged.sum(it => minutes_for(id, it)) == 0
   }
 
-  keys = db.shares.keys_in(:under(calendar.previous(month))) + db.shares.keys_in(:under(month))
+  late = db.late_in(month, any_reader)
+  keys = db.shares.keys_in(:under(calendar.previous(month)))
+    + db.shares.keys_in(:under(month))
+    + late.keys()
   prove every key: ShareKey {
     if key.0 == month
-        and (db.shares.row(key) is not none or share_before(db.shares, key) is not none) {
+        and (db.shares.row(key) is not none
+          or share_before(db.shares, key) is not none
+          or late.has(key)) {
       keys.any(it => (month, it.1, it.2) == key)
     }
   }
 
-  are_all_there and keys.all(key => is_what_was_owed(db, (month, key.1, key.2), logged))
+  are_all_there and keys.all(it => {
+    key = (month, it.1, it.2)
+    is_what_was_owed(db, key, logged, late.get(key) else 0)
+  })
 }
 
-fn is_what_was_owed(db: State, key: ShareKey, logged: [Private<Entry>]) -> Bool {
+fn is_what_was_owed(db: State, key: ShareKey, logged: [Private<Entry>], late: Int) -> Bool {
   proved require logged.sum(it => minutes_for(key.1, it)) == db.minutes_logged(key.1, key.0)
-  claim result == (minutes_at(db.shares, key) == db.minutes_owed(key))
+  proved require late == db.minutes_late(key)
+  claim result == db.has_what_was_owed(key)
 
   (month, stylist_id, worked) = key
   carried = share_at(db.shares, (calendar.previous(month), stylist_id, worked))?.carried() else 0
   added = if worked == month { logged.sum(it => minutes_for(stylist_id, it)) } else { 0 }
-  minutes_at(db.shares, key) == carried + added
+  minutes_at(db.shares, key) == carried + added + late and late_at(db.shares, key) == late
 }
 
 fn minutes_at(shares: Shares, key: ShareKey) -> Int { share_at(shares, key)?.due.minutes else 0 }
+fn late_at(shares: Shares, key: ShareKey) -> Int { share_at(shares, key)?.due.late else 0 }
 
 // What an entry adds to this stylist's minutes.
 pub fn minutes_for(stylist_id: Str, stored: Private<Entry>) -> Int {
@@ -87,11 +106,15 @@ fn share_at(shares: Shares, key: ShareKey) -> Share? {
   copy try inside(stored)
 }
 
-// This is none if no rate has been set, or if there's no share for the minutes to be carried from.
+// A month that had no minutes gets the rate that's set now. This is none if there isn't one.
 fn rate_for(db: State, key: ShareKey) -> Rate? {
-  (paid_with, stylist_id, worked) = key
-  if worked >= paid_with { return db.terms?.rate }
-  share_at(db.shares, (calendar.previous(paid_with), stylist_id, worked))?.due.rate
+  claim every rate: Rate {
+    if db.owes_rate(key, rate) { result == rate }
+  }
+
+  (paid_with, _, worked) = key
+  if worked < paid_with and db.rate_of(worked, any_reader) is some(rate) { return rate }
+  db.terms?.rate
 }
 
 // Whether this payout's shares are those from `share_out`, which are proved to be fair.
@@ -110,7 +133,7 @@ fn has_true_totals(db: State, month: YearMonth) -> Bool {
   saved = shares_of(db, month)
   payout.amount.units == saved.sum(it => it.due.rate.units * it.paid)
     and payout.minutes_logged
-      == saved.sum(it => if it.due.month == month { it.due.minutes } else { 0 })
+      == saved.sum(it => if it.due.month == month { it.due.minutes } else { it.due.late })
     and payout.minutes_covered == saved.sum(it => it.paid)
     and payout.minutes_carried == saved.sum(it => it.due.minutes - it.paid)
 }

@@ -4,11 +4,21 @@ part of state
 
 // ## What every change starts from, and keeps true
 
-pub spec fn State.is_valid(self) -> Bool { @balance >= 0 and @has_filed_shares() }
+pub spec fn State.is_valid(self) -> Bool {
+  @balance >= 0 and @has_filed_shares() and @has_one_rate_a_month()
+}
 
 spec fn State.has_filed_shares(self) -> Bool {
   every key: ShareKey {
     if @shares.row(key) is some(stored) { @is_paid(key.0) and is_filed_under(key, stored) }
+  }
+}
+
+spec fn State.has_one_rate_a_month(self) -> Bool {
+  every a: ShareKey, b: ShareKey {
+    if a.2 == b.2 and share_at(@shares, a) is some(first) and share_at(@shares, b) is some(second) {
+      first.due.rate == second.due.rate
+    }
   }
 }
 
@@ -113,40 +123,69 @@ pub spec fn minutes_carried(shares: Shares, key: ShareKey) -> Int {
   share.due.minutes - share.paid
 }
 
+pub spec fn State.minutes_late(self, key: ShareKey) -> Int {
+  @requests.entries().sum(row => late_for(key, row.1))
+}
+
+// What a request adds to that share.
+spec fn late_for(key: ShareKey, stored: Private<Request>) -> Int {
+  request = inside(stored) else return 0
+  is_for_it =
+    payout_of(stored) == key.0 and stored.owner == key.1 and request.day.year_month() == key.2
+  if is_for_it { request.minutes } else { 0 }
+}
+
 pub spec fn State.minutes_owed(self, key: ShareKey) -> Int {
   (paid_with, stylist_id, worked) = key
   added = if worked == paid_with { @minutes_logged(stylist_id, worked) } else { 0 }
-  minutes_carried(@shares, key) + added
+  minutes_carried(@shares, key) + added + @minutes_late(key)
 }
 
-pub spec fn State.rate_owed(self, key: ShareKey) -> Rate? {
-  if key.2 >= key.0 { @terms?.rate } else { share_before(@shares, key)?.due.rate }
+spec fn State.has_shares_for(self, worked: YearMonth) -> Bool {
+  any key: ShareKey { key.2 == worked and @shares.row(key) is not none }
+}
+
+// Whether a share that's about to be saved under this key should have this rate.
+pub spec fn State.owes_rate(self, key: ShareKey, rate: Rate) -> Bool {
+  if key.2 >= key.0 or not @has_shares_for(key.2) { return @terms?.rate == rate }
+  every other: ShareKey {
+    if other.2 == key.2 and share_at(@shares, other) is some(share) { share.due.rate == rate }
+  }
+}
+
+spec fn State.has_what_was_owed(self, key: ShareKey) -> Bool {
+  minutes_at(@shares, key) == @minutes_owed(key) and late_at(@shares, key) == @minutes_late(key)
 }
 
 pub spec fn State.has_every_minute(self, month: YearMonth) -> Bool {
   every key: ShareKey {
-    if key.0 == month { minutes_at(@shares, key) == @minutes_owed(key) }
+    if key.0 == month { @has_what_was_owed(key) }
   }
 }
 
-pub spec fn State.has_right_rates(self, month: YearMonth) -> Bool {
+pub spec fn State.has_right_rates(self, was: State, month: YearMonth) -> Bool {
   every key: ShareKey {
     if key.0 == month and share_at(@shares, key) is some(share) {
-      @rate_owed(key) == share.due.rate
+      was.owes_rate(key, share.due.rate)
     }
   }
 }
 
+pub spec fn State.owes(self, month: YearMonth, due: Due) -> Bool {
+  key = key_for(month, due)
+  due.minutes == @minutes_owed(key) and due.late == @minutes_late(key) and @owes_rate(key, due.rate)
+}
+
+// Whether that share would have nothing to pay or to show.
+pub spec fn State.owes_nothing(self, key: ShareKey) -> Bool {
+  @minutes_owed(key) == 0 and @minutes_late(key) == 0
+}
+
 // Whether these are all the minutes that this month's payout has to deal with, and no others.
 pub spec fn State.owes_just(self, month: YearMonth, dues: [Due]) -> Bool {
-  are_right = every due in dues {
-    due.minutes == @minutes_owed(key_for(month, due))
-      and @rate_owed(key_for(month, due)) == due.rate
-      and due.month <= month
-  }
-
+  are_right = every due in dues { @owes(month, due) and due.month <= month }
   are_right and every key: ShareKey {
-    if key.0 == month and @minutes_owed(key) != 0 { dues.any(due => key_for(month, due) == key) }
+    if key.0 == month and not @owes_nothing(key) { dues.any(due => key_for(month, due) == key) }
   }
 }
 
@@ -186,7 +225,7 @@ pub spec fn State.has_right_totals(self, month: YearMonth) -> Bool {
 pub spec fn sums_up(payout: Payout, month: YearMonth, shares: [Share]) -> Bool {
   payout.amount.units == shares.sum(it => it.due.rate.units * it.paid)
     and payout.minutes_logged
-      == shares.sum(it => if it.due.month == month { it.due.minutes } else { 0 })
+      == shares.sum(it => if it.due.month == month { it.due.minutes } else { it.due.late })
     and payout.minutes_covered == shares.sum(it => it.paid)
     and payout.minutes_carried == shares.sum(it => it.due.minutes - it.paid)
 }

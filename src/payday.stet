@@ -5,7 +5,7 @@ import server/saved_state { Tx }
 import ../share/calendar
 import ../share/money { Money, Rate }
 import ./sharing { Due, Share }
-import ./state { key_for, Payout, ShareKey, State }
+import ./state { key_for, opened, Payout, ShareKey, State }
 
 // This runs every hour, so after a long outage it catches up by a month an hour.
 pub fn pay_if_due(edit db: State, edit tx: Tx) {
@@ -26,10 +26,10 @@ pub fn pay_if_due(edit db: State, edit tx: Tx) {
 
 // This reads everyone's rows with nobody signed in, so it mustn't return anything from them.
 pub fn pay(edit db: State, month: YearMonth, rate: Rate, today: Date) {
-  proved require db.terms?.rate == rate
+  proved require db.terms?.rate == rate, db.comes_next(month)
   claim if (old db).is_valid() { db.is_valid() }
   claim if (old db).is_valid() { db.has_every_minute(month) }
-  claim if (old db).is_valid() { db.has_right_rates(month) }
+  claim if (old db).is_valid() { db.has_right_rates(old db, month) }
   claim if (old db).is_valid() { db.has_fair_shares(month, old db.balance) }
   claim if (old db).is_valid() { db.has_right_totals(month) }
 
@@ -47,9 +47,11 @@ fn totals_of(shares: [Share], month: YearMonth, fund: Money, today: Date) -> Pay
     paid_on: today,
     fund,
     amount: shares.sum(share => share.amount()),
-    minutes_logged: shares
-      .filter(share => share.due.month == month)
-      .sum(share => share.due.minutes),
+    minutes_logged: shares.sum(it => if it.due.month == month {
+      it.due.minutes
+    } else {
+      it.due.late
+    }),
     minutes_covered: shares.sum(share => share.paid),
     minutes_carried: shares.sum(share => share.carried()),
   }
@@ -66,67 +68,49 @@ fn owed(db: State, month: YearMonth, rate: Rate, reader_for: fn(Str) -> Reader) 
   // Saving two shares under one key would panic, and then nobody would be paid.
   claim if db.is_valid() { result.all_distinct(due => key_for(month, due)) }
 
-  carried_into(db, month, reader_for) + logged_in(db, month, rate, reader_for)
+  left_from_before(db, month, rate, reader_for) + logged_in(db, month, rate, reader_for)
 }
 
-fn carried_into(db: State, month: YearMonth, reader_for: fn(Str) -> Reader) -> List<Due> {
-  claim if db.is_valid() {
-    every due in result { is_carried_into(db, month, due) }
+// What's owed for earlier months: the minutes that the last payout carried, and the late ones.
+fn left_from_before(
+  db: State,
+  month: YearMonth,
+  rate: Rate,
+  reader_for: fn(Str) -> Reader,
+) -> List<Due> {
+  claim if db.is_valid() and db.terms?.rate == rate {
+    every due in result { db.owes(month, due) }
   }
 
   claim if db.is_valid() {
-    every key: ShareKey {
-      if key.0 == month { is_among(db, result, key) }
+    every due in result { due.month < month }
+  }
+
+  claim every key: ShareKey {
+    if key.0 == month and key.2 != month and not db.owes_nothing(key) {
+      result.any(due => key_for(month, due) == key)
     }
   }
 
-  claim if db.is_valid() { result.all_distinct(due => key_for(month, due)) }
+  claim result.all_distinct(due => key_for(month, due))
 
+  late = db.late_in(month, reader_for)
+  carried = db.shares.keys_in(:under(calendar.previous(month))).map(it => (month, it.1, it.2))
   var dues = List<Due>()
-  rows = db.shares.all().under(calendar.previous(month)).to_list()
-  prove every (key, _) in rows { key.0 == calendar.previous(month) }
-  prove rows.all_distinct(row => row.0)
-  prove every j in 0..rows.size {
-    every i in 0..j { (rows[i].0.1, rows[i].0.2) != (rows[j].0.1, rows[j].0.2) }
-  }
-
-  for at, (_, stored) in rows {
-    invariant if db.is_valid() {
-      every due in dues { is_carried_into(db, month, due) }
+  for key in Set.of(carried + late.keys()) {
+    added = late.get(key) else 0
+    due = Due {
+      stylist_id: key.1,
+      month: key.2,
+      rate: db.rate_of(key.2, reader_for) else rate,
+      minutes: db.carried_into(key, reader_for) + added,
+      late: added,
     }
 
-    invariant if db.is_valid() {
-      every (key, _) in rows[..at] { is_among(db, dues, (month, key.1, key.2)) }
-    }
-
-    invariant if db.is_valid() { dues.all_distinct(due => key_for(month, due)) }
-    invariant if db.is_valid() {
-      every due in dues {
-        every i in at..rows.size { (rows[i].0.1, rows[i].0.2) != (due.stylist_id, due.month) }
-      }
-    }
-
-    share = stored.read(reader_for(stored.owner)) else panic("that reader is for this row")
-    spec key = rows[at].0
-    prove state.share_before(db.shares, (month, key.1, key.2)) == share
-    prove if db.is_valid() {
-      key_for(month, share.due) == (month, key.1, key.2) and share.due.month < month
-    }
-
-    if share.carried() > 0 { dues.push(Due { ..share.due, minutes: share.carried() }) }
+    if due.minutes > 0 { dues.push(due) }
   }
 
   dues
-}
-
-spec fn is_carried_into(db: State, month: YearMonth, due: Due) -> Bool {
-  share = state.share_before(db.shares, key_for(month, due)) else return false
-  due.month < month and due.minutes == share.carried() and due.rate == share.due.rate
-}
-
-// Whether any minutes that are carried into this key have a due.
-spec fn is_among(db: State, dues: [Due], key: ShareKey) -> Bool {
-  state.minutes_carried(db.shares, key) == 0 or dues.any(due => key_for(key.0, due) == key)
 }
 
 fn logged_in(db: State, month: YearMonth, rate: Rate, reader_for: fn(Str) -> Reader) -> List<Due> {
@@ -149,7 +133,7 @@ fn logged_in(db: State, month: YearMonth, rate: Rate, reader_for: fn(Str) -> Rea
       (totals.get(id) else 0) == logged[..at].sum(it => state.minutes_for(id, it))
     }
 
-    entry = stored.read(reader_for(stored.owner)) else panic("that reader is for this row")
+    entry = opened(stored, reader_for)
     if not entry.is_set_aside { totals.get_or_insert(stored.owner, 0) += entry.minutes }
   }
 

@@ -13,7 +13,7 @@ import ./terms
 with scenarios
 
 // The lines of someone's latest payslip.
-fn last_pay(name: Str) -> List<Text> {
+pub fn last_pay(name: Str) -> List<Text> {
   slips = signed_in(name).send(Server.payslips.mine())
   latest = slips.first() else return []
   latest.lines.map(it => "{it.month}: {it.tally.paid} of {it.tally.owed} for {it.tally.amount}")

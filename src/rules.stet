@@ -126,6 +126,15 @@ pub State is saved_state.Stored {
     kept_decisions = tx.keeps_rule("only the owner decides a request", is_owner or only_withdrawals)
     proved require kept_decisions
 
+    for_next_payout = requests.all_changes(before.requests, (_, old_request, new_request) => {
+      not (payout_in(old_request) is some(was) and payouts.has(was))
+        and not (payout_in(new_request) is some(now) and not after.is_next(now))
+    })
+
+    kept_approvals =
+      tx.keeps_rule("an approval is for the next payout, which makes it final", for_next_payout)
+    proved require kept_approvals
+
     stays_ended = requests.all_old_rows(before.requests, request => takes_room(request))
     kept_ended = tx.keeps_rule("a request that's declined or withdrawn never changes", stays_ended)
     proved require kept_ended
@@ -155,7 +164,10 @@ pub State is saved_state.Stored {
       new_share is some(stored) and inside(stored)?.due.rate == rate_for(before, key)
     })
 
-    tx.guard_rule("new minutes get the owner's rate, and carried ones keep theirs", right_rates)
+    tx.guard_rule(
+      "new minutes get the owner's rate, and earlier ones get their month's",
+      right_rates,
+    )
 
     is_fair = payouts.all_changes(
       before.payouts,
@@ -201,9 +213,15 @@ pub State is saved_state.Stored {
     checks.guard_rule("every share is filed under its stylist and month", all_filed)
     all_agree = were_tested or after.payouts.all().keys().all(it => has_true_totals(after, it))
     checks.guard_rule("every payout's totals are those of its shares", all_agree)
+    one_rate = were_tested or have_one_rate(after)
+    checks.guard_rule("a month's minutes all have one rate", one_rate)
 
     // Rows that pass those guards are valid.
-    proved require if before.is_valid() and is_solvent and all_filed and checks.have_passed() {
+    proved require if before.is_valid()
+        and is_solvent
+        and all_filed
+        and one_rate
+        and checks.have_passed() {
       after.is_valid()
     }
 
@@ -274,6 +292,13 @@ fn is_own_request(tx: Tx, old_row: Private<Request>?, new_row: Private<Request>?
 
 fn standing_of(row: Private<Request>?) -> Standing? { inside(try row)?.standing }
 
+// The payout that takes it in, if it's approved.
+fn payout_of(stored: Private<Request>) -> YearMonth? {
+  if inside(stored)?.standing is some(:approved(payout)) { payout } else { none }
+}
+
+fn payout_in(row: Private<Request>?) -> YearMonth? { payout_of(try row) }
+
 fn takes_room(stored: Private<Request>) -> Bool {
   inside(stored) is some(request) and request.standing is not :withdrawn | :declined
 }
@@ -319,3 +344,5 @@ fn inside<T>(stored: Private<T>) -> read T? {
 
   stored.read(private_rows.read_as(stored.owner))
 }
+
+fn any_reader(owner: Str) -> Reader { private_rows.read_as(owner) }

@@ -9,7 +9,7 @@ import time { Date, YearMonth }
 import tzdata
 import server/backend { Staff, User }
 import server/members
-import server/private_rows { Private }
+import server/private_rows { Private, Reader }
 import server/saved_state { Tx }
 import server/store
 import ../share/calendar
@@ -60,7 +60,8 @@ pub EntryIndexes is store.Indexes<Text, Private<Entry>> {
 }
 
 // The totals of one month's payout, which say nothing about any one person. `fund` is what there
-// was to pay from. The minutes that were covered or carried include those from earlier months.
+// was to pay from. The minutes that were covered or carried include those from earlier months,
+// and those logged include the late ones that it took in.
 pub data Payout {
   paid_on: Date,
   fund: Money,
@@ -73,10 +74,13 @@ pub data Payout {
 // The month that was paid out, the stylist, and the month in which the minutes were worked.
 pub type ShareKey = (YearMonth, Text, YearMonth)
 
-pub data ShareIndexes { stylist: store.Index<Text> }
+pub data ShareIndexes { stylist: store.Index<Text>, worked: store.Index<YearMonth> }
 
 pub ShareIndexes is store.Indexes<ShareKey, Private<Share>> {
-  fn add_keys(edit self, _key: ShareKey, share: Private<Share>) { @stylist.add(share.owner) }
+  fn add_keys(edit self, key: ShareKey, share: Private<Share>) {
+    @stylist.add(share.owner)
+    @worked.add(key.2)
+  }
 }
 
 pub type Shares = store.Table<ShareKey, Private<Share>, store.InMemory, ShareIndexes>
@@ -275,6 +279,32 @@ fn State.entries_on(self, stylist_id: Text, day: Date) -> List<Private<Entry>> {
   prove every (id, _) in expected { rows.any(row => row.0 == id) }
   proof same_items_in_any_order(rows, expected, row => row.0)
   rows.map(row => row.1)
+}
+
+// The minutes that the payout before left for that share.
+pub fn State.carried_into(self, key: ShareKey, reader_for: fn(Str) -> Reader) -> Size {
+  claim result == minutes_carried(@shares, key)
+
+  stored = @shares.get((calendar.previous(key.0), key.1, key.2)) else return 0
+  opened(stored, reader_for).carried()
+}
+
+// The rate of that month's minutes, or none if no payout has had any.
+pub fn State.rate_of(self, worked: YearMonth, reader_for: fn(Str) -> Reader) -> Rate? {
+  claim (result is not none) == @has_shares_for(worked)
+  claim if result is some(rate) {
+    any key: ShareKey { key.2 == worked and share_at(@shares, key)?.due.rate == rate }
+  }
+
+  [key] = @shares.all_with_key(it => it.worked, worked).limit(1).keys() else return none
+  stored = @shares.get(key) else panic("that key has just been found")
+  opened(stored, reader_for).due.rate
+}
+
+pub fn opened<T>(stored: Private<T>, reader_for: fn(Str) -> Reader) -> read T {
+  from stored
+
+  stored.read(reader_for(stored.owner)) else panic("that reader is for this row")
 }
 
 pub fn State.add_payout(edit self, month: YearMonth, payout: Payout, shares: [Share]) {

@@ -53,7 +53,11 @@ fn put_totals(edit db: State, number: Int, shares: [Share]) {
     paid_on: day(4, 2),
     fund: max(db.balance, amount),  // A Payout can't say that it overspent.
     amount,
-    minutes_logged: shares.filter(it => it.due.month == month(number)).sum(it => it.due.minutes),
+    minutes_logged: shares.sum(it => if it.due.month == month(number) {
+      it.due.minutes
+    } else {
+      it.due.late
+    }),
     minutes_covered: shares.sum(it => it.paid),
     minutes_carried: shares.sum(it => it.carried()),
   })
@@ -320,8 +324,8 @@ fn pay_march_at(edit db: State, carried_rate: Rate, new_rate: Rate) {
   put_shares(edit db, 3, shares)
 }
 
-test "new minutes get the owner's rate, and carried ones keep theirs" {
-  rule = "new minutes get the owner's rate, and carried ones keep theirs"
+test "new minutes get the owner's rate, and earlier ones get their month's" {
+  rule = "new minutes get the owner's rate, and earlier ones get their month's"
   expect broken_by("owner", rate: 2, db => pay_march_at(edit db, 1, 2)) is none
   expect broken_by("owner", rate: 2, db => pay_march_at(edit db, 1, each(1, 2.01))) == rule
   expect broken_by("owner", rate: 2, db => pay_march_at(edit db, each(0.99, 2), 2)) == rule
@@ -467,4 +471,53 @@ test "a request has no free text" {
   Request { day: _, minutes: _, reason, asked_at: _, standing: _, revision: _ } =
     inside(stored) else never
   expect Reason.all.has(reason)
+}
+
+test "an approval is for the next payout, which makes it final" {
+  rule = "an approval is for the next payout, which makes it final"
+  expect broken_by_request("owner", :waiting, request("ann", :approved(month(4)))) == rule
+
+  var before = sample()
+  put_payout(edit before, 3, [])
+  before.requests.put("taken in", request("ann", :approved(month(3))))
+  before.requests.put("waiting", request("ann"))
+  (id, standing) = each(
+    ("taken in", Standing.waiting),
+    ("taken in", Standing.approved(month(4))),
+    ("waiting", Standing.approved(month(3))),
+  )
+  row = request("ann", standing)
+  expect broken_from(before, "owner", day(4, 2), db => db.requests.put(id, row)) == rule
+}
+
+// Five late minutes for that month have been approved, and the rate has been doubled. Returns the
+// rule that stops a fair payout for March with this due for them.
+fn broken_by_late(worked: Int, rate: Rate, minutes: Size, late: Size) -> Text? {
+  var before = sample()
+  before.terms = Terms { rate: 2, time_zone: "UTC" }
+  before.requests.put("late", request("ann", :approved(month(3)), on: day(worked, 9)))
+  var dues: List<Due> = [
+    Due { stylist_id: "ann", month: month(worked), rate, minutes, late },
+    Due { stylist_id: "ann", month: month(3), rate: 2, minutes: 20 },
+  ]
+  if worked != 2 {
+    dues.push(Due { stylist_id: "ann", month: month(2), rate: 1, minutes: 6 })
+  }
+
+  shares = sharing.share_out(before.balance, dues.filter(it => it.minutes > 0))
+  broken_from(before, "owner", day(4, 2), db => {
+    put_totals(edit db, 3, shares)
+    put_shares(edit db, 3, shares)
+  })
+}
+
+test "a payout takes in just the late minutes that were approved, at their month's rate" {
+  expect broken_by_late(2, 1, 11, 5) is none and broken_by_late(1, 2, 5, 5) is none
+  for (worked, rate, minutes, late) in [(2, 1, 6, 0), (2, 1, 11, 0), (2, 1, 12, 5), (1, 2, 0, 0)] {
+    expect broken_by_late(worked, Money.units(rate * 100), minutes, late)
+      == "no minute is lost or paid twice"
+  }
+
+  rule = "new minutes get the owner's rate, and earlier ones get their month's"
+  expect broken_by_late(2, 2, 11, 5) == rule and broken_by_late(1, 1, 5, 5) == rule
 }

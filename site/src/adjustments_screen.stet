@@ -8,7 +8,7 @@ view AdjustmentsScreen() at "/adjustments" in Shell {
   live days = await Server.approvals.list()
   live everyone = await Server.people.list()
 
-  <Heading title="Adjustments" detail="Put right a month that has been paid out."/>
+  <Heading title="Adjustments" detail="Put right a month that has been paid out. The next payout takes in these changes, and until then you can undo them."/>
   <section class="stack">
     <h2>"Late minutes that are waiting for you"</h2>
     <WaitingRequests days={@days} everyone={@everyone}/>

@@ -1,6 +1,8 @@
 // Small views that several screens use.
+import time { YearMonth }
 import ../../src/entries { Entry }
 import ../../src/requests { Request }
+import ./words { month_and_year }
 
 // An input and its label. If what's typed is refused, Stet puts the reason after the label, inside
 // the div.
@@ -43,4 +45,18 @@ pub view RequestStatus(request: Request) {
     :declined => <span class="badge">"Declined"</span>
     :approved | :taken_in => <span class="badge success">"Approved"</span>
   }
+  if request.payout is some(payout) {
+    " " <TakenIn payout={payout} is_final={request.status is :taken_in}/>
+  }
+}
+
+// Which payout takes in an approval or a strike.
+pub view TakenIn(payout: YearMonth, is_final: Bool) {
+  <small class="muted">
+    if is_final {
+      "Final, in the {month_and_year(payout)} payout"
+    } else {
+      "For the {month_and_year(payout)} payout"
+    }
+  </small>
 }

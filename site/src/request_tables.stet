@@ -87,6 +87,14 @@ view DecisionButtons(request: Request, email: Str) {
 
   <button
     class="small"
+    aria-label="Approve {@name}"
+    on.click={await Server.approvals.approve(@decision.seen)}
+  >
+    "Approve"
+  </button>
+  " "
+  <button
+    class="small"
     aria-label="Decline {@name}"
     on.click={
       detail = "That's final, though they can ask again."
@@ -101,7 +109,10 @@ view DecisionButtons(request: Request, email: Str) {
 
 pub view DecidedRequests(days: List<Workday>, everyone: List<Person>) {
   live rows = rows_for(days, everyone).filter(row => row.request.status is not :waiting)
-  live columns = request_columns() + [column("request.status", "Status", cell_class: "wrap")]
+  live columns = request_columns() + [
+    column("request.status", "Status", cell_class: "wrap"),
+    data_table.actions_column("Actions", width: 100),
+  ]
   live table =
     data_table.table(@rows, row => row.request.id, @columns, default_sort: "-request.details.day")
 
@@ -115,9 +126,24 @@ pub view DecidedRequests(days: List<Workday>, everyone: List<Person>) {
         "request.details.day" => "{locale.date(row.request.details.day)}"
         "request.details.reason" => "{row.request.details.reason.label}"
         "request.status" => <RequestStatus request={row.request}/>
+        "actions" => {
+          if row.request.status is :approved { <UndoButton request={row.request} email={row.email}/> }
+        }
         else => "{@table.cell_text(row, field)}"
       }
     }
   </data_table.Table>
   if @rows.size > 10 { <data_table.Footer table={@table}/> }
+}
+
+view UndoButton(request: Request, email: Str) {
+  live decision = calls.deciding_on(request)
+
+  <button
+    class="small"
+    aria-label="Undo approving {describe(request, email)}"
+    on.click={await Server.approvals.undo(@decision.seen)}
+  >
+    "Undo"
+  </button>
 }
