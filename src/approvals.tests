@@ -1,10 +1,11 @@
 import test_tabs { css }
 import server/scenarios { TestClient }
 import ./account { signed_in }
+import ./history
 import ./main { play }
 import ./payday { last_pay }
 import ./requests { ask_for, has_left, nearly_full_day, paid_march }
-import ./salon { day, rows_of, set_rate, skip_to }
+import ./salon { coverage, day, log_minutes, rows_of, set_rate, skip_to }
 
 with scenarios
 
@@ -140,5 +141,36 @@ test "a screen from before an undo can't approve again, or undo a later approval
     expect approve_now(request) fails e and e.code == "changed_elsewhere"
     approve_now(refreshed(owner, request))
     expect owner.send(undoing) fails e and e.code == "changed_elsewhere"
+  })
+}
+
+test "late minutes are paid first, at their own month's rate, and leave that month as it was"
+    with test_tabs {
+  set_time_limit(5m)
+  play(() => {
+    paid_march(100)
+    march = Server.history.sheet(day(3, 1).year_month())
+    as_it_was = signed_in("owner").send(march)
+    set_rate(2)
+    log_minutes(signed_in("ann"), 20, day(4, 10))
+    approve_now(ask_for(signed_in("bo"), 30, day(3, 30)))
+    taken_in: List<Text> = ["bo | bo@example.com | March 2027 | 30"]
+    forecast = signed_in("owner").open_tab("/overview")
+    expect rows_of(forecast, "Adjustments in this payout") == taken_in
+    forecast.close()
+
+    skip_to(day(5, 5))
+    expect coverage(signed_in("bo").open_tab("/my-pay"))
+      == ["March 2027", "$30.00", "30 of 30 minutes at $1.00", "30 late minutes"]
+    expect last_pay("ann") == ["2027-04: 5 of 20 for 10.00"]
+    expect rows_of(signed_in("sam").open_tab("/months"), "Monthly totals") == [
+      "April 2027 | 50 | 35 | 15 | $0.00 | $40.00 | $0.00",
+      "March 2027 | 60 | 60 | 0 | $100.00 | $60.00 | $40.00",
+    ]
+
+    owner = signed_in("owner")
+    expect owner.send(march) == as_it_was
+    sheet = owner.open_tab("/payouts/2027-04", browser: "later")
+    expect rows_of(sheet, "Adjustments in this payout") == taken_in
   })
 }

@@ -41,6 +41,7 @@ fn slip_for(
 fn line_for(share: Share) -> PayLine {
   tally = Tally {
     owed: share.due.minutes,
+    late: share.due.late,
     paid: share.paid,
     carried: share.carried(),
     amount: share.amount(),

@@ -20,6 +20,9 @@ pub view Coverage(lines: [PayLine]) {
             <small class="end">"{tally.carried.with_commas()} carried forward"</small>
           }
         </div>
+        if tally.late > 0 {
+          <div class="row"><span class="badge">{words.late_minutes(tally.late)}</span></div>
+        }
       </li>
     }
   </ol>

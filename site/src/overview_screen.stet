@@ -146,7 +146,8 @@ view PayNowButton(sheet: PaySheet) {
   <button
     on.click={
       question: Text = "Pay out {dollars(sheet.tally.amount)} now?"
-      detail: Text = "Nobody can then log or change minutes for {@month}, and any that are set aside won't be paid. It can't be undone."
+      final = if sheet.tally.is_adjusted() { " Your adjustments become final." } else { "" }
+      detail: Text = "Nobody can then log or change entries for {@month}, and any that are set aside won't be paid.{final} It can't be undone."
       if await dialog.confirm(question, detail: detail, accept: "Pay out") {
         await Server.payouts.pay_now(@decision.seen)
         toasts.show("The month has been paid out.", kind: :success)

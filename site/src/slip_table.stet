@@ -2,13 +2,14 @@
 import calls
 import fields
 import icons { Icon }
+import time { YearMonth }
 import extra/data_table { column }
-import ../../share/payslip { Payslip }
+import ../../share/payslip { Payslip, Tally }
 import ../../src/history
 import ../../src/people { Person }
 import ./addresses { email_of }
 import ./parts { IconButton }
-import ./words { dollars, short_date }
+import ./words { dollars, month_and_year, short_date }
 
 data SlipRow { slip: Payslip, email: Text }
 SlipRow is fields.Fields
@@ -42,6 +43,41 @@ pub view SlipTable(slips: List<Payslip>, everyone: List<Person>, is_paid_out: Bo
     }
   </data_table.Table>
   if slips.size > 10 { <data_table.Footer table={@table}/> }
+  if slips.any(slip => slip.tally.is_adjusted()) {
+    <AdjustedLines slips={slips} everyone={everyone}/>
+  }
+}
+
+data LineRow { stylist_id: Text, stylist: Text, email: Text, month: YearMonth, tally: Tally }
+LineRow is fields.Fields
+
+view AdjustedLines(slips: List<Payslip>, everyone: List<Person>) {
+  live rows = slips.flat_map(slip => {
+    slip.lines.filter(line => line.tally.is_adjusted()).map(line => LineRow {
+      stylist_id: slip.stylist_id,
+      stylist: slip.name,
+      email: email_of(everyone, slip.stylist_id),
+      month: line.month,
+      tally: line.tally,
+    })
+  })
+  live columns = [
+    column("stylist", "Stylist", cell_class: "wrap"),
+    column("email", "Email"),
+    column("month", "Month worked"),
+    column("tally.late", "Late minutes"),
+  ]
+  live table = data_table.table(@rows, row => "{row.stylist_id} {row.month}", @columns)
+
+  <section class="stack">
+    <h2>"Adjustments in this payout"</h2>
+    <data_table.Table table={@table} label="Adjustments in this payout">
+      view cell(row, field) {
+        if field == "month" { {month_and_year(row.month)} } else { "{@table.cell_text(row, field)}" }
+      }
+    </data_table.Table>
+    if @rows.size > 10 { <data_table.Footer table={@table}/> }
+  </section>
 }
 
 view Handover(slip: Payslip, email: Str) {

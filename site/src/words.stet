@@ -9,5 +9,9 @@ pub fn minutes(count: Int) -> Text {
   if count == 1 { "1 minute" } else { "{count.with_commas()} minutes" }
 }
 
+pub fn late_minutes(count: Int) -> Text {
+  if count == 1 { "1 late minute" } else { "{count.with_commas()} late minutes" }
+}
+
 pub fn short_date(day: Date) -> Text { locale.date(day, :month_and_day) }
 pub fn month_and_year(month: YearMonth) -> Text { locale.date(month.first_day(), :month_and_year) }
