@@ -1,4 +1,4 @@
-// What an entry can say. There's no free text, so no entry can name a child.
+// What an entry, a request or a strike can say. There's no free text, so none can name a child.
 
 pub type Minutes = Int where 1 <= it <= 240, "Enter from 1 to 240 minutes."
 
@@ -12,4 +12,10 @@ pub table Reason | label: Str {
   settling_in    | "Settling in"
   slower_pace    | "A slower pace"
   other          | "Something else"
+}
+
+pub table StrikeReason | label: Str {
+  typing_mistake | "Typing mistake"
+  logged_twice | "Logged twice"
+  other | "Something else"
 }

@@ -6,7 +6,7 @@ import server/backend { Staff, User }
 import server/private_rows { Private, Reader }
 import ./roles { Role }
 import ./sharing { Share }
-import ./state { Entry, Gift, Payout, Request, ShareKey, State }
+import ./state { Entry, Gift, Payout, Request, ShareKey, State, Strike }
 
 pub fn role_of(user: User) -> Role { roles.with_rank(user.role) }
 
@@ -82,6 +82,12 @@ pub fn own_minutes_asked(db: State, user: User, day: Date) -> Int {
   db.own_requests_on(user, day).sum(stored => {
     if own(user, stored) is some(request) and request.takes_room() { request.minutes } else { 0 }
   })
+}
+
+// Each comes with its id, oldest first.
+pub fn own_strikes(db: State, user: User) -> List<(Text, Strike)> {
+  permit(user, :log_minutes)
+  db.strikes.all().to_list().filter_map(((id, stored)) => some((id, copy try own(user, stored))))
 }
 
 // These are by the month that was paid out, oldest first.

@@ -176,7 +176,7 @@ fn set_up_users(name: Str) -> Customer {
     staff: [copy owner],
     staff_only: [
       "/_calls/approvals/*", "/_calls/gifts/*", "/_calls/history/*", "/_calls/payouts/*", "/_calls/people/*",
-      "/_calls/review/*", "/_calls/terms/*",
+      "/_calls/review/*", "/_calls/terms/*", "/_calls/strikes/* except /_calls/strikes/mine",
     ],
     refused: [(signed_out, "/_calls/account/me"), (supporter, not_for_supporters)],
     leavers: [(leaver, owner.new_call(Server.people.set_disabled(leaver_id, true)))],

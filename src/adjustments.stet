@@ -38,6 +38,15 @@ pub RequestIndexes is store.Indexes<Text, Private<Request>> {
 
 pub type Requests = store.Table<Text, Private<Request>, store.InMemory, RequestIndexes>
 
+// Unpaid minutes that the owner has struck. Like an approval, it names the payout that takes it in.
+pub data Strike {
+  worked: YearMonth,
+  payout: YearMonth,
+  minutes: Size,
+  reason: StrikeReason,
+  struck_on: Date,
+} where minutes >= 1 and worked < payout
+
 pub fn State.last_paid(self) -> YearMonth? {
   claim if result is some(latest) { @is_paid(latest) }
   claim every month: YearMonth {
@@ -88,6 +97,24 @@ fn State.approved_for(self, month: YearMonth) -> List<Private<Request>> {
   rows = @requests.all_with_key(it => it.payout, month).to_list()
   proof are_the_rows(@requests, rows, it => payout_of(it) == month)
   rows.map(row => row.1)
+}
+
+// All the minutes that have been struck, by the share that they leave.
+pub fn State.struck_totals(self, reader_for: fn(Str) -> Reader) -> Map<ShareKey, Size> {
+  claim every key: ShareKey { (result.get(key) else 0) == @minutes_struck(key) }
+
+  var totals = Map<ShareKey, Size>()
+  rows = @strikes.all().to_list()
+  for at, (_, stored) in rows {
+    invariant every key: ShareKey {
+      (totals.get(key) else 0) == rows[..at].sum(row => struck_for(key, row.1))
+    }
+
+    strike = opened(stored, reader_for)
+    totals.get_or_insert((strike.payout, stored.owner, strike.worked), 0) += strike.minutes
+  }
+
+  totals
 }
 
 // Only the server can make a `User`, so nobody can ask about someone else's day.

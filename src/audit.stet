@@ -34,6 +34,12 @@ fn have_one_rate(db: State) -> Bool {
     .all(((key, stored)) => inside(stored)?.due.rate == db.rate_of(key.2, any_reader))
 }
 
+fn are_strikes_carried(db: State) -> Bool {
+  claim result == db.strikes_just_the_unpaid()
+
+  db.struck_totals(any_reader).all((key, struck) => struck <= db.carried_into(key, any_reader))
+}
+
 // Minutes are counted by a share's key, they're paid by its `due`, and its owner gets to see it.
 fn is_filed_under(key: ShareKey, stored: Private<Share>) -> Bool {
   (paid_with, stylist_id, worked) = key
@@ -45,7 +51,7 @@ fn is_filed_under(key: ShareKey, stored: Private<Share>) -> Bool {
 }
 
 // Whether this payout dealt with exactly the month's entries, what the last one left unpaid, and
-// the late minutes that were approved for it.
+// the approvals and strikes that name it.
 fn minutes_add_up(db: State, month: YearMonth) -> Bool {
   claim result == db.has_every_minute(month)
 
@@ -62,38 +68,49 @@ fn minutes_add_up(db: State, month: YearMonth) -> Bool {
     prove logged.sum(it => minutes_for(id, it)) == 0
   }
 
-  late = db.late_in(month, any_reader)
+  (late, struck) = (db.late_in(month, any_reader), db.struck_totals(any_reader))
   keys = db.shares.keys_in(:under(calendar.previous(month)))
     + db.shares.keys_in(:under(month))
     + late.keys()
+    + struck.keys()
   prove every key: ShareKey {
     if key.0 == month
         and (db.shares.row(key) is not none
           or share_before(db.shares, key) is not none
-          or late.has(key)) {
+          or late.has(key)
+          or struck.has(key)) {
       keys.any(it => (month, it.1, it.2) == key)
     }
   }
 
   are_all_there and keys.all(it => {
     key = (month, it.1, it.2)
-    is_what_was_owed(db, key, logged, late.get(key) else 0)
+    is_what_was_owed(db, key, logged, late.get(key) else 0, struck.get(key) else 0)
   })
 }
 
-fn is_what_was_owed(db: State, key: ShareKey, logged: [Private<Entry>], late: Int) -> Bool {
+fn is_what_was_owed(
+  db: State,
+  key: ShareKey,
+  logged: [Private<Entry>],
+  late: Int,
+  struck: Int,
+) -> Bool {
   proved require logged.sum(it => minutes_for(key.1, it)) == db.minutes_logged(key.1, key.0)
-  proved require late == db.minutes_late(key)
+  proved require late == db.minutes_late(key), struck == db.minutes_struck(key)
   claim result == db.has_what_was_owed(key)
 
   (month, stylist_id, worked) = key
   carried = share_at(db.shares, (calendar.previous(month), stylist_id, worked))?.carried() else 0
   added = if worked == month { logged.sum(it => minutes_for(stylist_id, it)) } else { 0 }
-  minutes_at(db.shares, key) == carried + added + late and late_at(db.shares, key) == late
+  minutes_at(db.shares, key) == carried + added + late - struck
+    and late_at(db.shares, key) == late
+    and struck_at(db.shares, key) == struck
 }
 
 fn minutes_at(shares: Shares, key: ShareKey) -> Int { share_at(shares, key)?.due.minutes else 0 }
 fn late_at(shares: Shares, key: ShareKey) -> Int { share_at(shares, key)?.due.late else 0 }
+fn struck_at(shares: Shares, key: ShareKey) -> Int { share_at(shares, key)?.due.struck else 0 }
 
 // What an entry adds to this stylist's minutes.
 pub fn minutes_for(stylist_id: Str, stored: Private<Entry>) -> Int {
@@ -132,8 +149,11 @@ fn has_true_totals(db: State, month: YearMonth) -> Bool {
   payout = db.payouts.get(month) else return false
   saved = shares_of(db, month)
   payout.amount.units == saved.sum(it => it.due.rate.units * it.paid)
-    and payout.minutes_logged
-      == saved.sum(it => if it.due.month == month { it.due.minutes } else { it.due.late })
+    and payout.minutes_logged == saved.sum(it => if it.due.month == month {
+      it.due.minutes
+    } else {
+      it.due.late - it.due.struck
+    })
     and payout.minutes_covered == saved.sum(it => it.paid)
     and payout.minutes_carried == saved.sum(it => it.due.minutes - it.paid)
 }

@@ -5,7 +5,7 @@ part of state
 // ## What every change starts from, and keeps true
 
 pub spec fn State.is_valid(self) -> Bool {
-  @balance >= 0 and @has_filed_shares() and @has_one_rate_a_month()
+  @balance >= 0 and @has_filed_shares() and @has_one_rate_a_month() and @strikes_just_the_unpaid()
 }
 
 spec fn State.has_filed_shares(self) -> Bool {
@@ -20,6 +20,16 @@ spec fn State.has_one_rate_a_month(self) -> Bool {
       first.due.rate == second.due.rate
     }
   }
+}
+
+spec fn State.strikes_just_the_unpaid(self) -> Bool {
+  every key: ShareKey { @minutes_struck(key) <= minutes_carried(@shares, key) }
+}
+
+// So undoing an approval can't leave anyone owing minutes.
+pub proof fn never_below_zero(db: State, key: ShareKey) {
+  require db.is_valid()
+  claim db.minutes_owed(key) >= 0
 }
 
 pub proof fn new_state_is_valid() { claim State {}.is_valid() }
@@ -135,10 +145,30 @@ spec fn late_for(key: ShareKey, stored: Private<Request>) -> Int {
   if is_for_it { request.minutes } else { 0 }
 }
 
+pub spec fn State.minutes_struck(self, key: ShareKey) -> Int {
+  @strikes.entries().sum(row => struck_for(key, row.1))
+}
+
+// What a strike takes from that share.
+spec fn struck_for(key: ShareKey, stored: Private<Strike>) -> Int {
+  strike = inside(stored) else return 0
+  if (strike.payout, stored.owner, strike.worked) == key { strike.minutes } else { 0 }
+}
+
+// Making or undoing a strike changes what's struck by just that much.
+pub proof fn strikes_follow(was: State, db: State, id: Text) {
+  require db.strikes.differs_only_at(was.strikes, id)
+  claim every key: ShareKey {
+    undone = if was.strikes.row(id) is some(row) { struck_for(key, row) } else { 0 }
+    made = if db.strikes.row(id) is some(row) { struck_for(key, row) } else { 0 }
+    db.minutes_struck(key) == was.minutes_struck(key) - undone + made
+  }
+}
+
 pub spec fn State.minutes_owed(self, key: ShareKey) -> Int {
   (paid_with, stylist_id, worked) = key
   added = if worked == paid_with { @minutes_logged(stylist_id, worked) } else { 0 }
-  minutes_carried(@shares, key) + added + @minutes_late(key)
+  minutes_carried(@shares, key) + added + @minutes_late(key) - @minutes_struck(key)
 }
 
 spec fn State.has_shares_for(self, worked: YearMonth) -> Bool {
@@ -154,7 +184,9 @@ pub spec fn State.owes_rate(self, key: ShareKey, rate: Rate) -> Bool {
 }
 
 spec fn State.has_what_was_owed(self, key: ShareKey) -> Bool {
-  minutes_at(@shares, key) == @minutes_owed(key) and late_at(@shares, key) == @minutes_late(key)
+  minutes_at(@shares, key) == @minutes_owed(key)
+    and late_at(@shares, key) == @minutes_late(key)
+    and struck_at(@shares, key) == @minutes_struck(key)
 }
 
 pub spec fn State.has_every_minute(self, month: YearMonth) -> Bool {
@@ -173,12 +205,15 @@ pub spec fn State.has_right_rates(self, was: State, month: YearMonth) -> Bool {
 
 pub spec fn State.owes(self, month: YearMonth, due: Due) -> Bool {
   key = key_for(month, due)
-  due.minutes == @minutes_owed(key) and due.late == @minutes_late(key) and @owes_rate(key, due.rate)
+  due.minutes == @minutes_owed(key)
+    and due.late == @minutes_late(key)
+    and due.struck == @minutes_struck(key)
+    and @owes_rate(key, due.rate)
 }
 
 // Whether that share would have nothing to pay or to show.
 pub spec fn State.owes_nothing(self, key: ShareKey) -> Bool {
-  @minutes_owed(key) == 0 and @minutes_late(key) == 0
+  @minutes_owed(key) == 0 and @minutes_late(key) == 0 and @minutes_struck(key) == 0
 }
 
 // Whether these are all the minutes that this month's payout has to deal with, and no others.
@@ -224,8 +259,11 @@ pub spec fn State.has_right_totals(self, month: YearMonth) -> Bool {
 
 pub spec fn sums_up(payout: Payout, month: YearMonth, shares: [Share]) -> Bool {
   payout.amount.units == shares.sum(it => it.due.rate.units * it.paid)
-    and payout.minutes_logged
-      == shares.sum(it => if it.due.month == month { it.due.minutes } else { it.due.late })
+    and payout.minutes_logged == shares.sum(it => if it.due.month == month {
+      it.due.minutes
+    } else {
+      it.due.late - it.due.struck
+    })
     and payout.minutes_covered == shares.sum(it => it.paid)
     and payout.minutes_carried == shares.sum(it => it.due.minutes - it.paid)
 }

@@ -49,9 +49,7 @@ fn totals_of(shares: [Share], month: YearMonth, fund: Money, today: Date) -> Pay
     amount: shares.sum(share => share.amount()),
     minutes_logged: shares.sum(it => if it.due.month == month {
       it.due.minutes
-    } else {
-      it.due.late
-    }),
+    } else { it.due.late - it.due.struck }),
     minutes_covered: shares.sum(share => share.paid),
     minutes_carried: shares.sum(share => share.carried()),
   }
@@ -71,7 +69,8 @@ fn owed(db: State, month: YearMonth, rate: Rate, reader_for: fn(Str) -> Reader) 
   left_from_before(db, month, rate, reader_for) + logged_in(db, month, rate, reader_for)
 }
 
-// What's owed for earlier months: the minutes that the last payout carried, and the late ones.
+// What's owed for earlier months: the minutes that the last payout carried and the late ones, less
+// those struck.
 fn left_from_before(
   db: State,
   month: YearMonth,
@@ -86,28 +85,25 @@ fn left_from_before(
     every due in result { due.month < month }
   }
 
-  claim every key: ShareKey {
+  claim if db.is_valid() { every key: ShareKey {
     if key.0 == month and key.2 != month and not db.owes_nothing(key) {
       result.any(due => key_for(month, due) == key)
     }
-  }
+  } }
 
   claim result.all_distinct(due => key_for(month, due))
 
-  late = db.late_in(month, reader_for)
+  (all_late, all_struck) = (db.late_in(month, reader_for), db.struck_totals(reader_for))
   carried = db.shares.keys_in(:under(calendar.previous(month))).map(it => (month, it.1, it.2))
   var dues = List<Due>()
-  for key in Set.of(carried + late.keys()) {
-    added = late.get(key) else 0
-    due = Due {
-      stylist_id: key.1,
-      month: key.2,
-      rate: db.rate_of(key.2, reader_for) else rate,
-      minutes: db.carried_into(key, reader_for) + added,
-      late: added,
-    }
+  for key in Set.of(carried + all_late.keys()) {
+    (late, struck) = (all_late.get(key) else 0, all_struck.get(key) else 0)
+    minutes = db.carried_into(key, reader_for) + late - struck
 
-    if due.minutes > 0 { dues.push(due) }
+    // A payslip shows a strike even if that leaves nothing to pay.
+    if minutes == 0 and struck == 0 { continue }
+    months_rate = db.rate_of(key.2, reader_for) else rate
+    dues.push(Due { stylist_id: key.1, month: key.2, rate: months_rate, minutes, late, struck })
   }
 
   dues

@@ -13,7 +13,7 @@ import ./review
 
 with scenarios
 
-fn next_sheet(owner: TestClient) -> PaySheet {
+pub fn next_sheet(owner: TestClient) -> PaySheet {
   owner.send(Server.payouts.next()) else panic("the fund isn't open")
 }
 

@@ -16,6 +16,7 @@ import ./requests
 import ./reset
 import ./review
 import ./state { database }
+import ./strikes
 import ./supporters
 import ./terms
 
@@ -38,6 +39,7 @@ pub fn add(edit router: backend.Router) {
   requests.add_routes(edit router)
   reset.add_routes(edit router)
   review.add_routes(edit router)
+  strikes.add_routes(edit router)
   supporters.add_routes(edit router)
   terms.add_routes(edit router)
   backend.add_sign_out(edit router, database)

@@ -10,7 +10,19 @@ pub State is saved_state.Stored {
 
   fn rules(before: State, after: State, edit tx: Tx) {
     // A new table won't compile until it's listed here.
-    State { names, terms, balance: _, gifts, entries, payouts, shares, handovers, requests } = after
+    State {
+      names,
+      terms,
+      balance: _,
+      gifts,
+      entries,
+      payouts,
+      shares,
+      handovers,
+      requests,
+      strikes,
+    } = after
+
     is_owner = tx.role >= Role.owner.rank()
 
     only_own_name = names.all_changes(before.names, (member_id, _, _) => member_id == tx.user_id)
@@ -157,6 +169,19 @@ pub State is saved_state.Stored {
     kept_room = tx.keeps_rule("no request raises a stylist's day above 480 minutes", requests_fit)
     proved require kept_room
 
+    same_strikes = strikes.all_changes(before.strikes, (_, _, _) => false)
+    kept_strikes = tx.keeps_rule("only the owner strikes minutes", is_owner or same_strikes)
+    proved require kept_strikes
+
+    struck_in_time = strikes.all_changes(before.strikes, (_, old_strike, new_strike) => {
+      not (payout_taking(old_strike) is some(was) and payouts.has(was))
+        and not (payout_taking(new_strike) is some(now) and not after.is_next(now))
+    })
+
+    kept_struck =
+      tx.keeps_rule("a strike is for the next payout, which makes it final", struck_in_time)
+    proved require kept_struck
+
     adds_up = payouts.all_changes(before.payouts, (month, _, _) => minutes_add_up(after, month))
     tx.guard_rule("no minute is lost or paid twice", adds_up)
 
@@ -194,6 +219,7 @@ pub State is saved_state.Stored {
     // rows' being valid before the change, which `invariants` proves.
     if not tx.skips_proof {
       proved require if before.is_valid() { after.balance >= 0 }
+      proved require if before.is_valid() { after.strikes_just_the_unpaid() }
       proved require if before.is_valid() { filed_right }
       proved require if before.is_valid() { adds_up }
       proved require if before.is_valid() { right_rates }
@@ -216,12 +242,13 @@ pub State is saved_state.Stored {
     one_rate = were_tested or have_one_rate(after)
     checks.guard_rule("a month's minutes all have one rate", one_rate)
 
+    same_strikes = after.strikes.all_changes(before.strikes, (_, _, _) => false)
+    strikes_fit = same_strikes or are_strikes_carried(after)
+    checks.guard_rule("no more is struck than the last payout carried", strikes_fit)
+
     // Rows that pass those guards are valid.
-    proved require if before.is_valid()
-        and is_solvent
-        and all_filed
-        and one_rate
-        and checks.have_passed() {
+    have_passed = is_solvent and all_filed and one_rate and strikes_fit
+    proved require if before.is_valid() and have_passed and checks.have_passed() {
       after.is_valid()
     }
 
@@ -298,6 +325,8 @@ fn payout_of(stored: Private<Request>) -> YearMonth? {
 }
 
 fn payout_in(row: Private<Request>?) -> YearMonth? { payout_of(try row) }
+
+fn payout_taking(row: Private<Strike>?) -> YearMonth? { inside(try row)?.payout }
 
 fn takes_room(stored: Private<Request>) -> Bool {
   inside(stored) is some(request) and request.standing is not :withdrawn | :declined

@@ -13,7 +13,7 @@ import server/private_rows { Private, Reader }
 import server/saved_state { Tx }
 import server/store
 import ../share/calendar
-import ../share/extra_time { Minutes, Reason }
+import ../share/extra_time { Minutes, Reason, StrikeReason }
 import ../share/money { GiftAmount, Money, Rate }
 import ./roles { Role }
 import ./sharing { Due, Share }
@@ -61,7 +61,7 @@ pub EntryIndexes is store.Indexes<Text, Private<Entry>> {
 
 // The totals of one month's payout, which say nothing about any one person. `fund` is what there
 // was to pay from. The minutes that were covered or carried include those from earlier months,
-// and those logged include the late ones that it took in.
+// and those logged include the late ones that it took in, less those struck.
 pub data Payout {
   paid_on: Date,
   fund: Money,
@@ -117,6 +117,9 @@ pub type State {
 
   // By id. Each belongs to its stylist.
   pub requests: Requests = store.Table(),
+
+  // By id. Each belongs to the stylist whose minutes were struck.
+  pub strikes: store.Table<Text, Private<Strike>> = store.Table(),
 }
 
 pub State is store.Tables

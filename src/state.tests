@@ -56,7 +56,7 @@ fn put_totals(edit db: State, number: Int, shares: [Share]) {
     minutes_logged: shares.sum(it => if it.due.month == month(number) {
       it.due.minutes
     } else {
-      it.due.late
+      it.due.late - it.due.struck
     }),
     minutes_covered: shares.sum(it => it.paid),
     minutes_carried: shares.sum(it => it.carried()),
@@ -520,4 +520,79 @@ test "a payout takes in just the late minutes that were approved, at their month
 
   rule = "new minutes get the owner's rate, and earlier ones get their month's"
   expect broken_by_late(2, 2, 11, 5) == rule and broken_by_late(1, 1, 5, 5) == rule
+}
+
+// February's payout carried 6 of Ann's minutes, and none of Bo's.
+fn strike(minutes: Size, payout: Int = 3, stylist_id: Str = "ann") -> Private<Strike> {
+  Private(stylist_id, Strike {
+    worked: month(2),
+    payout: month(payout),
+    minutes,
+    reason: :logged_twice,
+    struck_on: day(4, 1),
+  })
+}
+
+fn with_strike(minutes: Size) -> State {
+  var db = sample()
+  db.terms = Terms { rate: 1, time_zone: "UTC" }
+  db.strikes.put("first", strike(minutes))
+  db
+}
+
+test "only the owner strikes minutes, or undoes that" {
+  by = each("owner", "ann", "sam", "")
+  rule: Text? = if by == "owner" { none } else { "only the owner strikes minutes" }
+  expect broken_by(by, db => db.strikes.put("new", strike(1))) == rule
+  expect broken_from(with_strike(1), by, day(4, 2), db => db.strikes.remove("first")) == rule
+}
+
+test "a strike is for the next payout, which makes it final" {
+  rule = "a strike is for the next payout, which makes it final"
+  expect broken_by("owner", db => db.strikes.put("new", strike(1, payout: 4))) == rule
+
+  var before = with_strike(1)
+  put_payout(edit before, 3, [])
+  expect broken_from(before, "owner", day(4, 2), db => db.strikes.remove("first")) == rule
+  expect broken_from(
+    before,
+    "owner",
+    day(4, 2),
+    db => db.strikes.put(each("first", "new"), strike(2)),
+  ) == rule
+}
+
+test "no more is struck than the last payout carried" {
+  var before = with_strike(4)
+  before.requests.put("late", request("ann", :approved(month(3))))
+  expect broken_from(before, "owner", day(4, 2), db => db.strikes.put("new", strike(2))) is none
+  row = each(strike(3), strike(1, stylist_id: "bo"))
+  expect broken_from(before, "owner", day(4, 2), db => db.strikes.put("new", row))
+    == "no more is struck than the last payout carried"
+}
+
+test "a payout takes in just what was struck, even if that leaves nothing" {
+  (minutes, struck) = each((0, 6), (0, 0), (6, 0), (1, 6))
+  dues: List<Due> = [
+    Due { stylist_id: "ann", month: month(2), rate: 1, minutes, struck },
+    Due { stylist_id: "ann", month: month(3), rate: 1, minutes: 20 },
+  ]
+  shares = sharing.share_out(16, dues.filter(it => it.minutes + it.struck > 0))
+  broken = broken_from(with_strike(6), "owner", day(4, 2), db => {
+    put_totals(edit db, 3, shares)
+    put_shares(edit db, 3, shares)
+  })
+
+  expect if (minutes, struck) == (0, 6) {
+    broken is none
+  } else {
+    broken == "no minute is lost or paid twice"
+  }
+}
+
+// As with an entry, this won't compile once a strike has another field.
+test "a strike has no free text" {
+  stored = strike(1)
+  Strike { worked: _, payout: _, minutes: _, reason, struck_on: _ } = inside(stored) else never
+  expect StrikeReason.all.has(reason)
 }

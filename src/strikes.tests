@@ -1,0 +1,151 @@
+import tasks
+import server/scenarios { TestClient }
+import ./account { joined, signed_in }
+import ./approvals { approve_now, refreshed }
+import ./main { play }
+import ./payday { last_pay }
+import ./payouts { next_sheet }
+import ./requests { ask_for }
+import ./salon { day, give, log_minutes, open_fund, skip_to, stylist }
+import ./supporters
+
+with scenarios
+
+// Ann is paid for 30 of her 150 minutes, and Bo for 10 of his 50. It's then April 10.
+pub fn paid_short_march() {
+  log_minutes(stylist("ann"), 150)
+  log_minutes(stylist("bo"), 50)
+  _ = joined("sam")
+  give(open_fund(1), 40)
+  skip_to(day(4, 10))
+}
+
+// Strikes from the oldest month that they have carried.
+pub fn striking(owner: TestClient, name: Str, minutes: Int) -> calls.ExportCall<()> {
+  rows = owner.send(Server.strikes.carried())
+  row = rows.first_where(it => it.stylist == name) else panic("they have nothing carried")
+  Server.strikes.strike(Seen.of(row.carried), minutes, :typing_mistake)
+}
+
+pub fn undoing_newest(owner: TestClient) -> calls.ExportCall<()> {
+  Server.strikes.undo(owner.send(Server.strikes.list())[0].strike.id)
+}
+
+fn too_many(left: Int) -> Text { "That's more than is carried. {left} can be struck." }
+
+// The minutes that each payout logged, covered and left waiting, newest first.
+fn public_minutes() -> List<(Int, Int, Int)> {
+  months = signed_in("sam").send(Server.supporters.monthly_totals())
+  months.map(it => (it.minutes_logged, it.minutes_covered, it.minutes_carried))
+}
+
+test "the next payout takes in strikes and approvals, which are then final" {
+  play(() => {
+    paid_short_march()
+    owner = signed_in("owner")
+    owner.send(striking(owner, "ann", 50))
+    owner.send(undoing_newest(owner))
+    owner.send(striking(owner, "ann", 30))
+    request = ask_for(signed_in("bo"), 20)
+    approve_now(request)
+    expect owner.send(striking(owner, "bo", 41)) fails e and e.message == too_many(40)
+    give(owner, 100)
+    expect next_sheet(owner).slips.map(it => it.tally.amount) == [60, 40]
+
+    skip_to(day(5, 5))
+    expect last_pay("ann") == ["2027-03: 60 of 90 for 60.00"]
+    expect last_pay("bo") == ["2027-03: 40 of 60 for 40.00"]
+    expect owner.send(undoing_newest(owner)) fails e
+      and e.message == "A payout has taken in that strike, so it's final."
+    expect owner.send(Server.approvals.undo(Seen.of(refreshed(owner, request)))) fails e
+      and e.message == "A payout has taken in that approval, so it's final."
+
+    give(owner, 500)
+    skip_to(day(6, 5))
+    expect last_pay("ann") == ["2027-03: 30 of 30 for 30.00"]
+    expect last_pay("bo") == ["2027-03: 20 of 20 for 20.00"]
+    skip_to(day(7, 5))
+    expect public_minutes() == [(0, 0, 0), (0, 50, 0), (-10, 100, 50), (200, 40, 160)]
+  })
+}
+
+test "a strike is for 1 minute up to what's carried, on the figures that the owner saw" {
+  play(() => {
+    paid_short_march()
+    owner = signed_in("owner")
+    expect owner.send(striking(owner, "ann", each(0, -5))) fails e
+      and e.message == "Enter at least 1 minute. 120 can be struck."
+    expect owner.send(striking(owner, "ann", Int.max_value())) fails e
+      and e.message == too_many(120)
+
+    (once, too_late) = (striking(owner, "ann", 50), striking(owner, "bo", 1))
+    owner.send(once)
+    expect owner.send(once) fails e and e.code == "changed_elsewhere"
+    expect owner.send(striking(owner, "ann", 71)) fails e and e.message == too_many(70)
+
+    // Pay is never taken back.
+    give(owner, 500)
+    skip_to(day(5, 5))
+    expect owner.send(Server.strikes.carried()).is_empty()
+    expect owner.send(too_late) fails e and e.message == too_many(0)
+  })
+}
+
+test "the owner can put right a month that the second release paid out, and nobody else can" {
+  play(() => {
+    skip_to(day(4, 10))
+    salon.restore_old_data(:second)
+    (owner, ann, bo, sam) =
+      (signed_in("owner"), signed_in("ann"), signed_in("bo"), signed_in("sam"))
+    as_they_were = sam.send(Server.supporters.monthly_totals())
+    owner.send(striking(owner, "ann", 20))
+    request = ask_for(ann, 15)
+    expect ann.send(Server.strikes.mine()).map(it => it.minutes) == [20]
+    expect bo.send(Server.strikes.mine()).is_empty()
+    expect bo.send(Server.requests.mine()).requests.is_empty()
+    expect bo.send(Server.requests.withdraw(Seen.of(request))) fails e and e.kind is :not_found
+    expect ask_for(sam, 15) fails e and e.kind is :forbidden
+
+    for other in [ann, bo, sam] {
+      for call in [
+        Server.approvals.approve(Seen.of(request)),
+        Server.approvals.decline(Seen.of(request)),
+        Server.approvals.undo(Seen.of(request)),
+        striking(owner, "ann", 1),
+        undoing_newest(owner),
+      ] {
+        expect other.send(call) fails e and e.kind is :forbidden
+      }
+    }
+
+    approve_now(request)
+    skip_to(day(5, 4))
+    expect sam.send(Server.supporters.monthly_totals()) == as_they_were
+    skip_to(day(5, 5))
+    expect public_minutes() == [(-5, 0, 155), (200, 40, 160)]
+  })
+}
+
+test "strikes, a decision and a payout race, and every minute is still accounted for" {
+  play(() => {
+    paid_short_march()
+    skip_to(day(5, 1))
+    (owner, ann) = (signed_in("owner"), signed_in("ann"))
+    request = Seen.of(ask_for(ann, 15))
+    simulate(only: [], () => {
+      racers = [
+        owner.new_call(striking(owner, "ann", 100)),
+        owner.new_call(striking(owner, "ann", 100)),
+        owner.new_call(Server.approvals.approve(request)),
+        ann.new_call(Server.requests.withdraw(request)),
+        owner.new_call(payouts.paying(owner)),
+      ]
+
+      statuses = tasks.map_index(racers.size, i => racers[i].send().status())
+      expect statuses.all(status => status < 500)
+      won = statuses.map(status => status == 200)
+      expect won[0] != won[1] and won[2] != won[3]
+      expect next_sheet(owner).slips.map(it => it.tally.owed) == [if won[2] { 35 } else { 20 }, 40]
+    })
+  })
+}
