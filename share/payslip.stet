@@ -4,16 +4,17 @@ import time { Date, YearMonth }
 import ./money { Money, Rate }
 
 // Minutes that were owed at a payout, what became of them, and what was paid for them. Those
-// owed include the late ones that it took in.
-pub data Tally { owed: Int, late: Int, paid: Int, carried: Int, amount: Money }
+// owed include the late ones that it took in, and leave out those struck.
+pub data Tally { owed: Int, late: Int, struck: Int, paid: Int, carried: Int, amount: Money }
 pub Tally is fields.Fields
 
-pub fn Tally.is_adjusted(self) -> Bool { @late > 0 }
+pub fn Tally.is_adjusted(self) -> Bool { @late > 0 or @struck > 0 }
 
 pub fn total(tallies: [Tally]) -> Tally {
   Tally {
     owed: tallies.sum(it => it.owed),
     late: tallies.sum(it => it.late),
+    struck: tallies.sum(it => it.struck),
     paid: tallies.sum(it => it.paid),
     carried: tallies.sum(it => it.carried),
     amount: tallies.sum(it => it.amount),

@@ -154,7 +154,7 @@ test "late minutes are paid first, at their own month's rate, and leave that mon
     set_rate(2)
     log_minutes(signed_in("ann"), 20, day(4, 10))
     approve_now(ask_for(signed_in("bo"), 30, day(3, 30)))
-    taken_in: List<Text> = ["bo | bo@example.com | March 2027 | 30"]
+    taken_in: List<Text> = ["bo | bo@example.com | March 2027 | 30 | 0"]
     forecast = signed_in("owner").open_tab("/overview")
     expect rows_of(forecast, "Adjustments in this payout") == taken_in
     forecast.close()

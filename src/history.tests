@@ -45,7 +45,7 @@ test "after payday the owner is reminded, downloads the sheet and ticks off each
   })
 }
 
-fn download_payroll(tab: BrowserTab) -> List<Text> {
+pub fn download_payroll(tab: BrowserTab) -> List<Text> {
   tab.click("Download for payroll")
   file = tab.downloads().last() else panic("nothing was downloaded")
   file.text().replace("\"", "").replace("\u{feff}", "").lines().map(line => Text(line))

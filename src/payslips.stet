@@ -42,6 +42,7 @@ fn line_for(share: Share) -> PayLine {
   tally = Tally {
     owed: share.due.minutes,
     late: share.due.late,
+    struck: share.due.struck,
     paid: share.paid,
     carried: share.carried(),
     amount: share.amount(),

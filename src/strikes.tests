@@ -1,12 +1,15 @@
 import tasks
+import test_tabs { BrowserTab, css }
 import server/scenarios { TestClient }
 import ./account { joined, signed_in }
 import ./approvals { approve_now, refreshed }
+import ./entries
+import ./history { download_payroll }
 import ./main { play }
 import ./payday { last_pay }
 import ./payouts { next_sheet }
 import ./requests { ask_for }
-import ./salon { day, give, log_minutes, open_fund, skip_to, stylist }
+import ./salon { coverage, day, figures, give, log_minutes, open_fund, rows_of, skip_to, stylist }
 import ./supporters
 
 with scenarios
@@ -39,20 +42,94 @@ fn public_minutes() -> List<(Int, Int, Int)> {
   months.map(it => (it.minutes_logged, it.minutes_covered, it.minutes_carried))
 }
 
-test "the next payout takes in strikes and approvals, which are then final" {
+fn strike_by_form(tab: BrowserTab, minutes: Int) {
+  tab.type("Minutes to strike", "{minutes}")
+  tab.click("Strike these minutes")
+}
+
+test "a typing mistake is struck, and the next payslip shows that with nothing to pay"
+    with test_tabs {
+  set_time_limit(5m)
+  play(() => {
+    paid_short_march()
+    office = signed_in("owner").open_tab("/adjustments")
+    office.click("Strike ann@example.com's minutes from March 2027")
+    strike_by_form(office, 121)
+    expect office.is_visible(too_many(120))
+    strike_by_form(office, 120)
+    expect rows_of(office, "Carried minutes") == [
+      "ann | ann@example.com | March 2027 | 120 | 120 | 0 | Strike",
+      "bo | bo@example.com | March 2027 | 40 | 0 | 40 | Strike",
+    ]
+
+    office.click("Strike ann@example.com's minutes from March 2027")
+    strike_by_form(office, 1)
+    expect office.is_visible(too_many(0))
+    office.close()
+
+    at_once = signed_in("ann").open_tab("/my-pay")
+    expect rows_of(at_once, "Struck minutes")
+      == ["March 2027 | 120 | Typing mistake | Apr 10, 2027 | For the April 2027 payout"]
+    expect at_once.is_visible("of which 120 struck since")
+    at_once.close()
+
+    give(signed_in("owner"), 100)
+    log_minutes(signed_in("bo"), 60, day(4, 10))
+    skip_to(day(5, 5))
+    expect last_pay("bo") == ["2027-03: 40 of 40 for 40.00", "2027-04: 60 of 60 for 60.00"]
+    ann = signed_in("ann")
+    tab = ann.open_tab("/my-pay", browser: "later")
+    expect figures(tab) == ["$30.00", "30", "0"] and not tab.screen().contains("struck since")
+    expect tab.texts(css(".payslip h2, .large-figure"))
+      == ["April 2027 payout", "$0.00", "March 2027 payout", "$30.00"]
+    expect coverage(tab)[..4]
+      == ["March 2027", "$0.00", "0 of 0 minutes at $1.00", "120 minutes struck"]
+    expect rows_of(tab, "Struck minutes")[0].ends_with("Final, in the April 2027 payout")
+    expect entries.newest_entry(ann).details.minutes == 150
+
+    totals = signed_in("sam").open_tab("/months")
+    expect rows_of(totals, "Monthly totals")[0].starts_with("April 2027 | -60 | 100 | 0 | ")
+    expect totals.screen().contains("struck as mistakes, so they can be below zero")
+  })
+}
+
+test "the next payout takes in strikes and approvals, which are then final" with test_tabs {
+  set_time_limit(5m)
   play(() => {
     paid_short_march()
     owner = signed_in("owner")
     owner.send(striking(owner, "ann", 50))
-    owner.send(undoing_newest(owner))
-    owner.send(striking(owner, "ann", 30))
+    office = owner.open_tab("/adjustments")
+    office.click("Undo striking ann@example.com's 50 minutes from March 2027")
+    expect office.is_visible("No minutes have been struck.")
+    office.click("Strike ann@example.com's minutes from March 2027")
+    office.type("Why", "Logged twice")
+    strike_by_form(office, 30)
     request = ask_for(signed_in("bo"), 20)
     approve_now(request)
     expect owner.send(striking(owner, "bo", 41)) fails e and e.message == too_many(40)
     give(owner, 100)
-    expect next_sheet(owner).slips.map(it => it.tally.amount) == [60, 40]
+    office.visit("/overview")
+    expect rows_of(office, "Pay by stylist") == [
+      "ann | ann@example.com | 90 | 60 | 30 | $60.00",
+      "bo | bo@example.com | 60 | 40 | 20 | $40.00",
+    ]
 
+    office.close()
     skip_to(day(5, 5))
+    sheet = owner.open_tab("/payouts/2027-04")
+    expect download_payroll(sheet)[1..]
+      == ["ann,ann@example.com,90,60,30,60.00,,60.00", "bo,bo@example.com,60,40,20,40.00,,40.00"]
+    expect rows_of(sheet, "Adjustments in this payout") == [
+      "ann | ann@example.com | March 2027 | 0 | 30",
+      "bo | bo@example.com | March 2027 | 20 | 0",
+    ]
+    sheet.click("Adjustments")
+    expect rows_of(sheet, "Struck minutes") == [
+      "ann | ann@example.com | March 2027 | 30 | Logged twice | Apr 10, 2027 | Final, in the April 2027 payout",
+    ]
+
+    sheet.close()
     expect last_pay("ann") == ["2027-03: 60 of 90 for 60.00"]
     expect last_pay("bo") == ["2027-03: 40 of 60 for 40.00"]
     expect owner.send(undoing_newest(owner)) fails e

@@ -11,7 +11,9 @@ pub view Coverage(lines: [PayLine]) {
           <strong>{month_and_year(line.month)}</strong>
           <span class="end number">{dollars(tally.amount)}</span>
         </div>
-        <progress value="{tally.paid}" max="{tally.owed}" aria-label="Minutes covered"></progress>
+        if tally.owed > 0 {
+          <progress value="{tally.paid}" max="{tally.owed}" aria-label="Minutes covered"></progress>
+        }
         <div class="row">
           <small class="muted">
             "{tally.paid.with_commas()} of {minutes(tally.owed)} at {dollars(line.rate)}"
@@ -20,8 +22,11 @@ pub view Coverage(lines: [PayLine]) {
             <small class="end">"{tally.carried.with_commas()} carried forward"</small>
           }
         </div>
-        if tally.late > 0 {
-          <div class="row"><span class="badge">{words.late_minutes(tally.late)}</span></div>
+        if tally.is_adjusted() {
+          <div class="row">
+            if tally.late > 0 { <span class="badge">{words.late_minutes(tally.late)}</span> }
+            if tally.struck > 0 { <span class="badge">"{minutes(tally.struck)} struck"</span> }
+          </div>
         }
       </li>
     }

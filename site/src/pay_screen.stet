@@ -1,17 +1,21 @@
 // A stylist's own payslips.
 import ../../share/payslip { Payslip }
 import ../../src/payslips
+import ../../src/strikes
 import ./coverage { Coverage }
 import ./layout { Heading, Shell }
 import ./parts { Stat }
+import ./strike_tables { OwnStrikes }
 import ./words { dollars, month_and_year, short_date }
 
 view PayScreen() at "/my-pay" in Shell {
   live slips = await Server.payslips.mine()
+  live struck = await Server.strikes.mine()
   live so_far = payslip.total(@slips.map(slip => slip.tally))
 
   // Each payslip takes over all that the one before it carried forward.
   live waiting = @slips.first()?.tally.carried else 0
+  live struck_since = @struck.filter(it => not it.is_final).sum(it => it.minutes)
 
   <Heading
     title="My pay"
@@ -20,8 +24,14 @@ view PayScreen() at "/my-pay" in Shell {
   <dl class="stats">
     <Stat label="Earned so far" figure={dollars(@so_far.amount)}/>
     <Stat label="Minutes covered" figure={@so_far.paid.with_commas()}/>
-    <Stat label="Minutes carried forward" figure={@waiting.with_commas()}/>
+    <Stat label="Minutes carried forward" figure={@waiting.with_commas()} note={if @struck_since > 0 { "of which {@struck_since.with_commas()} struck since" } else { "" }}/>
   </dl>
+  if not @struck.is_empty() {
+    <div class="stack">
+      <h2>"Minutes that the owner has struck"</h2>
+      <OwnStrikes own={@struck}/>
+    </div>
+  }
   if @slips.is_empty() {
     <p class="empty">
       "Your first payslip will be here on payday, the 5th of the month after your first entry."

@@ -66,6 +66,7 @@ view AdjustedLines(slips: List<Payslip>, everyone: List<Person>) {
     column("email", "Email"),
     column("month", "Month worked"),
     column("tally.late", "Late minutes"),
+    column("tally.struck", "Struck minutes"),
   ]
   live table = data_table.table(@rows, row => "{row.stylist_id} {row.month}", @columns)
 

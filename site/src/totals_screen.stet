@@ -89,6 +89,6 @@ view TotalsTable(months: List<MonthTotals>) {
   </data_table.Table>
   if months.size > 10 { <data_table.Footer table={@table}/> }
   <small class="muted">
-    "A payout covers the oldest minutes first, so it can cover more than its own month logged. Minutes logged include any that were added late to earlier months. New gifts are those recorded since the payout before, with any corrections to earlier gifts, so they can be below zero."
+    "A payout covers the oldest minutes first, so it can cover more than its own month logged. Minutes logged include any that were added late to earlier months, less any unpaid ones that were struck as mistakes, so they can be below zero. New gifts are those recorded since the payout before, with any corrections to earlier gifts, so they can be below zero."
   </small>
 }
