@@ -5,15 +5,19 @@ import time { Date, YearMonth }
 import server/scenarios { kill, start, wait }
 import ../share/extra_time { Minutes }
 import ../share/money { Money }
+import ../share/payslip { Tally }
 import ./account { joined, signed_in }
 import ./main { play }
-import ./payouts { paying }
+import ./payouts { next_sheet, paying }
 import ./salon { give, log_minutes, open_fund, set_rate, skip_to, stylist }
 import ./entries
 import ./review
 import ./payslips
 import ./supporters
 import ./gifts
+import ./approvals { approve_now, refreshed }
+import ./requests { ask_for, Request }
+import ./strikes { undoing_newest }
 
 with scenarios
 
@@ -25,16 +29,41 @@ type RateCents = Int where 1 <= it <= 1000
 type GiftCents = Int where 0 <= it <= 30_000
 type Payment = early | on_payday | after_outage
 
-// The gift and the rate come after the month has ended, and before it's paid.
-data Month { haircuts: Haircuts, gift: GiftCents, rate: RateCents, payment: Payment }
+type Choice = Int where 0 <= it <= 3
 
-data Debt { stylist: Stylist, month: YearMonth, rate: Int, minutes: Int }
+// One that's undone is approved next month.
+type Verdict = approved | declined | withdrawn | undone
+data Late { by: Stylist, months_back: Choice, minutes: Minutes, verdict: Verdict? }
+data Mistake { pick: Choice, minutes: Minutes?, is_undone: Bool }  // With none, all are struck.
+type Fix = late(Late) | strike(Mistake)
+type Fixes = List<Fix> where it.size <= 4
+
+// The fixes, the gift and the rate come after the month has ended, and before it's paid.
+data Month {
+  haircuts: Haircuts,
+  gift: GiftCents,
+  rate: RateCents,
+  payment: Payment,
+  fixes: Fixes = [],
+}
+
+// `held` is what counts toward the 480 minutes. `late` and `struck` are since the last payout.
+data Debt {
+  stylist: Stylist,
+  month: YearMonth,
+  rate: Int? = none,
+  minutes: Int,
+  held: Int,
+  late: Int = 0,
+  struck: Int = 0,
+}
 
 data Ledger {
   has_begun: Bool = false,
   cents: Int = 0,
   newly_given: Int = 0,
-  debts: List<List<Debt>> = [],  // a list for each month, oldest first
+  debts: List<List<Debt>> = [],                 // a list for each month, oldest first
+  waiting: List<(Request, Int, Stylist)> = [],  // each with its month's place in `debts`
   pay: List<(Stylist, Text)> = [],
   totals: List<Text> = [],
 }
@@ -51,30 +80,39 @@ fn Ledger.close(edit self, month: YearMonth, events: Month) {
   if not @has_begun { return }
 
   counted = saved.filter(it => (it.fate else :kept) == :kept)
-  @debts.push(Stylist.all.map(who => {
-    minutes = counted.filter(it => it.by == who).sum(it => Int(it.minutes))
-    Debt { stylist: who, month, rate: events.rate, minutes }
+  @debts.push(Stylist.all.map(who => Debt {
+    stylist: who,
+    month,
+    minutes: counted.filter(it => it.by == who).sum(it => Int(it.minutes)),
+    held: saved.filter(it => it.by == who).sum(it => Int(it.minutes)),
   }))
 
-  var left = @cents, covered = 0, carried = 0, spent = 0
+  var left = @cents
+  var covered = 0
+  var carried = 0
+  var spent = 0
+  var logged = counted.sum(it => Int(it.minutes))
   for edit debts in @debts {
-    cost = debts.sum(it => it.rate * it.minutes)
+    for edit debt in debts { debt.minutes += debt.late - debt.struck }
+    rate = debts[0].rate else events.rate
+    cost = debts.sum(it => rate * it.minutes)
     for edit debt in debts {
-      if debt.minutes == 0 { continue }
+      if cost > 0 { debt.rate = rate }
+      if debt.minutes == 0 and debt.struck == 0 { continue }
       paid = if cost <= left { debt.minutes } else { debt.minutes * left / cost }
-      line = "{month}: {paid} of {debt.minutes} from {debt.month} for {paid * debt.rate}"
-      @pay.push((debt.stylist, line))
-      debt.minutes -= paid
+      line = "{month}: {paid} of {debt.minutes} from {debt.month} for {paid * rate}"
+      @pay.push((debt.stylist, "{line}, +{debt.late} -{debt.struck}"))
+      logged += debt.late - debt.struck
+      debt = Debt { ..debt, minutes: debt.minutes - paid, late: 0, struck: 0 }
       covered += paid
       carried += debt.minutes
-      spent += paid * debt.rate
+      spent += paid * rate
     }
 
     left = max(left - cost, 0)
   }
 
   @cents -= spent
-  logged = counted.sum(it => Int(it.minutes))
   @totals.push("{month}: {logged} {covered} {carried}, {@newly_given} {spent} {@cents}")
   @newly_given = 0
 }
@@ -105,11 +143,102 @@ fn log_haircut(haircut: Haircut, on: Date) {
   wait(1m)
 }
 
+fn Ledger.fix(edit self, fixes: [Fix]) {
+  for (request, at, who) in replace(edit @waiting, []) {
+    approve_now(refreshed(signed_in("owner"), request))
+    @debts[at][Int(who)].late += request.details.minutes
+  }
+
+  for fix in fixes {
+    match fix {
+      :late(late) => @ask(late)
+      :strike(mistake) => @strike(mistake)
+    }
+  }
+}
+
+fn Ledger.ask(edit self, late: Late) {
+  if @debts.is_empty() { return }
+  months_back = late.months_back % @debts.size
+  at = @debts.size - 1 - months_back
+  edit debt = @debts[at][Int(late.by)]
+  is_allowed = months_back < 3 and debt.held + late.minutes <= 480
+  (owner, client) = (signed_in("owner"), signed_in(late.by.name))
+  request = ask_for(client, late.minutes, debt.month.first_day()) catch e {
+    expect e.kind is :invalid and not is_allowed
+    return
+  }
+
+  expect is_allowed
+  match late.verdict else :approved {
+    :declined => owner.send(Server.approvals.decline(Seen.of(request)))
+    :withdrawn => client.send(Server.requests.withdraw(Seen.of(request)))
+    :approved => {
+      approve_now(request)
+      debt.held += late.minutes
+      debt.late += late.minutes
+    }
+    :undone => {
+      approve_now(request)
+      owner.send(Server.approvals.undo(Seen.of(refreshed(owner, request))))
+      debt.held += late.minutes
+      @waiting.push((request, at, late.by))
+    }
+  }
+}
+
+fn Ledger.strike(edit self, mistake: Mistake) {
+  owner = signed_in("owner")
+  rows = owner.send(Server.strikes.carried()).sorted_by(it => (it.carried.month, it.stylist[..]))
+  unpaid = @debts.flat_map(it => it).filter(it => it.minutes > 0)
+  expect rows.map(it => (it.stylist, it.carried.month, it.carried.minutes, it.carried.struck))
+    == unpaid.map(it => (Text(it.stylist.name), it.month, it.minutes, it.struck))
+  if unpaid.is_empty() { return }
+
+  picked = mistake.pick % unpaid.size
+  Debt { stylist: who, month, minutes: carried, struck, .. } = unpaid[picked]
+  minutes: Int = mistake.minutes.map(it => Int(it)) else carried - struck
+  is_allowed = 1 <= minutes <= carried - struck
+  owner.send(Server.strikes.strike(Seen.of(rows[picked].carried), minutes, :other)) catch e {
+    expect not is_allowed and e.message.ends_with(" {carried - struck} can be struck.")
+    return
+  }
+
+  expect is_allowed
+  if mistake.is_undone {
+    owner.send(undoing_newest(owner))
+  } else {
+    @debts[@debts[0][0].month.months_until(month)][Int(who)].struck += minutes
+  }
+}
+
+// This doesn't use the ledger's figures, but adds up what the stylists and the owner are shown.
+fn expect_every_minute_accounted_for(paid_months: [YearMonth]) {
+  forecast = next_sheet(signed_in("owner")).slips
+  for who in Stylist.all {
+    client = signed_in(who.name)
+    counted = client.send(Server.entries.mine()).entries.filter(it => not it.entry.is_set_aside)
+    approved = client.send(Server.requests.mine()).requests.filter(it => it.payout is not none)
+    added = counted.map(it => it.entry.details) + approved.map(it => it.details)
+    struck = client.send(Server.strikes.mine())
+    paid = client.send(Server.payslips.mine()).flat_map(it => it.lines)
+    owed = forecast.filter(it => it.name == who.name).flat_map(it => it.lines)
+    expect owed.all(it => it.tally.owed >= 0)
+    for month in paid_months {
+      expect added.filter(it => it.day.year_month() == month).sum(it => Int(it.minutes))
+          - struck.filter(it => it.month == month).sum(it => it.minutes)
+        == paid.filter(it => it.month == month).sum(it => it.tally.paid)
+          + owed.filter(it => it.month == month).sum(it => it.tally.owed)
+    }
+  }
+}
+
 fn expect_to_match(ledger: Ledger) {
   for who in Stylist.all {
     slips = signed_in(who.name).send(Server.payslips.mine()).reversed()
     lines = slips.flat_map(slip => slip.lines.map(it => {
-      "{slip.month}: {it.tally.paid} of {it.tally.owed} from {it.month} for {it.tally.amount.units}"
+      Tally { owed, late, struck, paid, amount, .. } = it.tally
+      "{slip.month}: {paid} of {owed} from {it.month} for {amount.units}, +{late} -{struck}"
     }))
 
     expect lines == ledger.pay.filter(it => it.0 == who).map(it => it.1)
@@ -145,6 +274,8 @@ fn play_history(history: [Month]) {
       ended = history[number - 1]
       set_rate(Money.units(ended.rate))
       if ended.gift > 0 { give(signed_in("owner"), Money.units(ended.gift)) }
+      ledger.fix(ended.fixes)
+      expect_every_minute_accounted_for(ledger.debts.map(it => it[0].month))
       ledger.close(nth_month(number - 1), ended)
       match ended.payment {
         :early => if ledger.has_begun { signed_in("owner").send(paying(signed_in("owner"))) }
@@ -159,6 +290,8 @@ fn play_history(history: [Month]) {
 
       expect_to_match(ledger)
     }
+
+    expect_every_minute_accounted_for(ledger.debts.map(it => it[0].month))
   })
 }
 
@@ -183,4 +316,30 @@ test "minutes that don't fit in a day aren't paid" {
   haircuts =
     [Fate.deleted, :corrected, :kept, :kept].map(fate => Haircut { by: :ann, minutes: 200, fate })
   play_history([Month { haircuts, gift: 30_000, rate: 10, payment: :on_payday }])
+}
+
+test "late minutes go ahead of newer ones that are already waiting, and can be struck in turn" {
+  (anns, bos) =
+    (Haircut { by: :ann, minutes: 90, fate: none }, Haircut { by: :bo, minutes: 70, fate: none })
+  late = Late { by: :cy, months_back: 2, minutes: 240, verdict: none }
+  in_empty_month = Late { ..late, months_back: 1, verdict: :undone }
+  all = Mistake { pick: 0, minutes: none, is_undone: false }
+  quiet = Month { haircuts: [], gift: 0, rate: 300, payment: :on_payday }
+  play_history([
+    Month { ..quiet, haircuts: [anns], gift: 9000, rate: 100 },
+    quiet,
+    Month { ..quiet, haircuts: [anns, bos], gift: 1000, rate: 200 },
+    Month {
+      ..quiet,
+      gift: 5000,
+      fixes: [:late(late), :late(late), :late(late), :late(in_empty_month)],
+    },
+    Month {
+      ..quiet,
+      gift: 700,
+      rate: 7,
+      fixes: [:strike(all), :strike(all), :late(Late { ..late, months_back: 3 })],
+    },
+    Month { ..quiet, gift: 30_000, fixes: [:strike(Mistake { ..all, minutes: 9 })] },
+  ])
 }
