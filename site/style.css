@@ -21,6 +21,11 @@ td .badge, td button.icon { margin-inline: 0 }
 .card p { margin: 0 }
 .alert, .reminder { max-width: none }
 
+/* On a tablet, the owner's six links need the room. */
+@media (48rem < width < 70rem) {
+  .shell > header:has(nav a:nth-child(6)) :is(nav svg, .wide-only) { display: none }
+}
+
 /* A card, with a list beside it if there's room. */
 .with-aside { display: grid; gap: 2.5rem; grid-template-columns: minmax(0, 1fr); align-items: start }
 @media (min-width: 60rem) { .with-aside { grid-template-columns: 23rem minmax(0, 1fr) } }

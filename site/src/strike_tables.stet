@@ -61,6 +61,7 @@ view StrikeDialog(row: CarriedRow, on.close) {
 
   <dialog.Dialog aria-label="Strike minutes" on.close={on.close()}>
     <form
+      key={row.id}
       on.submit={
         await Server.strikes.strike(@decision.seen, form)
         on.close()
@@ -68,7 +69,7 @@ view StrikeDialog(row: CarriedRow, on.close) {
     >
       <h2>"Strike minutes"</h2>
       <p>
-        "{row.stylist} ({row.email}) has {words.minutes(row.left)} left unpaid from {month_and_year(row.carried.month)}. They'll see this at once."
+        "{row.stylist} ({row.email}) has {words.minutes(row.left)} still carried from {month_and_year(row.carried.month)}. They'll see this at once."
       </p>
       <Field label="Minutes to strike" name="minutes" inputmode="numeric" required/>
       <label>
