@@ -12,6 +12,9 @@ import ./salon { day, gift_of, give, log_minutes, open_fund, stylist }
 import ./gifts
 import ./review
 import ./history
+import ./approvals { approve_now, refreshed }
+import ./requests { ask_for }
+import ./strikes { striking, undoing_newest }
 
 // This finds each export by itself, and fails if a user can see or change what's another's, or use
 // what's only for the owner.
@@ -55,6 +58,23 @@ test "only a stylist and the owner can tell that an entry was logged" with scena
       () => ann.post_call(Server.entries.log(entries.Details { day: day(2, 20), minutes: 35 })),
     )
     log_minutes(bo, 10)
+  })
+}
+
+test "only a stylist and the owner can tell that late minutes were asked for, approved or struck"
+    with scenarios {
+  set_time_limit(5m)
+  two_worlds.run(play, worlds => {
+    ((owner, ann), bo, sam) = (february_is_ready(), stylist("bo"), joined("sam"))
+    log_minutes(bo, 170, day(2, 20))
+    owner.send(paying(owner))
+    _ = worlds.secretly(owner: ann, outsiders: [copy bo, sam, anonymous()], () => {
+      ann.send(Server.requests.ask(entries.Details { day: day(2, 20), minutes: 35 }))
+      approve_now(ann.send(Server.requests.mine()).requests[0])
+      owner.post_call(striking(owner, "ann", 5))
+    })
+
+    _ = ask_for(bo, 10, day(2, 20))
   })
 }
 
@@ -170,20 +190,30 @@ fn set_up_users(name: Str) -> Customer {
     id_of(owner, name),
   )
   log_minutes(user, 20)
+  user.send(Server.requests.withdraw(Seen.of(ask_for(user, 11, day(2, 20)))))
+  _ = ask_for(user, 12, day(2, 20))
+  approve_now(ask_for(user, 13, day(2, 21)))
+  owner.send(striking(owner, name, 1))
   _ = owner.send(Server.review.month_log(day(2, 1).year_month()))
   Customer {
     people: [user, copy supporter],
     staff: [copy owner],
     staff_only: [
-      "/_calls/approvals/*", "/_calls/gifts/*", "/_calls/history/*", "/_calls/payouts/*", "/_calls/people/*",
-      "/_calls/review/*", "/_calls/terms/*", "/_calls/strikes/* except /_calls/strikes/mine",
+      "/_calls/approvals/*",
+      "/_calls/gifts/*",
+      "/_calls/history/*",
+      "/_calls/payouts/*",
+      "/_calls/people/*",
+      "/_calls/review/*",
+      "/_calls/terms/*",
+      "/_calls/strikes/* except /_calls/strikes/mine",
     ],
     refused: [(signed_out, "/_calls/account/me"), (supporter, not_for_supporters)],
     leavers: [(leaver, owner.new_call(Server.people.set_disabled(leaver_id, true)))],
   }
 }
 
-// The search won't come upon a handover that it can undo by chance.
+// The search won't come upon a handover, an approval or a strike that it can undo by chance.
 fn set_up_search(name: Str) -> Customer {
   (customer, owner) = (set_up_users(name), signed_in("owner"))
   (february, id) = (day(2, 1).year_month(), id_of(owner, name))
@@ -191,5 +221,9 @@ fn set_up_search(name: Str) -> Customer {
   slips = owner.send(Server.history.sheet(february)).slips
   slip = slips.first_where(it => it.stylist_id == id) else panic("both stylists were paid")
   owner.send(Server.history.undo_handover(Seen.of(slip)))
+  owner.send(undoing_newest(owner))
+  request = ask_for(signed_in(name), 14, day(2, 22))
+  approve_now(request)
+  owner.send(Server.approvals.undo(Seen.of(refreshed(owner, request))))
   customer
 }
