@@ -15,7 +15,7 @@ pub table Reason | label: Str {
 }
 
 pub table StrikeReason | label: Str {
-  typing_mistake | "Typing mistake"
-  logged_twice | "Logged twice"
-  other | "Something else"
+  typing_mistake       | "Typing mistake"
+  logged_twice         | "Logged twice"
+  other                | "Something else"
 }

@@ -72,8 +72,7 @@ pub fn own_request(db: State, user: User, id: Str) -> Request {
 // Each comes with its id.
 pub fn own_requests(db: State, user: User) -> List<(Text, Request)> {
   permit(user, :log_minutes)
-  rows = db.requests.all_with_key(it => it.stylist, user.id).to_list()
-  rows.filter_map(((id, stored)) => some((id, copy try own(user, stored))))
+  request_rows(db, user).filter_map(((id, stored)) => some((id, copy try own(user, stored))))
 }
 
 pub fn own_minutes_asked(db: State, user: User, day: Date) -> Int {
@@ -87,7 +86,7 @@ pub fn own_minutes_asked(db: State, user: User, day: Date) -> Int {
 // Each comes with its id, oldest first.
 pub fn own_strikes(db: State, user: User) -> List<(Text, Strike)> {
   permit(user, :log_minutes)
-  db.strikes.all().to_list().filter_map(((id, stored)) => some((id, copy try own(user, stored))))
+  strike_rows(db, user).filter_map(((id, stored)) => some((id, copy try own(user, stored))))
 }
 
 // These are by the month that was paid out, oldest first.
@@ -188,4 +187,32 @@ fn gift_rows(db: State, user: User) -> List<(Text, Private<Gift>)> {
   prove every (key, _) in expected { rows.any(row => row.0 == key) }
   proof same_members_sorted(rows, expected, (a, b) => a.0 < b.0)
   rows
+}
+
+fn request_rows(db: State, user: User) -> List<(Text, Private<Request>)> {
+  claim identical(result, rows_of(user, db.requests.entries()))
+
+  rows = db.requests.all_with_key(it => it.stylist, user.id).to_list()
+  spec expected = rows_of(user, db.requests.entries())
+  prove every (key, stored) in rows {
+    identical(db.requests.row(key), some(stored)) and stored.owner == user.id
+  }
+
+  prove every row in rows {
+    any other in db.requests.entries() { identical(row, other) }
+  }
+
+  prove every (key, stored) in expected {
+    identical(db.requests.row(key), some(stored)) and stored.owner == user.id
+  }
+
+  prove every (key, _) in expected { rows.any(row => row.0 == key) }
+  proof same_members_sorted(rows, expected, (a, b) => a.0 < b.0)
+  rows
+}
+
+fn strike_rows(db: State, user: User) -> List<(Text, Private<Strike>)> {
+  claim identical(result, rows_of(user, db.strikes.entries()))
+
+  db.strikes.all().to_list().filter(row => row.1.owner == user.id)
 }

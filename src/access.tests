@@ -70,7 +70,7 @@ test "only a stylist and the owner can tell that late minutes were asked for, ap
     owner.send(paying(owner))
     _ = worlds.secretly(owner: ann, outsiders: [copy bo, sam, anonymous()], () => {
       ann.send(Server.requests.ask(entries.Details { day: day(2, 20), minutes: 35 }))
-      approve_now(ann.send(Server.requests.mine()).requests[0])
+      approve_now(ann.send(Server.requests.mine())[0])
       owner.post_call(striking(owner, "ann", 5))
     })
 

@@ -59,7 +59,7 @@ pub fn State.last_paid(self) -> YearMonth? {
 
 // The payout that would take in an approval or a strike that's made now.
 pub fn State.taking_payout(self) -> YearMonth {
-  claim @comes_next(result)
+  claim result.plus_months(-1) is some(last) and @is_paid(last) and not @is_paid(result)
 
   calendar.next(@last_paid() else panic("there's nothing to put right before the first payout"))
 }

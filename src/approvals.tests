@@ -44,7 +44,7 @@ test "the owner sees a request beside that day's entries, and declines it" with 
     _ = ask_for(ann, 40, day(3, 10))
     tab.reload()
     expect tab.texts(css(".same-day li"))[2..] == ["40 asked for: Long breaks Declined"]
-    expect ann.send(Server.requests.mine()).requests.map(it => it.status) == [:waiting, :declined]
+    expect ann.send(Server.requests.mine()).map(it => it.status) == [:waiting, :declined]
   })
 }
 

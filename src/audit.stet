@@ -29,9 +29,15 @@ fn are_all_filed(db: State) -> Bool {
 fn have_one_rate(db: State) -> Bool {
   claim result == db.has_one_rate_a_month()
 
-  db.shares.all()
-    .to_list()
-    .all(((key, stored)) => inside(stored)?.due.rate == db.rate_of(key.2, any_reader))
+  keys = db.shares.keys_in(:all)
+  keys.all(key => has_months_rate(db, key))
+}
+
+fn has_months_rate(db: State, key: ShareKey) -> Bool {
+  claim if db.has_one_rate_a_month() { result }
+
+  share = share_at(db.shares, key) else return true
+  db.rate_of(key.2, any_reader) == share.due.rate
 }
 
 fn are_strikes_carried(db: State) -> Bool {

@@ -134,6 +134,8 @@ pub spec fn minutes_carried(shares: Shares, key: ShareKey) -> Int {
 }
 
 pub spec fn State.minutes_late(self, key: ShareKey) -> Int {
+  claim result >= 0 and (key.2 < key.0 or result == 0)
+
   @requests.entries().sum(row => late_for(key, row.1))
 }
 
@@ -146,6 +148,8 @@ spec fn late_for(key: ShareKey, stored: Private<Request>) -> Int {
 }
 
 pub spec fn State.minutes_struck(self, key: ShareKey) -> Int {
+  claim result >= 0 and (key.2 < key.0 or result == 0)
+
   @strikes.entries().sum(row => struck_for(key, row.1))
 }
 
@@ -163,6 +167,21 @@ pub proof fn strikes_follow(was: State, db: State, id: Text) {
     made = if db.strikes.row(id) is some(row) { struck_for(key, row) } else { 0 }
     db.minutes_struck(key) == was.minutes_struck(key) - undone + made
   }
+}
+
+pub proof fn strike_fits(was: State, db: State, id: Text, owner: Text, strike: Strike) {
+  spec key = (strike.payout, owner, strike.worked)
+
+  require db.strikes.differs_only_at(was.strikes, id), identical(db.shares, was.shares)
+  require db.strikes.row(id) is some(row)
+    and row.owner == owner
+    and inside(row) is some(saved)
+    and identical(saved, strike)
+  require was.minutes_struck(key) + strike.minutes <= minutes_carried(was.shares, key)
+
+  claim if was.strikes_just_the_unpaid() { db.strikes_just_the_unpaid() }
+
+  strikes_follow(was, db, id)
 }
 
 pub spec fn State.minutes_owed(self, key: ShareKey) -> Int {

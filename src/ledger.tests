@@ -218,7 +218,7 @@ fn expect_every_minute_accounted_for(paid_months: [YearMonth]) {
   for who in Stylist.all {
     client = signed_in(who.name)
     counted = client.send(Server.entries.mine()).entries.filter(it => not it.entry.is_set_aside)
-    approved = client.send(Server.requests.mine()).requests.filter(it => it.payout is not none)
+    approved = client.send(Server.requests.mine()).filter(it => it.payout is not none)
     added = counted.map(it => it.entry.details) + approved.map(it => it.details)
     struck = client.send(Server.strikes.mine())
     paid = client.send(Server.payslips.mine()).flat_map(it => it.lines)

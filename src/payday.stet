@@ -49,7 +49,9 @@ fn totals_of(shares: [Share], month: YearMonth, fund: Money, today: Date) -> Pay
     amount: shares.sum(share => share.amount()),
     minutes_logged: shares.sum(it => if it.due.month == month {
       it.due.minutes
-    } else { it.due.late - it.due.struck }),
+    } else {
+      it.due.late - it.due.struck
+    }),
     minutes_covered: shares.sum(share => share.paid),
     minutes_carried: shares.sum(share => share.carried()),
   }
@@ -85,18 +87,49 @@ fn left_from_before(
     every due in result { due.month < month }
   }
 
-  claim if db.is_valid() { every key: ShareKey {
-    if key.0 == month and key.2 != month and not db.owes_nothing(key) {
-      result.any(due => key_for(month, due) == key)
+  claim if db.is_valid() {
+    every key: ShareKey {
+      if key.0 == month and key.2 != month and not db.owes_nothing(key) {
+        result.any(due => key_for(month, due) == key)
+      }
     }
-  } }
+  }
 
   claim result.all_distinct(due => key_for(month, due))
 
   (all_late, all_struck) = (db.late_in(month, reader_for), db.struck_totals(reader_for))
-  carried = db.shares.keys_in(:under(calendar.previous(month))).map(it => (month, it.1, it.2))
+  last_keys = db.shares.keys_in(:under(calendar.previous(month)))
+  keys = Set.of(last_keys.map(it => (month, it.1, it.2)) + all_late.keys())
+  prove every key in keys { key.0 == month }
+  prove every key: ShareKey {
+    if key.0 == month and state.minutes_carried(db.shares, key) != 0 { keys.has(key) }
+  } by {
+    prove last_keys.has((calendar.previous(month), key.1, key.2))
+  }
+
+  prove every key: ShareKey {
+    if key.0 == month and db.minutes_late(key) != 0 { keys.has(key) }
+  } by {
+    prove all_late.has(key)
+  }
+
+  prove every key: ShareKey {
+    if db.is_valid() and key.0 == month and key.2 != month and not db.owes_nothing(key) {
+      keys.has(key)
+    }
+  }
+
   var dues = List<Due>()
-  for key in Set.of(carried + all_late.keys()) {
+  for key in keys {
+    invariant every done in keys {
+      if not _rest.has(done) and done.2 != month and not db.owes_nothing(done) {
+        dues.any(due => key_for(month, due) == done)
+      }
+    }
+
+    invariant every due in dues { not _rest.has(key_for(month, due)) }
+    invariant dues.all_distinct(due => key_for(month, due))
+
     (late, struck) = (all_late.get(key) else 0, all_struck.get(key) else 0)
     minutes = db.carried_into(key, reader_for) + late - struck
 
@@ -113,6 +146,8 @@ fn logged_in(db: State, month: YearMonth, rate: Rate, reader_for: fn(Str) -> Rea
   claim every due in result {
     due.month == month
       and due.rate == rate
+      and due.late == 0
+      and due.struck == 0
       and due.minutes == db.minutes_logged(due.stylist_id, month)
   }
 

@@ -5,7 +5,9 @@ import server/backend { Now, User }
 import ./access { rows_of }
 import ./entries
 import ./payslips
+import ./requests
 import ./state { State }
+import ./strikes
 import ./supporters
 
 pub fn gifts_are_private(user: User, a: State, b: State) -> ProofOnly<Bool> fails nothing {
@@ -41,6 +43,26 @@ pub fn entries_are_private(user: User, now: Now, a: State, b: State) -> ProofOnl
 
   first = outcome(() => entries.mine(user, a, now))
   second = outcome(() => entries.mine(user, b, now))
+  proof_only(identical(first, second))
+}
+
+pub fn requests_are_private(user: User, a: State, b: State) -> ProofOnly<Bool> fails nothing {
+  proved require identical(rows_of(user, a.requests.entries()), rows_of(user, b.requests.entries()))
+  proved require every month: YearMonth { a.is_paid(month) == b.is_paid(month) }
+  claim result
+
+  first = outcome(() => requests.mine(user, a))
+  second = outcome(() => requests.mine(user, b))
+  proof_only(identical(first, second))
+}
+
+pub fn strikes_are_private(user: User, a: State, b: State) -> ProofOnly<Bool> fails nothing {
+  proved require identical(rows_of(user, a.strikes.entries()), rows_of(user, b.strikes.entries()))
+  proved require every month: YearMonth { a.is_paid(month) == b.is_paid(month) }
+  claim result
+
+  first = outcome(() => strikes.mine(user, a))
+  second = outcome(() => strikes.mine(user, b))
   proof_only(identical(first, second))
 }
 

@@ -9,8 +9,6 @@ import ./access
 import ./entries { Details, name_of }
 import ./state { State }
 
-const months_to_ask = 3
-
 // An approved request is taken in once its payout has been made.
 pub type Status = waiting | withdrawn | declined | approved | taken_in
 
@@ -24,9 +22,6 @@ pub data Request {
 }
 
 pub Request is fields.Fields
-
-// `months` are those that can be asked for, oldest first.
-pub data OwnRequests { requests: List<Request>, months: List<YearMonth> }
 
 pub fn shown(db: State, id: Str, saved: state.Request) -> Request {
   state.Request { day, minutes, reason, standing, revision, .. } = saved
@@ -42,12 +37,20 @@ pub fn shown(db: State, id: Str, saved: state.Request) -> Request {
 }
 
 // Gives the newest first.
-export query mine(user: User, db: State) -> OwnRequests {
+export query mine(user: User, db: State) -> List<Request> {
   oldest_first = access.own_requests(db, user).sorted_by(((_, request)) => request.asked_at)
-  OwnRequests {
-    requests: oldest_first.reversed().map(((id, saved)) => shown(db, id, saved)),
-    months: db.payouts.all().reversed().limit(months_to_ask).keys().reversed(),
-  }
+  oldest_first.reversed().map(((id, saved)) => shown(db, id, saved))
+}
+
+// The months that can be asked for, oldest first.
+export query months(user: User, db: State) -> List<YearMonth> {
+  access.permit(user, :log_minutes)
+  months_to_ask_for(db)
+}
+
+fn months_to_ask_for(db: State) -> List<YearMonth> {
+  latest = db.last_paid() else return []
+  [-2, -1, 0].filter_map(it => latest.plus_months(it)).filter(month => db.payouts.has(month))
 }
 
 // The id is random for the same reason as an entry's.
@@ -92,7 +95,7 @@ fn why_not(db: State, today: Date, day: Date) -> Text? {
   month = day.year_month()
   if day > today { return "That day hasn't come yet." }
   if db.last_paid() is some(latest) and month <= latest {
-    if db.payouts.has(month) and month.months_until(latest) < months_to_ask { return none }
+    if months_to_ask_for(db).has(month) { return none }
     return "Late minutes have to be in one of the three latest months that have been paid out."
   }
 

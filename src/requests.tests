@@ -15,7 +15,7 @@ with scenarios
 pub fn ask_for(by: TestClient, minutes: Minutes, on: Date = day(3, 12)) -> Request {
   scenarios.wait(1s)
   by.send(Server.requests.ask(Details { day: on, minutes }))
-  copy by.send(Server.requests.mine()).requests[0]
+  copy by.send(Server.requests.mine())[0]
 }
 
 // Ann is paid for 60 minutes in March, at a dollar each, and Bo has none. It's then April 10.
@@ -91,7 +91,7 @@ test "a request is for one of the three latest months that have been paid out" {
     skip_to(day(7, 6))
     expect ask_for(later, 5, day(3, 30)) fails e and e.message == too_old
     expect ask_for(later, 5, each(day(4, 1), day(6, 30))).status is :waiting
-    expect later.send(Server.requests.mine()).months.map(it => Int(it.month)) == [4, 5, 6]
+    expect later.send(Server.requests.months()).map(it => Int(it.month)) == [4, 5, 6]
   })
 }
 
@@ -128,7 +128,7 @@ test "nobody else can withdraw a request, and a supporter can't ask" {
     paid_march(100)
     withdrawing = Server.requests.withdraw(Seen.of(ask_for(signed_in("ann"), 15)))
     for other in [signed_in("bo"), signed_in("owner")] {
-      expect other.send(Server.requests.mine()).requests.is_empty()
+      expect other.send(Server.requests.mine()).is_empty()
       expect other.send(withdrawing) fails e and e.kind is :not_found
     }
 

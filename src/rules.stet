@@ -140,7 +140,7 @@ pub State is saved_state.Stored {
 
     for_next_payout = requests.all_changes(before.requests, (_, old_request, new_request) => {
       not (payout_in(old_request) is some(was) and payouts.has(was))
-        and not (payout_in(new_request) is some(now) and not after.is_next(now))
+        and not (payout_in(new_request) is some(now) and not is_coming(after, now))
     })
 
     kept_approvals =
@@ -175,7 +175,7 @@ pub State is saved_state.Stored {
 
     struck_in_time = strikes.all_changes(before.strikes, (_, old_strike, new_strike) => {
       not (payout_taking(old_strike) is some(was) and payouts.has(was))
-        and not (payout_taking(new_strike) is some(now) and not after.is_next(now))
+        and not (payout_taking(new_strike) is some(now) and not is_coming(after, now))
     })
 
     kept_struck =
@@ -340,6 +340,11 @@ fn asked_on(db: State, stylist_id: Text, day: Date) -> Int {
   claim result == db.minutes_asked(stylist_id, day)
 
   db.requests_on(stylist_id, day).sum(room_taken)
+}
+
+// Whether it's the payout after the last one, since no month is skipped.
+fn is_coming(db: State, payout: YearMonth) -> Bool {
+  payout.plus_months(-1) is some(last) and db.payouts.has(last) and not db.payouts.has(payout)
 }
 
 fn is_lately_paid(db: State, month: YearMonth) -> Bool {

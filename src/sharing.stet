@@ -6,7 +6,14 @@ import ../share/money { Money, Rate }
 
 // One stylist's unpaid minutes from one month. They include the `late` ones that have been
 // approved since the last payout, and leave out those that have been `struck`.
-pub data Due { stylist_id: Text, month: YearMonth, rate: Rate, minutes: Size, late: Size = 0, struck: Size = 0 }
+pub data Due {
+  stylist_id: Text,
+  month: YearMonth,
+  rate: Rate,
+  minutes: Size,
+  late: Size = 0,
+  struck: Size = 0,
+}
 
 // What a payout does with those minutes.
 pub data Share { due: Due, paid: Size } where paid <= due.minutes

@@ -89,7 +89,7 @@ export mutation strike(
   saved = state.Strike { worked, payout, minutes, reason, struck_on: db.today(tx.now) }
   id = tx.new_id()
   db.strikes.insert(id, Private(stylist_id, saved))
-  proof state.strikes_follow(old db, db, id)
+  proof state.strike_fits(old db, db, id, stylist_id, saved)
 }
 
 // A strike never changes, so its id says all that the owner saw.

@@ -179,7 +179,7 @@ test "the owner can put right a month that the second release paid out, and nobo
     request = ask_for(ann, 15)
     expect ann.send(Server.strikes.mine()).map(it => it.minutes) == [20]
     expect bo.send(Server.strikes.mine()).is_empty()
-    expect bo.send(Server.requests.mine()).requests.is_empty()
+    expect bo.send(Server.requests.mine()).is_empty()
     expect bo.send(Server.requests.withdraw(Seen.of(request))) fails e and e.kind is :not_found
     expect ask_for(sam, 15) fails e and e.kind is :forbidden
 

@@ -12,7 +12,10 @@ view AdjustmentsScreen() at "/adjustments" in Shell {
   live struck = await Server.strikes.list()
   live everyone = await Server.people.list()
 
-  <Heading title="Adjustments" detail="Put right a month that has been paid out. The next payout takes in each approval and strike, and until then you can undo it."/>
+  <Heading
+    title="Adjustments"
+    detail="Put right a month that has been paid out. The next payout takes in each approval and strike, and until then you can undo it."
+  />
   <section class="stack">
     <h2>"Late minutes that are waiting for you"</h2>
     <WaitingRequests days={@days} everyone={@everyone}/>

@@ -24,7 +24,9 @@ pub view Coverage(lines: [PayLine]) {
         </div>
         if tally.is_adjusted() {
           <div class="row">
-            if tally.late > 0 { <span class="badge">{words.late_minutes(tally.late)}</span> }
+            if tally.late > 0 {
+              <span class="badge">{words.late_minutes(tally.late)}</span>
+            }
             if tally.struck > 0 { <span class="badge">"{minutes(tally.struck)} struck"</span> }
           </div>
         }

@@ -11,14 +11,15 @@ import ./words { short_date }
 
 view LateScreen() at "/my-late-minutes" in Shell {
   live mine = await Server.requests.mine()
+  live months = await Server.requests.months()
 
   <Heading
     title="Late minutes"
     detail="Ask for minutes that you missed in a month that's been paid out. If the owner approves, the next payout takes them in."
   />
   <div class="with-aside">
-    <NewRequestForm months={@mine.months}/>
-    <div class="stack"><RequestTable rows={@mine.requests}/></div>
+    <NewRequestForm months={@months}/>
+    <div class="stack"><RequestTable rows={@mine}/></div>
   </div>
 }
 

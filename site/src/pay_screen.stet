@@ -24,7 +24,13 @@ view PayScreen() at "/my-pay" in Shell {
   <dl class="stats">
     <Stat label="Earned so far" figure={dollars(@so_far.amount)}/>
     <Stat label="Minutes covered" figure={@so_far.paid.with_commas()}/>
-    <Stat label="Minutes carried forward" figure={@waiting.with_commas()} note={if @struck_since > 0 { "of which {@struck_since.with_commas()} struck since" } else { "" }}/>
+    <Stat
+      label="Minutes carried forward"
+      figure={@waiting.with_commas()}
+      note={
+        if @struck_since > 0 { "of which {@struck_since.with_commas()} struck since" } else { "" }
+      }
+    />
   </dl>
   if not @struck.is_empty() {
     <div class="stack">

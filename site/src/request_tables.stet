@@ -127,7 +127,9 @@ pub view DecidedRequests(days: List<Workday>, everyone: List<Person>) {
         "request.details.reason" => "{row.request.details.reason.label}"
         "request.status" => <RequestStatus request={row.request}/>
         "actions" => {
-          if row.request.status is :approved { <UndoButton request={row.request} email={row.email}/> }
+          if row.request.status is :approved {
+            <UndoButton request={row.request} email={row.email}/>
+          }
         }
         else => "{@table.cell_text(row, field)}"
       }

@@ -61,6 +61,7 @@ view AdjustedLines(slips: List<Payslip>, everyone: List<Person>) {
       tally: line.tally,
     })
   })
+
   live columns = [
     column("stylist", "Stylist", cell_class: "wrap"),
     column("email", "Email"),
@@ -74,7 +75,11 @@ view AdjustedLines(slips: List<Payslip>, everyone: List<Person>) {
     <h2>"Adjustments in this payout"</h2>
     <data_table.Table table={@table} label="Adjustments in this payout">
       view cell(row, field) {
-        if field == "month" { {month_and_year(row.month)} } else { "{@table.cell_text(row, field)}" }
+        if field == "month" {
+          {month_and_year(row.month)}
+        } else {
+          "{@table.cell_text(row, field)}"
+        }
       }
     </data_table.Table>
     if @rows.size > 10 { <data_table.Footer table={@table}/> }

@@ -23,6 +23,7 @@ pub view CarriedTable(carried: List<SalonCarried>, everyone: List<Person>) {
     stylist: it.stylist,
     email: email_of(everyone, it.carried.stylist_id),
   })
+
   live columns = [
     column("stylist", "Stylist", cell_class: "wrap"),
     column("email", "Email"),
@@ -102,8 +103,10 @@ pub view OwnStrikes(own: List<Strike>) {
 }
 
 view StrikeTable(rows: List<StrikeRow>, is_for_owner: Bool) {
-  live whose: List<data_table.Column> =
-    [column("stylist", "Stylist", cell_class: "wrap"), column("email", "Email")]
+  live whose: List<data_table.Column> = [
+    column("stylist", "Stylist", cell_class: "wrap"),
+    column("email", "Email"),
+  ]
   live details: List<data_table.Column> = [
     column("strike.month", "Month worked"),
     column("strike.minutes", "Minutes"),
