@@ -1,6 +1,6 @@
 # The Extra Time Fund
 
-A web app for a sensory-friendly salon. Stylists log the minutes that a haircut took beyond a normal appointment, and the owner records gifts. A month closes on the 3rd of the next, so that the owner can check it. On the 5th the app shares the fund among the unpaid minutes, oldest first, and gives the owner a pay sheet. Supporters see how many minutes the fund has covered. NOTES.md has the rules, and the question that's still open.
+A web app for a sensory-friendly salon. Stylists log the minutes that a haircut took beyond a normal appointment, and the owner records gifts. A month closes on the 3rd of the next, so that the owner can check it. On the 5th the app shares the fund among the unpaid minutes, oldest first, and gives the owner a pay sheet. After that, a stylist can ask for minutes that they missed and the owner can strike unpaid ones, and the next payout takes in both. Supporters see how many minutes the fund has covered. NOTES.md has the rules, and the question that's still open.
 
     OWNER_EMAIL=you@example.com OWNER_PASSWORD=… stet run --watch
 
@@ -9,12 +9,19 @@ Open http://127.0.0.1:8081, sign in, set the rate, and invite the stylists and s
     stet prove --thorough
     stet test --thorough --scripts
 
-Start reading at src/sharing.stet, which divides the money. src/state.stet has the data, src/rules.stet has the rules that every change follows, src/audit.stet tests a payout for them, and src/access.stet says who may see what. The screens are in site/src/.
+Start reading at src/sharing.stet, which divides the money. src/state.stet and src/adjustments.stet have the data, src/rules.stet has the rules that every change follows, src/audit.stet tests a payout for them, and src/access.stet says who may see what. The screens are in site/src/.
 
 ## What the owner should know
 **Check each month after it closes.** Until then, a stylist can delete an entry that you've set aside and log it anew, and the new one counts. From the 3rd they can't, so you have the last word. If you pay on the 1st or the 2nd, check just before you do.
 
-**In a very small salon, the monthly totals can give something away.** Supporters see them exactly, however quiet the month. With one entry, the minutes are that appointment's. With one stylist, the amount is their pay, and with one gift, it's that gift. A stylist who is made a supporter sees past months too, so if there were two stylists, they can work out the other's pay.
+**Wrong minutes can be put right after payday,** under Adjustments. Approve or decline the late minutes that stylists ask for, and strike minutes that are still unpaid. You can undo an approval or a strike until the next payout, which comes by itself on the 5th. Pay is never taken back.
+
+**Other mistakes that a payout has used:**
+- A mistyped rate stands once a payout has used it. That month's carried and late minutes get it too.
+- If a gift bounces after it's been spent, record a gift from the salon for the gap, and then remove the one that bounced.
+- If a stylist returns an overpayment, record it as a gift.
+
+**In a very small salon, the monthly totals can give something away.** Supporters see them exactly, however quiet the month. With one entry or one late request, the minutes are that appointment's. With one stylist, the amount is their pay, and with one gift, it's that gift. A stylist who is made a supporter sees past months too, so if there were two stylists, they can work out the other's pay.
 
 ## What's proved, and what's only tested
 
@@ -29,16 +36,21 @@ Start reading at src/sharing.stet, which divides the money. src/state.stet has t
 - Only its stylist logs, corrects or deletes an entry. The owner can only set it aside or count it again.
 - Only an owner makes a set-aside entry count again, and no correction does.
 - From the 3rd of the next month, only the owner's setting an entry aside or counting it again changes which of a month's minutes count. No entry joins or leaves that month, and from the 5th none is corrected. Once last month has closed, no change of time zone reopens it.
-- No change raises a stylist's day above 480 minutes, counting those that are set aside. A day that was saved with more can't rise.
+- No change raises a stylist's day above 480 minutes, counting entries that are set aside and requests that are waiting or approved. A day that was saved with more can't rise.
 - No entry is dated ahead, or back past a payday, which is the 5th of the next month.
 - A month is paid out only once, only after it has ended, and before payday only by the owner. Its payout and its entries then never change.
 - The first payout is for the month of the earliest entry, and each later one is for the month after the last.
+- Only its stylist makes or withdraws a request for late minutes, and nobody rewrites or removes one. It's for a day in one of the three latest months that have been paid out. Once it's declined or withdrawn, it never changes.
+- Only an owner approves, declines, strikes or undoes. So nobody else adds to or strikes from what's owed for a paid-out month.
+- Each approval and strike is for the next payout, and never changes once that's made.
+- No more is struck than the last payout carried for that stylist and month, so what's owed is never below zero.
+- A month's minutes all have one rate.
 
 **Proved of every payout that it saves:**
-- It deals with exactly that month's entries, less those set aside, and the minutes that the last payout left unpaid. So no minute is lost or paid twice.
+- It deals with exactly that month's entries, less those set aside, the minutes that the last payout left unpaid, and the late minutes that were approved for it, less those struck. That holds for each stylist and each month worked, and each share records its late and struck minutes, even if nothing is left to pay. So no payout loses a minute or pays one twice.
 - Its shares are those that the function above gives for the whole fund, so the oldest minutes come first and a short month is scaled equally.
-- New minutes get the rate that the owner has set, and carried ones keep theirs.
-- Its saved fund is the fund that it was paid from. Its amount, and its minutes logged, covered and carried, are the sums of its shares.
+- New minutes get the rate that the owner has set, and carried and late ones get their month's. A month that had no minutes gets the rate that's set when a payout first takes some in.
+- Its saved fund is the fund that it was paid from. Its amount, and its minutes logged, covered and carried, are the sums of its shares. Those logged include the late ones, less those struck.
 - Each share is counted for, paid to and owned by the same stylist, and is filed under the month that was worked.
 
 **Proved of payday:** once there's a rate, the hourly job pays the next month if its payday has come, and none of the rules above refuses that payout.
@@ -46,21 +58,24 @@ Start reading at src/sharing.stet, which divides the money. src/state.stet has t
 **Proved of what stylists and supporters are sent,** in src/privacy.stet, which covers refusals too:
 - Someone's payslips depend only on their own shares, handovers and name. In a short month, their own share does tell them how far the fund stretched.
 - Their list of entries depends only on their own entries, the owner's settings, the time and which months have been paid out.
+- Their lists of requests and strikes depend only on their own, and on which months have been paid out.
 - Their list of gifts depends only on their own gifts and the owner's settings.
 - The monthly totals depend only on the payouts' saved totals, and a stylist is refused them. The totals themselves can give something away, as the section above says.
 
-**Where the proofs stop.** They take Stet's store and sign-in on trust, and take the salon's date as it's given. They say nothing of a call that panics, as it would if a number overflowed, which saves nothing. They take every entry and gift as true, so false minutes are paid like any others. The proofs of privacy cover just those four queries, one account at a time, and not how long a reply takes. The proofs about changes don't cover rows that another release saved.
+**Where the proofs stop.** They take Stet's store and sign-in on trust, and take the salon's date as it's given. They say nothing of a call that panics, as it would if a number overflowed, which saves nothing. They take every entry, approval and gift as true, so false minutes are paid like any others. The proofs of privacy cover just those six queries, one account at a time, and not how long a reply takes. The proofs about changes don't cover rows that another release saved.
 
-**Checked at run time.** Every rule about changes and payouts above is also tested on each change, which isn't saved if it fails. That only the owner sets someone else's name is checked in that way, and isn't proved. A new release won't start unless the saved fund adds up and isn't below zero, every share is filed rightly, and every payout's totals are those of its shares.
+**Checked at run time.** Every rule about changes and payouts above is also tested on each change, which isn't saved if it fails. That only the owner sets someone else's name is checked in that way, and isn't proved. A new release won't start unless the saved fund adds up and isn't below zero, every share is filed rightly, every payout's totals are those of its shares, each month has one rate, and no more is struck than was carried.
 
-**Checked by the compiler:** the tests don't compile if an entry gains a field, and today none of its fields is text. Only the five functions listed in src/main.stet can open a saved entry, gift or share, though any code can tell whose it is, and an entry's or a share's month. src/state.stet can also find a stylist's entries by day, and only gives those to the rules and to that stylist. No change may skip its proof.
+**Checked by the compiler:** the tests don't compile if an entry, a request or a strike gains a field, and today none of their fields is text. Only the five functions listed in src/main.stet can open a saved entry, request, strike, gift or share, though any code can tell whose it is, and an entry's or a share's month. src/state.stet can also find a stylist's entries and requests by day, and only gives those to the rules, the owner and that stylist. No change may skip its proof.
 
 **Only tested:**
-- That payday comes by itself and doesn't panic, that the owner's valid requests and the stylists' are accepted, and that payslips and monthly totals show the saved figures rightly. src/ledger.tests compares those with a ledger kept by hand, over generated histories with changes of rate, early payouts and outages.
+- That payday comes by itself and doesn't panic, that the owner's valid requests and the stylists' are accepted, and that payslips and monthly totals show the saved figures rightly. src/ledger.tests compares those with a ledger kept by hand, over generated histories with changes of rate, late minutes, strikes, early payouts and outages.
+- That over a whole history, each stylist's minutes for a month, plus those approved, less those struck, equal those paid plus those still owed. Each payout's step in that sum is proved, and src/ledger.tests adds up the whole from what people are shown.
+- That a request or a strike is saved as it was entered, what a refusal says, and that a decision from a screen that's out of date is refused.
 - That a stylist's change is taken whenever the rules allow it, that an entry is marked as corrected and waiting, the overview's count of those, and its request to check a month. src/timesheet.tests compares those with a timesheet kept by hand, over generated steps around a month's close.
-- That an Undo erases only the handover that its screen showed, and that the first release's data still opens. src/first_release/ has a sample of it.
+- That an Undo erases only the handover that its screen showed, and that earlier releases' data still opens. src/first_release/ and src/second_release/ have samples of it.
 - Working out the salon's date, the owner's forecasts and pay sheets, the payroll file, and everything on the screens.
-- That no other route tells someone about another's entries, pay or gifts, and that someone who wasn't invited learns nothing about the fund.
+- That no other route tells someone about another's entries, requests, strikes, pay or gifts, and that someone who wasn't invited learns nothing about the fund.
 
 ## The page's parts
 It uses Stet's look, data tables, dialogs, menus, toasts, tooltips, comboboxes and icons. It leaves out the tabs widget, since each screen has its own address. The clock faces and the bars are its own, since there's no part for charts.

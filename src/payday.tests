@@ -106,6 +106,18 @@ test "a gift can't be taken back once it has been paid out" {
   })
 }
 
+test "a spent gift that bounces can be removed once the salon has given the gap" {
+  play(() => {
+    short_march()
+    skip_to(day(4, 5))
+    owner = signed_in("owner")
+    bounced = newest_gift(owner)
+    give(owner, 45)
+    owner.send(Server.gifts.delete(Seen.of(bounced)))
+    expect balance() == "0.00" and last_pay("ann") == ["2027-03: 60 of 80 for 30.00"]
+  })
+}
+
 test "payday begins by the salon's clock" {
   play(() => {
     owner = signed_in("owner")

@@ -48,6 +48,7 @@ export query months(user: User, db: State) -> List<YearMonth> {
   months_to_ask_for(db)
 }
 
+// The three latest that have been paid out.
 fn months_to_ask_for(db: State) -> List<YearMonth> {
   latest = db.last_paid() else return []
   [-2, -1, 0].filter_map(it => latest.plus_months(it)).filter(month => db.payouts.has(month))

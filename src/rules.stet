@@ -215,8 +215,8 @@ pub State is saved_state.Stored {
 
     tx.guard_rule("a share is filed under its stylist and month", filed_right)
 
-    // These show that the guards on a payout, here and below, never refuse one. They rest on the
-    // rows' being valid before the change, which `invariants` proves.
+    // These show that the guards on a payout or a strike, here and below, never refuse one. They
+    // rest on the rows' being valid before the change, which `invariants` proves.
     if not tx.skips_proof {
       proved require if before.is_valid() { after.balance >= 0 }
       proved require if before.is_valid() { after.strikes_just_the_unpaid() }
@@ -379,4 +379,5 @@ fn inside<T>(stored: Private<T>) -> read T? {
   stored.read(private_rows.read_as(stored.owner))
 }
 
+// The same, for the functions that the rules share with payday.stet.
 fn any_reader(owner: Str) -> Reader { private_rows.read_as(owner) }

@@ -47,7 +47,7 @@ view TermsEditor(saved: Terms) {
   >
     <TermsFields draft={edit @draft}/>
     <p class="muted">
-      "A new rate applies to each month that hasn't been paid out. Minutes that were carried forward keep their old rate."
+      "A new rate applies to each month that hasn't been paid out. Minutes that were carried forward keep their old rate, and late ones get their month's."
     </p>
     <footer><button class="primary">"Save"</button></footer>
   </form>
