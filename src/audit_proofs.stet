@@ -222,6 +222,17 @@ pub spec fn State.has_right_rates(self, was: State, month: YearMonth) -> Bool {
   }
 }
 
+// The new shares for a month all get its old rate, or else all get the owner's.
+pub proof fn rates_stay_one(was: State, db: State, month: YearMonth) {
+  require was.is_valid(), was.comes_next(month), db.has_right_rates(was, month)
+  require differ_only_in(month, db.shares, was.shares)
+  claim db.has_one_rate_a_month()
+
+  prove every key: ShareKey {
+    if was.shares.row(key) is not none { key.2 <= key.0 < month }
+  }
+}
+
 pub spec fn State.owes(self, month: YearMonth, due: Due) -> Bool {
   key = key_for(month, due)
   due.minutes == @minutes_owed(key)

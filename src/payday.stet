@@ -38,6 +38,8 @@ pub fn pay(edit db: State, month: YearMonth, rate: Rate, today: Date) {
   spec was_valid = db.is_valid()
   db.add_payout(month, payout, shares)
   proof if was_valid { state.right_in_any_order(db, month, payout, shares) }
+  prove if was_valid { db.has_right_rates(old db, month) }
+  proof if was_valid { state.rates_stay_one(old db, db, month) }
 }
 
 fn totals_of(shares: [Share], month: YearMonth, fund: Money, today: Date) -> Payout {
