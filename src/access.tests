@@ -58,6 +58,7 @@ test "only a stylist and the owner can tell that an entry was logged" with scena
       () => ann.post_call(Server.entries.log(entries.Details { day: day(2, 20), minutes: 35 })),
     )
     log_minutes(bo, 10)
+    _ = bo.post_call(Server.requests.ask(entries.Details { day: day(1, 20), minutes: 10 }))
   })
 }
 
