@@ -1,7 +1,7 @@
 # Notes
 
 ## Open questions
-- **Should a month from before the first payout take late minutes?** Today it can't, since it's never paid out. Until the first payout, a stylist who asks about any closed month is told to ask after the payout, even if payouts will begin with a later month. A more exact answer would tell them whether a colleague had logged anything.
+- **Should a stylist's "Next payout" card be scaled down when the fund is short?** Today it isn't, so it then shows more than the overview does, and says that a short fund pays less. A scaled figure would move with each colleague's entry and each gift, and a stylist could work out the fund by logging and deleting minutes. That would break rule 9. For the same reason, until the first payout the card picks its month from the stylist's own entries alone.
 
 ## Who may see and do what
 - **The owner** sets the rate, records gifts, sees every entry and payslip, approves or declines late minutes, strikes unpaid ones, and invites people. An owner who also cuts hair logs minutes and asks for late ones like any stylist, and may approve their own.
@@ -25,6 +25,8 @@
 13. No change raises a stylist's day above 480 minutes, counting requests that are waiting or approved.
 14. Only an owner adds to or strikes from what's owed for a paid-out month.
 15. A month's minutes all have one rate.
+16. The lines of a "Next payout" card add up to its minutes and its pay.
+17. That card counts no minute that's been paid, set aside or struck, or that's still waiting for approval.
 
 ## Other rules
 - Payday is the 5th of the next month, by the salon's time zone. The app pays by itself, in the first hour of that day. The owner can pay sooner, from the 1st.
@@ -41,7 +43,7 @@
 - A day that an earlier version saved with more stays as it is, and is paid. Its entries can be lowered, moved or deleted while the month is open.
 - The owner can set an entry aside, or count it again, until its month is paid out. Whatever is still set aside then isn't paid.
 - A stylist's correction leaves an entry set aside, and so does an owner's correction of their own. Both see it marked as corrected and waiting, until the owner counts it again or its month is paid out. Saving it unchanged isn't a correction. The overview says how many are waiting, with a link for each month.
-- A stylist can ask for late minutes, with an entry's day, minutes and reason, in the three latest months that have been paid out. If the month has closed but isn't paid out, they're told to ask after the payout. Waiting and approved requests count with that day's entries toward the 480 minutes, and a strike gives no day its room back.
+- A stylist can ask for late minutes, with an entry's day, minutes and reason, in the three latest months that have been paid out. If the month has closed but isn't paid out, they're told to ask after the payout. A month from before the first payout never takes any. Until the first payout, every closed month gets "ask after the payout", since a more exact answer would tell whether a colleague had logged anything. Waiting and approved requests count with that day's entries toward the 480 minutes, and a strike gives no day its room back.
 - A request counts for nothing until an owner approves it. It waits through any number of payouts, even once its month is too old to ask for, and its stylist can withdraw it while it waits. Declining and withdrawing are final, though the stylist can ask again. Every request stays listed.
 - The overview says how many requests are waiting. The owner sees each beside that stylist's entries and other requests for that day.
 - An owner can strike a stylist's minutes from any paid-out month, as a "Typing mistake", "Logged twice" or "Something else". The limit is what the last payout carried for that stylist and month, less what's been struck since, and a refusal says how many that is. So late minutes can't be struck until a payout has carried them, and pay is never taken back.
@@ -49,6 +51,9 @@
 - Approving, declining, withdrawing, striking and undoing are refused if what the screen showed has changed since.
 - Late and struck minutes change what's owed for the month that was worked. So late ones come before newer months' minutes, and are scaled and carried with the rest of their month.
 - A payslip and the pay sheet show the late and struck minutes that the payout took in, by month worked, even if that leaves nothing to pay. "Minutes owed" is after these changes, in the payroll file too.
+- "My pay" has a "Next payout" card, worded as an estimate. It names the month after the last one paid out, and its payday, and leaves out any later month's entries. It has the minutes and the pay, and a line for each month worked, oldest first, with its rate and any late or struck minutes, even if that leaves nothing to pay. With no lines, it says that there's nothing so far. With no rate, it says that, and gives no figures. Supporters are refused it.
+- A stylist's card counts all that the payout owes them, as if the fund covered it, and says so whether or not it does. Until the first payout, it's for the month of their own earliest entry, even if that's set aside, or else for this month.
+- An owner may see the fund, so their card is their own part of the overview's forecast. It's scaled if the fund is short, and says what would be carried forward.
 - A payout's "Minutes logged" includes the late minutes that it took in, less those struck, so it can be below zero. Supporters get no other figure for them.
 - A gift can be corrected or deleted, unless that would take back money that has been paid out.
 - Supporters see a gift, or a correction to one, in the totals of the next payout, whatever day it's dated. So a month's new gifts can be below zero.
