@@ -4,6 +4,7 @@ import calls
 import time { Date, YearMonth }
 import server/backend { Staff, User }
 import server/private_rows { Private, Reader }
+import ../share/money { Rate }
 import ./roles { Role }
 import ./sharing { Share }
 import ./state { Entry, Gift, Payout, Request, ShareKey, State, Strike }
@@ -102,6 +103,12 @@ fn by_payout(user: User, rows: [(ShareKey, Private<Share>)]) -> Map<YearMonth, L
   }
 
   by_month
+}
+
+// A month has one rate for everyone, but it may be saved only in a colleague's share. This gives
+// nothing else from that share, and none if no payout has had minutes from the month.
+pub fn rate_of(db: State, worked: YearMonth) -> Rate? {
+  db.rate_of(worked, owner => private_rows.read_as(owner))
 }
 
 pub fn own_gifts(db: State, user: User) -> List<Gift> {

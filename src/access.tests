@@ -79,6 +79,20 @@ test "only a stylist and the owner can tell that late minutes were asked for, ap
   })
 }
 
+// A forecast that was scaled to the fund would move with each of these.
+test "while the fund is short, a stylist can't tell that a colleague logged or that a gift came"
+    with scenarios {
+  set_time_limit(5m)
+  two_worlds.run(play, worlds => {
+    ((owner, ann), bo) = (february_is_ready(), stylist("bo"))
+    log_minutes(bo, 170, day(2, 20))
+    _ = worlds.secretly(owner: ann, outsiders: [bo], () => {
+      give(owner, 5)
+      ann.post_call(Server.entries.log(entries.Details { day: day(2, 21), minutes: 35 }))
+    })
+  })
+}
+
 test "a payout doesn't reveal whose minutes it paid, or their days or reasons" with scenarios {
   set_time_limit(5m)
   two_worlds.run(play, worlds => {

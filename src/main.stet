@@ -23,6 +23,7 @@ import ./state { database }
 claim never uses private_rows.read_as except [
   access.own,
   access.owners_reader,
+  access.rate_of,
   payday.pay,
   state.State.rules,
   state.State.invariants,

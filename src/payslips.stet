@@ -38,7 +38,7 @@ fn slip_for(
   }
 }
 
-fn line_for(share: Share) -> PayLine {
+pub fn line_for(share: Share) -> PayLine {
   tally = Tally {
     owed: share.due.minutes,
     late: share.due.late,

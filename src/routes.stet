@@ -6,6 +6,7 @@ import ./account
 import ./account_mail
 import ./approvals
 import ./entries
+import ./estimates
 import ./gifts
 import ./history
 import ./payday
@@ -31,6 +32,7 @@ pub fn add(edit router: backend.Router) {
   account.add_routes(edit router)
   approvals.add_routes(edit router)
   entries.add_routes(edit router)
+  estimates.add_routes(edit router)
   gifts.add_routes(edit router)
   history.add_routes(edit router)
   payouts.add_routes(edit router)
