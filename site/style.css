@@ -47,8 +47,11 @@ td .badge, td button.icon { margin-inline: 0 }
 .large-figure { font: 600 2rem/1.1 var(--font-heading) }
 .reminder { padding: 0.8rem 1.1rem; border-radius: var(--radius); background: var(--selected) }
 .handed-over { display: inline-flex; gap: 0.25rem; align-items: center }
-.payslip { display: grid; gap: 1.25rem }
-@media (min-width: 45rem) { .payslip { grid-template-columns: 1fr 2fr; align-items: start } }
+.payslip, .estimate { display: grid; gap: 1.25rem }
+@media (min-width: 45rem) { .payslip, .estimate { grid-template-columns: 1fr 2fr; align-items: start } }
+.estimate { border: 1px dashed var(--covered); background: none; box-shadow: none }
+.estimate li:first-child { padding-top: 0 }
+.estimated-pay { font: 1.5rem/1.2 var(--font-heading) }
 
 /* Signing in */
 .sign-in { width: 100%; max-width: 24rem; margin-inline: auto }

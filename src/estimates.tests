@@ -1,13 +1,17 @@
 import calls { Seen }
+import test_tabs { BrowserTab, css }
 import server/scenarios
 import ./account { joined, signed_in }
-import ./approvals { approve_now }
+import ./approvals { approve_now, refreshed }
 import ./entries { change_entry, change_minutes, newest_entry }
 import ./main { play }
 import ./payouts { next_sheet, paying }
 import ./requests { ask_for, paid_march }
 import ./review
-import ./salon { day, give, log_minutes, open_fund, set_rate, short_march, skip_to, stylist }
+import ./salon {
+  coverage, day, figures, give, log_minutes, open_fund, set_rate, short_march, skip_to, stylist,
+}
+import ./strikes { paid_short_march, striking, undoing_newest }
 
 with scenarios
 
@@ -90,5 +94,148 @@ test "late minutes in a month that had none are estimated at the rate that's set
 test "a supporter who asks for an estimate is refused" {
   play(() => {
     expect joined("sam").send(Server.estimates.mine()) fails e and e.kind is :forbidden
+  })
+}
+
+// ## The card
+
+// What it says beside its lines. An open tab takes a moment to hear of someone else's change.
+fn summary(tab: BrowserTab) -> List<Text> {
+  scenarios.wait(5s)
+  tab.texts(css(".estimate > :first-child p"))
+}
+
+fn lines(tab: BrowserTab) -> List<Text> {
+  tab.texts(css(".estimate li :is(strong, small, .badge, .number)"))
+}
+
+fn my_pay(name: Str) -> BrowserTab { signed_in(name).open_tab("/my-pay") }
+
+const for_march = "For March 2027. Payday is Apr 5."
+const for_april = "For April 2027. Payday is May 5."
+const nothing = "There's nothing so far."
+
+fn covering(minutes: Int) -> Text { "for {minutes} minutes, if the fund has enough" }
+
+test "the card follows the owner's setting an entry aside and changing the rate" with test_tabs {
+  play(() => {
+    (owner, ann, bo) = (open_fund(1), stylist("ann"), stylist("bo"))
+    give(owner, 500)
+    skip_to(day(3, 20))
+    log_minutes(ann, 60, day(3, 20))
+    scenarios.wait(1s)
+    log_minutes(ann, 30, day(3, 20))
+    log_minutes(bo, 50, day(3, 20))
+    tab = my_pay("ann")
+    expect tab.texts(css(".estimate h2")) == ["Next payout"]
+    expect tab.screen().contains("This is an estimate, not a payslip")
+    expect summary(tab) == [for_march, "About $90.00", covering(90)]
+    expect lines(tab) == ["March 2027", "90 minutes at $1.00", "$90.00"]
+    expect summary(my_pay("bo")) == [for_march, "About $50.00", covering(50)]
+
+    owner.send(Server.review.set_aside(Seen.of(newest_entry(ann)), true))
+    expect summary(tab) == [for_march, "About $60.00", covering(60)]
+    set_rate(2)
+    expect summary(tab) == [for_march, "About $120.00", covering(60)]
+  })
+}
+
+test "the card stays with last month until that's paid out" with test_tabs {
+  play(() => {
+    log_minutes(stylist("ann"), 60)
+    give(open_fund(1), 500)
+    skip_to(day(4, 2))
+    log_minutes(signed_in("ann"), 20, day(4, 2))
+    tab = my_pay("ann")
+    expect summary(tab) == [for_march, "About $60.00", covering(60)]
+
+    owner = signed_in("owner")
+    owner.send(paying(owner))
+    expect summary(tab) == [for_april, "About $20.00", covering(20)]
+    expect figures(tab) == ["$60.00", "60", "0"]
+    expect tab.texts(css(".card h2")) == ["Next payout", "March 2027 payout"]
+  })
+}
+
+// Ann is carrying 120 minutes from March at $1, and has 20 in April at $2. It's April 10.
+fn two_months_owed() {
+  paid_short_march()
+  give(signed_in("owner"), 500)
+  set_rate(2)
+  log_minutes(signed_in("ann"), 20, day(4, 10))
+}
+
+test "the card has a line for each month worked, and the payslip then has the same" with test_tabs {
+  play(() => {
+    two_months_owed()
+    tab = my_pay("ann")
+    expect summary(tab) == [for_april, "About $160.00", covering(140)]
+    expect lines(tab) == [
+      "March 2027",
+      "120 minutes at $1.00",
+      "$120.00",
+      "April 2027",
+      "20 minutes at $2.00",
+      "$40.00",
+    ]
+
+    tab.close()
+    skip_to(day(5, 5))
+    payday = signed_in("ann").open_tab("/my-pay", browser: "later")
+    expect coverage(payday)[..3] == ["March 2027", "$120.00", "120 of 120 minutes at $1.00"]
+    expect coverage(payday)[3..6] == ["April 2027", "$40.00", "20 of 20 minutes at $2.00"]
+    expect summary(payday) == ["For May 2027. Payday is Jun 5.", nothing]
+    expect lines(payday).is_empty()
+  })
+}
+
+test "the card follows a strike and its undoing, and shows one that leaves nothing" with test_tabs {
+  play(() => {
+    two_months_owed()
+    (owner, tab) = (signed_in("owner"), my_pay("ann"))
+    owner.send(striking(owner, "ann", 100))
+    expect summary(tab) == [for_april, "About $60.00", covering(40)]
+    expect lines(tab)[..4] == ["March 2027", "20 minutes at $1.00", "100 minutes struck", "$20.00"]
+
+    owner.send(undoing_newest(owner))
+    expect summary(tab) == [for_april, "About $160.00", covering(140)]
+
+    owner.send(striking(owner, "ann", 120))
+    expect summary(tab) == [for_april, "About $40.00", covering(20)]
+    expect lines(tab)[..4] == ["March 2027", "0 minutes at $1.00", "120 minutes struck", "$0.00"]
+  })
+}
+
+test "the card counts late minutes only while they're approved, at their month's rate"
+    with test_tabs {
+  play(() => {
+    paid_march(500)
+    set_rate(2)
+    (owner, tab) = (signed_in("owner"), my_pay("bo"))
+    expect summary(tab) == [for_april, nothing]
+    request = ask_for(signed_in("bo"), 30, day(3, 30))
+    expect summary(tab) == [for_april, nothing]
+
+    approve_now(request)
+    expect summary(tab) == [for_april, "About $30.00", covering(30)]
+    expect lines(tab) == ["March 2027", "30 minutes at $1.00", "30 late minutes", "$30.00"]
+
+    owner.send(Server.approvals.undo(Seen.of(refreshed(owner, request))))
+    expect summary(tab) == [for_april, nothing]
+  })
+}
+
+test "the card has no amount until the rate is set" with test_tabs {
+  play(() => {
+    ann = stylist("ann")
+    skip_to(day(3, 10))
+    log_minutes(ann, 60, day(3, 10))
+    tab = my_pay("ann")
+    expect summary(tab) == [for_march, "No rate is set yet, so there's no amount to estimate."]
+    expect not tab.texts(css(".estimate"))[0].contains("$")
+
+    give(signed_in("owner"), 100)
+    _ = open_fund(0.5)
+    expect summary(tab) == [for_march, "About $30.00", covering(60)]
   })
 }

@@ -1,5 +1,5 @@
 // A bar for each month worked, showing how much of it a payout covers.
-import ../../share/payslip { PayLine }
+import ../../share/payslip { PayLine, Tally }
 import ./words { dollars, minutes, month_and_year }
 
 pub view Coverage(lines: [PayLine]) {
@@ -22,15 +22,17 @@ pub view Coverage(lines: [PayLine]) {
             <small class="end">"{tally.carried.with_commas()} carried forward"</small>
           }
         </div>
-        if tally.is_adjusted() {
-          <div class="row">
-            if tally.late > 0 {
-              <span class="badge">{words.late_minutes(tally.late)}</span>
-            }
-            if tally.struck > 0 { <span class="badge">"{minutes(tally.struck)} struck"</span> }
-          </div>
-        }
+        <LateAndStruck tally={tally}/>
       </li>
     }
   </ol>
+}
+
+pub view LateAndStruck(tally: Tally) {
+  if tally.is_adjusted() {
+    <div class="row">
+      if tally.late > 0 { <span class="badge">{words.late_minutes(tally.late)}</span> }
+      if tally.struck > 0 { <span class="badge">"{minutes(tally.struck)} struck"</span> }
+    </div>
+  }
 }

@@ -1,8 +1,10 @@
-// A stylist's own payslips.
+// A stylist's own payslips, and what the next payout will bring.
 import ../../share/payslip { Payslip }
+import ../../src/estimates
 import ../../src/payslips
 import ../../src/strikes
 import ./coverage { Coverage }
+import ./estimate_card { EstimateCard }
 import ./layout { Heading, Shell }
 import ./parts { Stat }
 import ./strike_tables { OwnStrikes }
@@ -11,6 +13,7 @@ import ./words { dollars, month_and_year, short_date }
 view PayScreen() at "/my-pay" in Shell {
   live slips = await Server.payslips.mine()
   live struck = await Server.strikes.mine()
+  live estimate = await Server.estimates.mine()
   live so_far = payslip.total(@slips.map(slip => slip.tally))
 
   // Each payslip takes over all that the one before it carried forward.
@@ -32,6 +35,7 @@ view PayScreen() at "/my-pay" in Shell {
       }
     />
   </dl>
+  <EstimateCard estimate={@estimate}/>
   if not @struck.is_empty() {
     <div class="stack">
       <h2>"Minutes that the owner has struck"</h2>
