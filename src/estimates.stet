@@ -28,7 +28,7 @@ export query mine(user: User, db: State, now: Now) -> Estimate {
   from_shares(month, shown.map(due => Share { due, paid: due.minutes }))
 }
 
-fn from_shares(month: YearMonth, shares: [Share]) -> Estimate {
+pub fn from_shares(month: YearMonth, shares: [Share]) -> Estimate {
   lines = shares.map(payslips.line_for).sorted_by(line => line.month)
   Estimate { month, tally: payslip.total(lines.map(line => line.tally)), lines }
 }

@@ -225,7 +225,7 @@ test "the card counts late minutes only while they're approved, at their month's
   })
 }
 
-test "the card has no amount until the rate is set" with test_tabs {
+test "the card has no amount until the rate is set, and an owner has one too" with test_tabs {
   play(() => {
     ann = stylist("ann")
     skip_to(day(3, 10))
@@ -233,9 +233,36 @@ test "the card has no amount until the rate is set" with test_tabs {
     tab = my_pay("ann")
     expect summary(tab) == [for_march, "No rate is set yet, so there's no amount to estimate."]
     expect not tab.texts(css(".estimate"))[0].contains("$")
+    owners = my_pay("owner")
+    expect summary(owners) == summary(tab)
 
     give(signed_in("owner"), 100)
-    _ = open_fund(0.5)
+    owner = open_fund(0.5)
     expect summary(tab) == [for_march, "About $30.00", covering(60)]
+    expect summary(owners) == [for_march, nothing]
+    log_minutes(owner, 40, day(3, 10))
+    expect summary(owners)
+      == [for_march, "About $20.00", "for 40 minutes, as the fund stands today"]
+  })
+}
+
+test "when the fund is short, an owner's card is scaled, and a stylist's says that it may be"
+    with test_tabs {
+  play(() => {
+    short_march()
+    owner = signed_in("owner")
+    log_minutes(owner, 60)
+    tab = my_pay("owner")
+    expect summary(tab) == [for_march, "About $15.00", "for 30 minutes, as the fund stands today"]
+    expect lines(tab)
+      == ["March 2027", "30 minutes at $0.50", "30 more would be carried forward", "$15.00"]
+
+    anns = my_pay("ann")
+    expect summary(anns) == [for_march, "About $40.00", covering(80)]
+    expect anns.screen().contains("If the fund is short, you'll get less")
+
+    give(owner, 50)
+    expect summary(tab)[1] == "About $30.00"
+    expect lines(tab) == ["March 2027", "60 minutes at $0.50", "$30.00"]
   })
 }

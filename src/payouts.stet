@@ -5,6 +5,7 @@ import server/backend { Now, Staff }
 import ../share/money { Money, Rate }
 import ../share/payslip { PayLine, Payslip, Tally }
 import ./access
+import ./estimates { Estimate }
 import ./payday
 import ./payslips
 import ./sharing { Share }
@@ -23,6 +24,14 @@ pub data PaySheet {
 export query next(staff: Staff, db: State, now: Now) -> PaySheet? {
   rate = try db.terms?.rate
   forecast(staff, db, db.next_to_pay(db.today(now)), rate)
+}
+
+// An owner's own part of that. They may see the fund, so unlike a stylist's estimate it's scaled.
+export query own_part(staff: Staff, db: State, now: Now) -> Estimate {
+  month = db.next_to_pay(db.today(now))
+  rate = db.terms?.rate else return Estimate { month, lines: [], tally: none }
+  shares = payday.plan(db, month, rate, id => access.owners_reader(staff, id))
+  estimates.from_shares(month, shares.filter(share => share.due.stylist_id == staff.id))
 }
 
 // Pays without waiting for payday, but only if the figures are still those that the owner saw.

@@ -2,10 +2,20 @@
 import ../../share/calendar
 import ../../share/payslip { PayLine }
 import ../../src/estimates { Estimate }
+import ../../src/payouts
 import ./coverage { LateAndStruck }
 import ./words { dollars, minutes, month_and_year, short_date }
 
-pub view EstimateCard(estimate: Estimate) {
+// A screen can't await this, since it would then be refused to stylists.
+pub view OwnersEstimateCard() {
+  live own_part = Server.payouts.own_part()
+
+  if @own_part is some(estimate) { <EstimateCard estimate={estimate} is_scaled={true}/> }
+}
+
+pub view EstimateCard(estimate: Estimate, is_scaled: Bool = false) {
+  live condition = if is_scaled { "as the fund stands today" } else { "if the fund has enough" }
+
   <div class="card estimate">
     <div class="stack tight">
       <h2>"Next payout"</h2>
@@ -17,7 +27,7 @@ pub view EstimateCard(estimate: Estimate) {
         some(_) if estimate.lines.is_empty() => <p class="muted">"There's nothing so far."</p>
         some(tally) => {
           <p class="estimated-pay">"About {dollars(tally.amount)}"</p>
-          <p>"for {minutes(tally.paid)}, if the fund has enough"</p>
+          <p>"for {minutes(tally.paid)}, {@condition}"</p>
         }
       }
     </div>
@@ -27,7 +37,8 @@ pub view EstimateCard(estimate: Estimate) {
           for line in estimate.lines key line.month { <Line line={line}/> }
         </ol>
         <p class="muted">
-          "This is an estimate, not a payslip, and it can change until it's paid out. If the fund is short, you'll get less, and the rest is carried forward."
+          "This is an estimate, not a payslip, and it can change until it's paid out."
+          if not is_scaled { " If the fund is short, you'll get less, and the rest is carried forward." }
         </p>
       </div>
     }
@@ -39,6 +50,9 @@ view Line(line: PayLine) {
     <div class="stack tight">
       <strong>{month_and_year(line.month)}</strong>
       <small>"{minutes(line.tally.paid)} at {dollars(line.rate)}"</small>
+      if line.tally.carried > 0 {
+        <small>"{line.tally.carried.with_commas()} more would be carried forward"</small>
+      }
       <LateAndStruck tally={line.tally}/>
     </div>
     <span class="number">{dollars(line.tally.amount)}</span>

@@ -1,16 +1,18 @@
 // A stylist's own payslips, and what the next payout will bring.
 import ../../share/payslip { Payslip }
+import ../../src/account
 import ../../src/estimates
 import ../../src/payslips
 import ../../src/strikes
 import ./coverage { Coverage }
-import ./estimate_card { EstimateCard }
+import ./estimate_card { EstimateCard, OwnersEstimateCard }
 import ./layout { Heading, Shell }
 import ./parts { Stat }
 import ./strike_tables { OwnStrikes }
 import ./words { dollars, month_and_year, short_date }
 
 view PayScreen() at "/my-pay" in Shell {
+  live me = await Server.account.me()
   live slips = await Server.payslips.mine()
   live struck = await Server.strikes.mine()
   live estimate = await Server.estimates.mine()
@@ -35,7 +37,7 @@ view PayScreen() at "/my-pay" in Shell {
       }
     />
   </dl>
-  <EstimateCard estimate={@estimate}/>
+  if @me.role is :owner { <OwnersEstimateCard/> } else { <EstimateCard estimate={@estimate}/> }
   if not @struck.is_empty() {
     <div class="stack">
       <h2>"Minutes that the owner has struck"</h2>
