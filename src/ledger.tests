@@ -11,6 +11,7 @@ import ./main { play }
 import ./payouts { next_sheet, paying }
 import ./salon { give, log_minutes, open_fund, set_rate, skip_to, stylist }
 import ./entries
+import ./estimates
 import ./review
 import ./payslips
 import ./supporters
@@ -65,6 +66,7 @@ data Ledger {
   debts: List<List<Debt>> = [],                 // a list for each month, oldest first
   waiting: List<(Request, Int, Stylist)> = [],  // each with its month's place in `debts`
   pay: List<(Stylist, Text)> = [],
+  estimates: List<(Stylist, Text)> = [],  // what was owed just before the last payout
   totals: List<Text> = [],
 }
 
@@ -87,6 +89,7 @@ fn Ledger.close(edit self, month: YearMonth, events: Month) {
     held: saved.filter(it => it.by == who).sum(it => Int(it.minutes)),
   }))
 
+  @estimates.clear()
   var left = @cents
   var covered = 0
   var carried = 0
@@ -102,6 +105,8 @@ fn Ledger.close(edit self, month: YearMonth, events: Month) {
       paid = if cost <= left { debt.minutes } else { debt.minutes * left / cost }
       line = "{month}: {paid} of {debt.minutes} from {debt.month} for {paid * rate}"
       @pay.push((debt.stylist, "{line}, +{debt.late} -{debt.struck}"))
+      owed = "{debt.minutes} from {debt.month} at {rate} for {debt.minutes * rate}"
+      @estimates.push((debt.stylist, "{owed}, +{debt.late} -{debt.struck}"))
       logged += debt.late - debt.struck
       debt = Debt { ..debt, minutes: debt.minutes - paid, late: 0, struck: 0 }
       covered += paid
@@ -233,6 +238,30 @@ fn expect_every_minute_accounted_for(paid_months: [YearMonth]) {
   }
 }
 
+// The ledger has closed this month, and the server is about to pay it.
+fn expect_estimates(ledger: Ledger, month: YearMonth, this_month: YearMonth) {
+  for who in Stylist.all {
+    estimate = signed_in(who.name).send(Server.estimates.mine())
+    tally = estimate.tally else panic("the fund is open")
+    expect tally.paid == estimate.lines.sum(it => it.tally.paid)
+    expect tally.amount == estimate.lines.sum(it => it.tally.amount)
+
+    has_waited = ledger.debts.size > 1 or (ledger.has_begun and ledger.debts[0][Int(who)].held > 0)
+    if not has_waited {
+      expect estimate.month == this_month and estimate.lines.all(it => it.month == this_month)
+      continue
+    }
+
+    lines = estimate.lines.map(it => {
+      Tally { late, struck, paid, amount, .. } = it.tally
+      "{paid} from {it.month} at {it.rate.units} for {amount.units}, +{late} -{struck}"
+    })
+
+    expect estimate.month == month
+    expect lines == ledger.estimates.filter(it => it.0 == who).map(it => it.1)
+  }
+}
+
 fn expect_to_match(ledger: Ledger) {
   for who in Stylist.all {
     slips = signed_in(who.name).send(Server.payslips.mine()).reversed()
@@ -277,6 +306,7 @@ fn play_history(history: [Month]) {
       ledger.fix(ended.fixes)
       expect_every_minute_accounted_for(ledger.debts.map(it => it[0].month))
       ledger.close(nth_month(number - 1), ended)
+      expect_estimates(ledger, nth_month(number - 1), nth_month(number))
       match ended.payment {
         :early => if ledger.has_begun { signed_in("owner").send(paying(signed_in("owner"))) }
         :on_payday => skip_to(first_day.with_day(5))
