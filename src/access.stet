@@ -52,6 +52,8 @@ pub fn own_entry(db: State, user: User, id: Str) -> Entry {
 
 // Each comes with its id.
 pub fn own_entries(db: State, user: User) -> List<(Text, Entry)> {
+  claim if succeeds { identical(result, opened_by(user, db.entries.entries())) }
+
   permit(user, :log_minutes)
   rows = entry_rows(db, user)
   rows.filter_map(((id, stored)) => some((id, copy try own(user, stored))))
@@ -72,6 +74,8 @@ pub fn own_request(db: State, user: User, id: Str) -> Request {
 
 // Each comes with its id.
 pub fn own_requests(db: State, user: User) -> List<(Text, Request)> {
+  claim if succeeds { identical(result, opened_by(user, db.requests.entries())) }
+
   permit(user, :log_minutes)
   request_rows(db, user).filter_map(((id, stored)) => some((id, copy try own(user, stored))))
 }
@@ -86,6 +90,8 @@ pub fn own_minutes_asked(db: State, user: User, day: Date) -> Int {
 
 // Each comes with its id, oldest first.
 pub fn own_strikes(db: State, user: User) -> List<(Text, Strike)> {
+  claim if succeeds { identical(result, opened_by(user, db.strikes.entries())) }
+
   permit(user, :log_minutes)
   strike_rows(db, user).filter_map(((id, stored)) => some((id, copy try own(user, stored))))
 }
@@ -105,9 +111,21 @@ fn by_payout(user: User, rows: [(ShareKey, Private<Share>)]) -> Map<YearMonth, L
   by_month
 }
 
+pub fn own_shares_in(db: State, user: User, payout: YearMonth) -> List<Share> {
+  permit(user, :log_minutes)
+  rows = share_rows(db, user).filter(row => row.0.0 == payout)
+  rows.filter_map(((_, stored)) => some(copy try own(user, stored)))
+}
+
 // A month has one rate for everyone, but it may be saved only in a colleague's share. This gives
 // nothing else from that share, and none if no payout has had minutes from the month.
 pub fn rate_of(db: State, worked: YearMonth) -> Rate? {
+  claim every key: ShareKey {
+    if db.is_valid() and key.2 == worked and worked < key.0 and result is some(rate) {
+      db.owes_rate(key, rate)
+    }
+  }
+
   db.rate_of(worked, owner => private_rows.read_as(owner))
 }
 
@@ -128,6 +146,22 @@ pub fn payouts(db: State, user: User) -> List<(YearMonth, Payout)> {
 
 pub spec fn rows_of<K, T>(user: User, rows: [(K, Private<T>)]) -> [(K, Private<T>)] {
   rows.filter(row => row.1.owner == user.id)
+}
+
+spec fn opened_by<T: Copy>(user: User, rows: [(Text, Private<T>)]) -> [(Text, T)] {
+  rows_of(user, rows).filter_map(((id, stored)) => some((id, copy try own(user, stored))))
+}
+
+// A sum over the rows that the user has opened is one over all the rows, skipping other people's.
+pub proof fn own_rows_add_up<T: Copy>(
+  user: User,
+  rows: [(Text, Private<T>)],
+  amount: fn(T) -> Int,
+) {
+  claim opened_by(user, rows).map(row => row.1).sum(amount)
+    == rows.sum(row => if own(user, row.1) is some(it) { amount(it) } else { 0 })
+
+  if rows.size > 0 { own_rows_add_up(user, rows[..rows.size - 1], amount) }
 }
 
 fn entry_rows(db: State, user: User) -> List<(Text, Private<Entry>)> {

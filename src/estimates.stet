@@ -1,13 +1,12 @@
 // What the next payout will bring a stylist.
-import time { Date, YearMonth }
+import time { YearMonth }
 import server/backend { Now, User }
-import ../share/calendar
-import ../share/money { Rate }
 import ../share/payslip { PayLine, Tally }
 import ./access
+import ./own_dues
 import ./payslips
 import ./sharing { Due, Share }
-import ./state { Entry, Request, State, Strike }
+import ./state { ShareKey, State }
 
 // Its lines go from the oldest month to the newest. There's no tally until the rate is set.
 pub data Estimate { month: YearMonth, lines: List<PayLine>, tally: Tally? }
@@ -15,17 +14,43 @@ pub data Estimate { month: YearMonth, lines: List<PayLine>, tally: Tally? }
 // This takes it that the fund covers everything. A figure that was scaled to the fund would move
 // with each colleague's entry and each gift, which a stylist may not see.
 export query mine(user: User, db: State, now: Now) -> Estimate {
-  rows = own_rows(db, user)
-  month = next_payout(db.last_paid(), rows.entries, db.today(now))
-  rate = db.terms?.rate else return Estimate { month, lines: [], tally: none }
-  dues = rows.months_worked(month).map(worked => {
-    months_rate = if worked < month { access.rate_of(db, worked) else rate } else { rate }
-    rows.due(user.id, month, worked, months_rate)
-  })
+  claim fails == (access.role_of(user) is :supporter)
+  claim if succeeds {
+    adds_up(result) and (result.tally is none) == (db.terms is none)
+  }
 
-  // As on a payslip, a strike is shown even if that leaves nothing to pay.
-  shown = dues.filter(due => due.minutes > 0 or due.struck > 0)
-  from_shares(month, shown.map(due => Share { due, paid: due.minutes }))
+  // It's never for a payout that has been made, and once there's been one, it's for the next.
+  claim if succeeds { not db.is_paid(result.month) }
+  claim every paid: YearMonth {
+    if succeeds and db.is_paid(paid) { db.comes_next(result.month) }
+  }
+
+  // It counts just what that payout owes them, and leaves none of it out.
+  claim if succeeds and db.is_valid() {
+    every line in result.lines { is_owed(db, (result.month, user.id, line.month), line) }
+  }
+
+  claim every worked: YearMonth {
+    if succeeds and db.is_valid() and db.terms is not none {
+      db.owes_nothing((result.month, user.id, worked)) or result.lines.any(it => it.month == worked)
+    }
+  }
+
+  // No month is counted twice.
+  claim if succeeds { result.lines.all_distinct(line => line.month) }
+
+  rows = own_dues.own_rows(db, user, db.today(now))
+  rate = db.terms?.rate else return Estimate { month: rows.payout, lines: [], tally: none }
+  in_full(rows.payout, own_dues.owed(db, rows, rate))
+}
+
+fn in_full(month: YearMonth, dues: [Due]) -> Estimate {
+  claim result.month == month and result.tally is not none and adds_up(result)
+  claim every line in result.lines { dues.any(due => pays_in_full(line, due)) }
+  claim every due in dues { result.lines.any(line => line.month == due.month) }
+  claim if dues.all_distinct(due => due.month) { result.lines.all_distinct(line => line.month) }
+
+  from_shares(month, dues.map(due => Share { due, paid: due.minutes }))
 }
 
 pub fn from_shares(month: YearMonth, shares: [Share]) -> Estimate {
@@ -33,51 +58,28 @@ pub fn from_shares(month: YearMonth, shares: [Share]) -> Estimate {
   Estimate { month, tally: payslip.total(lines.map(line => line.tally)), lines }
 }
 
-// Before the first payout, `State.next_to_pay` would tell whether a colleague has an earlier entry.
-fn next_payout(last_paid: YearMonth?, entries: [Entry], today: Date) -> YearMonth {
-  if last_paid is some(latest) { return calendar.next(latest) }
-  earliest = entries.map(entry => entry.day.year_month()).min() else return today.year_month()
-  min(earliest, today.year_month())
+// ## What the claims mean
+
+pub spec fn adds_up(estimate: Estimate) -> Bool {
+  tally = estimate.tally else return estimate.lines.is_empty()
+  tally.paid == estimate.lines.sum(line => line.tally.paid)
+    and tally.amount.units == estimate.lines.sum(line => line.tally.amount.units)
 }
 
-// One stylist's rows. `last_shares` are theirs from the latest payout.
-data OwnRows {
-  entries: List<Entry>,
-  last_shares: List<Share>,
-  requests: List<Request>,
-  strikes: List<Strike>,
+spec fn is_owed(db: State, key: ShareKey, line: PayLine) -> Bool {
+  line.tally.paid == db.minutes_owed(key)
+    and line.tally.late == db.minutes_late(key)
+    and line.tally.struck == db.minutes_struck(key)
+    and db.owes_rate(key, line.rate)
+    and line.tally.amount.units == line.rate.units * line.tally.paid
 }
 
-fn own_rows(db: State, user: User) -> OwnRows {
-  by_payout = access.own_shares(db, user)
-  OwnRows {
-    entries: access.own_entries(db, user).map(row => row.1),
-    last_shares: if db.last_paid() is some(latest) { by_payout.get(latest) else [] } else { [] },
-    requests: access.own_requests(db, user).map(row => row.1),
-    strikes: access.own_strikes(db, user).map(row => row.1),
-  }
-}
-
-// Every month that this payout may have their minutes from. Only carried minutes can be struck.
-fn OwnRows.months_worked(self, month: YearMonth) -> List<YearMonth> {
-  carried = @last_shares.map(share => share.due.month)
-  late = @requests.filter(it => it.standing == :approved(month)).map(it => it.day.year_month())
-  Set.of(carried + late + [month]).into_list()
-}
-
-fn OwnRows.due(self, stylist_id: Str, month: YearMonth, worked: YearMonth, rate: Rate) -> Due {
-  logged = if worked == month {
-    @entries
-      .filter(it => it.day.year_month() == month and not it.is_set_aside)
-      .sum(it => Int(it.minutes))
-  } else {
-    0
-  }
-
-  carried = @last_shares.filter(it => it.due.month == worked).sum(it => it.carried())
-  late = @requests
-    .filter(it => it.standing == :approved(month) and it.day.year_month() == worked)
-    .sum(it => Int(it.minutes))
-  struck = @strikes.filter(it => it.payout == month and it.worked == worked).sum(it => it.minutes)
-  Due { stylist_id, month: worked, rate, minutes: logged + carried + late - struck, late, struck }
+spec fn pays_in_full(line: PayLine, due: Due) -> Bool {
+  Tally { paid, late, struck, amount, .. } = line.tally
+  line.month == due.month
+    and line.rate == due.rate
+    and paid == due.minutes
+    and late == due.late
+    and struck == due.struck
+    and amount.units == line.rate.units * paid
 }

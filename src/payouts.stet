@@ -28,6 +28,15 @@ export query next(staff: Staff, db: State, now: Now) -> PaySheet? {
 
 // An owner's own part of that. They may see the fund, so unlike a stylist's estimate it's scaled.
 export query own_part(staff: Staff, db: State, now: Now) -> Estimate {
+  claim if succeeds { estimates.adds_up(result) }
+
+  // It counts no more than that payout owes them.
+  claim if succeeds and db.is_valid() {
+    every line in result.lines {
+      line.tally.paid <= db.minutes_owed((result.month, staff.id, line.month))
+    }
+  }
+
   month = db.next_to_pay(db.today(now))
   rate = db.terms?.rate else return Estimate { month, lines: [], tally: none }
   shares = payday.plan(db, month, rate, id => access.owners_reader(staff, id))

@@ -4,6 +4,8 @@ import time { YearMonth }
 import server/backend { Now, User }
 import ./access { rows_of }
 import ./entries
+import ./estimates
+import ./own_dues
 import ./payslips
 import ./requests
 import ./state { State }
@@ -63,6 +65,32 @@ pub fn strikes_are_private(user: User, a: State, b: State) -> ProofOnly<Bool> fa
 
   first = outcome(() => strikes.mine(user, a))
   second = outcome(() => strikes.mine(user, b))
+  proof_only(identical(first, second))
+}
+
+// The two States also agree on each month's rate, which is the same for everyone.
+pub fn estimate_is_private(user: User, now: Now, a: State, b: State) -> ProofOnly<Bool>
+    fails nothing {
+  proved require identical(rows_of(user, a.entries.entries()), rows_of(user, b.entries.entries()))
+  proved require identical(rows_of(user, a.shares.entries()), rows_of(user, b.shares.entries()))
+  proved require identical(rows_of(user, a.requests.entries()), rows_of(user, b.requests.entries()))
+  proved require identical(rows_of(user, a.strikes.entries()), rows_of(user, b.strikes.entries()))
+  proved require a.terms == b.terms
+  proved require every month: YearMonth { a.is_paid(month) == b.is_paid(month) }
+  proved require every month: YearMonth { access.rate_of(a, month) == access.rate_of(b, month) }
+  claim result
+
+  // It finds the same rows in both, and then the same minutes and rates.
+  found = outcome(() => own_dues.own_rows(a, user, a.today(now)))
+  found_too = outcome(() => own_dues.own_rows(b, user, b.today(now)))
+  prove identical(found, found_too)
+  if found is :replied(rows) and a.terms is some(terms) {
+    (dues, dues_too) = (own_dues.owed(a, rows, terms.rate), own_dues.owed(b, rows, terms.rate))
+    prove identical(dues, dues_too)
+  }
+
+  first = outcome(() => estimates.mine(user, a, now))
+  second = outcome(() => estimates.mine(user, b, now))
   proof_only(identical(first, second))
 }
 

@@ -31,7 +31,9 @@ pub view Coverage(lines: [PayLine]) {
 pub view LateAndStruck(tally: Tally) {
   if tally.is_adjusted() {
     <div class="row">
-      if tally.late > 0 { <span class="badge">{words.late_minutes(tally.late)}</span> }
+      if tally.late > 0 {
+        <span class="badge">{words.late_minutes(tally.late)}</span>
+      }
       if tally.struck > 0 { <span class="badge">"{minutes(tally.struck)} struck"</span> }
     </div>
   }

@@ -38,7 +38,9 @@ pub view EstimateCard(estimate: Estimate, is_scaled: Bool = false) {
         </ol>
         <p class="muted">
           "This is an estimate, not a payslip, and it can change until it's paid out."
-          if not is_scaled { " If the fund is short, you'll get less, and the rest is carried forward." }
+          if not is_scaled {
+            " If the fund is short, you'll get less, and the rest is carried forward."
+          }
         </p>
       </div>
     }
