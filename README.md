@@ -1,6 +1,6 @@
 # The Extra Time Fund
 
-A web app for a sensory-friendly salon. Stylists log the minutes that a haircut took beyond a normal appointment, and the owner records gifts. A month closes on the 3rd of the next, so that the owner can check it. On the 5th the app shares the fund among the unpaid minutes, oldest first, and gives the owner a pay sheet. After that, a stylist can ask for minutes that they missed and the owner can strike unpaid ones, and the next payout takes in both. Supporters see how many minutes the fund has covered. NOTES.md has the rules, and the question that's still open.
+A web app for a sensory-friendly salon. Stylists log the minutes that a haircut took beyond a normal appointment, and the owner records gifts. A month closes on the 3rd of the next, so that the owner can check it. On the 5th the app shares the fund among the unpaid minutes, oldest first, and gives the owner a pay sheet. After that, a stylist can ask for minutes that they missed and the owner can strike unpaid ones, and the next payout takes in both. Each stylist sees an estimate of what that payout will bring. Supporters see how many minutes the fund has covered. NOTES.md has the rules, and the question that's still open.
 
     OWNER_EMAIL=you@example.com OWNER_PASSWORD=… stet run --watch
 
@@ -16,12 +16,14 @@ Start reading at src/sharing.stet, which divides the money. src/state.stet and s
 
 **Wrong minutes can be put right after payday,** under Adjustments. Approve or decline the late minutes that stylists ask for, and strike minutes that are still unpaid. You can undo an approval or a strike until the next payout, which comes by itself on the 5th. Pay is never taken back.
 
+**When the fund is short, a stylist's "Next payout" card shows more than your overview does.** It counts all that they're owed, and always says that a short fund pays less. A scaled figure would show them each colleague's entry and each gift as it came. So tell them yourself if a month looks short. Your own card is scaled, as the overview is.
+
 **Other mistakes that a payout has used:**
 - A mistyped rate stands once a payout has used it. That month's carried and late minutes get it too.
 - If a gift bounces after it's been spent, record a gift from the salon for the gap, and then remove the one that bounced.
 - If a stylist returns an overpayment, record it as a gift.
 
-**In a very small salon, the monthly totals can give something away.** Supporters see them exactly, however quiet the month. With one entry or one late request, the minutes are that appointment's. With one stylist, the amount is their pay, and with one gift, it's that gift. A stylist who is made a supporter sees past months too, so if there were two stylists, they can work out the other's pay.
+**In a very small salon, the monthly totals can give something away.** Supporters see them exactly, however quiet the month. With one entry or one late request, the minutes are that appointment's. With one stylist, the amount is their pay, and with one gift, it's that gift. A stylist who is made a supporter sees past months too, so if there were two stylists, they can work out the other's pay. And once you approve late minutes, their rate on the card, as on the payslip, can show whether anyone had minutes in that month.
 
 ## What's proved, and what's only tested
 
@@ -55,22 +57,30 @@ Start reading at src/sharing.stet, which divides the money. src/state.stet and s
 
 **Proved of payday:** once there's a rate, the hourly job pays the next month if its payday has come, and none of the rules above refuses that payout.
 
+**Proved of the figures that are sent for a "Next payout" card:**
+- Its lines add up to its minutes and its pay.
+- A stylist's has one line for each month that the payout owes them anything for, with just those minutes, at that month's rate. They're the month's entries that aren't set aside, those carried and those approved for it, less those struck. So none has been paid or is waiting for approval.
+- A stylist's is never for a month that has been paid out, and after the first payout it's for the next. It has an amount just when there's a rate, and supporters alone are refused it.
+- No line of an owner's counts more minutes than the payout owes them.
+
 **Proved of what stylists and supporters are sent,** in src/privacy.stet, which covers refusals too:
 - Someone's payslips depend only on their own shares, handovers and name. In a short month, their own share does tell them how far the fund stretched.
 - Their list of entries depends only on their own entries, the owner's settings, the time and which months have been paid out.
 - Their lists of requests and strikes depend only on their own, and on which months have been paid out.
+- A stylist's "Next payout" card depends only on their own entries, shares, requests and strikes, the owner's settings, the time, which months have been paid out and each month's rate. So it says nothing of the fund.
 - Their list of gifts depends only on their own gifts and the owner's settings.
 - The monthly totals depend only on the payouts' saved totals, and a stylist is refused them. The totals themselves can give something away, as the section above says.
 
-**Where the proofs stop.** They take Stet's store and sign-in on trust, and take the salon's date as it's given. They say nothing of a call that panics, as it would if a number overflowed, which saves nothing. They take every entry, approval and gift as true, so false minutes are paid like any others. The proofs of privacy cover just those six queries, one account at a time, and not how long a reply takes. The proofs about changes don't cover rows that another release saved.
+**Where the proofs stop.** They take Stet's store and sign-in on trust, and take the salon's date as it's given. They say nothing of a call that panics, as it would if a number overflowed, which saves nothing. They take every entry, approval and gift as true, so false minutes are paid like any others. The proofs of privacy cover just those seven queries, one account at a time, and not how long a reply takes. The proofs about changes don't cover rows that another release saved.
 
 **Checked at run time.** Every rule about changes and payouts above is also tested on each change, which isn't saved if it fails. That only the owner sets someone else's name is checked in that way, and isn't proved. A new release won't start unless the saved fund adds up and isn't below zero, every share is filed rightly, every payout's totals are those of its shares, each month has one rate, and no more is struck than was carried.
 
-**Checked by the compiler:** the tests don't compile if an entry, a request or a strike gains a field, and today none of their fields is text. Only the five functions listed in src/main.stet can open a saved entry, request, strike, gift or share, though any code can tell whose it is, and an entry's or a share's month. src/state.stet can also find a stylist's entries and requests by day, and only gives those to the rules, the owner and that stylist. No change may skip its proof.
+**Checked by the compiler:** the tests don't compile if an entry, a request or a strike gains a field, and today none of their fields is text. Only the six functions listed in src/main.stet can open a saved entry, request, strike, gift or share, though any code can tell whose it is, an entry's or a share's month, and a month's rate. src/state.stet can also find a stylist's entries and requests by day, and only gives those to the rules, the owner and that stylist. No change may skip its proof.
 
 **Only tested:**
 - That payday comes by itself and doesn't panic, that the owner's valid requests and the stylists' are accepted, and that payslips and monthly totals show the saved figures rightly. src/ledger.tests compares those with a ledger kept by hand, over generated histories with changes of rate, late minutes, strikes, early payouts and outages.
 - That over a whole history, each stylist's minutes for a month, plus those approved, less those struck, equal those paid plus those still owed. Each payout's step in that sum is proved, and src/ledger.tests adds up the whole from what people are shown.
+- That a card's lines are oldest first, which month it's for before the first payout, and that an owner's is scaled as the overview is. src/ledger.tests also compares each stylist's with the ledger before every payout.
 - That a request or a strike is saved as it was entered, what a refusal says, and that a decision from a screen that's out of date is refused.
 - That a stylist's change is taken whenever the rules allow it, that an entry is marked as corrected and waiting, the overview's count of those, and its request to check a month. src/timesheet.tests compares those with a timesheet kept by hand, over generated steps around a month's close.
 - That an Undo erases only the handover that its screen showed, and that earlier releases' data still opens. src/first_release/ and src/second_release/ have samples of it.
