@@ -43,6 +43,10 @@ pub fn entries_are_private(user: User, now: Now, a: State, b: State) -> ProofOnl
   proved require every month: YearMonth { a.is_paid(month) == b.is_paid(month) }
   claim result
 
+  found = outcome(() => access.own_entries(a, user))
+  found_too = outcome(() => access.own_entries(b, user))
+  prove identical(found, found_too)
+
   first = outcome(() => entries.mine(user, a, now))
   second = outcome(() => entries.mine(user, b, now))
   proof_only(identical(first, second))
