@@ -37,9 +37,10 @@ Start reading at src/sharing.stet, which divides the money. src/state.stet and s
 - Only the owner changes gifts, the rate, the time zone or what has been handed over.
 - Only its stylist logs, corrects or deletes an entry. The owner can only set it aside or count it again.
 - Only an owner makes a set-aside entry count again, and no correction does.
-- From the 3rd of the next month, only the owner's setting an entry aside or counting it again changes which of a month's minutes count. No entry joins or leaves that month, and from the 5th none is corrected. Once last month has closed, no change of time zone reopens it.
+- A month closes on the 3rd of the next. From then on, no entry joins or leaves it, and only the owner can change which minutes count, by setting an entry aside or counting it again. From the 5th, no entry in it is corrected.
+- Once last month has closed, no change of time zone reopens it.
 - No change raises a stylist's day above 480 minutes, counting entries that are set aside and requests that are waiting or approved. A day that was saved with more can't rise.
-- No entry is dated ahead, or back past a payday, which is the 5th of the next month.
+- No entry is given a day in the future, or in a month whose payday has come. Payday is the 5th of the next month.
 - A month is paid out only once, only after it has ended, and before payday only by the owner. Its payout and its entries then never change.
 - The first payout is for the month of the earliest entry, and each later one is for the month after the last.
 - Only its stylist makes or withdraws a request for late minutes, and nobody rewrites or removes one. It's for a day in one of the three latest months that have been paid out. Once it's declined or withdrawn, it never changes.
@@ -49,29 +50,31 @@ Start reading at src/sharing.stet, which divides the money. src/state.stet and s
 - A month's minutes all have one rate.
 
 **Proved of every payout that it saves:**
-- It deals with exactly that month's entries, less those set aside, the minutes that the last payout left unpaid, and the late minutes that were approved for it, less those struck. That holds for each stylist and each month worked, and each share records its late and struck minutes, even if nothing is left to pay. So no payout loses a minute or pays one twice.
+- It loses no minute, and pays none twice. What it *owes* a stylist is that month's entries that aren't set aside, plus the minutes that the last payout carried, plus the late ones approved for it, minus those struck.
+- It saves just that as a *share*, for each stylist and each month worked. A share records its late and struck minutes, even if nothing is left to pay.
 - Its shares are those that the function above gives for the whole fund, so the oldest minutes come first and a short month is scaled equally.
 - New minutes get the rate that the owner has set, and carried and late ones get their month's. A month that had no minutes gets the rate that's set when a payout first takes some in.
-- Its saved fund is the fund that it was paid from. Its amount, and its minutes logged, covered and carried, are the sums of its shares. Those logged include the late ones, less those struck.
+- It records the fund that it was paid from. Its amount, and its minutes logged, covered and carried, are the sums of its shares. Those logged include the late ones, less those struck.
 - Each share is counted for, paid to and owned by the same stylist, and is filed under the month that was worked.
 
 **Proved of payday:** once there's a rate, the hourly job pays the next month if its payday has come, and none of the rules above refuses that payout.
 
 **Proved of the figures that are sent for a "Next payout" card:**
 - Its lines add up to its minutes and its pay.
-- A stylist's has one line for each month that the payout owes them anything for, with just those minutes, at that month's rate. They're the month's entries that aren't set aside, those carried and those approved for it, less those struck. So none has been paid or is waiting for approval.
-- A stylist's is never for a month that has been paid out, and after the first payout it's for the next. It has an amount just when there's a rate, and supporters alone are refused it.
-- No line of an owner's counts more minutes than the payout owes them.
+- A stylist's card has a line for each month worked, with just the minutes that the payout owes them, at that month's rate. So it counts none that's been paid, set aside or struck, or that's waiting for approval. That's what they're owed, and a short fund pays less.
+- A stylist's card is never for a month that has been paid out. After the first payout, it's for the next one. It gives an amount once there's a rate, and not before.
+- Supporters are refused a card, and stylists never are.
+- No line of an owner's card counts more minutes than the payout owes them. Its month, its rates and that it leaves nothing out aren't proved.
 
-**Proved of what stylists and supporters are sent,** in src/privacy.stet, which covers refusals too:
+**Proved of what stylists and supporters are sent when they look something up,** in src/privacy.stet:
 - Someone's payslips depend only on their own shares, handovers and name. In a short month, their own share does tell them how far the fund stretched.
 - Their list of entries depends only on their own entries, the owner's settings, the time and which months have been paid out.
 - Their lists of requests and strikes depend only on their own, and on which months have been paid out.
-- A stylist's "Next payout" card depends only on their own entries, shares, requests and strikes, the owner's settings, the time, which months have been paid out and each month's rate. So it says nothing of the fund.
+- A stylist's "Next payout" card depends only on their own entries, shares, requests and strikes, the owner's settings, the time, which months have been paid out and each month's rate. So it says no more about the fund than their payslips do.
 - Their list of gifts depends only on their own gifts and the owner's settings.
-- The monthly totals depend only on the payouts' saved totals, and a stylist is refused them. The totals themselves can give something away, as the section above says.
+- The monthly totals depend only on the payouts' saved totals, though those can give something away, as the section above says. Stylists are refused them: the check of their role is proved, and that it's always made is only tested.
 
-**Where the proofs stop.** They take Stet's store and sign-in on trust, and take the salon's date as it's given. They say nothing of a call that panics, as it would if a number overflowed, which saves nothing. They take every entry, approval and gift as true, so false minutes are paid like any others. The proofs of privacy cover just those seven queries, one account at a time, and not how long a reply takes. The proofs about changes don't cover rows that another release saved.
+**Where the proofs stop.** They take Stet's store and sign-in on trust, and take the salon's date as it's given. They say nothing of a call that panics, as it would if a number overflowed, which saves nothing. They take every entry, approval and gift as true, so false minutes are paid like any others. The proofs of privacy cover just the seven lookups above, one account at a time. They don't cover how long a reply takes, or what someone is told when a change of theirs is refused. The proofs about changes don't cover rows that another release saved.
 
 **Checked at run time.** Every rule about changes and payouts above is also tested on each change, which isn't saved if it fails. That only the owner sets someone else's name is checked in that way, and isn't proved. A new release won't start unless the saved fund adds up and isn't below zero, every share is filed rightly, every payout's totals are those of its shares, each month has one rate, and no more is struck than was carried.
 
@@ -80,10 +83,11 @@ Start reading at src/sharing.stet, which divides the money. src/state.stet and s
 **Only tested:**
 - That payday comes by itself and doesn't panic, that the owner's valid requests and the stylists' are accepted, and that payslips and monthly totals show the saved figures rightly. src/ledger.tests compares those with a ledger kept by hand, over generated histories with changes of rate, late minutes, strikes, early payouts and outages.
 - That over a whole history, each stylist's minutes for a month, plus those approved, less those struck, equal those paid plus those still owed. Each payout's step in that sum is proved, and src/ledger.tests adds up the whole from what people are shown.
-- That a card's lines are oldest first, which month it's for before the first payout, and that an owner's is scaled as the overview is. src/ledger.tests also compares each stylist's with the ledger before every payout.
-- That a request or a strike is saved as it was entered, what a refusal says, and that a decision from a screen that's out of date is refused.
+- That a card's lines are oldest first, and which month it's for before the first payout. src/ledger.tests also compares each stylist's card with the ledger before every payout.
+- That an owner's card matches their part of the overview. Those tests leave out carried, late and struck minutes.
+- That an entry, a gift, a rate, a request or a strike is saved as it was entered, what a refusal says, and that a decision from a screen that's out of date is refused.
 - That a stylist's change is taken whenever the rules allow it, that an entry is marked as corrected and waiting, the overview's count of those, and its request to check a month. src/timesheet.tests compares those with a timesheet kept by hand, over generated steps around a month's close.
-- That an Undo erases only the handover that its screen showed, and that earlier releases' data still opens. src/first_release/ and src/second_release/ have samples of it.
+- That pay can't be marked as handed over twice, that an Undo erases only the handover that its screen showed, and that earlier releases' data still opens. src/first_release/ and src/second_release/ have samples of it.
 - Working out the salon's date, the owner's forecasts and pay sheets, the payroll file, and everything on the screens.
 - That no other route tells someone about another's entries, requests, strikes, pay or gifts, and that someone who wasn't invited learns nothing about the fund.
 
