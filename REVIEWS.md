@@ -23,3 +23,27 @@ Three slips were planted together in a scratch copy, and `stet prove` still pass
 - Sending the monthly totals to a stylist. README.md called that refusal proved. A test catches it.
 - Saving every new entry as 1 minute. A test catches it.
 - Leaving earlier months off an owner's card. No test of the card catches it, since none gives an owner carried, late or struck minutes.
+
+## 2027-01-08, of commit 2479a41
+**One small bug was found, in a search box.** No payout was wrong while the server's clock was right. This review looked where the one above didn't, so its seven cases weren't tried again.
+
+### The bug
+**Searching Entries for "Long breaks" or "Something else" finds nothing, and the totals drop to 0.**
+- **Input:** Ann logs 137 minutes for "Long breaks", 20 for "Something else" and 15 for "A second try". The owner opens Entries, and types `Long breaks` in Search.
+- **Right answer:** her entry of 137, with 137 extra minutes and 1 haircut. Those are the very words in its "For" column, and the other three reasons are found by theirs.
+- **What it did:** it said "No results", with "Extra minutes 0" and "Haircuts 0". So did `Something else`, `long` and `something`, while `breaks` and `other` found those rows. "Long breaks" is the form's default, so an owner who checks a month by reason can be told that its commonest kind of entry isn't there. This was seen in Chromium on the built server, and in a scene.
+- On Gifts, Search likewise misses `No account` and `$1,200.00`, though both are on the screen.
+
+### What was tried
+- **On the built server, partly in Chromium:** signing out of a shared tablet with a second tab open, and then Back, before and after a colleague signs in. A call from another site. Two owners demoting each other at once, 30 times. Markup, control characters and 100 accents in a name. Restarts with OWNER_EMAIL set to a disabled owner, a stylist and a new address. A second server on the same data, and data reached through a link. The first rate, set from a browser in Los Angeles.
+- **In scenes:** a full disk on payday and a power cut after it, a mail outage with a restart, and a clock that's wrong. Invitations that were repeated or withdrawn, a disabled account's reset link, and a demotion under an open screen. Logging while offline, during a slow save, and with replies lost across a restart. Double clicks on Set aside, Approve, Strike and a handover, and odd numbers in a strike. A year's end and a leap day in Kathmandu, a bounced gift, and 36 early payouts of a growing backlog for 20 stylists. Browsers in five other languages, sorting and paging, odd addresses, and long email addresses on a phone and a tablet.
+- **Not tried:** README.md's Dockerfile and backup. `stet release` passed, but this toolchain lacks the tools for `--verify` and `stet deploy docker`.
+
+### For the owner to decide
+Each of these was seen, and could hurt someone. The worst is first.
+
+1. **A server clock that's wrong for a few hours does lasting harm.** README.md says that the proofs take the date as it's given. On March 10, 2027, the clock ran a year ahead for three hours, and was then put right. March, April and May had been paid out for good, and Ann's entry for that day was refused, since March "is closed". If the owner also saves Settings in those hours, later months close too. On July 10 she still couldn't log that day's haircut, and saving Settings again didn't help.
+2. **An owner who's disabled can come back by an invitation that they sent.** Kim invites a second address of hers as an owner, and is then disabled. That link still works, and the new account is an owner. The invitation is listed in People, but nothing says who sent it, or warns of it when she's disabled.
+3. **"Keep mine" can show one giver's gift to another.** Two owners open the same $100.00 gift. One credits it to Sam's account and saves. The other types "Acme Ltd", is told that the name has changed, and chooses "Keep mine". The gift is then Acme's by name, and is in Sam's "My gifts". The only sign is the small hint under the field.
+4. **A form that was touched yesterday keeps yesterday's date.** Ann taps a reason on March 31, and puts the tablet away. On April 1 she taps 30 minutes and logs them. They're saved for March 31, so they join March's payout. The date is on the form, but one that's untouched moves on by itself, so she has little cause to look.
+5. **Inviting a supporter again makes them a stylist, unless the owner changes the role.** Sam's invitation expires, and People has no way to resend it. The owner invites the same address, with the form's role left at "stylist". That replaces Sam's role with no warning.
