@@ -62,13 +62,24 @@ const first_store = embed "first_release/"
 // Bo's 50, at a dollar each. Sam is a supporter.
 const second_store = embed "second_release/"
 
-pub type Release = first | second
+// The third release saved these on March 1. Kim, an owner, had invited kim2 as an owner, and the
+// first owner had invited Sam as a supporter. Ann is a stylist. In the second, Kim is disabled.
+const third_store = embed "third_release/kim_enabled/"
+const third_store_without_kim = embed "third_release/kim_disabled/"
+
+pub type Release = first | second | third | third_without_kim
 
 // Restarts the server on the data that it saved.
 pub fn restore_old_data(release: Release = :first) {
   kill()
   scenarios.remove_file("data/state.end")
-  files = if release is :first { first_store } else { second_store }
+  files = match release {
+    :first => first_store
+    :second => second_store
+    :third => third_store
+    :third_without_kim => third_store_without_kim
+  }
+
   for (name, contents) in files { scenarios.write_file("data/{name}", contents) }
   start([])
 }

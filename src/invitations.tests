@@ -1,0 +1,155 @@
+import test_tabs { css }
+import server/scenarios { TestClient, anonymous, checkpoint, kill, start, wait }
+import ./account { mailed_code, signed_in }
+import ./main { play }
+import ./people { id_of, invited }
+import ./reset
+import ./roles { Role }
+import ./salon { day, give, rows_of, skip_to }
+import ./supporters
+
+with scenarios
+
+// Returns the code in their link.
+pub fn send_invitation(by: TestClient, name: Str, role: Role) -> Text {
+  since = checkpoint()
+  by.send(Server.people.invite(name, "{name}@example.com", role))
+  mailed_code(name, since)
+}
+
+// Uses the link. A refusal has to be the mutation's own, and not a broken rule or a panic.
+pub fn gets_in(name: Str, code: Str) -> Bool {
+  anonymous().send(Server.reset.set_password(code, "a-password")) catch e {
+    expect e.kind is :invalid | :forbidden
+    expect anonymous().send(Server.account.sign_in("{name}@example.com", "a-password")) fails _
+    return false
+  }
+
+  _ = signed_in(name).send(Server.account.me())
+  true
+}
+
+// Asks to reset their password, and returns the code if one is mailed. It waits first, since they
+// get one mail in ten minutes at most.
+pub fn ask_for_link(name: Str) -> Text? {
+  wait(11m)
+  since = checkpoint()
+  anonymous().send(Server.reset.send_link("{name}@example.com"))
+  wait(20s)
+  if since.outgoing_calls("MAIL").is_empty() { none } else { mailed_code(name, since) }
+}
+
+test "disabling an owner ends their invitations, until an owner sends them again" with test_tabs {
+  set_time_limit(5m)
+  play(() => {
+    (owner, (kim, kim_id), (lee, _)) =
+      (signed_in("owner"), invited("kim", :owner), invited("lee", :owner))
+    kim2s = send_invitation(kim, "kim2", :owner)
+    sams = send_invitation(kim, "sam", :supporter)
+    bos = send_invitation(lee, "bo", :stylist)
+    expect gets_in("ann", send_invitation(kim, "ann", :stylist))
+    give(owner, 100, id_of(owner, "sam"))
+
+    owner.send(Server.people.set_disabled(kim_id, true))
+    expect not gets_in("kim2", kim2s) and not gets_in("sam", sams)
+    expect ask_for_link("kim2") is none and ask_for_link("SAM") is none
+    office = owner.open_tab("/people")
+    expect rows_of(office, "Accounts") == [
+      "kim Disabled | kim@example.com | Owner",
+      "kim2 Invitation ended | kim2@example.com | Owner",
+      "lee | lee@example.com | Owner",
+      "Owner | owner@example.com | Owner",
+      "ann | ann@example.com | Stylist",
+      "bo Invited | bo@example.com | Stylist",
+      "sam Invitation ended | sam@example.com | Supporter",
+    ]
+
+    office.close()
+    expect gets_in("bo", bos)
+    expect signed_in("ann").send(Server.account.me()).role is :stylist
+
+    owner.send(Server.people.set_disabled(kim_id, false))
+    expect not gets_in("kim2", kim2s) and not gets_in("sam", sams)
+    kill()
+    start([])
+    expect not gets_in("kim2", kim2s) and not gets_in("sam", sams)
+    expect ask_for_link("kim2") is none
+
+    new_link = send_invitation(owner, "sam", :supporter)
+    owner.send(Server.people.set_disabled(kim_id, true))
+    expect not gets_in("sam", sams)
+    expect gets_in("sam", new_link)
+    expect signed_in("sam").send(Server.supporters.my_gifts()).gifts.map(it => it.amount) == [100]
+  })
+}
+
+test "giving an owner another role ends their invitations for good" {
+  play(() => {
+    (owner, (kim, kim_id)) = (signed_in("owner"), invited("kim", :owner))
+    link = send_invitation(kim, "kim2", :owner)
+    owner.send(Server.people.set_role(kim_id, each(Role.stylist, :supporter)))
+    expect not gets_in("kim2", link)
+    owner.send(Server.people.set_role(kim_id, :owner))
+    expect not gets_in("kim2", link)
+  })
+}
+
+test "disabling a stylist ends no invitation, and nor does making an owner an owner" {
+  play(() => {
+    (owner, (kim, kim_id), (_, ann_id)) =
+      (signed_in("owner"), invited("kim", :owner), invited("ann", :stylist))
+    link = send_invitation(kim, "kim2", :owner)
+    owner.send(Server.people.set_disabled(ann_id, true))
+    owner.send(Server.people.set_role(kim_id, :owner))
+    expect gets_in("kim2", link)
+  })
+}
+
+// The links that the third release mailed.
+const kim2s_old_link = "cc4629ed833d4c8aad6068183bf81edn"
+const sams_old_link = "ff80f81c40ececfd27913a13907ed93n"
+
+// A scene's calls have the same keys as those that made the data, so this waits until the server
+// has forgotten them. The links last a week.
+fn upgrade_from(release: salon.Release) {
+  wait(1h)
+  salon.restore_old_data(release)
+  skip_to(day(3, 4))
+}
+
+test "an earlier release's invitations end when any owner is disabled or given another role" {
+  play(() => {
+    upgrade_from(:third)
+    (owner, (_, lee_id)) = (signed_in("owner"), invited("lee", :owner))
+    id = if each(false, true) { lee_id } else { id_of(owner, "kim") }
+    owner.send(each(Server.people.set_disabled(id, true), Server.people.set_role(id, :stylist)))
+    expect not gets_in("kim2", kim2s_old_link) and not gets_in("sam", sams_old_link)
+    expect ask_for_link("kim2") is none
+    expect gets_in("sam", send_invitation(owner, "sam", :supporter))
+  })
+}
+
+test "an earlier release's invitations work until then" {
+  play(() => {
+    upgrade_from(:third)
+    owner = signed_in("owner")
+    owner.send(Server.people.set_disabled(id_of(owner, "ann"), true))
+    owner.send(Server.people.set_role(id_of(owner, "kim2"), :stylist))  // She has sent none.
+    expect gets_in("kim2", kim2s_old_link) and gets_in("sam", sams_old_link)
+  })
+}
+
+test "an earlier release's invitations end at once if it had disabled an owner" {
+  play(() => {
+    upgrade_from(:third_without_kim)
+    expect not gets_in("kim2", kim2s_old_link)
+
+    owner = signed_in("owner")
+    new_link = send_invitation(owner, "sam", :supporter)
+    kill()
+    start([])
+    owner.send(Server.people.set_disabled(id_of(owner, "kim"), false))
+    expect not gets_in("kim2", kim2s_old_link)
+    expect gets_in("sam", new_link)
+  })
+}
