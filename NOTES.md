@@ -1,7 +1,7 @@
 # Notes
 
 ## Open questions
-- **Should a stylist's "Next payout" card be scaled down when the fund is short?** Today it isn't, so it then shows more than the overview does, and says that a short fund pays less. A scaled figure would move with each colleague's entry and each gift, and a stylist could work out the fund by logging and deleting minutes. That would break rule 9. For the same reason, until the first payout the card picks its month from the stylist's own entries alone.
+- **Should an upgrade end every invitation that an earlier version sent?** Today they end when any owner is next disabled or given another role, or at once if an owner is disabled already. Nothing saved shows that an owner was demoted, or disabled and enabled again, before the upgrade. So their links work until they expire, a week after they were sent, which is the one gap in rule 18. Ending them all would close it, but everyone who is invited would need a new link. README.md asks the owner to check People.
 
 ## Who may see and do what
 - **The owner** sets the rate, records gifts, sees every entry and payslip, approves or declines late minutes, strikes unpaid ones, and invites people. An owner who also cuts hair logs minutes and asks for late ones like any stylist, and may approve their own.
@@ -27,6 +27,7 @@
 15. A month's minutes all have one rate.
 16. The lines of a "Next payout" card add up to its minutes and its pay.
 17. That card counts no minute that's been paid, set aside or struck, or that's still waiting for approval.
+18. Nobody gets in by an invitation whose sender has since been disabled or stopped being an owner.
 
 ## Other rules
 - Payday is the 5th of the next month, by the salon's time zone. The app pays by itself, in the first hour of that day. The owner can pay sooner, from the 1st.
@@ -52,7 +53,7 @@
 - Late and struck minutes change what's owed for the month that was worked. So late ones come before newer months' minutes, and are scaled and carried with the rest of their month.
 - A payslip and the pay sheet show the late and struck minutes that the payout took in, by month worked, even if that leaves nothing to pay. "Minutes owed" is after these changes, in the payroll file too.
 - "My pay" has a "Next payout" card, worded as an estimate. It names the month after the last one paid out, and its payday, and leaves out any later month's entries. It has the minutes and the pay, and a line for each month worked, oldest first, with its rate and any late or struck minutes, even if that leaves nothing to pay. With no lines, it says that there's nothing so far. With no rate, it says that, and gives no figures. Supporters are refused it.
-- A stylist's card counts all that the payout owes them, as if the fund covered it, and says so whether or not it does. Until the first payout, it's for the month of their own earliest entry, even if that's set aside, or else for this month.
+- A stylist's card counts all that the payout owes them, as if the fund covered it, and says so whether or not it does. A scaled figure would break rule 9. Until the first payout, it's for the month of their own earliest entry, even if that's set aside, or else for this month.
 - An owner may see the fund, so their card is their own part of the overview's forecast. It's scaled if the fund is short, and says what would be carried forward.
 - A payout's "Minutes logged" includes the late minutes that it took in, less those struck, so it can be below zero. Supporters get no other figure for them.
 - A gift can be corrected or deleted, unless that would take back money that has been paid out.
@@ -64,3 +65,5 @@
 - The payroll file lists everyone in the payout, and ends with two columns. "Handed over" has the day, as 2027-04-06, or is empty. "Still to pay" is 0.00 once it's handed over, and otherwise the pay. The file has the server's figures at the moment of the download, so it can't be made offline.
 - Someone who stops being a stylist is still paid what they're owed, and the owner sees it on the pay sheet.
 - An owner can make another owner, who can then demote or disable them.
+- When an owner is disabled or given another role, every unused invitation that they sent ends, whatever its role, and so does every one from an earlier version. Restoring that owner revives none. An invitation's sender is whoever sent it last. An owner who hasn't accepted their own invitation has sent none, so a change to them ends nothing.
+- Someone whose invitation has ended is marked "Invitation ended" in People, and keeps their role and gifts. Their link is refused, and asking to reset their password sends nothing, until an owner invites them again.

@@ -18,6 +18,8 @@ Start reading at src/sharing.stet, which divides the money. src/state.stet and s
 
 **When the fund is short, a stylist's "Next payout" card shows more than your overview does.** It counts all that they're owed, and always says that a short fund pays less. A scaled figure would show them each colleague's entry and each gift as it came. So tell them yourself if a month looks short. Your own card is scaled, as the overview is.
 
+**When you disable an owner or give them another role, check People.** Their unused invitations end, as do any from an earlier version, and are marked "Invitation ended". Invite again anyone who should still join. Other owners' invitations and accounts that are already in use stay as they are, even an account that the same owner invited. So look through those too, above all the owners, and disable or withdraw any that you don't know. Check after upgrading as well, since an owner whom you demoted or briefly disabled under an earlier version may have a link that's good for up to a week.
+
 **Other mistakes that a payout has used:**
 - A mistyped rate stands once a payout has used it. That month's carried and late minutes get it too.
 - If a gift bounces after it's been spent, record a gift from the salon for the gap, and then remove the one that bounced.

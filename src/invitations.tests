@@ -1,4 +1,5 @@
-import test_tabs { css }
+import tasks
+import test_tabs
 import server/scenarios { TestClient, anonymous, checkpoint, kill, start, wait }
 import ./account { mailed_code, signed_in }
 import ./main { play }
@@ -102,6 +103,37 @@ test "disabling a stylist ends no invitation, and nor does making an owner an ow
     owner.send(Server.people.set_disabled(ann_id, true))
     owner.send(Server.people.set_role(kim_id, :owner))
     expect gets_in("kim2", link)
+  })
+}
+
+test "an invitation that races its sender's removal is refused or ends" {
+  play(() => {
+    (owner, (kim, kim_id), since) = (signed_in("owner"), invited("kim", :owner), checkpoint())
+    removal =
+      each(Server.people.set_disabled(kim_id, true), Server.people.set_role(kim_id, :stylist))
+    var racers = [
+      owner.new_call(removal),
+      kim.new_call(Server.people.invite("kim2", "kim2@example.com", :owner)),
+    ]
+    if each(false, true) { racers.reverse() }
+    statuses = tasks.map_index(racers.size, i => racers[i].send().status())
+    expect statuses.all(status => status is 200 | 401 | 403)
+    expect owner.send(Server.people.list()).all(it => it.has_invitation_ended == it.is_invited)
+    if statuses.all(status => status == 200) {
+      expect not gets_in("kim2", mailed_code("kim2", since))
+    }
+  })
+}
+
+test "the page says why an ended link is refused" with test_tabs {
+  play(() => {
+    (kim, kim_id) = invited("kim", :owner)
+    link = send_invitation(kim, "sam", :supporter)
+    tab = test_tabs.open_tab("/reset#{link}")
+    signed_in("owner").send(Server.people.set_disabled(kim_id, true))
+    tab.type("Password", "a-password")
+    tab.click("Set password")
+    expect tab.is_visible("This invitation has ended. Ask the owner to invite you again.")
   })
 }
 

@@ -9,6 +9,7 @@ import server/members
 import server/password_reset
 import ./account { UserName }
 import ./account_mail
+import ./invitations
 import ./roles { Role }
 import ./state { database, State }
 
@@ -30,6 +31,7 @@ pub data Person {
   email: Text,
   role: Role,
   is_invited: Bool,
+  has_invitation_ended: Bool,
   is_disabled: Bool,
   may_change: Bool,
 }
@@ -43,6 +45,7 @@ export query list(staff: Staff) -> List<Person> {
     email: member.name,
     role: roles.with_rank(member.role),
     is_invited: member.invited,
+    has_invitation_ended: invitations.has_ended(database.state(), member.id),
     is_disabled: member.disabled,
     may_change: member.id != staff.id,
   })
@@ -63,6 +66,7 @@ Invitation is backend.Change {
     member = password_reset.invite(edit tx, @email, members.as_staff(staff), database)
     members.set_role(edit tx, member.id, @role.rank(), members.as_staff(staff), database)
     db.names.put(member.id, @name)
+    db.invitations.put(member.id, :sent_by(tx.user_id))
   }
 }
 
@@ -70,21 +74,24 @@ Invitation is backend.Change {
 export mutation withdraw(staff: Staff, edit db: State, edit tx: Tx, id: Text) {
   members.withdraw_invitation(edit tx, id, members.as_staff(staff), database)
   db.names.remove(id)
+  db.invitations.remove(id)
 }
 
-export mutation set_role(staff: Staff, edit _db: State, edit tx: Tx, id: Text, role: Role) {
+export mutation set_role(staff: Staff, edit db: State, edit tx: Tx, id: Text, role: Role) {
+  if role is not :owner { invitations.end_those_from(edit db, tx.members, id) }
   members.set_role(edit tx, id, role.rank(), members.as_staff(staff), database)
 }
 
 // For someone who has left. They're signed out and can't sign in, and their rows stay.
 export mutation set_disabled(
   staff: Staff,
-  edit _db: State,
+  edit db: State,
   edit tx: Tx,
   id: Text,
   is_disabled: Bool,
 ) {
   if is_disabled {
+    invitations.end_those_from(edit db, tx.members, id)
     members.disable(edit tx, id, members.as_staff(staff), database)
   } else {
     members.enable(edit tx, id, members.as_staff(staff), database)

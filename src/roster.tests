@@ -117,6 +117,7 @@ fn Roster.expect_to_match(self, owner: TestClient) {
     person = everyone.first_where(it => it.email == "{name.name}@example.com")
     expect person.map(it => (it.role, it.is_invited, it.is_disabled))
       == @lines.get(name).map(it => (it.role, not it.has_joined, it.is_disabled))
+    expect person?.has_invitation_ended == @lines.get(name)?.has_ended
   }
 }
 

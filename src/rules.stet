@@ -21,12 +21,29 @@ pub State is saved_state.Stored {
       handovers,
       requests,
       strikes,
+      invitations,
     } = after
 
     is_owner = tx.role >= Role.owner.rank()
 
     only_own_name = names.all_changes(before.names, (member_id, _, _) => member_id == tx.user_id)
     tx.guard_rule("only the owner sets someone else's name", only_own_name or is_owner)
+
+    own_invitations = invitations.all_changes(before.invitations, (_, was, now) => match now {
+      some(:sent_by(sender_id)) => is_owner and sender_id == tx.user_id
+      some(:ended) => true
+      none => is_owner or was is not some(:ended)
+    })
+
+    kept_invitations = tx.keeps_rule(
+      "only an owner sends an invitation, in their own name, or clears one that has ended",
+      own_invitations,
+    )
+    proved require kept_invitations
+
+    // This tests them all, since a change to a sender's account leaves no mark on the State.
+    are_backed = invitations.all().values().all(it => is_backed(it, tx.members))
+    tx.guard_rule("an invitation ends once its sender is disabled or isn't an owner", are_backed)
 
     kept_terms = tx.keeps_rule("only the owner sets the terms", is_owner or terms == before.terms)
     proved require kept_terms
@@ -259,6 +276,13 @@ pub State is saved_state.Stored {
       checks.keeps_rule("the fund is every gift less every payout", growth == given - paid)
     proved require kept_books
   }
+}
+
+fn is_backed(invitation: Invitation, everyone: members.Members) -> Bool {
+  :sent_by(sender_id) = invitation else return true
+  everyone.get(sender_id) is some(sender)
+    and sender.role == Role.owner.rank()
+    and not sender.disabled
 }
 
 // An entry is none before it's added, and after it's deleted.

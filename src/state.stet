@@ -95,6 +95,9 @@ pub Handover is store.Row {
   fn upgrade(take day: Date) -> Handover { Handover { day, id: "" } }
 }
 
+// An invitation that hasn't been used. `sent_by` has the id of the owner who sent it last.
+pub type Invitation = sent_by(Text) | ended
+
 pub type State {
   // By user id. Show these to others, and not email addresses.
   pub names: store.Table<Text, UserName> = store.Table(),
@@ -120,6 +123,9 @@ pub type State {
 
   // By id. Each belongs to the stylist whose minutes were struck.
   pub strikes: store.Table<Text, Private<Strike>> = store.Table(),
+
+  // By the invitee's id. One that an earlier release sent has no row, until it ends.
+  pub invitations: store.Table<Text, Invitation> = store.Table(),
 }
 
 pub State is store.Tables

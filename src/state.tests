@@ -96,6 +96,27 @@ test "only the owner sets someone else's name" {
     == "only the owner sets someone else's name"
 }
 
+test "only an owner sends an invitation, in their own name, or clears one that has ended" {
+  rule = "only an owner sends an invitation, in their own name, or clears one that has ended"
+  expect broken_by("ann", db => db.invitations.put("sam", :sent_by("ann"))) == rule
+  expect broken_by("owner", db => db.invitations.put("sam", :sent_by("kim"))) == rule
+
+  var before = sample()
+  before.invitations.put("sam", :ended)
+  expect broken_from(before, "owner", day(4, 2), db => _ = db.invitations.remove("sam")) is none
+  expect broken_from(before, each("sam", ""), day(4, 2), db => _ = db.invitations.remove("sam"))
+    == rule
+}
+
+// These changes are made with no members at all.
+test "an invitation ends once its sender is disabled or isn't an owner" {
+  var before = sample()
+  before.invitations.put("sam", :sent_by("kim"))
+  expect broken_from(before, "owner", day(4, 2), db => db.invitations.put("sam", :ended)) is none
+  expect broken_from(before, "owner", day(4, 2), _ => {})
+    == "an invitation ends once its sender is disabled or isn't an owner"
+}
+
 test "only the owner sets the terms" {
   terms = Terms { rate: 2, time_zone: "UTC" }
   expect broken_by("owner", db => db.terms = terms) is none

@@ -33,7 +33,11 @@ view PeopleScreen() at "/people" in Shell {
       match field {
         "name" => {
           {person.name}
-          if person.is_invited { " " <span class="badge">"Invited"</span> }
+          if person.has_invitation_ended {
+            " " <span class="badge warning">"Invitation ended"</span>
+          } else if person.is_invited {
+            " " <span class="badge">"Invited"</span>
+          }
           if person.is_disabled { " " <span class="badge warning">"Disabled"</span> }
         }
         "actions" => {
