@@ -1,9 +1,10 @@
-import test_tabs { css }
+import test_tabs { BrowserTab, css }
 import server/scenarios { TestClient, kill, start, wait }
 import ./account { joined, signed_in }
 import ./main { play }
 import ./people { invited }
 import ./salon { day, figures, gift_of, give, rows_of }
+import ./supporters
 
 with scenarios
 
@@ -98,5 +99,46 @@ test "nobody else can record a gift or read the book" {
       expect give(caller, 10) fails e and e.kind is :forbidden
       expect caller.send(Server.gifts.list()) fails e and e.kind is :forbidden
     }
+  })
+}
+
+// Returns the first owner's tab and Kim's, each with the form for this gift open.
+fn open_twice(gift: Str) -> (BrowserTab, BrowserTab) {
+  (mine, kims) =
+    (signed_in("owner").open_tab("/gifts"), invited("kim", :owner).0.open_tab("/gifts"))
+  mine.click("Correct {gift}")
+  kims.click("Correct {gift}")
+  (mine, kims)
+}
+
+fn pick_account(tab: BrowserTab, name: Str) {
+  tab.type("Who gave it", "{name}@")
+  tab.click("{name} ({name}@example.com)")
+}
+
+fn amounts_seen_by(giver: TestClient) -> List<GiftAmount> {
+  giver.send(Server.supporters.my_gifts()).gifts.map(it => it.amount)
+}
+
+test "if two owners change who gave a gift, the second chooses a name with its account"
+    with test_tabs {
+  set_time_limit(5m)
+  play(() => {
+    (sam, first_name) = (invited("sam").0, each("A friend", "sam"))
+    signed_in("owner").send(Server.gifts.record(Details { ..gift_of(100), giver: first_name }))
+    (mine, kims) = open_twice("$100.00 from {first_name}")
+    pick_account(mine, "sam")
+    mine.click("Save")
+    kims.type("Who gave it", "Acme Ltd")
+    kims.click("Save")
+
+    keeps_hers = each(true, false)
+    kims.click(if keeps_hers { "Keep mine" } else { "Use theirs" })
+    kims.click("Save")
+    expect kims.count(css("dialog")) == 0
+    shown = if keeps_hers { "Acme Ltd No account" } else { "sam" }
+    expect rows_of(kims, "Gifts") == ["{shown} | Mar 1, 2027 | $100.00"]
+    expect amounts_seen_by(sam) == if keeps_hers { [] } else { [100] }
+    expect figures(kims) == ["$100.00", "$0.00", "$100.00"]
   })
 }
