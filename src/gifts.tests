@@ -142,3 +142,60 @@ test "if two owners change who gave a gift, the second chooses a name with its a
     expect figures(kims) == ["$100.00", "$0.00", "$100.00"]
   })
 }
+
+// What an owner can enter as the giver. Two of them differ only in the account.
+table Choice  | typed: Str | is_picked: Bool {
+  friend      | "A friend" | false
+  sam_by_name | "sam"      | false
+  sam         | "sam"      | true
+  tia         | "tia"      | true
+}
+
+fn enter_giver(tab: BrowserTab, choice: Choice) {
+  tab.type("Who gave it", "")
+  if choice.is_picked {
+    pick_account(tab, choice.typed)
+  } else {
+    tab.type("Who gave it", choice.typed)
+  }
+}
+
+// Kim also changes the amount, so she has something to save even if she leaves the giver alone.
+test "a gift's name and account are saved as one owner entered them" (
+  recorded: Choice,
+  first: Choice,
+  second: Choice,
+  keeps_hers: Bool,
+) with test_tabs {
+  set_time_limit(5m)
+  play(() => {
+    (sam, tia) = (invited("sam").0, invited("tia").0)
+    office = signed_in("owner").open_tab("/gifts")
+    office.click("Record a gift")
+    enter_giver(office, recorded)
+    office.type("Amount in dollars", "100")
+    office.click("Add to the fund")
+    office.close()
+
+    (mine, kims) = open_twice("$100.00 from {recorded.typed}")
+    if second != recorded { enter_giver(kims, second) }
+    kims.type("Amount in dollars", "70")
+    if first != recorded { enter_giver(mine, first) }
+    mine.click("Save")
+    kims.click("Save")
+
+    is_asked = first != recorded and second != recorded and first != second
+    expect kims.is_visible("Keep mine") == is_asked
+    if is_asked {
+      kims.click(if keeps_hers { "Keep mine" } else { "Use theirs" })
+    }
+
+    if kims.count(css("dialog")) > 0 { kims.click("Save") }
+
+    saved = if second == recorded or (is_asked and not keeps_hers) { first } else { second }
+    badge = if saved.is_picked { "" } else { " No account" }
+    expect rows_of(kims, "Gifts") == ["{saved.typed}{badge} | Mar 1, 2027 | $70.00"]
+    expect amounts_seen_by(sam) == if saved is :sam { [70] } else { [] }
+    expect amounts_seen_by(tia) == if saved is :tia { [70] } else { [] }
+  })
+}
