@@ -28,6 +28,7 @@
 16. The lines of a "Next payout" card add up to its minutes and its pay.
 17. That card counts no minute that's been paid, set aside or struck, or that's still waiting for approval.
 18. Nobody gets in by an invitation whose sender has since been disabled or stopped being an owner.
+19. A gift's name and account are saved together, as one owner entered them.
 
 ## Other rules
 - Payday is the 5th of the next month, by the salon's time zone. The app pays by itself, in the first hour of that day. The owner can pay sooner, from the 1st.
@@ -58,7 +59,8 @@
 - A payout's "Minutes logged" includes the late minutes that it took in, less those struck, so it can be below zero. Supporters get no other figure for them.
 - A gift can be corrected or deleted, unless that would take back money that has been paid out.
 - Supporters see a gift, or a correction to one, in the totals of the next payout, whatever day it's dated. So a month's new gifts can be below zero.
-- A gift can be from someone who has no account. The owner can credit it to their account later.
+- A gift can be from someone who has no account. The owner can credit it to their account later. Picking an account fills in its name, and typing in the name takes the gift off the account.
+- If two owners both change a gift's name or account, the second is shown what the first saved, and is asked. "Keep mine" keeps their own name with their own account, or with none, and "Use theirs" takes both of the other's.
 - Supporters get no running total for the current month, since each rise in it would be one appointment.
 - Anyone can change their own name, even to someone else's. So wherever the owner sees a stylist's entries or pay, they also see the address that the stylist signs in with.
 - An Undo is refused unless its screen showed the very handover that stands now, even if both ticks were made on the same day.

@@ -4,14 +4,12 @@ import fields
 import time { Date }
 import server/backend { Staff, Tx }
 import server/private_rows { Private }
+import ../share/giver { Giver }
 import ../share/money { GiftAmount, Money }
 import ./access
 import ./state { State }
 
-pub type GiverName = state.UserName
-
-// `account_id` is none if the giver has no account.
-pub data Details { giver: GiverName, account_id: Text?, amount: GiftAmount, day: Date }
+pub data Details { giver: Giver, amount: GiftAmount, day: Date }
 pub Details is fields.Fields
 
 pub data Gift { key id: Text, details: Details }
@@ -22,7 +20,7 @@ pub data GiftBook { gifts: List<Gift>, balance: Money }
 fn details_of(staff: Staff, db: State, stored: Private<state.Gift>) -> Details {
   state.Gift { giver, amount, day } = access.as_owner(staff, stored)
   account_id = if db.names.has(stored.owner) { some(stored.owner) } else { none }
-  Details { giver, account_id, amount, day }
+  Details { giver: Giver(giver, account_id), amount, day }
 }
 
 export query list(staff: Staff, db: State) -> GiftBook {
@@ -66,16 +64,19 @@ fn find(staff: Staff, db: State, id: Str) -> Details {
 }
 
 fn checked_gift(db: State, tx: Tx, details: Details) -> Private<state.Gift> {
-  Details { giver, account_id, amount, day } = details
+  Details { giver, amount, day } = details
+  name = state.UserName.of(giver.name())
+    else fail calls.invalid("Enter a name of up to 100 characters.", field: "giver")
+
   if day > db.today(tx.now) {
     fail calls.invalid("That day hasn't come yet. Record a gift once it has arrived.", field: "day")
   }
 
-  if account_id is some(id) and not db.names.has(id) {
+  if giver.account_id() is some(id) and not db.names.has(id) {
     fail calls.invalid("That account no longer exists. Type the name again.", field: "giver")
   }
 
-  Private(account_id else "", state.Gift { giver, amount, day })
+  Private(giver.account_id() else "", state.Gift { giver: name, amount, day })
 }
 
 fn adjust_balance(edit db: State, difference: Money) {

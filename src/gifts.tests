@@ -21,7 +21,7 @@ test "the owner records gifts, with an account and without" with test_tabs {
     tab.click("sam (sam@example.com)")
     tab.type("Amount in dollars", "1200")
     tab.click("Add to the fund")
-    expect newest_gift(owner).details.account_id == sam_id
+    expect newest_gift(owner).details.giver.account_id() == sam_id
 
     // Typing over an account that was picked unlinks it.
     tab.click("Record a gift")
@@ -39,6 +39,24 @@ test "the owner records gifts, with an account and without" with test_tabs {
     expect rows_of(tab, "Gifts")
       == ["sam | Mar 1, 2027 | $1,200.00", "Tip jar No account | Feb 26, 2027 | $18.35"]
     expect figures(tab) == ["$1,218.35", "$0.00", "$1,218.35"]
+  })
+}
+
+test "a gift needs a giver's name, of up to 100 characters" with test_tabs {
+  play(() => {
+    owner = signed_in("owner")
+    tab = owner.open_tab("/gifts")
+    tab.click("Record a gift")
+    tab.type("Amount in dollars", "5")
+    for name in ["", " ", "é".repeat(101)] {
+      tab.type("Who gave it", name)
+      tab.click("Add to the fund")
+      expect tab.texts(css(".field-error")) == ["Enter a name of up to 100 characters."]
+    }
+
+    tab.type("Who gave it", "é".repeat(100))
+    tab.click("Add to the fund")
+    expect owner.send(Server.gifts.list()).balance == 5
   })
 }
 
@@ -125,12 +143,16 @@ test "if two owners change who gave a gift, the second chooses a name with its a
   set_time_limit(5m)
   play(() => {
     (sam, first_name) = (invited("sam").0, each("A friend", "sam"))
-    signed_in("owner").send(Server.gifts.record(Details { ..gift_of(100), giver: first_name }))
+    signed_in("owner")
+      .send(Server.gifts.record(Details { ..gift_of(100), giver: Giver(first_name) }))
     (mine, kims) = open_twice("$100.00 from {first_name}")
     pick_account(mine, "sam")
     mine.click("Save")
     kims.type("Who gave it", "Acme Ltd")
+    if each(false, true) { wait(5s) }  // By then, her page has heard of the other save.
     kims.click("Save")
+
+    expect kims.is_visible("This is now saved as from sam, on the account sam@example.com.")
 
     keeps_hers = each(true, false)
     kims.click(if keeps_hers { "Keep mine" } else { "Use theirs" })
@@ -174,23 +196,23 @@ test "a gift's name and account are saved as one owner entered them" (
     office.click("Record a gift")
     enter_giver(office, recorded)
     office.type("Amount in dollars", "100")
-    office.click("Add to the fund")
+    office.press("enter")
     office.close()
 
     (mine, kims) = open_twice("$100.00 from {recorded.typed}")
     if second != recorded { enter_giver(kims, second) }
     kims.type("Amount in dollars", "70")
     if first != recorded { enter_giver(mine, first) }
-    mine.click("Save")
-    kims.click("Save")
+    mine.press_in("Amount in dollars", "enter")
+    kims.press("enter")
 
     is_asked = first != recorded and second != recorded and first != second
     expect kims.is_visible("Keep mine") == is_asked
     if is_asked {
-      kims.click(if keeps_hers { "Keep mine" } else { "Use theirs" })
+      kims.press_in(if keeps_hers { "Keep mine" } else { "Use theirs" }, "enter")
     }
 
-    if kims.count(css("dialog")) > 0 { kims.click("Save") }
+    if kims.count(css("dialog")) > 0 { kims.press_in("Amount in dollars", "enter") }
 
     saved = if second == recorded or (is_asked and not keeps_hers) { first } else { second }
     badge = if saved.is_picked { "" } else { " No account" }

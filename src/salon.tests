@@ -4,6 +4,7 @@ import test_tabs { BrowserTab, css }
 import time { Date }
 import server/scenarios { TestClient, kill, start, wait }
 import ../share/extra_time { Minutes }
+import ../share/giver { Giver }
 import ../share/money { GiftAmount, Rate }
 import ./account { signed_in }
 import ./entries
@@ -38,7 +39,7 @@ pub fn log_minutes(by: TestClient, minutes: Minutes, on: Date = day(3, 1)) {
 }
 
 pub fn gift_of(amount: GiftAmount, account_id: Text? = none) -> gifts.Details {
-  gifts.Details { giver: "A friend", account_id, amount, day: day(3, 1) }
+  gifts.Details { giver: Giver("A friend", account_id), amount, day: day(3, 1) }
 }
 
 pub fn give(owner: TestClient, amount: GiftAmount, account_id: Text? = none) {

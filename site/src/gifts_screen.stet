@@ -34,13 +34,13 @@ view GiftsScreen() at "/gifts" in Shell {
     <NewGiftDialog today={@me.today} on.close={@is_adding = false}/>
   }
   if @book.gifts.first_where(gift => gift.id == @editing_id) is some(gift) {
-    <GiftEditor gift={gift} on.close={@editing_id = none}/>
+    <GiftEditor gift={gift} key={gift.id} on.close={@editing_id = none}/>
   }
 }
 
 view GiftTable(rows: List<Gift>, on.correct: Text) {
   live columns = [
-    column("details.giver", "From", cell_class: "wrap"),
+    column("details.giver.name", "From", cell_class: "wrap"),
     column("details.day", "Received"),
     column("details.amount", "Amount"),
     data_table.actions_column("Actions", width: 104),
@@ -50,9 +50,9 @@ view GiftTable(rows: List<Gift>, on.correct: Text) {
   <DataTable table={@table} label="Gifts" empty="No gifts yet. Record the first when it arrives.">
     view cell(gift, field) {
       match field {
-        "details.giver" => {
-          {gift.details.giver}
-          if gift.details.account_id is none { " " <span class="badge">"No account"</span> }
+        "details.giver.name" => {
+          {gift.details.giver.name()}
+          if gift.details.giver.account_id() is none { " " <span class="badge">"No account"</span> }
         }
         "details.amount" => "{dollars(gift.details.amount)}"
         "details.day" => "{locale.date(gift.details.day)}"
@@ -64,7 +64,7 @@ view GiftTable(rows: List<Gift>, on.correct: Text) {
 
 view GiftButtons(gift: Gift, on.correct) {
   live decision = calls.deciding_on(gift)
-  live name = "{dollars(gift.details.amount)} from {gift.details.giver}"
+  live name = "{dollars(gift.details.amount)} from {gift.details.giver.name()}"
 
   <IconButton label="Correct {@name}" on.click={on.correct()}>
     <Icon name={icons.pencil}/>
