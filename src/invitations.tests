@@ -1,12 +1,12 @@
 import tasks
-import test_tabs
+import test_tabs { css }
 import server/scenarios { TestClient, anonymous, checkpoint, kill, start, wait }
 import ./account { mailed_code, signed_in }
 import ./main { play }
 import ./people { id_of, invited }
 import ./reset
 import ./roles { Role }
-import ./salon { day, give, rows_of, skip_to }
+import ./salon { day, give, log_minutes, rows_of, skip_to }
 import ./supporters
 
 with scenarios
@@ -134,6 +134,30 @@ test "the page says why an ended link is refused" with test_tabs {
     tab.type("Password", "a-password")
     tab.click("Set password")
     expect tab.is_visible("This invitation has ended. Ask the owner to invite you again.")
+  })
+}
+
+test "inviting someone again with another role is refused, and changes and sends nothing"
+    with test_tabs {
+  play(() => {
+    _ = send_invitation(signed_in("owner"), "sam", :supporter)
+    skip_to(day(3, 20))
+    (office, since) = (signed_in("owner").open_tab("/people"), checkpoint())
+    office.click("Invite someone")
+    office.type("Their name", "Samuel")
+    office.type("Their email", each("sam@example.com", "Sam@Example.com"))
+    office.click("Invite")
+    wait(1m)
+    expect rows_of(office, "Accounts")[1] == "sam Invited | sam@example.com | Supporter"
+    expect office.has_text(css("dialog"), "They're already invited as a supporter.")
+    expect since.outgoing_calls("MAIL").is_empty()
+
+    office.type("Their role", "supporter")
+    office.click("Invite")
+    expect gets_in("sam", mailed_code("sam", since))
+    sam = signed_in("sam")
+    expect sam.send(Server.supporters.monthly_totals()).is_empty()
+    expect log_minutes(sam, 60) fails e and e.kind is :forbidden
   })
 }
 
