@@ -1,6 +1,6 @@
 // Plays generated changes to people's accounts, and compares who gets in, and as what, with a
 // roster that's kept by hand. That follows NOTES.md, and shares no code with the server.
-import server/scenarios { TestClient, kill, start }
+import server/scenarios { TestClient, checkpoint, kill, start, wait }
 import ./account { signed_in }
 import ./invitations { ask_for_link, gets_in, send_invitation }
 import ./main { play }
@@ -48,8 +48,12 @@ fn Roster.invite(edit self, by: Name, whom: Name, role: Role, owner: TestClient)
   invited_by = if @is_owner(by) { some(by) } else { none }
   sender = if @is_owner(by) { signed_in(by.name) } else { copy owner }
   earlier = copy @lines.get(whom)
-  if earlier is some(line) and (line.has_joined or line.is_disabled) {
-    expect send_invitation(sender, whom.name, role) fails _
+  if earlier is some(line) and (line.has_joined or line.is_disabled or line.role != role) {
+    since = checkpoint()
+    expect sender.send(Server.people.invite("Another", "{whom.name}@example.com", role)) fails e
+      and e.message.contains("already invited as") == (not line.has_joined and line.role != role)
+    wait(20s)
+    expect since.outgoing_calls("MAIL").is_empty()
     return
   }
 
@@ -117,6 +121,7 @@ fn Roster.expect_to_match(self, owner: TestClient) {
     person = everyone.first_where(it => it.email == "{name.name}@example.com")
     expect person.map(it => (it.role, it.is_invited, it.is_disabled))
       == @lines.get(name).map(it => (it.role, not it.has_joined, it.is_disabled))
+    expect person is none or person?.name == name.name
     expect person?.has_invitation_ended == @lines.get(name)?.has_ended
   }
 }
