@@ -29,6 +29,7 @@
 17. That card counts no minute that's been paid, set aside or struck, or that's still waiting for approval.
 18. Nobody gets in by an invitation whose sender has since been disabled or stopped being an owner.
 19. A gift's name and account are saved together, as one owner entered them.
+20. Inviting someone again never changes their role.
 
 ## Other rules
 - Payday is the 5th of the next month, by the salon's time zone. The app pays by itself, in the first hour of that day. The owner can pay sooner, from the 1st.
@@ -69,3 +70,4 @@
 - An owner can make another owner, who can then demote or disable them.
 - When an owner is disabled or given another role, every unused invitation that they sent ends, whatever its role, and so does every one from an earlier version. Restoring that owner revives none. An invitation's sender is whoever sent it last. An owner who hasn't accepted their own invitation has sent none, so a change to them ends nothing.
 - Someone whose invitation has ended is marked "Invitation ended" in People, and keeps their role and gifts. Their link is refused, and asking to reset their password sends nothing, until an owner invites them again.
+- Inviting an address that's already invited sends a new link and ends the old one, if the role is the same. With another role it's refused, saying which they have, even if their invitation has expired or ended. Their menu in People changes the role.
