@@ -1,0 +1,80 @@
+// Forms that are left open while the salon's date moves on.
+import test_tabs { BrowserTab, css }
+import time { Date }
+import server/scenarios { wait }
+import ./account { signed_in }
+import ./entries { newest_entry }
+import ./gifts { newest_gift }
+import ./main { play }
+import ./salon { day, give, log_minutes, skip_to, stylist }
+
+with scenarios, test_tabs
+
+// Waits until 23:00 on March 31.
+fn skip_to_the_evening() {
+  skip_to(day(3, 31))
+  wait(11h)
+}
+
+test "an entry's day follows the salon's date, unless the stylist has chosen one" {
+  set_time_limit(5m)
+  play(() => {
+    _ = stylist("ann")
+    skip_to_the_evening()
+    ann = signed_in("ann")
+    tab = ann.open_tab("/my-minutes")
+    tab.click("Settling in")
+    has_chosen = each(false, true)
+    if has_chosen { tab.type("Day of the haircut", "2027-03-30") }
+
+    wait(3h)
+    expected = if has_chosen { day(3, 30) } else { day(4, 1) }
+    expect tab.value("Day of the haircut") == "{expected}" and tab.is_checked("Settling in")
+    tab.click("30 minutes")
+    tab.click("Log these minutes")
+    expect newest_entry(ann).details
+      == entries.Details { day: expected, minutes: 30, reason: :settling_in }
+    expect tab.value("Day of the haircut") == "2027-04-01"
+  })
+}
+
+test "a new gift's day follows the salon's date, unless the owner has chosen one" {
+  set_time_limit(5m)
+  play(() => {
+    skip_to_the_evening()
+    owner = signed_in("owner")
+    tab = owner.open_tab("/gifts")
+    tab.click("Record a gift")
+    tab.type("Amount in dollars", "10.00")
+    has_chosen = each(false, true)
+    if has_chosen { tab.type("Received on", "2027-03-30") }
+
+    wait(3h)
+    expected = if has_chosen { day(3, 30) } else { day(4, 1) }
+    expect tab.value("Received on") == "{expected}" and tab.value("Amount in dollars") == "10.00"
+    tab.type("Who gave it", "Tip jar")
+    tab.press("enter")
+    expect (newest_gift(owner).details.day, newest_gift(owner).details.amount) == (expected, 10)
+  })
+}
+
+test "a correction keeps its saved day" {
+  set_time_limit(5m)
+  play(() => {
+    skip_to_the_evening()
+    owner = signed_in("owner")
+    log_minutes(owner, 20, day(3, 31))
+    owner.send(Server.gifts.record(gifts.Details { ..salon.gift_of(10), day: day(3, 31) }))
+    (chair, office) = (owner.open_tab("/my-minutes"), owner.open_tab("/gifts"))
+    chair.click("Correct 20 minutes on Mar 31")
+    chair.type(css("dialog [inputmode=numeric]"), "25")
+    office.click("Correct $10.00 from A friend")
+    office.type("Amount in dollars", "15")
+
+    wait(3h)
+    chair.click("Save")
+    office.click("Save")
+    expect newest_entry(owner).details == entries.Details { day: day(3, 31), minutes: 25 }
+    expect (newest_gift(owner).details.day, newest_gift(owner).details.amount) == (day(3, 31), 15)
+  })
+}
