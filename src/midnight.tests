@@ -78,3 +78,56 @@ test "a correction keeps its saved day" {
     expect (newest_gift(owner).details.day, newest_gift(owner).details.amount) == (day(3, 31), 15)
   })
 }
+
+// Typing today's date chooses it too.
+type Step =
+  | tap_reason
+  | tap_minutes
+  | type_minutes
+  | choose_yesterday
+  | choose_today
+  | midnight
+  | reload
+  | log
+
+type Steps = List<Step> where it.size <= 8
+
+test "whatever else a stylist does, the form's day is the one she chose, or else today" (
+  steps: Steps,
+) {
+  set_time_limit(5m)
+  play(() => {
+    ann = stylist("ann")
+    tab = ann.open_tab("/my-minutes")
+    var today = 1, chosen: Date? = none
+    for step in steps + [Step.midnight, :log] {
+      match step {
+        :tap_reason => tab.click("Settling in")
+        :tap_minutes => tab.click("30 minutes")
+        :type_minutes => tab.type("Minutes beyond a normal appointment", "7")
+        :choose_yesterday | :choose_today => {
+          date = day(3, if step is :choose_today { today } else { max(today - 1, 1) })
+          tab.type("Day of the haircut", "2027-01-01")
+          tab.type("Day of the haircut", "{date}")
+          chosen = date
+        }
+        :midnight => {
+          today += 1
+          tab.hide()  // Nobody is looking, and a day passes sooner in a tab that's resting.
+          skip_to(day(3, today))
+          tab.show()
+          wait(5s)
+        }
+        :reload => tab.reload()
+        :log => {
+          tab.type("Minutes beyond a normal appointment", "5")
+          tab.press("enter")
+          expect newest_entry(ann).details.day == (chosen else day(3, today))
+          chosen = none
+        }
+      }
+
+      expect tab.value("Day of the haircut") == "{chosen else day(3, today)}"
+    }
+  })
+}
