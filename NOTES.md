@@ -42,6 +42,7 @@
 - The exception is an entry that's set aside. Its stylist can still correct that, within its month, until payday begins or the month is paid out.
 - From the 3rd until the payout, the overview asks the owner to check that month, even if no rate is set. A stylist's screen gives the last day to log this month, and last month too while that's open.
 - An entry is for 1 to 240 minutes. Neither an entry nor a gift can be dated in the future.
+- In the form for a new entry or gift, the day follows the salon's date until that field is changed, whatever else has been filled in. A chosen day stays until the form is saved, though a reload may drop it. A correction keeps its saved day.
 - A stylist's entries for one day total 480 minutes at most, set aside or not. A new entry or a correction that would raise a day above that is refused, with how many minutes the day has left as it's saved.
 - A day that an earlier version saved with more stays as it is, and is paid. Its entries can be lowered, moved or deleted while the month is open.
 - The owner can set an entry aside, or count it again, until its month is paid out. Whatever is still set aside then isn't paid.

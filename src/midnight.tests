@@ -58,6 +58,22 @@ test "a new gift's day follows the salon's date, unless the owner has chosen one
   })
 }
 
+test "a refusal is shown at its field, and leaves a chosen day as it is" {
+  play(() => {
+    ann = stylist("ann")
+    for _ in 0..2 { log_minutes(ann, 240) }
+    tab = ann.open_tab("/my-minutes")
+    tab.type("Minutes beyond a normal appointment", "5")
+    tab.press("enter")
+    expect tab.attribute("Minutes beyond a normal appointment", "aria-invalid") == "true"
+    tab.type("Day of the haircut", "2027-03-02")
+    tab.press("enter")
+    expect tab.texts(css(".field-error")) == ["That day hasn't come yet."]
+    expect tab.attribute("Day of the haircut", "aria-invalid") == "true"
+    expect tab.value("Day of the haircut") == "2027-03-02"
+  })
+}
+
 test "a correction keeps its saved day" {
   set_time_limit(5m)
   play(() => {
@@ -113,12 +129,14 @@ test "whatever else a stylist does, the form's day is the one she chose, or else
         }
         :midnight => {
           today += 1
-          tab.hide()  // Nobody is looking, and a day passes sooner in a tab that's resting.
-          skip_to(day(3, today))
-          tab.show()
+          scenarios.move_clock(24h)
           wait(5s)
         }
-        :reload => tab.reload()
+        :reload => {
+          // The page doesn't always put back what was typed, and the day then starts afresh.
+          tab.reload()
+          if tab.value("Day of the haircut") == "{day(3, today)}" { chosen = none }
+        }
         :log => {
           tab.type("Minutes beyond a normal appointment", "5")
           tab.press("enter")

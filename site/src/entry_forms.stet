@@ -12,8 +12,16 @@ import ./words
 
 const usual_minutes: List<Minutes> = [10, 15, 20, 30, 45, 60]
 
+// The day is a named field, which follows `today` until it's typed in. As a draft's preset, it
+// would stop at the first touch of any field.
+data Undated { minutes: Minutes, reason: Reason = :breaks }
+
+fn log(entry: Undated, day: Date) {
+  await Server.entries.log(Details { day, minutes: entry.minutes, reason: entry.reason })
+}
+
 pub view NewEntryForm(today: Date) {
-  var draft = Draft<Details>.blank().preset((edit new) => new.day.set(today))
+  var draft = Draft<Undated>.blank()
 
   <form
     class="card"
@@ -21,13 +29,14 @@ pub view NewEntryForm(today: Date) {
     key={1}
     on.submit={
       logged = @draft.minutes.value() else 0
-      await Server.entries.log(form)
+      await log(form)
       form.reset()
       toasts.show("{words.minutes(logged)} logged. Thank you.", kind: :success)
     }
   >
     <h2>"Log extra time"</h2>
-    <EntryFields draft={edit @draft}/>
+    <TimeFields minutes={edit @draft.minutes} reason={edit @draft.reason}/>
+    <Field label="Day of the haircut" type="date" name="day" value={today} required/>
     <button class="primary">"Log these minutes"</button>
     <small class="muted">
       "There's no place for a name or a note, so the family stays private."
@@ -88,31 +97,35 @@ pub view EntryEditor(entry: Entry, on.close) {
 }
 
 view EntryFields(edit draft: Draft<Details>) {
+  <TimeFields minutes={edit @draft.minutes} reason={edit @draft.reason}/>
+  <Field label="Day of the haircut" type="date" value={edit @draft.day} required/>
+}
+
+view TimeFields(edit minutes: Draft<Minutes>, edit reason: Draft<Reason>) {
   <div class="stack tight">
     <Field
       label="Minutes beyond a normal appointment"
-      value={edit @draft.minutes}
+      value={edit @minutes}
       inputmode="numeric"
       required
     />
     <div class="usual-minutes" role="group" aria-label="Usual lengths">
-      for minutes in usual_minutes {
+      for usual in usual_minutes {
         <button
           type="button"
-          aria-label="{minutes} minutes"
-          aria-pressed={@draft.minutes.value() == minutes}
-          on.click={@draft.minutes.set(minutes)}
+          aria-label="{usual} minutes"
+          aria-pressed={@minutes.value() == usual}
+          on.click={@minutes.set(usual)}
         >
-          "{minutes}"
+          "{usual}"
         </button>
       }
     </div>
   </div>
   <fieldset class="reasons">
     <legend>"What was the time for?"</legend>
-    for reason in Reason.all {
-      <label><input type="radio" value={reason} checked={edit @draft.reason}/>{reason.label}</label>
+    for choice in Reason.all {
+      <label><input type="radio" value={choice} checked={edit @reason}/>{choice.label}</label>
     }
   </fieldset>
-  <Field label="Day of the haircut" type="date" value={edit @draft.day} required/>
 }

@@ -6,29 +6,36 @@ import widgets/combobox
 import widgets/dialog
 import widgets/toasts
 import ../../share/giver { Giver }
+import ../../share/money { GiftAmount }
 import ../../src/gifts { Details, Gift }
 import ../../src/people
 import ./addresses { email_of }
 import ./parts { DialogButtons, Field }
 
+// The day is a named field, which follows `today` until it's typed in. As a draft's preset, it
+// would stop at the first touch of any field.
+data Undated { giver: Giver = Giver(""), amount: GiftAmount }
+
+fn record(gift: Undated, day: Date) {
+  await Server.gifts.record(Details { giver: gift.giver, amount: gift.amount, day })
+}
+
 pub view NewGiftDialog(today: Date, on.close) {
-  var draft = Draft<Details>.blank().preset((edit new) => {
-    new.giver.set(Giver(""))
-    new.day.set(today)
-  })
+  var draft = Draft<Undated>.blank()
 
   <dialog.Dialog aria-label="New gift" on.close={on.close()}>
     <form
       edits={edit @draft}
       key={1}
       on.submit={
-        await Server.gifts.record(form)
+        await record(form)
         toasts.show("The gift has been added to the fund.", kind: :success)
         on.close()
       }
     >
       <h2>"New gift"</h2>
-      <GiftFields draft={edit @draft}/>
+      <GiftFields giver={edit @draft.giver} amount={edit @draft.amount}/>
+      <Field label="Received on" type="date" name="day" value={today} required/>
       <DialogButtons accept="Add to the fund" on.cancel={on.close()}/>
     </form>
   </dialog.Dialog>
@@ -53,26 +60,30 @@ pub view GiftEditor(gift: Gift, on.close) {
       }
     >
       <h2>"Correct a gift"</h2>
-      <GiftFields draft={edit @draft} changed_to={@changed_to}/>
+      <GiftFields giver={edit @draft.giver} amount={edit @draft.amount} changed_to={@changed_to}/>
+      <Field label="Received on" type="date" value={edit @draft.day} required/>
       <DialogButtons accept="Save" on.cancel={on.close()}/>
     </form>
   </dialog.Dialog>
 }
 
-view GiftFields(edit draft: Draft<Details>, changed_to: Giver? = none) {
-  <GiverField draft={edit @draft} changed_to={changed_to}/>
-  <Field label="Amount in dollars" value={edit @draft.amount} inputmode="decimal" required/>
-  <Field label="Received on" type="date" value={edit @draft.day} required/>
+view GiftFields(
+  edit giver: Draft<Giver>,
+  edit amount: Draft<GiftAmount>,
+  changed_to: Giver? = none,
+) {
+  <GiverField giver={edit @giver} changed_to={changed_to}/>
+  <Field label="Amount in dollars" value={edit @amount} inputmode="decimal" required/>
 }
 
 // Two people can have the same name, so only picking an account links the gift to it.
 // `changed_to` is what another owner has saved meanwhile, which the form's own question can't show.
-view GiverField(edit draft: Draft<Details>, changed_to: Giver?) {
+view GiverField(edit giver: Draft<Giver>, changed_to: Giver?) {
   live loaded = Server.people.list()
   live accounts = @loaded else []
-  live typed = @draft.giver.value()?.name() else ""
+  live typed = @giver.value()?.name() else ""
   live matches = @accounts.filter(it => text_search.contains("{it.name} {it.email}", @typed))
-  live account_id = @draft.giver.value()?.account_id()
+  live account_id = @giver.value()?.account_id()
 
   <div>
     <label>
@@ -81,9 +92,9 @@ view GiverField(edit draft: Draft<Details>, changed_to: Giver?) {
         text={@typed}
         options={@matches}
         no_options=""
-        form-part={edit @draft.giver}
-        on.input={@draft.giver.set(Giver(value))}
-        on.pick={@draft.giver.set(Giver(value.name, value.id))}
+        form-part={edit @giver}
+        on.input={@giver.set(Giver(value))}
+        on.pick={@giver.set(Giver(value.name, value.id))}
       >
         view row(person) { "{person.name} ({person.email})" }
       </combobox.Combobox>
