@@ -1,0 +1,77 @@
+// The Search box on Entries, Gifts and People.
+import calls { Seen }
+import test_tabs { BrowserTab, css }
+import server/scenarios { TestClient, wait }
+import ../share/extra_time { Minutes, Reason }
+import ../share/giver { Giver }
+import ./account { signed_in }
+import ./entries { newest_entry }
+import ./gifts
+import ./invitations { send_invitation }
+import ./main { play }
+import ./people { invited }
+import ./review
+import ./salon { day, figures, gift_of, give, rows_of, stylist }
+
+with scenarios, test_tabs
+
+fn search(tab: BrowserTab, table_label: Str, words: Str) -> List<Text> {
+  tab.type("Search", words)
+  wait(1s)
+  if tab.is_visible("No results") { [] } else { rows_of(tab, table_label) }
+}
+
+fn log_for(by: TestClient, reason: Reason, minutes: Minutes) {
+  by.send(Server.entries.log(entries.Details { day: day(3, 1), minutes, reason }))
+}
+
+test "Entries is searched by reason and badge, and its totals follow" {
+  play(() => {
+    (owner, ann) = (signed_in("owner"), stylist("ann"))
+    log_for(ann, :breaks, 137)
+    log_for(ann, :other, 20)
+    log_for(ann, :second_try, 15)
+    log_for(ann, :settling_in, 11)
+    owner.send(Server.review.set_aside(Seen.of(newest_entry(ann)), true))
+
+    tab = owner.open_tab("/entries")
+    for (words, row, totals) in [
+      ("Long breaks", "Long breaks | 137 | Set aside", "137 in 1"),
+      ("long", "Long breaks | 137 | Set aside", "137 in 1"),
+      ("Something else", "Something else | 20 | Set aside", "20 in 1"),
+      ("A second try", "A second try | 15 | Set aside", "15 in 1"),
+      ("Not counted", "Settling in Not counted | 11 | Count again", "0 in 0"),
+    ] {
+      expect search(tab, "Entries", words) == ["ann | ann@example.com | Mar 1, 2027 | {row}"]
+      expect figures(tab).join(" in ") == totals
+    }
+  })
+}
+
+test "Gifts is searched by badge, and by amount however it's written" {
+  play(() => {
+    (owner, (_, ann_id)) = (signed_in("owner"), invited("ann", :stylist))
+    give(owner, 1200)
+    owner.send(Server.gifts.record(gifts.Details { ..gift_of(18.35), giver: Giver("ann", ann_id) }))
+
+    tab = owner.open_tab("/gifts")
+    for words in ["No account", "$1,200.00", "1200"] {
+      expect search(tab, "Gifts", words) == ["A friend No account | Mar 1, 2027 | $1,200.00"]
+    }
+
+    expect search(tab, "Gifts", "$18.35") == ["ann | Mar 1, 2027 | $18.35"]
+  })
+}
+
+test "People is searched by badge" {
+  play(() => {
+    (owner, (_, ann_id)) = (signed_in("owner"), invited("ann", :stylist))
+    _ = send_invitation(owner, "sam", :supporter)
+
+    tab = owner.open_tab("/people")
+    expect search(tab, "Accounts", "Invited") == ["sam Invited | sam@example.com | Supporter"]
+    expect search(tab, "Accounts", "Disabled").is_empty()
+    owner.send(Server.people.set_disabled(ann_id, true))
+    expect search(tab, "Accounts", "Disabled") == ["ann Disabled | ann@example.com | Stylist"]
+  })
+}
