@@ -4,7 +4,7 @@ import test_tabs { BrowserTab, css }
 import server/scenarios { TestClient, wait }
 import ../share/extra_time { Minutes, Reason }
 import ../share/giver { Giver }
-import ./account { signed_in }
+import ./account { sign_in_by_form, signed_in }
 import ./entries { newest_entry }
 import ./gifts
 import ./invitations { send_invitation }
@@ -73,5 +73,63 @@ test "People is searched by badge" {
     expect search(tab, "Accounts", "Disabled").is_empty()
     owner.send(Server.people.set_disabled(ann_id, true))
     expect search(tab, "Accounts", "Disabled") == ["ann Disabled | ann@example.com | Stylist"]
+  })
+}
+
+// This reads each row from the screen, so it also covers a column or a badge that's added later.
+// The last cell has the buttons.
+fn expect_each_row_to_be_found(tab: BrowserTab, table_label: Str) {
+  rows = rows_of(tab, table_label)
+  expect not rows.is_empty()
+  for i, row in rows {
+    expect search(tab, table_label, "") == rows
+    cells = tab.texts(css("table[aria-label='{table_label}'] tbody tr:nth-child({i + 1}) > *"))
+    shown = cells[..cells.size - 1]
+    for words in shown { expect search(tab, table_label, words).has(row) }
+    expect search(tab, table_label, shown.join(" ")).has(row)
+  }
+}
+
+type Standing = counted | set_aside | corrected
+
+test "any entry is found by all that it shows" {
+  play(() => {
+    (owner, ann) = (signed_in("owner"), stylist("ann"))
+    log_for(ann, each(Reason.all), 137)
+    standing = each(Standing.all)
+    if standing is not :counted {
+      owner.send(Server.review.set_aside(Seen.of(newest_entry(ann)), true))
+    }
+
+    if standing is :corrected { entries.change_minutes(ann, newest_entry(ann), 104) }
+    expect_each_row_to_be_found(owner.open_tab("/entries"), "Entries")
+  })
+}
+
+test "any gift is found by all that it shows, however the browser writes money and dates" {
+  play(() => {
+    (owner, (_, sam_id)) = (signed_in("owner"), invited("sam"))
+    give(owner, 0.01)
+    give(owner, 1234.5, sam_id)
+    give(owner, 1_000_000)
+    tab = test_tabs.open_blank_tab()
+    tab.set_language(each("en-US", "de-DE", "fr-FR"))
+    tab.visit("/gifts")
+    sign_in_by_form(tab, "owner", "a-password")
+    expect_each_row_to_be_found(tab, "Gifts")
+  })
+}
+
+test "anyone in People is found by all that their row shows" {
+  play(() => {
+    (owner, (kim, kim_id), _) = (signed_in("owner"), invited("kim", :owner), stylist("ann"))
+    _ = send_invitation(kim, "sam", :supporter)
+    _ = send_invitation(owner, "bo", :stylist)
+    _ = send_invitation(owner, "cy", :owner)
+    for id in [kim_id, people.id_of(owner, "cy")] {
+      owner.send(Server.people.set_disabled(id, true))
+    }
+
+    expect_each_row_to_be_found(owner.open_tab("/people"), "Accounts")
   })
 }
