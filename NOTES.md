@@ -72,3 +72,4 @@
 - When an owner is disabled or given another role, every unused invitation that they sent ends, whatever its role, and so does every one from an earlier version. Restoring that owner revives none. An invitation's sender is whoever sent it last. An owner who hasn't accepted their own invitation has sent none, so a change to them ends nothing.
 - Someone whose invitation has ended is marked "Invitation ended" in People, and keeps their role and gifts. Their link is refused, and asking to reset their password sends nothing, until an owner invites them again.
 - Inviting an address that's already invited sends a new link and ends the old one, if the role is the same. With another role it's refused, saying which they have, even if their invitation has expired or ended. Their menu in People changes the role.
+- On Entries, Gifts and People, Search finds a row by the words and figures that it shows, badges included, but not by its buttons. An amount is also found as 1200. The totals on Entries follow the search, and leave out what's set aside.

@@ -72,6 +72,7 @@ test "People is searched by badge" {
     expect search(tab, "Accounts", "Invited") == ["sam Invited | sam@example.com | Supporter"]
     expect search(tab, "Accounts", "Disabled").is_empty()
     owner.send(Server.people.set_disabled(ann_id, true))
+    wait(2s)  // The page asks for this list that often.
     expect search(tab, "Accounts", "Disabled") == ["ann Disabled | ann@example.com | Stylist"]
   })
 }

@@ -1,11 +1,13 @@
 // The owner's book of gifts.
 import calls
+import fields
 import icons { Icon }
 import locale
 import extra/data_table { column, DataTable }
 import widgets/dialog
 import ../../src/account
 import ../../src/gifts { Gift }
+import ./badges { Badges }
 import ./gift_forms { GiftEditor, NewGiftDialog }
 import ./layout { Heading, Shell }
 import ./parts { IconButton, Stat }
@@ -28,7 +30,7 @@ view GiftsScreen() at "/gifts" in Shell {
     <Stat label="Paid to stylists" figure={dollars(@given - @book.balance)}/>
     <Stat label="In the fund" figure={dollars(@book.balance)}/>
   </dl>
-  <GiftTable rows={@book.gifts} on.correct={@editing_id = value}/>
+  <GiftTable gifts={@book.gifts} on.correct={@editing_id = value}/>
 
   if @is_adding {
     <NewGiftDialog today={@me.today} on.close={@is_adding = false}/>
@@ -38,24 +40,36 @@ view GiftsScreen() at "/gifts" in Shell {
   }
 }
 
-view GiftTable(rows: List<Gift>, on.correct: Text) {
+// `amount` and `badges` are as they're shown, for Search.
+data GiftRow { gift: Gift, amount: Text, badges: Text }
+GiftRow is fields.Fields
+
+view GiftTable(gifts: List<Gift>, on.correct: Text) {
+  live rows = gifts.map(gift => GiftRow {
+    gift,
+    amount: dollars(gift.details.amount),
+    badges: badges.words(badges.of_gift(gift)),
+  })
+
   live columns = [
-    column("details.giver.name", "From", cell_class: "wrap"),
-    column("details.day", "Received"),
-    column("details.amount", "Amount"),
+    column("gift.details.giver.name", "From", cell_class: "wrap", also_shows: ["badges"]),
+    column("gift.details.day", "Received"),
+    column("gift.details.amount", "Amount", also_shows: ["amount"]),
     data_table.actions_column("Actions", width: 104),
   ]
-  live table = data_table.table(rows, gift => gift.id, @columns, default_sort: "-details.day")
+  live table =
+    data_table.table(@rows, row => row.gift.id, @columns, default_sort: "-gift.details.day")
 
   <DataTable table={@table} label="Gifts" empty="No gifts yet. Record the first when it arrives.">
-    view cell(gift, field) {
+    view cell(row, field) {
+      gift = row.gift
       match field {
-        "details.giver.name" => {
+        "gift.details.giver.name" => {
           {gift.details.giver.name()}
-          if gift.details.giver.account_id() is none { " " <span class="badge">"No account"</span> }
+          <Badges badges={badges.of_gift(gift)}/>
         }
-        "details.amount" => "{dollars(gift.details.amount)}"
-        "details.day" => "{locale.date(gift.details.day)}"
+        "gift.details.amount" => "{row.amount}"
+        "gift.details.day" => "{locale.date(gift.details.day)}"
         else => <GiftButtons gift={gift} on.correct={on.correct(gift.id)}/>
       }
     }

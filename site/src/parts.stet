@@ -2,6 +2,7 @@
 import time { YearMonth }
 import ../../src/entries { Entry }
 import ../../src/requests { Request }
+import ./badges { Badges }
 import ./words { month_and_year }
 
 // An input and its label. If what's typed is refused, Stet puts the reason after the label, inside
@@ -32,10 +33,7 @@ pub view DialogButtons(accept: Str, on.cancel) {
 
 pub view ReasonFor(entry: Entry) {
   {entry.details.reason.label}
-  if entry.is_set_aside { " " <span class="badge warning">"Not counted"</span> }
-  if entry.is_waiting {
-    " " <span class="badge">"Corrected, waiting for the owner"</span>
-  }
+  <Badges badges={badges.of_entry(entry)}/>
 }
 
 pub view RequestStatus(request: Request) {

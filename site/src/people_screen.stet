@@ -1,4 +1,5 @@
 // The owner's list of accounts. For anyone else the query is refused, and they get the error page.
+import fields
 import icons { Icon }
 import extra/data_table { column, DataTable }
 import widgets/dialog
@@ -6,21 +7,32 @@ import widgets/menus
 import widgets/toasts
 import ../../src/people { Person }
 import ../../src/roles { Role }
+import ./badges { Badges }
 import ./layout { Heading, Shell }
 import ./parts { DialogButtons, Field }
 
 const about_owners = "An owner sees everything, and can demote or disable any other owner."
 
+// `badges` has their words, for Search.
+data PersonRow { person: Person, badges: Text }
+PersonRow is fields.Fields
+
 view PeopleScreen() at "/people" in Shell {
   live everyone = await Server.people.list()
+  live rows =
+    @everyone.map(person => PersonRow { person, badges: badges.words(badges.of_person(person)) })
   live columns = [
-    column("name", "Name", cell_class: "wrap"),
-    column("email", "Email"),
-    column("role", "Role", filter: true),
+    column("person.name", "Name", cell_class: "wrap", also_shows: ["badges"]),
+    column("person.email", "Email"),
+    column("person.role", "Role", filter: true),
     data_table.actions_column("Actions"),
   ]
-  live table =
-    data_table.table(@everyone, person => person.id, @columns, default_sort: "-role,name")
+  live table = data_table.table(
+    @rows,
+    row => row.person.id,
+    @columns,
+    default_sort: "-person.role,person.name",
+  )
   var is_inviting = false
 
   <Heading title="People" detail="Everyone who can sign in, and what they can do.">
@@ -29,21 +41,17 @@ view PeopleScreen() at "/people" in Shell {
     </button>
   </Heading>
   <DataTable table={@table} label="Accounts">
-    view cell(person, field) {
+    view cell(row, field) {
+      person = row.person
       match field {
-        "name" => {
+        "person.name" => {
           {person.name}
-          if person.has_invitation_ended {
-            " " <span class="badge warning">"Invitation ended"</span>
-          } else if person.is_invited {
-            " " <span class="badge">"Invited"</span>
-          }
-          if person.is_disabled { " " <span class="badge warning">"Disabled"</span> }
+          <Badges badges={badges.of_person(person)}/>
         }
         "actions" => {
           if person.may_change { <PersonMenu person={person}/> }
         }
-        else => "{@table.cell_text(person, field)}"
+        else => "{@table.cell_text(row, field)}"
       }
     }
   </DataTable>

@@ -11,6 +11,7 @@ import ../../src/entries { Entry }
 import ../../src/people { Person }
 import ../../src/review { MonthLog }
 import ./addresses { email_of }
+import ./badges
 import ./layout { Heading, Shell }
 import ./parts { ReasonFor, Stat }
 import ./words { month_and_year }
@@ -43,7 +44,8 @@ view ReviewScreen(month: YearMonth? = none) at "/entries" in Shell {
   <MonthEntries log={@log} everyone={@everyone} key={@log.month}/>
 }
 
-data EntryRow { entry: Entry, stylist: Text, email: Text }
+// `reason` and `badges` are the words in the "For" column, for Search.
+data EntryRow { entry: Entry, stylist: Text, email: Text, reason: Text, badges: Text }
 EntryRow is fields.Fields
 
 view MonthEntries(log: MonthLog, everyone: List<Person>) {
@@ -51,13 +53,15 @@ view MonthEntries(log: MonthLog, everyone: List<Person>) {
     entry: it.entry,
     stylist: it.stylist,
     email: email_of(everyone, it.stylist_id),
+    reason: it.entry.details.reason.label,
+    badges: badges.words(badges.of_entry(it.entry)),
   })
 
   live columns = [
     column("stylist", "Stylist", cell_class: "wrap"),
     column("email", "Email", filter: true),
     column("entry.details.day", "Day"),
-    column("entry.details.reason", "For", cell_class: "wrap"),
+    column("entry.details.reason", "For", cell_class: "wrap", also_shows: ["reason", "badges"]),
     column("entry.details.minutes", "Minutes"),
     data_table.actions_column("Actions", width: 140),
   ]
