@@ -37,6 +37,7 @@ Start reading at src/sharing.stet, which divides the money. src/state.stet and s
 **Proved of every change that the server can make:**
 - The fund is every gift less all the pay, and never goes below zero.
 - Only the owner changes gifts, the rate, the time zone or what has been handed over.
+- Only an owner is recorded as sending an invitation, and only in their own name. Nobody else takes away the record that one has ended.
 - Only its stylist logs, corrects or deletes an entry. The owner can only set it aside or count it again.
 - Only an owner makes a set-aside entry count again, and no correction does.
 - A month closes on the 3rd of the next. From then on, no entry joins or leaves it, and only the owner can change which minutes count, by setting an entry aside or counting it again. From the 5th, no entry in it is corrected.
@@ -78,7 +79,7 @@ Start reading at src/sharing.stet, which divides the money. src/state.stet and s
 
 **Where the proofs stop.** They take Stet's store and sign-in on trust, and take the salon's date as it's given. They say nothing of a call that panics, as it would if a number overflowed, which saves nothing. They take every entry, approval and gift as true, so false minutes are paid like any others. The proofs of privacy cover just the seven lookups above, one account at a time. They don't cover how long a reply takes, or what someone is told when a change of theirs is refused. The proofs about changes don't cover rows that another release saved.
 
-**Checked at run time.** Every rule about changes and payouts above is also tested on each change, which isn't saved if it fails. That only the owner sets someone else's name is checked in that way, and isn't proved. A new release won't start unless the saved fund adds up and isn't below zero, every share is filed rightly, every payout's totals are those of its shares, each month has one rate, and no more is struck than was carried.
+**Checked at run time.** Every rule about changes and payouts above is also tested on each change, which isn't saved if it fails. Two more are checked in that way, and aren't proved: that only the owner sets someone else's name, and that no invitation is left open whose recorded sender is disabled or isn't an owner. A new release won't start unless the saved fund adds up and isn't below zero, every share is filed rightly, every payout's totals are those of its shares, each month has one rate, and no more is struck than was carried.
 
 **Checked by the compiler:** the tests don't compile if an entry, a request or a strike gains a field, and today none of their fields is text. Only the six functions listed in src/main.stet can open a saved entry, request, strike, gift or share, though any code can tell whose it is, an entry's or a share's month, and a month's rate. src/state.stet can also find a stylist's entries and requests by day, and only gives those to the rules, the owner and that stylist. No change may skip its proof.
 
@@ -89,7 +90,9 @@ Start reading at src/sharing.stet, which divides the money. src/state.stet and s
 - That an owner's card matches their part of the overview. Those tests leave out carried, late and struck minutes.
 - That an entry, a gift, a rate, a request or a strike is saved as it was entered, what a refusal says, and that a decision from a screen that's out of date is refused.
 - That a stylist's change is taken whenever the rules allow it, that an entry is marked as corrected and waiting, the overview's count of those, and its request to check a month. src/timesheet.tests compares those with a timesheet kept by hand, over generated steps around a month's close.
-- That pay can't be marked as handed over twice, that an Undo erases only the handover that its screen showed, and that earlier releases' data still opens. src/first_release/ and src/second_release/ have samples of it.
+- That pay can't be marked as handed over twice, that an Undo erases only the handover that its screen showed, and that earlier releases' data still opens. src/first_release/, src/second_release/ and src/third_release/ have samples of it.
+- That an ended invitation lets nobody in, that an earlier version's invitations end, and that inviting someone again never changes their role. src/roster.tests compares who gets in, and as what, with a roster kept by hand, over generated changes to people's accounts.
+- That a gift's name and account are saved as one owner entered them, that a new entry's or gift's day follows the salon's date, and that Search finds a row by what it shows.
 - Working out the salon's date, the owner's forecasts and pay sheets, the payroll file, and everything on the screens.
 - That no other route tells someone about another's entries, requests, strikes, pay or gifts, and that someone who wasn't invited learns nothing about the fund.
 
