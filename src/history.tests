@@ -1,4 +1,5 @@
 import calls { Edit }
+import csv
 import test_tabs { BrowserTab, css }
 import server/scenarios { TestClient }
 import ./account { signed_in, UserName }
@@ -126,30 +127,48 @@ test "whatever stylists call themselves, the owner can tell whose minutes and pa
   bos_name: UserName?,
 ) with test_tabs {
   set_time_limit(5m)
-  play(() => {
-    (owner, ann) = february_is_ready()
-    bo = stylist("bo")
-    log_minutes(bo, 47, day(2, 9))
-    _ = ann.send(Server.account.rename(Edit.of("ann", anns_name)))
-    _ = bo.send(Server.account.rename(Edit.of("bo", bos_name else anns_name)))
-
-    tab = owner.open_tab("/entries")
-    expect_each_as_their_own(rows_of(tab, "Entries"))
-    tab.click("Overview")
-    expect_each_as_their_own(rows_of(tab, "Pay by stylist"))
-    owner.send(paying(owner))
-    tab.visit("/payouts/2027-02")
-    expect_each_as_their_own(rows_of(tab, "Pay by stylist"))
-    tab.click("Download for payroll")
-    expect_each_as_their_own(tab.downloads()[0].text().lines().map(line => Text(line)))
-  })
+  play(() => expect_each_as_their_own(anns_name, bos_name else anns_name))
 }
 
-fn expect_each_as_their_own(rows: [Text]) {
-  for (email, minutes) in [("ann@example.com", "30"), ("bo@example.com", "47")] {
-    expect rows.count(row => row.cut_text(email).1?.contains(minutes) == true) == 1
-    expect rows.count(row => row.contains(email)) == 1
-  }
+test "a stylist who takes a colleague's address as her name is still listed under her own"
+    with test_tabs {
+  play(
+    () => expect_each_as_their_own(
+      "bo@example.com",
+      each("bo", "bo@example.com", "ann@example.com"),
+    )
+  )
+}
+
+data PayrollLine { email: Text, minutes: Int }
+PayrollLine is csv.Csv { email as "Email", minutes as "Minutes owed" }
+
+fn expect_each_as_their_own(anns_name: UserName, bos_name: UserName) {
+  (owner, ann) = february_is_ready()
+  bo = stylist("bo")
+  log_minutes(bo, 47, day(2, 9))
+  _ = ann.send(Server.account.rename(Edit.of("ann", anns_name)))
+  _ = bo.send(Server.account.rename(Edit.of("bo", bos_name)))
+
+  theirs: List<Text> = ["ann@example.com: 30", "bo@example.com: 47"]
+  tab = owner.open_tab("/entries")
+  expect minutes_by_address(tab, "Entries", 5) == theirs
+  tab.click("Overview")
+  expect minutes_by_address(tab, "Pay by stylist", 3) == theirs
+  owner.send(paying(owner))
+  tab.visit("/payouts/2027-02")
+  expect minutes_by_address(tab, "Pay by stylist", 3) == theirs
+  tab.click("Download for payroll")
+  payees = csv.decode<PayrollLine>(tab.downloads()[0].text(), ',')
+  expect payees.map(it => "{it.email}: {it.minutes}").sorted() == theirs
+}
+
+// This reads the address from its own column, the second, since a name can look like one too.
+fn minutes_by_address(tab: BrowserTab, label: Str, minutes_column: Int) -> List<Text> {
+  cells: Text = "table[aria-label='{label}'] tbody tr > "
+  emails = tab.texts(css("{cells}:nth-child(2)"))
+  minutes = tab.texts(css("{cells}:nth-child({minutes_column})"))
+  List.filled_by(emails.size, i => "{emails[i]}: {minutes[i]}").sorted()
 }
 
 test "pay is handed over once, by the owner, to someone who earned it" {
