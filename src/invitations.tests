@@ -111,17 +111,19 @@ test "an invitation that races its sender's removal is refused or ends" {
     (owner, (kim, kim_id), since) = (signed_in("owner"), invited("kim", :owner), checkpoint())
     removal =
       each(Server.people.set_disabled(kim_id, true), Server.people.set_role(kim_id, :stylist))
-    var racers = [
-      owner.new_call(removal),
-      kim.new_call(Server.people.invite("kim2", "kim2@example.com", :owner)),
-    ]
-    if each(false, true) { racers.reverse() }
-    statuses = tasks.map_index(racers.size, i => racers[i].send().status())
-    expect statuses.all(status => status is 200 | 401 | 403)
-    expect owner.send(Server.people.list()).all(it => it.has_invitation_ended == it.is_invited)
-    if statuses.all(status => status == 200) {
-      expect not gets_in("kim2", mailed_code("kim2", since))
-    }
+    simulate(only: [], () => {
+      var racers = [
+        owner.new_call(removal),
+        kim.new_call(Server.people.invite("kim2", "kim2@example.com", :owner)),
+      ]
+      if each(false, true) { racers.reverse() }
+      statuses = tasks.map_index(racers.size, i => racers[i].send().status())
+      expect statuses.all(status => status is 200 | 401 | 403)
+      expect owner.send(Server.people.list()).all(it => it.has_invitation_ended == it.is_invited)
+      if statuses.all(status => status == 200) {
+        expect not gets_in("kim2", mailed_code("kim2", since))
+      }
+    })
   })
 }
 
