@@ -232,3 +232,22 @@ test "a screen that's left open overnight moves on to the new day" with test_tab
     expect tab.value("Day of the haircut") == "2027-03-02"
   })
 }
+
+test "a stylist's list gets controls for pages after ten entries, and the total counts them all"
+    with test_tabs {
+  play(() => {
+    ann = stylist("ann")
+    for _ in 0..10 { log_minutes(ann, 5) }
+    tab = ann.open_tab("/my-minutes")
+    expect rows_of(tab, "My entries").size == 10
+    expect not tab.screen().contains(" of 10") and tab.count(css("main nav")) == 0
+
+    log_minutes(ann, 5)
+    tab.reload()
+    expect tab.is_visible("1–11 of 11") and tab.count(css("main nav")) == 1
+
+    for _ in 11..30 { log_minutes(ann, 5) }
+    tab.reload()
+    expect rows_of(tab, "My entries").size == 25 and figures(tab)[0] == "150"
+  })
+}

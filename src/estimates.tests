@@ -266,3 +266,40 @@ test "when the fund is short, an owner's card is scaled, and a stylist's says th
     expect lines(tab) == ["March 2027", "60 minutes at $0.50", "$30.00"]
   })
 }
+
+test "an owner's card is scaled across carried, late and struck minutes, oldest first"
+    with test_tabs {
+  play(() => {
+    log_minutes(signed_in("owner"), 150)
+    log_minutes(stylist("bo"), 50)
+    give(open_fund(1), 40)
+    skip_to(day(4, 10))
+    owner = signed_in("owner")
+    approve_now(ask_for(owner, 30))
+    owner.send(striking(owner, "Owner", 50))
+    set_rate(2)
+    log_minutes(owner, 20, day(4, 10))
+    give(owner, 70)
+
+    // March owes the owner 100 minutes and Bo 40, so the fund covers half of it.
+    tab = my_pay("owner")
+    expect summary(tab) == [for_april, "About $50.00", "for 50 minutes, as the fund stands today"]
+    expect lines(tab) == [
+      "March 2027",
+      "50 minutes at $1.00",
+      "50 more would be carried forward",
+      "30 late minutes",
+      "50 minutes struck",
+      "$50.00",
+      "April 2027",
+      "0 minutes at $2.00",
+      "20 more would be carried forward",
+      "$0.00",
+    ]
+
+    give(owner, 500)
+    expect summary(tab) == [for_april, "About $140.00", "for 120 minutes, as the fund stands today"]
+    expect tab.texts(css(".estimate li :is(strong, .number)"))
+      == ["March 2027", "$100.00", "April 2027", "$40.00"]
+  })
+}

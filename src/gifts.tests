@@ -2,7 +2,7 @@ import test_tabs { BrowserTab, css }
 import server/scenarios { TestClient, kill, start, wait }
 import ./account { joined, signed_in }
 import ./main { play }
-import ./people { invited }
+import ./people { id_of, invited }
 import ./salon { day, figures, gift_of, give, rows_of }
 import ./supporters
 
@@ -219,5 +219,25 @@ test "a gift's name and account are saved as one owner entered them" (
     expect rows_of(kims, "Gifts") == ["{saved.typed}{badge} | Mar 1, 2027 | $70.00"]
     expect amounts_seen_by(sam) == if saved is :sam { [70] } else { [] }
     expect amounts_seen_by(tia) == if saved is :tia { [70] } else { [] }
+  })
+}
+
+test "a gift is refused if its account has gone since it was picked" with test_tabs {
+  play(() => {
+    owner = signed_in("owner")
+    owner.send(Server.people.invite("sam", "sam@example.com", :supporter))
+    tab = owner.open_tab("/gifts")
+    tab.click("Record a gift")
+    pick_account(tab, "sam")
+    tab.type("Amount in dollars", "25")
+    owner.send(Server.people.withdraw(id_of(owner, "sam")))
+    tab.click("Add to the fund")
+    expect tab.is_visible("That account no longer exists. Type the name again.")
+    expect owner.send(Server.gifts.list()).balance == 0
+
+    tab.type("Who gave it", "Sam")
+    tab.press("enter")
+    expect rows_of(tab, "Gifts") == ["Sam No account | Mar 1, 2027 | $25.00"]
+    expect figures(tab) == ["$25.00", "$0.00", "$25.00"]
   })
 }

@@ -6,9 +6,10 @@ import ./account { signed_in, UserName }
 import ./main { play }
 import ./payouts { february_is_ready, paying }
 import ./salon {
-  coverage, day, figures, log_minutes, rows_of, set_rate, short_march, skip_to, stylist,
+  coverage, day, figures, give, log_minutes, rows_of, set_rate, short_march, skip_to, stylist,
 }
 import ./payslips
+import ./strikes { paid_short_march, striking }
 
 with scenarios
 
@@ -291,5 +292,52 @@ test "a handover that an earlier release saved stands, and is told apart from a 
     owner.send(Server.history.hand_over(slip.month, slip.stylist_id))
     expect february_slip(owner, "bo").handed_over_on == day(3, 1)
     expect owner.send(undoing) fails e and e.code == "changed_elsewhere"
+  })
+}
+
+test "paying early says that adjustments become final, and each month is ticked off by itself"
+    with test_tabs {
+  set_time_limit(5m)
+  play(() => {
+    paid_short_march()
+    owner = signed_in("owner")
+    owner.send(striking(owner, "ann", 20))
+    give(owner, 500)
+    skip_to(day(5, 1))
+    tab = owner.open_tab("/overview")
+    tab.click("Pay out April now")
+    expect tab.is_visible("Pay out $140.00 now?")
+    expect tab.has_text(css("dialog"), "Your adjustments become final.")
+    tab.click("Pay out")
+
+    tab.visit("/payouts/2027-04")
+    tab.click("Mark as handed over to ann@example.com")
+    tab.click("Mark as handed over to bo@example.com")
+    expect rows_of(tab, "Pay by stylist") == [
+      "ann | ann@example.com | 100 | 100 | 0 | $100.00 | Handed over May 1",
+      "bo | bo@example.com | 40 | 40 | 0 | $40.00 | Handed over May 1",
+    ]
+
+    tab.click("Payouts")
+    expect rows_of(tab, "Past payouts") == [
+      "April 2027 | May 1, 2027 | 140 | $140.00 | All done",
+      "March 2027 | Apr 5, 2027 | 40 | $40.00 | $40.00",
+    ]
+  })
+}
+
+test "a name can't run as a formula in the payroll file, or spill into the next cell"
+    with test_tabs {
+  play(() => {
+    short_march()
+    _ = signed_in("ann").send(Server.account.rename(Edit.of("ann", "=1+1")))
+    _ = signed_in("bo").send(Server.account.rename(Edit.of("bo", `Zoë "Bo", Jr`)))
+    skip_to(day(4, 6))
+    tab = signed_in("owner").open_tab("/payouts/2027-03")
+    tab.click("Download for payroll")
+    rows = csv.rows(tab.downloads()[0].text(), ',')
+    expect rows.map(cells => cells.size) == [8, 8, 8]
+    expect rows.map(cells => "{cells[0]} | {cells[5]}")
+      == ["Stylist | Pay", "'=1+1 | 30.00", `Zoë "Bo", Jr | 15.00`]
   })
 }

@@ -3,10 +3,12 @@ import server/scenarios { TestClient, anonymous, checkpoint }
 import ./account { mailed_code, signed_in }
 import ./gifts { newest_gift }
 import ./main { play }
+import ./payslips
 import ./people
 import ./reset
 import ./roles { Role }
-import ./salon { give, rows_of }
+import ./salon { day, figures, give, log_minutes, open_fund, rows_of, skip_to }
+import ./supporters
 
 // Returns someone whom the owner has invited, and their account's id.
 pub fn invited(name: Str, role: Role = :supporter) -> (TestClient, Text) {
@@ -75,5 +77,27 @@ test "a gift stays in the fund if its giver's invitation is withdrawn" with scen
     give(owner, 10, id_of(owner, "sam"))
     owner.send(Server.people.withdraw(id_of(owner, "sam")))
     expect newest_gift(owner).details == salon.gift_of(10, none)
+  })
+}
+
+test "a stylist who is made a supporter is still paid, and sees what each role may see"
+    with scenarios, test_tabs {
+  play(() => {
+    (first_day, ann_id) = invited("ann", :stylist)
+    give(open_fund(1), 50)
+    log_minutes(first_day, 20)
+    signed_in("owner").send(Server.people.set_role(ann_id, :supporter))
+    skip_to(day(4, 6))
+    (owner, ann) = (signed_in("owner"), signed_in("ann"))
+    expect rows_of(owner.open_tab("/payouts/2027-03"), "Pay by stylist")
+      == ["ann | ann@example.com | 20 | 20 | 0 | $20.00 | Mark as handed over"]
+    expect ann.send(Server.payslips.mine()) fails e and e.kind is :forbidden
+    tab = ann.open_tab("/months")
+    expect rows_of(tab, "Monthly totals") == ["March 2027 | 20 | 20 | 0 | $50.00 | $20.00 | $30.00"]
+
+    owner.send(Server.people.set_role(ann_id, :stylist))
+    tab.visit("/my-pay")
+    expect figures(tab) == ["$20.00", "20", "0"]
+    expect ann.send(Server.supporters.monthly_totals()) fails e and e.kind is :forbidden
   })
 }

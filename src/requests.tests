@@ -136,3 +136,17 @@ test "nobody else can withdraw a request, and a supporter can't ask" {
     expect signed_in("sam").send(Server.requests.mine()) fails e and e.kind is :forbidden
   })
 }
+
+test "the form says which months can be asked for" with test_tabs {
+  play(() => {
+    (_, ann) = (open_fund(1), stylist("ann"))
+    log_minutes(ann, 60)
+    early = ann.open_tab("/my-late-minutes")
+    expect early.is_visible("No month has been paid out yet.")
+    early.close()
+
+    skip_to(day(7, 6))
+    later = signed_in("ann").open_tab("/my-late-minutes", browser: "later")
+    expect later.is_visible("You can ask for a day from April 2027 to June 2027.")
+  })
+}

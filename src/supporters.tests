@@ -7,7 +7,7 @@ import ./main { play }
 import ./payouts { february_is_ready, paying }
 import ./people { invited }
 import ./salon {
-  day, figures, gift_of, give, log_minutes, open_fund, rows_of, short_march, skip_to,
+  day, figures, gift_of, give, log_minutes, open_fund, rows_of, short_march, skip_to, stylist,
 }
 
 with scenarios
@@ -89,5 +89,19 @@ test "a stylist can't read the totals from a second account of her own" {
     skip_to(day(4, 5))
     expect uninvited("ann-at-home").send(Server.supporters.monthly_totals()) fails e
       and e.kind is :signed_out
+  })
+}
+
+test "the table has every month, and the chart has the latest twelve" with test_tabs {
+  set_time_limit(5m)
+  play(() => {
+    give(open_fund(1), 1000)
+    log_minutes(stylist("ann"), 10)
+    skip_to(Date { year: 2028, month: 4, day: 6 })
+    tab = joined("sam").open_tab("/")
+    expect tab.is_visible("The fund has covered 10 minutes of extra time")
+    expect rows_of(tab, "Monthly totals").size == 13
+    charted = tab.texts(css(".clock-row strong"))
+    expect charted.size == 12 and charted[0] == "March 2028" and charted[11] == "April 2027"
   })
 }
