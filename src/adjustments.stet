@@ -89,13 +89,13 @@ pub fn State.late_in(self, month: YearMonth, reader_for: fn(Str) -> Reader) -> M
 }
 
 fn State.approved_for(self, month: YearMonth) -> List<Private<Request>> {
-  claim every request in result { payout_of(request) == month }
+  claim every request in result { payout_of_request(request) == month }
   claim every key: ShareKey {
     if key.0 == month { result.sum(it => late_for(key, it)) == @minutes_late(key) }
   }
 
   rows = @requests.all_with_key(it => it.payout, month).to_list()
-  proof are_the_rows(@requests, rows, it => payout_of(it) == month)
+  proof are_the_rows(@requests, rows, it => payout_of_request(it) == month)
   rows.map(row => row.1)
 }
 

@@ -12,11 +12,11 @@ fn State.is_next(self, month: YearMonth) -> Bool {
   }
 
   logged = @entries.all().values()
-  logged.all(it => month_of(it) is some(worked) and worked >= month)
-    and logged.any(it => month_of(it) == month)
+  logged.all(it => month_worked(it) is some(worked) and worked >= month)
+    and logged.any(it => month_worked(it) == month)
 }
 
-fn month_of(entry: Private<Entry>) -> YearMonth? { inside(entry)?.day.year_month() }
+fn month_worked(entry: Private<Entry>) -> YearMonth? { inside(entry)?.day.year_month() }
 
 fn are_all_filed(db: State) -> Bool {
   claim result == db.has_filed_shares()

@@ -52,12 +52,14 @@ pub spec fn State.comes_next(self, month: YearMonth) -> Bool {
 pub spec fn State.is_paid(self, month: YearMonth) -> Bool { @payouts.row(month) is not none }
 
 spec fn State.has_entry_in(self, month: YearMonth) -> Bool {
-  any id: Text { @entries.row(id) is some(entry) and month_of(entry) == month }
+  any id: Text {
+    @entries.row(id) is some(entry) and month_worked(entry) == month
+  }
 }
 
 spec fn State.has_no_entry_before(self, month: YearMonth) -> Bool {
   every id: Text {
-    if @entries.row(id) is some(entry) { month_of(entry) is some(worked) and worked >= month }
+    if @entries.row(id) is some(entry) { month_worked(entry) is some(worked) and worked >= month }
   }
 }
 
@@ -119,7 +121,7 @@ pub spec fn key_for(month: YearMonth, due: Due) -> ShareKey { (month, due.stylis
 
 pub spec fn State.minutes_logged(self, stylist_id: Str, month: YearMonth) -> Int {
   @entries.entries()
-    .filter(row => month_of(row.1) == month)
+    .filter(row => month_worked(row.1) == month)
     .sum(row => minutes_for(stylist_id, row.1))
 }
 
@@ -139,11 +141,17 @@ pub spec fn State.minutes_late(self, key: ShareKey) -> Int {
   @requests.entries().sum(row => late_for(key, row.1))
 }
 
+// The payout that takes it in, if it's approved.
+spec fn payout_of_request(stored: Private<Request>) -> YearMonth? {
+  if inside(stored)?.standing is some(:approved(payout)) { payout } else { none }
+}
+
 // What a request adds to that share.
 spec fn late_for(key: ShareKey, stored: Private<Request>) -> Int {
   request = inside(stored) else return 0
-  is_for_it =
-    payout_of(stored) == key.0 and stored.owner == key.1 and request.day.year_month() == key.2
+  is_for_it = payout_of_request(stored) == key.0
+    and stored.owner == key.1
+    and request.day.year_month() == key.2
   if is_for_it { request.minutes } else { 0 }
 }
 

@@ -189,7 +189,7 @@ pub fn State.next_to_pay(self, today: Date) -> YearMonth {
   var month = this_month
   while not @is_logged_in(month, earliest) {
     invariant @entries.row(earliest) is some(entry)
-      and month_of(entry) is some(worked)
+      and month_worked(entry) is some(worked)
       and (worked <= month or worked > this_month)
 
     month = month.plus_months(-1) else return this_month
@@ -202,7 +202,7 @@ pub fn State.next_to_pay(self, today: Date) -> YearMonth {
 fn State.earliest_entry(self) -> Text? {
   claim if result is some(id) {
     @entries.row(id) is some(entry)
-      and month_of(entry) is some(month)
+      and month_worked(entry) is some(month)
       and @has_no_entry_before(month)
   } else {
     every id: Text { @entries.row(id) is none }
@@ -213,7 +213,7 @@ fn State.earliest_entry(self) -> Text? {
 }
 
 fn State.is_logged_in(self, month: YearMonth, id: Text) -> Bool {
-  claim result == (@entries.row(id) is some(entry) and month_of(entry) == month)
+  claim result == (@entries.row(id) is some(entry) and month_worked(entry) == month)
 
   @entries.all_with_key(it => it.month, month).keys().has(id)
 }
@@ -224,9 +224,9 @@ pub fn State.entries_in(self, month: YearMonth) -> List<Private<Entry>> {
   }
 
   rows = @entries.all_with_key(it => it.month, month).to_list()
-  spec expected = @entries.entries().filter(row => month_of(row.1) == month)
+  spec expected = @entries.entries().filter(row => month_worked(row.1) == month)
   prove every (id, entry) in rows {
-    identical(@entries.row(id), some(entry)) and month_of(entry) == month
+    identical(@entries.row(id), some(entry)) and month_worked(entry) == month
   }
 
   prove every row in rows {
@@ -234,11 +234,13 @@ pub fn State.entries_in(self, month: YearMonth) -> List<Private<Entry>> {
   }
 
   prove every id: Text {
-    if @entries.row(id) is some(entry) and month_of(entry) == month { rows.any(row => row.0 == id) }
+    if @entries.row(id) is some(entry) and month_worked(entry) == month {
+      rows.any(row => row.0 == id)
+    }
   }
 
   prove every (id, entry) in expected {
-    identical(@entries.row(id), some(entry)) and month_of(entry) == month
+    identical(@entries.row(id), some(entry)) and month_worked(entry) == month
   }
 
   prove every (id, _) in expected { rows.any(row => row.0 == id) }
