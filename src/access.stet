@@ -5,6 +5,7 @@ import time { Date, YearMonth }
 import server/backend { Staff, User }
 import server/private_rows { Private, Reader }
 import ../share/money { Rate }
+import ./index_proofs { are_the_rows }
 import ./roles { Role }
 import ./sharing { Share }
 import ./state { Entry, Gift, Payout, Request, ShareKey, State, Strike }
@@ -168,21 +169,7 @@ fn entry_rows(db: State, user: User) -> List<(Text, Private<Entry>)> {
   claim identical(result, rows_of(user, db.entries.entries()))
 
   rows = db.entries.all_with_key(it => it.stylist, user.id).to_list()
-  spec expected = rows_of(user, db.entries.entries())
-  prove every (key, stored) in rows {
-    identical(db.entries.row(key), some(stored)) and stored.owner == user.id
-  }
-
-  prove every row in rows {
-    any other in db.entries.entries() { identical(row, other) }
-  }
-
-  prove every (key, stored) in expected {
-    identical(db.entries.row(key), some(stored)) and stored.owner == user.id
-  }
-
-  prove every (key, _) in expected { rows.any(row => row.0 == key) }
-  proof same_members_sorted(rows, expected, (a, b) => a.0 < b.0)
+  proof are_the_rows(db.entries.entries(), rows, it => it.owner == user.id)
   rows
 }
 
@@ -190,21 +177,7 @@ fn share_rows(db: State, user: User) -> List<(ShareKey, Private<Share>)> {
   claim identical(result, rows_of(user, db.shares.entries()))
 
   rows = db.shares.all_with_key(it => it.stylist, user.id).to_list()
-  spec expected = rows_of(user, db.shares.entries())
-  prove every (key, stored) in rows {
-    identical(db.shares.row(key), some(stored)) and stored.owner == user.id
-  }
-
-  prove every row in rows {
-    any other in db.shares.entries() { identical(row, other) }
-  }
-
-  prove every (key, stored) in expected {
-    identical(db.shares.row(key), some(stored)) and stored.owner == user.id
-  }
-
-  prove every (key, _) in expected { rows.any(row => row.0 == key) }
-  proof same_members_sorted(rows, expected, (a, b) => a.0 < b.0)
+  proof are_the_rows(db.shares.entries(), rows, it => it.owner == user.id)
   rows
 }
 
@@ -212,21 +185,7 @@ fn gift_rows(db: State, user: User) -> List<(Text, Private<Gift>)> {
   claim identical(result, rows_of(user, db.gifts.entries()))
 
   rows = db.gifts.all_with_key(it => it.giver, user.id).to_list()
-  spec expected = rows_of(user, db.gifts.entries())
-  prove every (key, stored) in rows {
-    identical(db.gifts.row(key), some(stored)) and stored.owner == user.id
-  }
-
-  prove every row in rows {
-    any other in db.gifts.entries() { identical(row, other) }
-  }
-
-  prove every (key, stored) in expected {
-    identical(db.gifts.row(key), some(stored)) and stored.owner == user.id
-  }
-
-  prove every (key, _) in expected { rows.any(row => row.0 == key) }
-  proof same_members_sorted(rows, expected, (a, b) => a.0 < b.0)
+  proof are_the_rows(db.gifts.entries(), rows, it => it.owner == user.id)
   rows
 }
 
@@ -234,21 +193,7 @@ fn request_rows(db: State, user: User) -> List<(Text, Private<Request>)> {
   claim identical(result, rows_of(user, db.requests.entries()))
 
   rows = db.requests.all_with_key(it => it.stylist, user.id).to_list()
-  spec expected = rows_of(user, db.requests.entries())
-  prove every (key, stored) in rows {
-    identical(db.requests.row(key), some(stored)) and stored.owner == user.id
-  }
-
-  prove every row in rows {
-    any other in db.requests.entries() { identical(row, other) }
-  }
-
-  prove every (key, stored) in expected {
-    identical(db.requests.row(key), some(stored)) and stored.owner == user.id
-  }
-
-  prove every (key, _) in expected { rows.any(row => row.0 == key) }
-  proof same_members_sorted(rows, expected, (a, b) => a.0 < b.0)
+  proof are_the_rows(db.requests.entries(), rows, it => it.owner == user.id)
   rows
 }
 

@@ -95,7 +95,7 @@ fn State.approved_for(self, month: YearMonth) -> List<Private<Request>> {
   }
 
   rows = @requests.all_with_key(it => it.payout, month).to_list()
-  proof are_the_rows(@requests, rows, it => payout_of_request(it) == month)
+  proof are_the_rows(@requests.entries(), rows, it => payout_of_request(it) == month)
   rows.map(row => row.1)
 }
 
@@ -127,6 +127,6 @@ fn State.requests_on(self, stylist_id: Text, day: Date) -> List<Private<Request>
   claim every request in result { request.owner == stylist_id }
 
   rows = @requests.all_with_key(it => it.workday, (stylist_id, day)).to_list()
-  proof are_the_rows(@requests, rows, it => is_asked_on(stylist_id, day, it))
+  proof are_the_rows(@requests.entries(), rows, it => is_asked_on(stylist_id, day, it))
   rows.map(row => row.1)
 }

@@ -326,37 +326,6 @@ pub proof fn right_in_any_order(db: State, month: YearMonth, payout: Payout, sha
 
 // ## Lists with no repeats
 
-// The requests that an index has found are those that a walk through them all would pick.
-pub proof fn are_the_rows(
-  requests: Requests,
-  rows: [(Text, Private<Request>)],
-  is_wanted: fn(Private<Request>) -> Bool,
-) {
-  spec expected = requests.entries().filter(row => is_wanted(row.1))
-
-  require rows.all_distinct(row => row.0)
-  require every (id, value) in rows {
-    identical(requests.row(id), some(value)) and is_wanted(value)
-  }
-
-  require every id: Text {
-    if requests.row(id) is some(value) and is_wanted(value) { rows.any(row => row.0 == id) }
-  }
-
-  claim is_permutation(rows, expected)
-
-  prove every row in rows {
-    any other in requests.entries() { identical(row, other) }
-  }
-
-  prove every (id, value) in expected {
-    identical(requests.row(id), some(value)) and is_wanted(value)
-  }
-
-  prove every (id, _) in expected { rows.any(row => row.0 == id) }
-  same_items_in_any_order(rows, expected, row => row.0)
-}
-
 proof fn same_items_in_any_order<T: Exact, K: Exact>(a: [T], b: [T], key: fn(T) -> K) {
   require a.all_distinct(key), b.all_distinct(key)
   require every x in a {

@@ -15,6 +15,7 @@ import server/store
 import ../share/calendar
 import ../share/extra_time { Minutes, Reason, StrikeReason }
 import ../share/money { GiftAmount, Money, Rate }
+import ./index_proofs { are_the_rows }
 import ./roles { Role }
 import ./sharing { Due, Share }
 
@@ -224,27 +225,7 @@ pub fn State.entries_in(self, month: YearMonth) -> List<Private<Entry>> {
   }
 
   rows = @entries.all_with_key(it => it.month, month).to_list()
-  spec expected = @entries.entries().filter(row => month_worked(row.1) == month)
-  prove every (id, entry) in rows {
-    identical(@entries.row(id), some(entry)) and month_worked(entry) == month
-  }
-
-  prove every row in rows {
-    any other in @entries.entries() { identical(row, other) }
-  }
-
-  prove every id: Text {
-    if @entries.row(id) is some(entry) and month_worked(entry) == month {
-      rows.any(row => row.0 == id)
-    }
-  }
-
-  prove every (id, entry) in expected {
-    identical(@entries.row(id), some(entry)) and month_worked(entry) == month
-  }
-
-  prove every (id, _) in expected { rows.any(row => row.0 == id) }
-  proof same_items_in_any_order(rows, expected, row => row.0)
+  proof are_the_rows(@entries.entries(), rows, it => month_worked(it) == month)
   rows.map(row => row.1)
 }
 
@@ -268,27 +249,7 @@ fn State.entries_on(self, stylist_id: Text, day: Date) -> List<Private<Entry>> {
   claim every entry in result { entry.owner == stylist_id }
 
   rows = @entries.all_with_key(it => it.workday, (stylist_id, day)).to_list()
-  spec expected = @entries.entries().filter(row => is_on(stylist_id, day, row.1))
-  prove every (id, entry) in rows {
-    identical(@entries.row(id), some(entry)) and is_on(stylist_id, day, entry)
-  }
-
-  prove every row in rows {
-    any other in @entries.entries() { identical(row, other) }
-  }
-
-  prove every id: Text {
-    if @entries.row(id) is some(entry) and is_on(stylist_id, day, entry) {
-      rows.any(row => row.0 == id)
-    }
-  }
-
-  prove every (id, entry) in expected {
-    identical(@entries.row(id), some(entry)) and is_on(stylist_id, day, entry)
-  }
-
-  prove every (id, _) in expected { rows.any(row => row.0 == id) }
-  proof same_items_in_any_order(rows, expected, row => row.0)
+  proof are_the_rows(@entries.entries(), rows, it => is_on(stylist_id, day, it))
   rows.map(row => row.1)
 }
 
