@@ -3,12 +3,12 @@ import server/access_test { Customer }
 import server/request_search
 import server/scenarios { anonymous }
 import server/two_worlds
-import ./account { joined, signed_in, uninvited }
+import ./account { signed_in, uninvited }
 import ./entries
 import ./main { play }
 import ./payouts { february_is_ready, paying }
 import ./people { id_of, invited }
-import ./salon { day, gift_of, give, log_minutes, open_fund, stylist }
+import ./salon { day, gift_of, give, log_minutes, open_fund, stylist, supporter }
 import ./gifts
 import ./review
 import ./history
@@ -51,7 +51,7 @@ test "only the owner can tell what a member's email address is" with scenarios {
 test "only a stylist and the owner can tell that an entry was logged" with scenarios {
   set_time_limit(5m)
   two_worlds.run(play, worlds => {
-    (_, ann, bo, sam) = (open_fund(1), stylist("ann"), stylist("bo"), joined("sam"))
+    (_, ann, bo, sam) = (open_fund(1), stylist("ann"), stylist("bo"), supporter("sam"))
     _ = worlds.secretly(
       owner: ann,
       outsiders: [copy bo, sam, anonymous()],
@@ -66,7 +66,7 @@ test "only a stylist and the owner can tell that late minutes were asked for, ap
     with scenarios {
   set_time_limit(5m)
   two_worlds.run(play, worlds => {
-    ((owner, ann), bo, sam) = (february_is_ready(), stylist("bo"), joined("sam"))
+    ((owner, ann), bo, sam) = (february_is_ready(), stylist("bo"), supporter("sam"))
     log_minutes(bo, 170, day(2, 20))
     owner.send(paying(owner))
     _ = worlds.secretly(owner: ann, outsiders: [copy bo, sam, anonymous()], () => {
@@ -100,7 +100,7 @@ test "a payout doesn't reveal whose minutes it paid, or their days or reasons" w
     haircut = entries.Details { day: day(2, 9), minutes: 40, reason: :second_try }
     _ = worlds.secretly_either(
       owner: bo,
-      outsiders: [ann, joined("sam"), anonymous()],
+      outsiders: [ann, supporter("sam"), anonymous()],
       () => bo.post_call(Server.entries.log(haircut)),
       () => {
         log_minutes(cy, 25, day(2, 26))
@@ -196,7 +196,7 @@ fn play_after_payout(scene: fn()) {
 // This is called for each of two stylists, on one server.
 fn set_up_users(name: Str) -> Customer {
   (user, owner) = (signed_in(name), signed_in("owner"))
-  (supporter, signed_out) = (joined("friend-{name}"), joined("old-{name}"))
+  (friend, signed_out) = (supporter("friend-{name}"), supporter("old-{name}"))
   expect signed_out.post("/_calls/sign_out", "").status() == 204
   (leaver, leaver_id) = invited("left-{name}", :owner)
   give(
@@ -211,7 +211,7 @@ fn set_up_users(name: Str) -> Customer {
   owner.send(striking(owner, name, 1))
   _ = owner.send(Server.review.month_log(day(2, 1).year_month()))
   Customer {
-    people: [user, copy supporter],
+    people: [user, copy friend],
     staff: [copy owner],
     staff_only: [
       "/_calls/approvals/*",
@@ -223,7 +223,7 @@ fn set_up_users(name: Str) -> Customer {
       "/_calls/terms/*",
       "/_calls/strikes/* except /_calls/strikes/mine",
     ],
-    refused: [(signed_out, "/_calls/account/me"), (supporter, not_for_supporters)],
+    refused: [(signed_out, "/_calls/account/me"), (friend, not_for_supporters)],
     leavers: [(leaver, owner.new_call(Server.people.set_disabled(leaver_id, true)))],
   }
 }

@@ -1,10 +1,10 @@
 import tasks
 import test_tabs { css }
 import server/scenarios { TestClient }
-import ./account { joined, signed_in }
+import ./account { signed_in }
 import ./main { play }
 import ./payslips
-import ./salon { day, figures, log_minutes, open_fund, rows_of, skip_to, stylist }
+import ./salon { day, figures, log_minutes, open_fund, rows_of, skip_to, stylist, supporter }
 import ./review
 import ./terms { Terms }
 
@@ -40,7 +40,7 @@ test "a stylist can't see, correct or delete another's entry, and nor can the ow
 
 test "a supporter has no log" {
   play(() => {
-    sam = joined("sam")
+    sam = supporter("sam")
     expect log_minutes(sam, 20) fails e and e.kind is :forbidden
     expect sam.send(Server.entries.mine()) fails e and e.kind is :forbidden
   })

@@ -1,7 +1,7 @@
 import calls { Seen }
 import test_tabs { BrowserTab, css }
 import server/scenarios
-import ./account { joined, signed_in }
+import ./account { signed_in }
 import ./approvals { approve_now, refreshed }
 import ./entries { change_entry, change_minutes, newest_entry }
 import ./main { play }
@@ -10,6 +10,7 @@ import ./requests { ask_for, paid_march }
 import ./review
 import ./salon {
   coverage, day, figures, give, log_minutes, open_fund, set_rate, short_march, skip_to, stylist,
+  supporter,
 }
 import ./strikes { paid_short_march, striking, undoing_newest }
 
@@ -93,7 +94,7 @@ test "late minutes in a month that had none are estimated at the rate that's set
 
 test "a supporter who asks for an estimate is refused" {
   play(() => {
-    expect joined("sam").send(Server.estimates.mine()) fails e and e.kind is :forbidden
+    expect supporter("sam").send(Server.estimates.mine()) fails e and e.kind is :forbidden
   })
 }
 

@@ -1,9 +1,9 @@
 import test_tabs { BrowserTab, css }
 import server/scenarios { TestClient, kill, start, wait }
-import ./account { joined, signed_in }
+import ./account { signed_in }
 import ./main { play }
 import ./people { id_of, invited }
-import ./salon { day, figures, gift_of, give, rows_of }
+import ./salon { day, figures, gift_of, give, rows_of, supporter }
 import ./supporters
 
 with scenarios
@@ -113,7 +113,7 @@ test "a screen that's out of date can't correct or delete a gift" {
 
 test "nobody else can record a gift or read the book" {
   play(() => {
-    for caller in [invited("ann", :stylist).0, joined("sam")] {
+    for caller in [invited("ann", :stylist).0, supporter("sam")] {
       expect give(caller, 10) fails e and e.kind is :forbidden
       expect caller.send(Server.gifts.list()) fails e and e.kind is :forbidden
     }

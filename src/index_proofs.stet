@@ -1,8 +1,8 @@
 // The lemma behind each lookup that uses an index. None of this is in the built program.
 
 // The rows that an index has found are those that a walk through the whole table would pick, in
-// the same order. `all` is the table's `entries()`. This can't take the table itself, whose keys need
-// a trait that the prover doesn't allow beside `Exact`.
+// the same order. `all` is the table's `entries()`. This can't take the table itself, whose keys
+// need a trait that the prover doesn't allow beside `Exact`.
 pub proof fn are_the_rows<K: Exact + Ordered, V: Exact>(
   all: [(K, V)],
   found: [(K, V)],

@@ -6,10 +6,10 @@ import server/scenarios { kill, start, wait }
 import ../share/extra_time { Minutes }
 import ../share/money { Money }
 import ../share/payslip { Tally }
-import ./account { joined, signed_in }
+import ./account { signed_in }
 import ./main { play }
 import ./payouts { next_sheet, paying }
-import ./salon { give, log_minutes, open_fund, set_rate, skip_to, stylist }
+import ./salon { give, log_minutes, open_fund, set_rate, skip_to, stylist, supporter }
 import ./entries
 import ./estimates
 import ./review
@@ -289,7 +289,7 @@ fn nth_month(number: Int) -> YearMonth {
 
 fn play_history(history: [Month]) {
   play(() => {
-    _ = (open_fund(1), joined("sam"), Stylist.all.map(it => stylist(it.name)))
+    _ = (open_fund(1), supporter("sam"), Stylist.all.map(it => stylist(it.name)))
     var ledger = Ledger {}
     for number in 0..=history.size {
       // These are logged while last month is still waiting, and mustn't be paid with it.

@@ -1,8 +1,8 @@
 import test_tabs { css }
 import server/scenarios
-import ./account { joined, signed_in }
+import ./account { signed_in }
 import ./main { play }
-import ./salon { coverage, day, figures, give, log_minutes, short_march, skip_to }
+import ./salon { coverage, day, figures, give, log_minutes, short_march, skip_to, supporter }
 
 with scenarios
 
@@ -35,6 +35,6 @@ test "a stylist sees their own pay, and what's still owed" with test_tabs {
 
 test "a supporter has no pay to see" {
   play(() => {
-    expect joined("sam").send(Server.payslips.mine()) fails e and e.kind is :forbidden
+    expect supporter("sam").send(Server.payslips.mine()) fails e and e.kind is :forbidden
   })
 }

@@ -3,11 +3,11 @@ import test_tabs
 import server/scenarios { TestClient }
 import ../share/extra_time { Minutes }
 import ../share/money { GiftAmount }
-import ./account { joined, signed_in }
+import ./account { signed_in }
 import ./entries { newest_entry }
 import ./main { play }
 import ./review
-import ./salon { day, give, log_minutes, open_fund, rows_of, skip_to, stylist }
+import ./salon { day, give, log_minutes, open_fund, rows_of, skip_to, stylist, supporter }
 
 with scenarios
 
@@ -21,7 +21,7 @@ pub fn ask_for(by: TestClient, minutes: Minutes, on: Date = day(3, 12)) -> Reque
 // Ann is paid for 60 minutes in March, at a dollar each, and Bo has none. It's then April 10.
 pub fn paid_march(fund: GiftAmount) {
   log_minutes(stylist("ann"), 60)
-  _ = (stylist("bo"), joined("sam"))
+  _ = (stylist("bo"), supporter("sam"))
   give(open_fund(1), fund)
   skip_to(day(4, 10))
 }

@@ -45,7 +45,6 @@ pub fn add(edit router: backend.Router) {
   supporters.add_routes(edit router)
   terms.add_routes(edit router)
   backend.add_sign_out(edit router, database)
-  router.background(() => account_mail.send_codes(database))
   router.background(() => account_mail.send_links(database))
   router.background(() => jobs.every(database, "payday", 1h, payday.pay_if_due))
 }

@@ -33,6 +33,7 @@ pub fn set_rate(rate: Rate) {
 }
 
 pub fn stylist(name: Str) -> TestClient { invited(name, :stylist).0 }
+pub fn supporter(name: Str) -> TestClient { invited(name, :supporter).0 }
 
 pub fn log_minutes(by: TestClient, minutes: Minutes, on: Date = day(3, 1)) {
   by.send(Server.entries.log(entries.Details { day: on, minutes }))

@@ -1,7 +1,7 @@
 import tasks
 import test_tabs { BrowserTab, css }
 import server/scenarios { TestClient }
-import ./account { joined, signed_in }
+import ./account { signed_in }
 import ./approvals { approve_now, refreshed }
 import ./entries
 import ./history { download_payroll }
@@ -9,7 +9,9 @@ import ./main { play }
 import ./payday { last_pay }
 import ./payouts { next_sheet }
 import ./requests { ask_for }
-import ./salon { coverage, day, figures, give, log_minutes, open_fund, rows_of, skip_to, stylist }
+import ./salon {
+  coverage, day, figures, give, log_minutes, open_fund, rows_of, skip_to, stylist, supporter,
+}
 import ./supporters
 
 with scenarios
@@ -18,7 +20,7 @@ with scenarios
 pub fn paid_short_march() {
   log_minutes(stylist("ann"), 150)
   log_minutes(stylist("bo"), 50)
-  _ = joined("sam")
+  _ = supporter("sam")
   give(open_fund(1), 40)
   skip_to(day(4, 10))
 }

@@ -1,13 +1,14 @@
 import calls { Edit }
 import test_tabs { css }
 import server/scenarios
-import ./account { joined, signed_in, uninvited }
+import ./account { signed_in, uninvited }
 import ./gifts { newest_gift }
 import ./main { play }
 import ./payouts { february_is_ready, paying }
 import ./people { invited }
 import ./salon {
   day, figures, gift_of, give, log_minutes, open_fund, rows_of, short_march, skip_to, stylist,
+  supporter,
 }
 
 with scenarios
@@ -24,7 +25,7 @@ test "a supporter sees the totals of the months that have been paid out" with te
     log_minutes(signed_in("ann"), 77, day(5, 5))
     give(signed_in("owner"), 500)
 
-    tab = joined("sam").open_tab("/")
+    tab = supporter("sam").open_tab("/")
     expect tab.is_visible("The fund has covered 124 minutes of extra time")
     expect figures(tab) == ["$62.00", "8", "$0.30"]
     expect rows_of(tab, "Monthly totals") == [
@@ -50,7 +51,7 @@ test "the totals explain new gifts that a correction has lowered" with test_tabs
     give(owner, 25)
     skip_to(day(4, 5))
 
-    tab = joined("sam").open_tab("/")
+    tab = supporter("sam").open_tab("/")
     expect rows_of(tab, "Monthly totals")[0] == "March 2027 | 0 | 0 | 0 | -$35.00 | $0.00 | $35.00"
     expect tab.screen().contains("any corrections to earlier gifts")
   })
@@ -58,7 +59,7 @@ test "the totals explain new gifts that a correction has lowered" with test_tabs
 
 test "a new supporter is told what will appear" with test_tabs {
   play(() => {
-    tab = joined("sam").open_tab("/")
+    tab = supporter("sam").open_tab("/")
     expect tab.has_text(css(".empty"), "Each month's totals will be here")
     tab.click("My gifts")
     expect tab.has_text(css(".empty"), "To give, speak to the salon's owner.")
@@ -98,7 +99,7 @@ test "the table has every month, and the chart has the latest twelve" with test_
     give(open_fund(1), 1000)
     log_minutes(stylist("ann"), 10)
     skip_to(Date { year: 2028, month: 4, day: 6 })
-    tab = joined("sam").open_tab("/")
+    tab = supporter("sam").open_tab("/")
     expect tab.is_visible("The fund has covered 10 minutes of extra time")
     expect rows_of(tab, "Monthly totals").size == 13
     charted = tab.texts(css(".clock-row strong"))

@@ -1,8 +1,9 @@
 import test_tabs
 import server/scenarios
-import ./account { joined, signed_in }
+import ./account { signed_in }
 import ./main { play }
 import ./people { invited }
+import ./salon { supporter }
 
 test "the owner sets the rate, and changes it" with scenarios, test_tabs {
   play(() => {
@@ -45,7 +46,7 @@ test "a screen that's out of date can't overwrite the rate" with scenarios {
 
 test "nobody else can set the rate" with scenarios {
   play(() => {
-    for caller in [invited("ann", :stylist).0, joined("sam")] {
+    for caller in [invited("ann", :stylist).0, supporter("sam")] {
       setting = Server.terms.set_up(Terms { rate: 10, time_zone: "UTC" })
       expect caller.send(setting) fails e and e.kind is :forbidden
     }
