@@ -3,18 +3,18 @@ import server/access_test { Customer }
 import server/request_search
 import server/scenarios { anonymous }
 import server/two_worlds
-import ./account { signed_in, uninvited }
+import ./approvals
 import ./entries
-import ./main { play }
-import ./payouts { february_is_ready, paying }
-import ./people { id_of, invited }
-import ./salon { day, gift_of, give, log_minutes, open_fund, stylist, supporter }
 import ./gifts
-import ./review
 import ./history
-import ./approvals { approve_now, refreshed }
-import ./requests { ask_for }
-import ./strikes { striking, undoing_newest }
+import ./main { play }
+import ./people
+import ./requests
+import ./review
+import ./salon {
+  approve_now, ask_for, day, february_is_ready, gift_of, give, id_of, invited, log_minutes,
+  open_fund, paying, refreshed, signed_in, striking, stylist, supporter, undoing_newest, uninvited,
+}
 
 // This finds each export by itself, and fails if a user can see or change what's another's, or use
 // what's only for the owner.

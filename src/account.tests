@@ -3,35 +3,7 @@ import server/scenarios {
   Checkpoint, TestClient, anonymous, as_user, becomes_true, checkpoint, last_as_reply,
 }
 import ./main { play }
-import ./salon { supporter }
-
-// Tries to join with no help from the owner, and returns the visitor that they still are.
-pub fn uninvited(name: Str) -> TestClient {
-  expect anonymous()
-      .send(Server.account.join(name, "{name}@example.com", "a-password", none)) fails e
-    and e.kind is :forbidden
-  anonymous()
-}
-
-// Returns the code in the newest mail to them, which starts with a link that ends in it.
-pub fn mailed_code(name: Str, since: Checkpoint) -> Text {
-  to_them: Text = "MAIL {name.lower_ascii()}@example.com"
-  expect becomes_true(20s, () => not since.outgoing_calls(to_them).is_empty())
-  line = copy last_as_reply(since.outgoing_calls(to_them)).body.lines()[0]
-  Text(line.cut('#').1 else panic("that mail has no link"))
-}
-
-// The settings in `play` add the owner, who is `signed_in("owner")`.
-pub fn signed_in(name: Str) -> TestClient {
-  signing_in = Server.account.sign_in("{name}@example.com", "a-password")
-  as_user(name).with_login(anonymous().post_call(signing_in))
-}
-
-pub fn sign_in_by_form(tab: BrowserTab, name: Str, password: Str) {
-  tab.type("Email", "{name}@example.com")
-  tab.type("Password", password)
-  tab.click("Sign in")
-}
+import ./salon { sign_in_by_form, signed_in, supporter }
 
 test "signing in takes the right password, which its owner can change" with scenarios, test_tabs {
   play(() => {

@@ -1,23 +1,14 @@
 import test_tabs { css }
 import server/scenarios { TestClient }
-import ./account { signed_in }
 import ./history
 import ./main { play }
-import ./payday { last_pay }
-import ./requests { ask_for, has_left, nearly_full_day, paid_march }
-import ./salon { coverage, day, log_minutes, rows_of, set_rate, skip_to }
+import ./requests
+import ./salon {
+  approve_now, ask_for, coverage, day, has_left, last_pay, log_minutes, nearly_full_day, paid_march,
+  refreshed, rows_of, set_rate, signed_in, skip_to,
+}
 
 with scenarios
-
-pub fn approve_now(request: Request) {
-  signed_in("owner").send(Server.approvals.approve(Seen.of(request)))
-}
-
-// The request as the owner's screen shows it now.
-pub fn refreshed(owner: TestClient, request: Request) -> Request {
-  all = owner.send(Server.approvals.list()).flat_map(it => it.requests)
-  all.first_where(it => it.id == request.id) else panic("every request stays listed")
-}
 
 test "the owner sees a request beside that day's entries, and declines it" with test_tabs {
   play(() => {

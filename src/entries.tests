@@ -1,26 +1,16 @@
 import tasks
 import test_tabs { css }
 import server/scenarios { TestClient }
-import ./account { signed_in }
 import ./main { play }
 import ./payslips
-import ./salon { day, figures, log_minutes, open_fund, rows_of, skip_to, stylist, supporter }
 import ./review
+import ./salon {
+  change_entry, change_minutes, day, figures, has_left, log_minutes, newest_entry, open_fund,
+  restore_old_data, rows_of, signed_in, skip_to, stylist, supporter,
+}
 import ./terms { Terms }
 
 with scenarios
-
-pub fn newest_entry(stylist: TestClient) -> Entry {
-  copy stylist.send(Server.entries.mine()).entries[0].entry
-}
-
-pub fn change_minutes(stylist: TestClient, entry: Entry, minutes: Minutes) {
-  change_entry(stylist, entry, Details { ..entry.details, minutes })
-}
-
-pub fn change_entry(stylist: TestClient, entry: Entry, details: Details) {
-  _ = stylist.send(Server.entries.correct(entry.id, Edit.of(entry.details, details)))
-}
 
 test "a stylist can't see, correct or delete another's entry, and nor can the owner rewrite it" {
   play(() => {
@@ -96,10 +86,6 @@ test "a screen that's out of date can't correct or delete an entry" {
   })
 }
 
-pub fn has_left(minutes: Int) -> Text {
-  "A day can hold 480 minutes at most, and that day has {minutes} left."
-}
-
 test "a stylist's day holds 480 minutes at most, set aside or not" {
   play(() => {
     (owner, ann, bo) = (open_fund(1), stylist("ann"), stylist("bo"))
@@ -123,7 +109,7 @@ test "a stylist's day holds 480 minutes at most, set aside or not" {
 
 test "a day that an earlier release saved with more is paid, and can only be lowered" {
   play(() => {
-    salon.restore_old_data()
+    restore_old_data()
     skip_to(day(3, 12))
     ann = signed_in("ann")
     expect log_minutes(ann, 1, day(3, 10)) fails e and e.message == has_left(0)

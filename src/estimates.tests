@@ -1,18 +1,15 @@
 import calls { Seen }
 import test_tabs { BrowserTab, css }
 import server/scenarios
-import ./account { signed_in }
-import ./approvals { approve_now, refreshed }
-import ./entries { change_entry, change_minutes, newest_entry }
+import ./approvals
+import ./entries
 import ./main { play }
-import ./payouts { next_sheet, paying }
-import ./requests { ask_for, paid_march }
 import ./review
 import ./salon {
-  coverage, day, figures, give, log_minutes, open_fund, set_rate, short_march, skip_to, stylist,
-  supporter,
+  approve_now, ask_for, change_entry, change_minutes, coverage, day, figures, give, log_minutes,
+  newest_entry, next_sheet, open_fund, paid_march, paid_short_march, paying, refreshed, set_rate,
+  short_march, signed_in, skip_to, striking, stylist, supporter, undoing_newest,
 }
-import ./strikes { paid_short_march, striking, undoing_newest }
 
 with scenarios
 

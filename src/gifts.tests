@@ -1,14 +1,13 @@
 import test_tabs { BrowserTab, css }
 import server/scenarios { TestClient, kill, start, wait }
-import ./account { signed_in }
 import ./main { play }
-import ./people { id_of, invited }
-import ./salon { day, figures, gift_of, give, rows_of, supporter }
+import ./people
+import ./salon {
+  figures, gift_of, give, id_of, invited, newest_gift, rows_of, signed_in, supporter,
+}
 import ./supporters
 
 with scenarios
-
-pub fn newest_gift(owner: TestClient) -> Gift { copy owner.send(Server.gifts.list()).gifts[0] }
 
 test "the owner records gifts, with an account and without" with test_tabs {
   play(() => {

@@ -2,14 +2,13 @@ import calls { Edit }
 import csv
 import test_tabs { BrowserTab, css }
 import server/scenarios { TestClient }
-import ./account { signed_in, UserName }
+import ./account { UserName }
 import ./main { play }
-import ./payouts { february_is_ready, paying }
-import ./salon {
-  coverage, day, figures, give, log_minutes, rows_of, set_rate, short_march, skip_to, stylist,
-}
 import ./payslips
-import ./strikes { paid_short_march, striking }
+import ./salon {
+  coverage, day, download_payroll, february_is_ready, figures, give, log_minutes, paid_short_march,
+  paying, restore_old_data, rows_of, set_rate, short_march, signed_in, skip_to, striking, stylist,
+}
 
 with scenarios
 
@@ -45,12 +44,6 @@ test "after payday the owner is reminded, downloads the sheet and ticks off each
     tab.visit("/payouts/2027-04")
     expect tab.is_visible("That month hasn't been paid out.")
   })
-}
-
-pub fn download_payroll(tab: BrowserTab) -> List<Text> {
-  tab.click("Download for payroll")
-  file = tab.downloads().last() else panic("nothing was downloaded")
-  file.text().replace("\"", "").replace("\u{feff}", "").lines().map(line => Text(line))
 }
 
 test "the payroll file shows who has been paid by hand, and what's still to pay" with test_tabs {
@@ -282,7 +275,7 @@ test "an Undo erases only the handover that its screen showed" (presses: Presses
 
 test "a handover that an earlier release saved stands, and is told apart from a later one" {
   play(() => {
-    salon.restore_old_data()
+    restore_old_data()
     owner = signed_in("owner")
     slip = february_slip(owner, "bo")
     expect slip.handed_over_on == day(3, 1) and slip.still_to_pay() == 0

@@ -1,44 +1,17 @@
 import tasks
 import test_tabs { css }
 import server/scenarios { TestClient, anonymous, checkpoint, kill, start, wait }
-import ./account { mailed_code, signed_in }
+import ./account
 import ./main { play }
-import ./people { id_of, invited }
-import ./reset
+import ./people
 import ./roles { Role }
-import ./salon { day, give, log_minutes, rows_of, skip_to }
+import ./salon {
+  ask_for_link, day, gets_in, give, id_of, invited, log_minutes, mailed_code, restore_old_data,
+  rows_of, send_invitation, signed_in, skip_to,
+}
 import ./supporters
 
 with scenarios
-
-// Returns the code in their link.
-pub fn send_invitation(by: TestClient, name: Str, role: Role) -> Text {
-  since = checkpoint()
-  by.send(Server.people.invite(name, "{name}@example.com", role))
-  mailed_code(name, since)
-}
-
-// Uses the link. A refusal has to be the mutation's own, and not a broken rule or a panic.
-pub fn gets_in(name: Str, code: Str) -> Bool {
-  anonymous().send(Server.reset.set_password(code, "a-password")) catch e {
-    expect e.kind is :invalid | :forbidden
-    expect anonymous().send(Server.account.sign_in("{name}@example.com", "a-password")) fails _
-    return false
-  }
-
-  _ = signed_in(name).send(Server.account.me())
-  true
-}
-
-// Asks to reset their password, and returns the code if one is mailed. It waits first, since they
-// get one mail in ten minutes at most.
-pub fn ask_for_link(name: Str) -> Text? {
-  wait(11m)
-  since = checkpoint()
-  anonymous().send(Server.reset.send_link("{name}@example.com"))
-  wait(20s)
-  if since.outgoing_calls("MAIL").is_empty() { none } else { mailed_code(name, since) }
-}
 
 test "disabling an owner ends their invitations, until an owner sends them again" with test_tabs {
   set_time_limit(5m)
@@ -171,7 +144,7 @@ const sams_old_link = "ff80f81c40ececfd27913a13907ed93n"
 // has forgotten them. The links last a week.
 fn upgrade_from(release: salon.Release) {
   wait(1h)
-  salon.restore_old_data(release)
+  restore_old_data(release)
   skip_to(day(3, 4))
 }
 

@@ -6,19 +6,20 @@ import server/scenarios { kill, start, wait }
 import ../share/extra_time { Minutes }
 import ../share/money { Money }
 import ../share/payslip { Tally }
-import ./account { signed_in }
-import ./main { play }
-import ./payouts { next_sheet, paying }
-import ./salon { give, log_minutes, open_fund, set_rate, skip_to, stylist, supporter }
+import ./approvals
 import ./entries
 import ./estimates
-import ./review
-import ./payslips
-import ./supporters
 import ./gifts
-import ./approvals { approve_now, refreshed }
-import ./requests { ask_for, Request }
-import ./strikes { undoing_newest }
+import ./main { play }
+import ./payslips
+import ./requests { Request }
+import ./review
+import ./salon {
+  approve_now, ask_for, change_entry, give, log_minutes, next_sheet, open_fund, paying, refreshed,
+  set_rate, signed_in, skip_to, stylist, supporter, undoing_newest,
+}
+import ./strikes
+import ./supporters
 
 with scenarios
 
@@ -140,7 +141,7 @@ fn log_haircut(haircut: Haircut, on: Date) {
     :set_aside => signed_in("owner").send(Server.review.set_aside(Seen.of(entry), true))
     :corrected => {
       signed_in("owner").send(Server.review.set_aside(Seen.of(entry), true))
-      entries.change_entry(client, entry, entries.Details { ..entry.details, reason: :other })
+      change_entry(client, entry, entries.Details { ..entry.details, reason: :other })
     }
     :deleted => client.send(Server.entries.delete(Seen.of(entry)))
   }

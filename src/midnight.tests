@@ -2,11 +2,10 @@
 import test_tabs { BrowserTab, css }
 import time { Date }
 import server/scenarios { wait }
-import ./account { signed_in }
-import ./entries { newest_entry }
-import ./gifts { newest_gift }
+import ./entries
+import ./gifts
 import ./main { play }
-import ./salon { day, give, log_minutes, skip_to, stylist }
+import ./salon { day, log_minutes, newest_entry, newest_gift, signed_in, skip_to, stylist }
 
 with scenarios, test_tabs
 

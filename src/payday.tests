@@ -1,23 +1,16 @@
 import calls { Edit, Seen }
 import server/scenarios { kill, start, wait }
-import ./account { signed_in }
-import ./gifts { newest_gift }
+import ./gifts
 import ./main { play }
 import ./payslips
-import ./people { invited }
+import ./people
 import ./salon {
-  day, gift_of, give, log_minutes, open_fund, set_rate, short_march, skip_to, stylist,
+  day, gift_of, give, invited, last_pay, log_minutes, newest_gift, open_fund, restore_old_data,
+  set_rate, short_march, signed_in, skip_to, stylist,
 }
 import ./terms
 
 with scenarios
-
-// The lines of someone's latest payslip.
-pub fn last_pay(name: Str) -> List<Text> {
-  slips = signed_in(name).send(Server.payslips.mine())
-  latest = slips.first() else return []
-  latest.lines.map(it => "{it.month}: {it.tally.paid} of {it.tally.owed} for {it.tally.amount}")
-}
 
 fn balance() -> Text { "{signed_in("owner").send(Server.gifts.list()).balance}" }
 
@@ -157,7 +150,7 @@ test "minutes that are logged just before payday take nothing from a colleague" 
 test "minutes that the second release carried are paid by this one" {
   play(() => {
     skip_to(day(4, 6))
-    salon.restore_old_data(:second)
+    restore_old_data(:second)
     expect last_pay("ann") == ["2027-03: 30 of 150 for 30.00"]
     set_rate(2)
     give(signed_in("owner"), 160)

@@ -2,20 +2,16 @@ import tasks
 import test_tabs { css }
 import server/scenarios { TestClient }
 import ../share/extra_time { Minutes }
-import ./account { signed_in }
-import ./entries { newest_entry }
-import ./gifts { newest_gift }
+import ./entries
+import ./gifts
 import ./main { play }
-import ./salon {
-  coverage, day, figures, give, log_minutes, open_fund, rows_of, short_march, skip_to,
-}
 import ./review
+import ./salon {
+  coverage, day, february_is_ready, figures, give, log_minutes, newest_entry, newest_gift,
+  next_sheet, open_fund, paying, rows_of, set_rate, short_march, signed_in, skip_to, stylist,
+}
 
 with scenarios
-
-pub fn next_sheet(owner: TestClient) -> PaySheet {
-  owner.send(Server.payouts.next()) else panic("the fund isn't open")
-}
 
 test "the overview forecasts the payout, and follows a new gift" with test_tabs {
   play(() => {
@@ -45,7 +41,7 @@ test "the forecast lists the oldest month first, and prices each at its own rate
   play(() => {
     short_march()
     skip_to(day(4, 6))
-    salon.set_rate(2)
+    set_rate(2)
     log_minutes(signed_in("bo"), 50, day(4, 6))
     give(signed_in("owner"), 40)
     tab = signed_in("owner").open_tab("/")
@@ -85,7 +81,7 @@ test "what the overview says is waiting or covered is true while two months are 
 ) with test_tabs {
   set_time_limit(5m)
   play(() => {
-    (owner, ann) = (open_fund(1), salon.stylist("ann"))
+    (owner, ann) = (open_fund(1), stylist("ann"))
     log_minutes(ann, february, day(2, 20))
     owner.send(Server.review.set_aside(Seen.of(newest_entry(ann)), is_set_aside))
     log_minutes(ann, march, day(3, 1))
@@ -146,18 +142,6 @@ test "a month isn't paid before it ends, on figures that have changed, by a styl
     owner.send(fresh)
     expect owner.send(fresh) fails e and e.message == "That month has already been paid out."
   })
-}
-
-// Ann has 30 minutes in February, which can be paid out at once, and the fund has $100.
-pub fn february_is_ready() -> (TestClient, TestClient) {
-  (owner, ann) = (open_fund(1), salon.stylist("ann"))
-  log_minutes(ann, 30, day(2, 20))
-  give(owner, 100)
-  (owner, ann)
-}
-
-pub fn paying(owner: TestClient) -> calls.ExportCall<()> {
-  Server.payouts.pay_now(Seen.of(next_sheet(owner)))
 }
 
 test "two payouts race a late entry and a gift's deletion, and the books still add up" {

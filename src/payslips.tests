@@ -1,8 +1,9 @@
 import test_tabs { css }
 import server/scenarios
-import ./account { signed_in }
 import ./main { play }
-import ./salon { coverage, day, figures, give, log_minutes, short_march, skip_to, supporter }
+import ./salon {
+  coverage, day, figures, give, log_minutes, short_march, signed_in, skip_to, supporter,
+}
 
 with scenarios
 

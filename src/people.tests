@@ -1,27 +1,13 @@
 import test_tabs { open_tab }
 import server/scenarios { TestClient, anonymous, checkpoint }
-import ./account { mailed_code, signed_in }
-import ./gifts { newest_gift }
 import ./main { play }
 import ./payslips
-import ./people
 import ./reset
-import ./roles { Role }
-import ./salon { day, figures, give, log_minutes, open_fund, rows_of, skip_to }
+import ./salon {
+  day, figures, gift_of, give, id_of, invited, log_minutes, mailed_code, newest_gift, open_fund,
+  rows_of, signed_in, skip_to,
+}
 import ./supporters
-
-// Returns someone whom the owner has invited, and their account's id.
-pub fn invited(name: Str, role: Role = :supporter) -> (TestClient, Text) {
-  (owner, since) = (signed_in("owner"), checkpoint())
-  owner.send(Server.people.invite(name, "{name}@example.com", role))
-  anonymous().send(Server.reset.set_password(mailed_code(name, since), "a-password"))
-  (signed_in(name), id_of(owner, name))
-}
-
-pub fn id_of(owner: TestClient, name: Str) -> Text {
-  everyone = owner.send(Server.people.list())
-  copy (everyone.first_where(it => it.email == "{name}@example.com") else panic("not listed")).id
-}
 
 test "an owner invites someone as an owner, demotes them, and disables them"
     with scenarios, test_tabs {
@@ -76,7 +62,7 @@ test "a gift stays in the fund if its giver's invitation is withdrawn" with scen
     owner.send(Server.people.invite("sam", "sam@example.com", :supporter))
     give(owner, 10, id_of(owner, "sam"))
     owner.send(Server.people.withdraw(id_of(owner, "sam")))
-    expect newest_gift(owner).details == salon.gift_of(10, none)
+    expect newest_gift(owner).details == gift_of(10, none)
   })
 }
 

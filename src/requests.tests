@@ -1,50 +1,15 @@
 import tasks
 import test_tabs
 import server/scenarios { TestClient }
-import ../share/extra_time { Minutes }
-import ../share/money { GiftAmount }
-import ./account { signed_in }
-import ./entries { newest_entry }
 import ./main { play }
-import ./review
-import ./salon { day, give, log_minutes, open_fund, rows_of, skip_to, stylist, supporter }
+import ./salon {
+  ask_for, day, has_left, log_minutes, nearly_full_day, open_fund, paid_march, rows_of, signed_in,
+  skip_to, stylist,
+}
 
 with scenarios
 
-// Returns the request as its stylist's screen then shows it.
-pub fn ask_for(by: TestClient, minutes: Minutes, on: Date = day(3, 12)) -> Request {
-  scenarios.wait(1s)
-  by.send(Server.requests.ask(Details { day: on, minutes }))
-  copy by.send(Server.requests.mine())[0]
-}
-
-// Ann is paid for 60 minutes in March, at a dollar each, and Bo has none. It's then April 10.
-pub fn paid_march(fund: GiftAmount) {
-  log_minutes(stylist("ann"), 60)
-  _ = (stylist("bo"), supporter("sam"))
-  give(open_fund(1), fund)
-  skip_to(day(4, 10))
-}
-
-// Ann has 240 minutes on March 10, and 200 more that were set aside. It's then April 10.
-pub fn nearly_full_day() {
-  (owner, ann) = (open_fund(1), stylist("ann"))
-  skip_to(day(3, 10))
-  log_minutes(ann, 240, day(3, 10))
-  scenarios.wait(1s)
-  log_minutes(ann, 200, day(3, 10))
-  owner.send(Server.review.set_aside(Seen.of(newest_entry(ann)), true))
-  log_minutes(ann, 7, day(3, 9))
-  log_minutes(stylist("bo"), 9, day(3, 10))
-  skip_to(day(4, 10))
-}
-
-pub fn has_left(minutes: Int) -> Text {
-  "A day can hold 480 minutes at most, and that day has {minutes} left."
-}
-
-pub const too_old =
-  "Late minutes have to be in one of the three latest months that have been paid out."
+const too_old = "Late minutes have to be in one of the three latest months that have been paid out."
 
 test "a stylist asks for late minutes, and withdraws them" with test_tabs {
   play(() => {

@@ -2,14 +2,14 @@ import calls { Edit }
 import tasks
 import test_tabs { css }
 import server/scenarios { TestClient }
-import ./account { signed_in }
-import ./entries { change_entry, change_minutes, Details, newest_entry }
+import ./account
+import ./entries { Details }
 import ./main { play }
-import ./payouts { february_is_ready, paying }
-import ./salon {
-  day, figures, give, log_minutes, open_fund, rows_of, short_march, skip_to, stylist,
-}
 import ./payslips
+import ./salon {
+  change_entry, change_minutes, day, february_is_ready, figures, give, log_minutes, newest_entry,
+  open_fund, paying, rows_of, short_march, signed_in, skip_to, stylist,
+}
 import ./terms { Terms }
 
 with scenarios

@@ -1,11 +1,10 @@
 // Plays generated changes to people's accounts, and compares who gets in, and as what, with a
 // roster that's kept by hand. That follows NOTES.md, and shares no code with the server.
 import server/scenarios { TestClient, checkpoint, kill, start, wait }
-import ./account { signed_in }
-import ./invitations { ask_for_link, gets_in, send_invitation }
 import ./main { play }
-import ./people { id_of }
+import ./people
 import ./roles { Role }
+import ./salon { ask_for_link, gets_in, id_of, send_invitation, signed_in }
 
 with scenarios
 

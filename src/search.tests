@@ -4,14 +4,15 @@ import test_tabs { BrowserTab, css }
 import server/scenarios { TestClient, wait }
 import ../share/extra_time { Minutes, Reason }
 import ../share/giver { Giver }
-import ./account { sign_in_by_form, signed_in }
-import ./entries { newest_entry }
+import ./entries
 import ./gifts
-import ./invitations { send_invitation }
 import ./main { play }
-import ./people { invited }
+import ./people
 import ./review
-import ./salon { day, figures, gift_of, give, rows_of, stylist }
+import ./salon {
+  change_minutes, day, figures, gift_of, give, id_of, invited, newest_entry, rows_of,
+  send_invitation, sign_in_by_form, signed_in, stylist,
+}
 
 with scenarios, test_tabs
 
@@ -102,7 +103,7 @@ test "any entry is found by all that it shows" {
       owner.send(Server.review.set_aside(Seen.of(newest_entry(ann)), true))
     }
 
-    if standing is :corrected { entries.change_minutes(ann, newest_entry(ann), 104) }
+    if standing is :corrected { change_minutes(ann, newest_entry(ann), 104) }
     expect_each_row_to_be_found(owner.open_tab("/entries"), "Entries")
   })
 }
@@ -127,9 +128,7 @@ test "anyone in People is found by all that their row shows" {
     _ = send_invitation(kim, "sam", :supporter)
     _ = send_invitation(owner, "bo", :stylist)
     _ = send_invitation(owner, "cy", :owner)
-    for id in [kim_id, people.id_of(owner, "cy")] {
-      owner.send(Server.people.set_disabled(id, true))
-    }
+    for id in [kim_id, id_of(owner, "cy")] { owner.send(Server.people.set_disabled(id, true)) }
 
     expect_each_row_to_be_found(owner.open_tab("/people"), "Accounts")
   })

@@ -1,6 +1,7 @@
+import ./salon { day }
+
 // These tests break each rule in rules.stet on purpose. The mutations never do, so nothing else
 // would notice if a rule were weakened or removed.
-import ./salon { day }
 
 table role_of(user_id: Str) -> Role {
   "owner"       => :owner

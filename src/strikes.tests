@@ -1,40 +1,17 @@
 import tasks
 import test_tabs { BrowserTab, css }
 import server/scenarios { TestClient }
-import ./account { signed_in }
-import ./approvals { approve_now, refreshed }
-import ./entries
-import ./history { download_payroll }
+import ./approvals
 import ./main { play }
-import ./payday { last_pay }
-import ./payouts { next_sheet }
-import ./requests { ask_for }
+import ./requests
 import ./salon {
-  coverage, day, figures, give, log_minutes, open_fund, rows_of, skip_to, stylist, supporter,
+  approve_now, ask_for, coverage, day, download_payroll, figures, give, last_pay, log_minutes,
+  newest_entry, next_sheet, paid_short_march, paying, refreshed, restore_old_data, rows_of,
+  signed_in, skip_to, striking, undoing_newest,
 }
 import ./supporters
 
 with scenarios
-
-// Ann is paid for 30 of her 150 minutes, and Bo for 10 of his 50. It's then April 10.
-pub fn paid_short_march() {
-  log_minutes(stylist("ann"), 150)
-  log_minutes(stylist("bo"), 50)
-  _ = supporter("sam")
-  give(open_fund(1), 40)
-  skip_to(day(4, 10))
-}
-
-// Strikes from the oldest month that they have carried.
-pub fn striking(owner: TestClient, name: Str, minutes: Int) -> calls.ExportCall<()> {
-  rows = owner.send(Server.strikes.carried())
-  row = rows.first_where(it => it.stylist == name) else panic("they have nothing carried")
-  Server.strikes.strike(Seen.of(row.carried), minutes, :typing_mistake)
-}
-
-pub fn undoing_newest(owner: TestClient) -> calls.ExportCall<()> {
-  Server.strikes.undo(owner.send(Server.strikes.list())[0].strike.id)
-}
 
 fn too_many(left: Int) -> Text { "That's more than is carried. {left} can be struck." }
 
@@ -87,7 +64,7 @@ test "a typing mistake is struck, and the next payslip shows that with nothing t
     expect coverage(tab)[..4]
       == ["March 2027", "$0.00", "0 of 0 minutes at $1.00", "120 minutes struck"]
     expect rows_of(tab, "Struck minutes")[0].ends_with("Final, in the April 2027 payout")
-    expect entries.newest_entry(ann).details.minutes == 150
+    expect newest_entry(ann).details.minutes == 150
 
     totals = signed_in("sam").open_tab("/months")
     expect rows_of(totals, "Monthly totals")[0].starts_with("April 2027 | -60 | 100 | 0 | ")
@@ -173,7 +150,7 @@ test "a strike is for 1 minute up to what's carried, on the figures that the own
 test "the owner can put right a month that the second release paid out, and nobody else can" {
   play(() => {
     skip_to(day(4, 10))
-    salon.restore_old_data(:second)
+    restore_old_data(:second)
     (owner, ann, bo, sam) =
       (signed_in("owner"), signed_in("ann"), signed_in("bo"), signed_in("sam"))
     as_they_were = sam.send(Server.supporters.monthly_totals())
@@ -217,7 +194,7 @@ test "strikes, a decision and a payout race, and every minute is still accounted
         owner.new_call(striking(owner, "ann", 100)),
         owner.new_call(Server.approvals.approve(request)),
         ann.new_call(Server.requests.withdraw(request)),
-        owner.new_call(payouts.paying(owner)),
+        owner.new_call(paying(owner)),
       ]
 
       statuses = tasks.map_index(racers.size, i => racers[i].send().status())

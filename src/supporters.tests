@@ -1,14 +1,11 @@
 import calls { Edit }
 import test_tabs { css }
 import server/scenarios
-import ./account { signed_in, uninvited }
-import ./gifts { newest_gift }
+import ./gifts
 import ./main { play }
-import ./payouts { february_is_ready, paying }
-import ./people { invited }
 import ./salon {
-  day, figures, gift_of, give, log_minutes, open_fund, rows_of, short_march, skip_to, stylist,
-  supporter,
+  day, february_is_ready, figures, gift_of, give, invited, log_minutes, newest_gift, open_fund,
+  paying, rows_of, short_march, signed_in, skip_to, stylist, supporter, uninvited,
 }
 
 with scenarios

@@ -1,9 +1,7 @@
 import test_tabs
 import server/scenarios
-import ./account { signed_in }
 import ./main { play }
-import ./people { invited }
-import ./salon { supporter }
+import ./salon { invited, signed_in, supporter }
 
 test "the owner sets the rate, and changes it" with scenarios, test_tabs {
   play(() => {

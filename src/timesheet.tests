@@ -2,13 +2,14 @@
 // with a timesheet that's kept by hand. That follows NOTES.md, and shares no code with the server.
 import calls { Seen }
 import server/scenarios { TestClient }
-import ./entries { change_entry, Details, Entry }
+import ./entries { Details, Entry }
 import ./main { play }
-import ./payouts { paying }
 import ./payslips
 import ./review
-import ./salon { day, give, log_minutes, open_fund, skip_to, stylist }
-import ./account { signed_in }
+import ./salon {
+  change_entry, day, give, log_minutes, newest_entry, open_fund, paying, signed_in, skip_to,
+  stylist,
+}
 
 with scenarios
 
@@ -72,7 +73,7 @@ fn Timesheet.take_step(edit self, step: Step, owner: TestClient, ann: TestClient
     :log(work) => {
       is_allowed = @is_open(work.on) and @has_room(work, "")
       expect is_taken(() => ann.send(Server.entries.log(details_of(work)))) == is_allowed
-      if is_allowed { @lines.push(Line { id: entries.newest_entry(ann).id, work }) }
+      if is_allowed { @lines.push(Line { id: newest_entry(ann).id, work }) }
     }
     :correct(pick, work) => if @pick(pick) is some(at) {
       line = copy @lines[at]
