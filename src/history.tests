@@ -1,5 +1,4 @@
 import calls { Edit }
-import csv
 import test_tabs { BrowserTab, css }
 import server/scenarios { TestClient }
 import ./account { UserName }
@@ -25,9 +24,10 @@ test "after payday the owner is reminded, downloads the sheet and ticks off each
     expect coverage(tab)
       == ["March 2027", "$45.00", "90 of 120 minutes at $0.50", "30 carried forward"]
 
-    tab.click("Download for payroll")
-    expect tab.downloads()[0].text().replace("\"", "").lines()[1..]
-      == ["ann,ann@example.com,80,60,20,30.00,,30.00", "bo,bo@example.com,40,30,10,15.00,,15.00"]
+    expect download_payroll(tab) == [
+      ["ann", "ann@example.com", "80", "60", "20", "30.00", "", "30.00"],
+      ["bo", "bo@example.com", "40", "30", "10", "15.00", "", "15.00"],
+    ]
 
     tab.click("Mark as handed over to ann@example.com")
     tab.click("Mark as handed over to bo@example.com")
@@ -53,9 +53,8 @@ test "the payroll file shows who has been paid by hand, and what's still to pay"
     tab = signed_in("owner").open_tab("/payouts/2027-03")
     tab.click("Mark as handed over to ann@example.com")
     expect download_payroll(tab) == [
-      "Stylist,Email,Minutes owed,Minutes covered,Minutes carried,Pay,Handed over,Still to pay",
-      "ann,ann@example.com,80,60,20,30.00,2027-04-06,0.00",
-      "bo,bo@example.com,40,30,10,15.00,,15.00",
+      ["ann", "ann@example.com", "80", "60", "20", "30.00", "2027-04-06", "0.00"],
+      ["bo", "bo@example.com", "40", "30", "10", "15.00", "", "15.00"],
     ]
   })
 }
@@ -88,8 +87,8 @@ test "paying what the payroll file says is still to pay gives each stylist their
     rows = download_payroll(laptop)
     for (payee, pay) in [(Payee.ann, "30.00"), (:bo, "47.00")] {
       is_paid = presses.count(it => it == payee) % 2 == 1
-      ending: Text = if is_paid { ",{pay},2027-03-01,0.00" } else { ",{pay},,{pay}" }
-      expect rows[1 + Int(payee)].ends_with(ending)
+      ending: List<Text> = if is_paid { [pay, "2027-03-01", "0.00"] } else { [pay, "", pay] }
+      expect rows[Int(payee)][5..] == ending
     }
   })
 }
@@ -105,12 +104,7 @@ test "the payroll sheet tells apart two stylists who have the same name" with te
     _ = signed_in("bo").send(Server.account.rename(Edit.of("bo", "ann")))
     skip_to(day(4, 6))
     tab = signed_in("owner").open_tab("/payouts/2027-03")
-    tab.click("Download for payroll")
-    payees = tab.downloads()[0].text().lines()[1..].map(line => {
-      cells = line.split(',').list()
-      cells[..cells.size - 6].join(",")  // The last six are about their pay.
-    })
-
+    payees = download_payroll(tab).map(cells => (cells[0], cells[1]))  // The rest are about pay.
     expect payees.size == 2 and payees[0] != payees[1]
   })
 }
@@ -134,9 +128,6 @@ test "a stylist who takes a colleague's address as her name is still listed unde
   )
 }
 
-data PayrollLine { email: Text, minutes: Int }
-PayrollLine is csv.Csv { email as "Email", minutes as "Minutes owed" }
-
 fn expect_each_as_their_own(anns_name: UserName, bos_name: UserName) {
   (owner, ann) = february_is_ready()
   bo = stylist("bo")
@@ -152,9 +143,7 @@ fn expect_each_as_their_own(anns_name: UserName, bos_name: UserName) {
   owner.send(paying(owner))
   tab.visit("/payouts/2027-02")
   expect minutes_by_address(tab, "Pay by stylist", 3) == theirs
-  tab.click("Download for payroll")
-  payees = csv.decode<PayrollLine>(tab.downloads()[0].text(), ',')
-  expect payees.map(it => "{it.email}: {it.minutes}").sorted() == theirs
+  expect download_payroll(tab).map(cells => "{cells[1]}: {cells[2]}").sorted() == theirs
 }
 
 // This reads the address from its own column, the second, since a name can look like one too.
@@ -327,10 +316,9 @@ test "a name can't run as a formula in the payroll file, or spill into the next 
     _ = signed_in("bo").send(Server.account.rename(Edit.of("bo", `Zoë "Bo", Jr`)))
     skip_to(day(4, 6))
     tab = signed_in("owner").open_tab("/payouts/2027-03")
-    tab.click("Download for payroll")
-    rows = csv.rows(tab.downloads()[0].text(), ',')
-    expect rows.map(cells => cells.size) == [8, 8, 8]
-    expect rows.map(cells => "{cells[0]} | {cells[5]}")
-      == ["Stylist | Pay", "'=1+1 | 30.00", `Zoë "Bo", Jr | 15.00`]
+    expect download_payroll(tab) == [
+      ["'=1+1", "ann@example.com", "80", "60", "20", "30.00", "", "30.00"],
+      [`Zoë "Bo", Jr`, "bo@example.com", "40", "30", "10", "15.00", "", "15.00"],
+    ]
   })
 }

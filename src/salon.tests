@@ -4,6 +4,7 @@
 // `Server.FILE.NAME(…)` makes the call that the page would. A client's `send` sends it and returns
 // the result, or fails as it would on the page. `post_call` returns the whole reply.
 import calls { Edit, Seen }
+import csv
 import test_tabs { BrowserTab, css }
 import time { Date }
 import server/scenarios {
@@ -296,8 +297,15 @@ pub fn rows_of(tab: BrowserTab, label: Str) -> List<Text> {
 
 pub fn coverage(tab: BrowserTab) -> List<Text> { tab.texts(css(".coverage .row > *")) }
 
-pub fn download_payroll(tab: BrowserTab) -> List<Text> {
+// Each stylist's cells. A blank line, or a row that doesn't fit the headings, fails the test.
+pub fn download_payroll(tab: BrowserTab) -> List<List<Text>> {
   tab.click("Download for payroll")
   file = tab.downloads().last() else panic("nothing was downloaded")
-  file.text().replace("\"", "").replace("\u{feff}", "").lines().map(line => Text(line))
+  text = file.text()
+  var reader = csv.reader_with_blank_lines(text.strip_prefix("\u{feff}") else text, ',')
+  rows = reader.read_all()
+  expect rows[0].join(",")
+    == "Stylist,Email,Minutes owed,Minutes covered,Minutes carried,Pay,Handed over,Still to pay"
+  expect rows.all(cells => cells.size == 8)
+  rows[1..]
 }

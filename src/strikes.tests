@@ -97,8 +97,10 @@ test "the next payout takes in strikes and approvals, which are then final" with
     office.close()
     skip_to(day(5, 5))
     sheet = owner.open_tab("/payouts/2027-04")
-    expect download_payroll(sheet)[1..]
-      == ["ann,ann@example.com,90,60,30,60.00,,60.00", "bo,bo@example.com,60,40,20,40.00,,40.00"]
+    expect download_payroll(sheet) == [
+      ["ann", "ann@example.com", "90", "60", "30", "60.00", "", "60.00"],
+      ["bo", "bo@example.com", "60", "40", "20", "40.00", "", "40.00"],
+    ]
     expect rows_of(sheet, "Adjustments in this payout") == [
       "ann | ann@example.com | March 2027 | 0 | 30",
       "bo | bo@example.com | March 2027 | 20 | 0",
