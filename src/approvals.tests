@@ -78,13 +78,17 @@ test "only what stands approved on payday is paid, and the rest can wait" with t
     expect last_pay("ann") == ["2027-03: 30 of 30 for 30.00"]
     skip_to(day(5, 10))
     approve_now(refreshed(signed_in("owner"), forty))
-    expect rows_of(signed_in("ann").open_tab("/my-late-minutes"), "My requests") == [
+    anns = signed_in("ann").open_tab("/my-late-minutes")
+    expect anns.texts(css(".badge.success")) == ["Approved", "Approved"]
+    expect anns.count(css(".badge.warning")) == 0
+    expect rows_of(anns, "My requests") == [
       "Mar 12, 2027 | Long breaks | 40 | Approved For the May 2027 payout",
       "Mar 12, 2027 | Long breaks | 30 | Approved Final, in the April 2027 payout",
       "Mar 12, 2027 | Long breaks | 20 | Declined",
       "Mar 12, 2027 | Long breaks | 10 | Withdrawn",
     ]
 
+    anns.close()
     skip_to(day(6, 5))
     expect last_pay("ann") == ["2027-03: 40 of 40 for 40.00"]
   })

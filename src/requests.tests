@@ -1,5 +1,5 @@
 import tasks
-import test_tabs
+import test_tabs { css }
 import server/scenarios { TestClient }
 import ./main { play }
 import ./salon {
@@ -26,6 +26,7 @@ test "a stylist asks for late minutes, and withdraws them" with test_tabs {
     tab.type("Day of the haircut", "2027-03-30")
     tab.click("Ask for these minutes")
     expect rows_of(tab, "My requests") == ["Mar 30, 2027 | A second try | 30 | Waiting | Withdraw"]
+    expect tab.texts(css(".badge.warning")) == ["Waiting"]
     tab.click("Withdraw 30 minutes on Mar 30")
     tab.click("Withdraw it")
     expect rows_of(tab, "My requests") == ["Mar 30, 2027 | A second try | 30 | Withdrawn"]

@@ -11,6 +11,7 @@ import ../../src/people { Person }
 import ./addresses { email_of }
 import ./coverage { Coverage }
 import ./layout { Heading, Shell }
+import ./paged_table { PagedTable }
 import ./parts { Stat }
 import ./slip_table { SlipTable }
 import ./words { dollars, minutes, month_and_year }
@@ -29,7 +30,7 @@ view HistoryScreen() at "/payouts" in Shell {
   <Heading title="Payouts" detail="Open a month to see each stylist's pay, and to tick it off.">
     <a class="button" href="/months">"See what supporters see"</a>
   </Heading>
-  <data_table.Table table={@table} label="Past payouts" empty="No month has been paid out yet.">
+  <PagedTable table={@table} label="Past payouts" empty="No month has been paid out yet.">
     view cell(payout, field) {
       match field {
         "month" => <a class="row-link" href="/payouts/{payout.month}">
@@ -47,8 +48,7 @@ view HistoryScreen() at "/payouts" in Shell {
         }
       }
     }
-  </data_table.Table>
-  if @past.size > 10 { <data_table.Footer table={@table}/> }
+  </PagedTable>
 }
 
 view SheetScreen(month: YearMonth) at "/payouts/{month}" in Shell {

@@ -6,6 +6,7 @@ import widgets/dialog
 import ../../src/requests { Request }
 import ./entry_forms { NewRequestForm }
 import ./layout { Heading, Shell }
+import ./paged_table { PagedTable }
 import ./parts { RequestStatus }
 import ./words { short_date }
 
@@ -33,7 +34,7 @@ view RequestTable(rows: List<Request>) {
   ]
   live table = data_table.table(rows, row => row.id, @columns)
 
-  <data_table.Table
+  <PagedTable
     table={@table}
     label="My requests"
     empty="The minutes that you ask for will be listed here."
@@ -49,8 +50,7 @@ view RequestTable(rows: List<Request>) {
         }
       }
     }
-  </data_table.Table>
-  if rows.size > 10 { <data_table.Footer table={@table}/> }
+  </PagedTable>
 }
 
 view WithdrawButton(request: Request) {

@@ -10,6 +10,7 @@ import ../../src/account
 import ../../src/entries { Entry, OwnEntry }
 import ./entry_forms { EntryEditor, NewEntryForm }
 import ./layout { Heading, Shell }
+import ./paged_table { PagedTable }
 import ./parts { IconButton, ReasonFor, Stat }
 import ./words { dollars, short_date }
 
@@ -73,7 +74,7 @@ view EntryTable(rows: List<OwnEntry>, on.correct: Text) {
   live table =
     data_table.table(rows, row => row.entry.id, @columns, default_sort: "-entry.details.day")
 
-  <data_table.Table
+  <PagedTable
     table={@table}
     label="My entries"
     empty="The minutes that you log will be listed here."
@@ -95,8 +96,7 @@ view EntryTable(rows: List<OwnEntry>, on.correct: Text) {
         }
       }
     }
-  </data_table.Table>
-  if rows.size > 10 { <data_table.Footer table={@table}/> }
+  </PagedTable>
 }
 
 view EntryButtons(entry: Entry, may_delete: Bool, on.correct) {

@@ -5,6 +5,7 @@ import ../../share/money { Money, Rate }
 import ../../src/supporters
 import ./clocks { Clocks }
 import ./layout { Heading, Shell }
+import ./paged_table { PagedTable }
 import ./words { dollars, minutes }
 
 view MyGiftsScreen() at "/my-gifts" in Shell {
@@ -23,12 +24,11 @@ view MyGiftsScreen() at "/my-gifts" in Shell {
     <div class="with-aside">
       <Thanks total={@total} rate={@giving.rate}/>
       <div class="stack">
-        <data_table.Table table={@table} label="My gifts">
+        <PagedTable table={@table} label="My gifts">
           view cell(gift, field) {
             if field == "day" { "{locale.date(gift.day)}" } else { "{dollars(gift.amount)}" }
           }
-        </data_table.Table>
-        if @giving.gifts.size > 10 { <data_table.Footer table={@table}/> }
+        </PagedTable>
       </div>
     </div>
   }

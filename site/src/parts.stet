@@ -2,7 +2,7 @@
 import time { YearMonth }
 import ../../src/entries { Entry }
 import ../../src/requests { Request }
-import ./badges { Badges }
+import ./badges { Badges, OneBadge }
 import ./words { month_and_year }
 
 // An input and its label. If what's typed is refused, Stet puts the reason after the label, inside
@@ -37,12 +37,7 @@ pub view ReasonFor(entry: Entry) {
 }
 
 pub view RequestStatus(request: Request) {
-  match request.status {
-    :waiting => <span class="badge warning">"Waiting"</span>
-    :withdrawn => <span class="badge">"Withdrawn"</span>
-    :declined => <span class="badge">"Declined"</span>
-    :approved | :taken_in => <span class="badge success">"Approved"</span>
-  }
+  <OneBadge badge={badges.of_request(request)}/>
   if request.payout is some(payout) {
     " " <TakenIn payout={payout} is_final={request.status is :taken_in}/>
   }

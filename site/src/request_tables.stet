@@ -7,7 +7,8 @@ import widgets/dialog
 import ../../src/approvals { Workday }
 import ../../src/people { Person }
 import ../../src/requests { Request }
-import ./addresses { email_of }
+import ./addresses { email_of, stylist_columns }
+import ./paged_table { PagedTable }
 import ./parts { ReasonFor, RequestStatus }
 import ./words { short_date }
 
@@ -28,9 +29,7 @@ fn rows_for(days: [Workday], everyone: [Person]) -> List<RequestRow> {
 }
 
 fn request_columns() -> List<data_table.Column> {
-  [
-    column("stylist", "Stylist", cell_class: "wrap"),
-    column("email", "Email"),
+  stylist_columns() + [
     column("request.details.day", "Day"),
     column("request.details.reason", "For", cell_class: "wrap"),
     column("request.details.minutes", "Minutes"),
@@ -45,7 +44,7 @@ pub view WaitingRequests(days: List<Workday>, everyone: List<Person>) {
   ]
   live table = data_table.table(@rows, row => row.request.id, @columns)
 
-  <data_table.Table table={@table} label="Waiting requests" empty="No requests are waiting.">
+  <PagedTable table={@table} label="Waiting requests" empty="No requests are waiting.">
     view cell(row, field) {
       match field {
         "request.details.day" => "{locale.date(row.request.details.day)}"
@@ -57,8 +56,7 @@ pub view WaitingRequests(days: List<Workday>, everyone: List<Person>) {
         else => "{@table.cell_text(row, field)}"
       }
     }
-  </data_table.Table>
-  if @rows.size > 10 { <data_table.Footer table={@table}/> }
+  </PagedTable>
 }
 
 // A request may repeat an entry, or another request.
@@ -116,7 +114,7 @@ pub view DecidedRequests(days: List<Workday>, everyone: List<Person>) {
   live table =
     data_table.table(@rows, row => row.request.id, @columns, default_sort: "-request.details.day")
 
-  <data_table.Table
+  <PagedTable
     table={@table}
     label="Earlier requests"
     empty="Requests will be listed here once they're decided or withdrawn."
@@ -134,8 +132,7 @@ pub view DecidedRequests(days: List<Workday>, everyone: List<Person>) {
         else => "{@table.cell_text(row, field)}"
       }
     }
-  </data_table.Table>
-  if @rows.size > 10 { <data_table.Footer table={@table}/> }
+  </PagedTable>
 }
 
 view UndoButton(request: Request, email: Str) {

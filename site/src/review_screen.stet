@@ -10,7 +10,7 @@ import ../../src/account
 import ../../src/entries { Entry }
 import ../../src/people { Person }
 import ../../src/review { MonthLog }
-import ./addresses { email_of }
+import ./addresses { email_of, stylist_columns }
 import ./badges
 import ./layout { Heading, Shell }
 import ./parts { ReasonFor, Stat }
@@ -57,9 +57,7 @@ view MonthEntries(log: MonthLog, everyone: List<Person>) {
     badges: badges.words(badges.of_entry(it.entry)),
   })
 
-  live columns = [
-    column("stylist", "Stylist", cell_class: "wrap"),
-    column("email", "Email", filter: true),
+  live columns = stylist_columns(filter_by_email: true) + [
     column("entry.details.day", "Day"),
     column("entry.details.reason", "For", cell_class: "wrap", also_shows: ["reason", "badges"]),
     column("entry.details.minutes", "Minutes"),

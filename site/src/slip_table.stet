@@ -7,18 +7,22 @@ import extra/data_table { column }
 import ../../share/payslip { Payslip, Tally }
 import ../../src/history
 import ../../src/people { Person }
-import ./addresses { email_of }
+import ./addresses { email_of, stylist_columns }
+import ./paged_table { PagedTable }
 import ./parts { IconButton }
 import ./words { dollars, month_and_year, short_date }
 
-data SlipRow { slip: Payslip, email: Text }
+data SlipRow { slip: Payslip, stylist: Text, email: Text }
 SlipRow is fields.Fields
 
 pub view SlipTable(slips: List<Payslip>, everyone: List<Person>, is_paid_out: Bool = false) {
-  live rows = slips.map(slip => SlipRow { slip, email: email_of(everyone, slip.stylist_id) })
-  live figures: List<data_table.Column> = [
-    column("slip.name", "Stylist", cell_class: "wrap"),
-    column("email", "Email"),
+  live rows = slips.map(slip => SlipRow {
+    slip,
+    stylist: slip.name,
+    email: email_of(everyone, slip.stylist_id),
+  })
+
+  live figures = stylist_columns() + [
     column("slip.tally.owed", "Minutes owed"),
     column("slip.tally.paid", "Covered"),
     column("slip.tally.carried", "Carried"),
@@ -27,13 +31,9 @@ pub view SlipTable(slips: List<Payslip>, everyone: List<Person>, is_paid_out: Bo
   live status = column("status", "Status", numeric: true, has_data: false)
   live columns = if is_paid_out { @figures + [@status] } else { @figures }
   live table =
-    data_table.table(@rows, row => row.slip.stylist_id, @columns, default_sort: "slip.name")
+    data_table.table(@rows, row => row.slip.stylist_id, @columns, default_sort: "stylist")
 
-  <data_table.Table
-    table={@table}
-    label="Pay by stylist"
-    empty="Nobody has minutes in this payout."
-  >
+  <PagedTable table={@table} label="Pay by stylist" empty="Nobody has minutes in this payout.">
     view cell(row, field) {
       match field {
         "slip.tally.amount" => <strong>{dollars(row.slip.tally.amount)}</strong>
@@ -41,8 +41,7 @@ pub view SlipTable(slips: List<Payslip>, everyone: List<Person>, is_paid_out: Bo
         else => "{@table.cell_text(row, field)}"
       }
     }
-  </data_table.Table>
-  if slips.size > 10 { <data_table.Footer table={@table}/> }
+  </PagedTable>
   if slips.any(slip => slip.tally.is_adjusted()) {
     <AdjustedLines slips={slips} everyone={everyone}/>
   }
@@ -62,9 +61,7 @@ view AdjustedLines(slips: List<Payslip>, everyone: List<Person>) {
     })
   })
 
-  live columns = [
-    column("stylist", "Stylist", cell_class: "wrap"),
-    column("email", "Email"),
+  live columns = stylist_columns() + [
     column("month", "Month worked"),
     column("tally.late", "Late minutes"),
     column("tally.struck", "Struck minutes"),
@@ -73,7 +70,7 @@ view AdjustedLines(slips: List<Payslip>, everyone: List<Person>) {
 
   <section class="stack">
     <h2>"Adjustments in this payout"</h2>
-    <data_table.Table table={@table} label="Adjustments in this payout">
+    <PagedTable table={@table} label="Adjustments in this payout">
       view cell(row, field) {
         if field == "month" {
           {month_and_year(row.month)}
@@ -81,8 +78,7 @@ view AdjustedLines(slips: List<Payslip>, everyone: List<Person>) {
           "{@table.cell_text(row, field)}"
         }
       }
-    </data_table.Table>
-    if @rows.size > 10 { <data_table.Footer table={@table}/> }
+    </PagedTable>
   </section>
 }
 

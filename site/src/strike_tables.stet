@@ -7,7 +7,8 @@ import widgets/dialog
 import ../../share/extra_time { StrikeReason }
 import ../../src/people { Person }
 import ../../src/strikes { Carried, SalonCarried, SalonStrike, Strike }
-import ./addresses { email_of }
+import ./addresses { email_of, stylist_columns }
+import ./paged_table { PagedTable }
 import ./parts { DialogButtons, Field, TakenIn }
 import ./words { month_and_year }
 
@@ -24,9 +25,7 @@ pub view CarriedTable(carried: List<SalonCarried>, everyone: List<Person>) {
     email: email_of(everyone, it.carried.stylist_id),
   })
 
-  live columns = [
-    column("stylist", "Stylist", cell_class: "wrap"),
-    column("email", "Email"),
+  live columns = stylist_columns() + [
     column("carried.month", "Month worked"),
     column("carried.minutes", "Carried"),
     column("carried.struck", "Struck since"),
@@ -35,7 +34,7 @@ pub view CarriedTable(carried: List<SalonCarried>, everyone: List<Person>) {
   ]
   live table = data_table.table(@rows, row => row.id, @columns, default_sort: "stylist")
 
-  <data_table.Table table={@table} label="Carried minutes" empty="No minutes were carried forward.">
+  <PagedTable table={@table} label="Carried minutes" empty="No minutes were carried forward.">
     view cell(row, field) {
       month = month_and_year(row.carried.month)
       match field {
@@ -50,8 +49,7 @@ pub view CarriedTable(carried: List<SalonCarried>, everyone: List<Person>) {
         else => "{@table.cell_text(row, field)}"
       }
     }
-  </data_table.Table>
-  if @rows.size > 10 { <data_table.Footer table={@table}/> }
+  </PagedTable>
   if @rows.first_where(it => it.id == @striking_id) is some(row) {
     <StrikeDialog row={row} key={row.id} on.close={@striking_id = none}/>
   }
@@ -103,10 +101,6 @@ pub view OwnStrikes(own: List<Strike>) {
 }
 
 view StrikeTable(rows: List<StrikeRow>, is_for_owner: Bool) {
-  live whose: List<data_table.Column> = [
-    column("stylist", "Stylist", cell_class: "wrap"),
-    column("email", "Email"),
-  ]
   live details: List<data_table.Column> = [
     column("strike.month", "Month worked"),
     column("strike.minutes", "Minutes"),
@@ -115,10 +109,10 @@ view StrikeTable(rows: List<StrikeRow>, is_for_owner: Bool) {
     column("strike.payout", "Status", cell_class: "wrap"),
   ]
   live actions = data_table.actions_column("Actions", width: 100)
-  live columns = if is_for_owner { @whose + @details + [@actions] } else { @details }
+  live columns = if is_for_owner { stylist_columns() + @details + [@actions] } else { @details }
   live table = data_table.table(rows, row => row.strike.id, @columns)
 
-  <data_table.Table table={@table} label="Struck minutes" empty="No minutes have been struck.">
+  <PagedTable table={@table} label="Struck minutes" empty="No minutes have been struck.">
     view cell(row, field) {
       strike = row.strike
       match field {
@@ -132,8 +126,7 @@ view StrikeTable(rows: List<StrikeRow>, is_for_owner: Bool) {
         else => "{@table.cell_text(row, field)}"
       }
     }
-  </data_table.Table>
-  if rows.size > 10 { <data_table.Footer table={@table}/> }
+  </PagedTable>
 }
 
 view UndoButton(strike: Strike, email: Str) {

@@ -3,6 +3,7 @@ import extra/data_table { column }
 import ../../src/supporters { MonthTotals }
 import ./clocks { Clocks }
 import ./layout { Shell }
+import ./paged_table { PagedTable }
 import ./parts { Stat }
 import ./words { dollars, minutes, month_and_year }
 
@@ -76,7 +77,7 @@ view TotalsTable(months: List<MonthTotals>) {
   ]
   live table = data_table.table(months, it => "{it.month}", @columns, default_sort: "-month")
 
-  <data_table.Table table={@table} label="Monthly totals">
+  <PagedTable table={@table} label="Monthly totals">
     view cell(totals, field) {
       match field {
         "month" => "{month_and_year(totals.month)}"
@@ -86,8 +87,7 @@ view TotalsTable(months: List<MonthTotals>) {
         else => "{@table.cell_text(totals, field)}"
       }
     }
-  </data_table.Table>
-  if months.size > 10 { <data_table.Footer table={@table}/> }
+  </PagedTable>
   <small class="muted">
     "A payout covers the oldest minutes first, so it can cover more than its own month logged. Minutes logged include any that were added late to earlier months, less any unpaid ones that were struck as mistakes, so they can be below zero. New gifts are those recorded since the payout before, with any corrections to earlier gifts, so they can be below zero."
   </small>
