@@ -1,4 +1,4 @@
-// When a month closes, and when it's paid out.
+// When a month closes, when it's paid out, and what it's called.
 import time { Date, YearMonth }
 
 pub fn next(month: YearMonth) -> YearMonth {
@@ -26,4 +26,8 @@ pub fn payday(month: YearMonth) -> Date {
   next(month).first_day().with_day(5)
 }
 
+// For the server's messages. The page has its own, in the reader's language.
+pub fn month_in_words(month: YearMonth) -> Text { "{time.month_names[month.month - 1]} {month.year}" }
+
+expect month_in_words(YearMonth { year: 2027, month: 12 }) == "December 2027"
 expect payday(YearMonth { year: 2027, month: 12 }) == Date { year: 2028, month: 1, day: 5 }

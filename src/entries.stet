@@ -5,7 +5,7 @@ import fields
 import time { Date, YearMonth }
 import server/backend { After, Now, Tx, User }
 import server/private_rows { Private }
-import ../share/calendar
+import ../share/calendar { month_in_words }
 import ../share/extra_time { max_minutes_a_day, Minutes, Reason }
 import ../share/money { Rate }
 import ./access
@@ -104,7 +104,10 @@ fn check_correction(db: State, now: Moment, saved: state.Entry, day: Date) {
   if not may_correct_late(db, db.today(now), saved) {
     check_open(db, now, day)
   } else if day.year_month() != month {
-    fail calls.invalid("{name_of(month)} is closed, so this entry has to stay in it.", field: "day")
+    fail calls.invalid(
+      "{month_in_words(month)} is closed, so this entry has to stay in it.",
+      field: "day",
+    )
   }
 }
 
@@ -128,7 +131,7 @@ fn check_open(db: State, now: Moment, day: Date) {
 fn why_closed(db: State, today: Date, day: Date) -> Text? {
   if day > today { return "That day hasn't come yet." }
   if not db.has_closed(day.year_month(), today) { return none }
-  "{name_of(day.year_month())} is closed, so its minutes can't be changed."
+  "{month_in_words(day.year_month())} is closed, so its minutes can't be changed."
 }
 
 // A day that was saved with too many minutes has none left, but can be lowered.
@@ -139,5 +142,3 @@ pub fn check_room(held: Int, added: Int) {
     fail calls.invalid(reason, field: "minutes")
   }
 }
-
-pub fn name_of(month: YearMonth) -> Text { "{time.month_names[month.month - 1]} {month.year}" }

@@ -56,15 +56,20 @@ export query list(staff: Staff) -> List<Person> {
 // role sends a new one.
 //
 // Checking the mail settings needs a port, which a transaction can't use. So this returns `After`,
-// and Invitation's `save` is the transaction.
-export mutation invite(_: Staff, name: UserName, email: Text, role: Role) -> After<Invitation, ()> {
+// and NewInvitation's `save` is the transaction.
+export mutation invite(
+  _: Staff,
+  name: UserName,
+  email: Text,
+  role: Role,
+) -> After<NewInvitation, ()> {
   account_mail.check_can_send()
-  After(Invitation { name, email, role })
+  After(NewInvitation { name, email, role })
 }
 
-data Invitation { name: UserName, email: Text, role: Role }
+data NewInvitation { name: UserName, email: Text, role: Role }
 
-Invitation is backend.Change {
+NewInvitation is backend.Change {
   fn save(self, staff: Staff, edit db: State, edit tx: Tx) {
     if tx.members.by_name(@email) is some(earlier) and earlier.invited {
       role = roles.with_rank(earlier.role)

@@ -5,8 +5,9 @@ import fields
 import time { Date, YearMonth }
 import server/backend { After, Tx, User }
 import server/private_rows { Private }
+import ../share/calendar { month_in_words }
 import ./access
-import ./entries { Details, name_of }
+import ./entries { Details }
 import ./state { State }
 
 // An approved request is taken in once its payout has been made.
@@ -101,8 +102,8 @@ fn why_not(db: State, today: Date, day: Date) -> Text? {
   }
 
   if db.has_closed(month, today) {
-    "{name_of(month)} has closed, but hasn't been paid out. Ask after the payout."
+    "{month_in_words(month)} has closed, but hasn't been paid out. Ask after the payout."
   } else {
-    "{name_of(month)} is still open, so log these under My minutes."
+    "{month_in_words(month)} is still open, so log these under My minutes."
   }
 }
