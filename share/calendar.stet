@@ -27,7 +27,9 @@ pub fn payday(month: YearMonth) -> Date {
 }
 
 // For the server's messages. The page has its own, in the reader's language.
-pub fn month_in_words(month: YearMonth) -> Text { "{time.month_names[month.month - 1]} {month.year}" }
+pub fn month_in_words(month: YearMonth) -> Text {
+  "{time.month_names[month.month - 1]} {month.year}"
+}
 
 expect month_in_words(YearMonth { year: 2027, month: 12 }) == "December 2027"
 expect payday(YearMonth { year: 2027, month: 12 }) == Date { year: 2028, month: 1, day: 5 }

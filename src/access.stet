@@ -105,8 +105,8 @@ pub fn own_shares(db: State, user: User) -> Map<YearMonth, List<Share>> {
 
 fn by_payout(user: User, rows: [(ShareKey, Private<Share>)]) -> Map<YearMonth, List<Share>> {
   var by_month = Map<YearMonth, List<Share>>()
-  for (key, stored) in rows {
-    if own(user, stored) is some(share) { by_month.get_or_insert(key.0, []).push(share) }
+  for ((payout, _, _), stored) in rows {
+    if own(user, stored) is some(share) { by_month.get_or_insert(payout, []).push(share) }
   }
 
   by_month
@@ -114,7 +114,11 @@ fn by_payout(user: User, rows: [(ShareKey, Private<Share>)]) -> Map<YearMonth, L
 
 pub fn own_shares_in(db: State, user: User, payout: YearMonth) -> List<Share> {
   permit(user, :log_minutes)
-  rows = share_rows(db, user).filter(row => row.0.0 == payout)
+  rows = share_rows(db, user).filter(((key, _)) => {
+    (month, _, _) = key
+    month == payout
+  })
+
   rows.filter_map(((_, stored)) => some(copy try own(user, stored)))
 }
 
@@ -122,7 +126,8 @@ pub fn own_shares_in(db: State, user: User, payout: YearMonth) -> List<Share> {
 // nothing else from that share, and none if no payout has had minutes from the month.
 pub fn rate_of(db: State, worked: YearMonth) -> Rate? {
   claim every key: ShareKey {
-    if db.is_valid() and key.2 == worked and worked < key.0 and result is some(rate) {
+    (payout, _, month) = key
+    if db.is_valid() and month == worked and worked < payout and result is some(rate) {
       db.owes_rate(key, rate)
     }
   }

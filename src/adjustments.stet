@@ -67,10 +67,11 @@ pub fn State.taking_payout(self) -> YearMonth {
 // The late minutes that this month's payout takes in, by the share that they join.
 pub fn State.late_in(self, month: YearMonth, reader_for: fn(Str) -> Reader) -> Map<ShareKey, Size> {
   claim every key: ShareKey {
-    if key.0 == month { (result.get(key) else 0) == @minutes_late(key) }
+    (payout, _, _) = key
+    if payout == month { (result.get(key) else 0) == @minutes_late(key) }
   }
 
-  claim every key, _ in result { key.0 == month and key.2 < month }
+  claim every (payout, _, worked), _ in result { payout == month and worked < month }
 
   var totals = Map<ShareKey, Size>()
   approved = @approved_for(month)
@@ -79,7 +80,7 @@ pub fn State.late_in(self, month: YearMonth, reader_for: fn(Str) -> Reader) -> M
       (totals.get(key) else 0) == approved[..at].sum(it => late_for(key, it))
     }
 
-    invariant every key, _ in totals { key.0 == month and key.2 < month }
+    invariant every (payout, _, worked), _ in totals { payout == month and worked < month }
 
     request = opened(stored, reader_for)
     totals.get_or_insert((month, stored.owner, request.day.year_month()), 0) += request.minutes
@@ -91,7 +92,8 @@ pub fn State.late_in(self, month: YearMonth, reader_for: fn(Str) -> Reader) -> M
 fn State.approved_for(self, month: YearMonth) -> List<Private<Request>> {
   claim every request in result { payout_of_request(request) == month }
   claim every key: ShareKey {
-    if key.0 == month { result.sum(it => late_for(key, it)) == @minutes_late(key) }
+    (payout, _, _) = key
+    if payout == month { result.sum(it => late_for(key, it)) == @minutes_late(key) }
   }
 
   rows = @requests.all_with_key(it => it.payout, month).to_list()

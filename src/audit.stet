@@ -21,9 +21,10 @@ fn month_worked(entry: Private<Entry>) -> YearMonth? { inside(entry)?.day.year_m
 fn are_all_filed(db: State) -> Bool {
   claim result == db.has_filed_shares()
 
-  db.shares.all()
-    .to_list()
-    .all(((key, stored)) => db.payouts.has(key.0) and is_filed_under(key, stored))
+  db.shares.all().to_list().all(((key, stored)) => {
+    (payout, _, _) = key
+    db.payouts.has(payout) and is_filed_under(key, stored)
+  })
 }
 
 fn have_one_rate(db: State) -> Bool {
@@ -37,7 +38,8 @@ fn has_months_rate(db: State, key: ShareKey) -> Bool {
   claim if db.has_one_rate_a_month() { result }
 
   share = share_at(db.shares, key) else return true
-  db.rate_of(key.2, any_reader) == share.due.rate
+  (_, _, worked) = key
+  db.rate_of(worked, any_reader) == share.due.rate
 }
 
 fn are_strikes_carried(db: State) -> Bool {
@@ -48,12 +50,12 @@ fn are_strikes_carried(db: State) -> Bool {
 
 // Minutes are counted by a share's key, they're paid by its `due`, and its owner gets to see it.
 fn is_filed_under(key: ShareKey, stored: Private<Share>) -> Bool {
-  (paid_with, stylist_id, worked) = key
+  (payout, stylist_id, worked) = key
   inside(stored) is some(share)
     and stored.owner == stylist_id
     and share.due.stylist_id == stylist_id
     and share.due.month == worked
-    and worked <= paid_with
+    and worked <= payout
 }
 
 // Whether this payout dealt with exactly the month's entries, what the last one left unpaid, and
@@ -80,17 +82,18 @@ fn minutes_add_up(db: State, month: YearMonth) -> Bool {
     + late.keys()
     + struck.keys()
   prove every key: ShareKey {
-    if key.0 == month
+    (payout, _, _) = key
+    if payout == month
         and (db.shares.row(key) is not none
           or share_before(db.shares, key) is not none
           or late.has(key)
           or struck.has(key)) {
-      keys.any(it => (month, it.1, it.2) == key)
+      keys.any(((_, stylist_id, worked)) => (month, stylist_id, worked) == key)
     }
   }
 
-  are_all_there and keys.all(it => {
-    key = (month, it.1, it.2)
+  are_all_there and keys.all(((_, stylist_id, worked)) => {
+    key = (month, stylist_id, worked)
     is_what_was_owed(db, key, logged, late.get(key) else 0, struck.get(key) else 0)
   })
 }
@@ -102,7 +105,11 @@ fn is_what_was_owed(
   late: Int,
   struck: Int,
 ) -> Bool {
-  proved require logged.sum(it => minutes_for(key.1, it)) == db.minutes_logged(key.1, key.0)
+  proved require {
+    (payout, whose, _) = key
+    logged.sum(it => minutes_for(whose, it)) == db.minutes_logged(whose, payout)
+  }
+
   proved require late == db.minutes_late(key), struck == db.minutes_struck(key)
   claim result == db.has_what_was_owed(key)
 
@@ -135,8 +142,8 @@ fn rate_for(db: State, key: ShareKey) -> Rate? {
     if db.owes_rate(key, rate) { result == rate }
   }
 
-  (paid_with, _, worked) = key
-  if worked < paid_with and db.rate_of(worked, any_reader) is some(rate) { return rate }
+  (payout, _, worked) = key
+  if worked < payout and db.rate_of(worked, any_reader) is some(rate) { return rate }
   db.terms?.rate
 }
 

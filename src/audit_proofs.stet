@@ -10,13 +10,17 @@ pub spec fn State.is_valid(self) -> Bool {
 
 spec fn State.has_filed_shares(self) -> Bool {
   every key: ShareKey {
-    if @shares.row(key) is some(stored) { @is_paid(key.0) and is_filed_under(key, stored) }
+    (payout, _, _) = key
+    if @shares.row(key) is some(stored) { @is_paid(payout) and is_filed_under(key, stored) }
   }
 }
 
 spec fn State.has_one_rate_a_month(self) -> Bool {
   every a: ShareKey, b: ShareKey {
-    if a.2 == b.2 and share_at(@shares, a) is some(first) and share_at(@shares, b) is some(second) {
+    ((_, _, worked_in_a), (_, _, worked_in_b)) = (a, b)
+    if worked_in_a == worked_in_b
+        and share_at(@shares, a) is some(first)
+        and share_at(@shares, b) is some(second) {
       first.due.rate == second.due.rate
     }
   }
@@ -127,7 +131,8 @@ pub spec fn State.minutes_logged(self, stylist_id: Str, month: YearMonth) -> Int
 
 // The share for the same stylist and the same month's work, in the payout before.
 pub spec fn share_before(shares: Shares, key: ShareKey) -> Share? {
-  share_at(shares, (try key.0.plus_months(-1), key.1, key.2))
+  (payout, stylist_id, worked) = key
+  share_at(shares, (try payout.plus_months(-1), stylist_id, worked))
 }
 
 pub spec fn minutes_carried(shares: Shares, key: ShareKey) -> Int {
@@ -135,8 +140,13 @@ pub spec fn minutes_carried(shares: Shares, key: ShareKey) -> Int {
   share.due.minutes - share.paid
 }
 
+spec fn is_for_earlier_month(key: ShareKey) -> Bool {
+  (payout, _, worked) = key
+  worked < payout
+}
+
 pub spec fn State.minutes_late(self, key: ShareKey) -> Int {
-  claim result >= 0 and (key.2 < key.0 or result == 0)
+  claim result >= 0 and (is_for_earlier_month(key) or result == 0)
 
   @requests.entries().sum(row => late_for(key, row.1))
 }
@@ -149,14 +159,15 @@ spec fn payout_of_request(stored: Private<Request>) -> YearMonth? {
 // What a request adds to that share.
 spec fn late_for(key: ShareKey, stored: Private<Request>) -> Int {
   request = inside(stored) else return 0
-  is_for_it = payout_of_request(stored) == key.0
-    and stored.owner == key.1
-    and request.day.year_month() == key.2
+  (payout, stylist_id, worked) = key
+  is_for_it = payout_of_request(stored) == payout
+    and stored.owner == stylist_id
+    and request.day.year_month() == worked
   if is_for_it { request.minutes } else { 0 }
 }
 
 pub spec fn State.minutes_struck(self, key: ShareKey) -> Int {
-  claim result >= 0 and (key.2 < key.0 or result == 0)
+  claim result >= 0 and (is_for_earlier_month(key) or result == 0)
 
   @strikes.entries().sum(row => struck_for(key, row.1))
 }
@@ -193,20 +204,25 @@ pub proof fn strike_fits(was: State, db: State, id: Text, owner: Text, strike: S
 }
 
 pub spec fn State.minutes_owed(self, key: ShareKey) -> Int {
-  (paid_with, stylist_id, worked) = key
-  added = if worked == paid_with { @minutes_logged(stylist_id, worked) } else { 0 }
+  (payout, stylist_id, worked) = key
+  added = if worked == payout { @minutes_logged(stylist_id, worked) } else { 0 }
   minutes_carried(@shares, key) + added + @minutes_late(key) - @minutes_struck(key)
 }
 
 spec fn State.has_shares_for(self, worked: YearMonth) -> Bool {
-  any key: ShareKey { key.2 == worked and @shares.row(key) is not none }
+  any key: ShareKey {
+    (_, _, month) = key
+    month == worked and @shares.row(key) is not none
+  }
 }
 
 // Whether a share that's about to be saved under this key should have this rate.
 pub spec fn State.owes_rate(self, key: ShareKey, rate: Rate) -> Bool {
-  if key.2 >= key.0 or not @has_shares_for(key.2) { return @terms?.rate == rate }
+  (payout, _, worked) = key
+  if worked >= payout or not @has_shares_for(worked) { return @terms?.rate == rate }
   every other: ShareKey {
-    if other.2 == key.2 and share_at(@shares, other) is some(share) { share.due.rate == rate }
+    (_, _, month) = other
+    if month == worked and share_at(@shares, other) is some(share) { share.due.rate == rate }
   }
 }
 
@@ -218,13 +234,15 @@ spec fn State.has_what_was_owed(self, key: ShareKey) -> Bool {
 
 pub spec fn State.has_every_minute(self, month: YearMonth) -> Bool {
   every key: ShareKey {
-    if key.0 == month { @has_what_was_owed(key) }
+    (payout, _, _) = key
+    if payout == month { @has_what_was_owed(key) }
   }
 }
 
 pub spec fn State.has_right_rates(self, was: State, month: YearMonth) -> Bool {
   every key: ShareKey {
-    if key.0 == month and share_at(@shares, key) is some(share) {
+    (payout, _, _) = key
+    if payout == month and share_at(@shares, key) is some(share) {
       was.owes_rate(key, share.due.rate)
     }
   }
@@ -237,7 +255,8 @@ pub proof fn rates_stay_one(was: State, db: State, month: YearMonth) {
   claim db.has_one_rate_a_month()
 
   prove every key: ShareKey {
-    if was.shares.row(key) is not none { key.2 <= key.0 < month }
+    (payout, _, worked) = key
+    if was.shares.row(key) is not none { worked <= payout < month }
   }
 }
 
@@ -258,7 +277,8 @@ pub spec fn State.owes_nothing(self, key: ShareKey) -> Bool {
 pub spec fn State.owes_just(self, month: YearMonth, dues: [Due]) -> Bool {
   are_right = every due in dues { @owes(month, due) and due.month <= month }
   are_right and every key: ShareKey {
-    if key.0 == month and not @owes_nothing(key) { dues.any(due => key_for(month, due) == key) }
+    (payout, _, _) = key
+    if payout == month and not @owes_nothing(key) { dues.any(due => key_for(month, due) == key) }
   }
 }
 
@@ -274,7 +294,8 @@ spec fn is_saved(saved: Shares, month: YearMonth, share: Share) -> Bool {
 pub spec fn holds_just(saved: Shares, month: YearMonth, shares: [Share]) -> Bool {
   are_saved = every share in shares { share_at(saved, key_for(month, share.due)) == share }
   are_all = every key: ShareKey {
-    if key.0 == month and saved.row(key) is not none {
+    (payout, _, _) = key
+    if payout == month and saved.row(key) is not none {
       shares.any(share => key_for(month, share.due) == key)
     }
   }

@@ -98,7 +98,7 @@ fn shares_before(db: State, user: User, payout: YearMonth) -> List<Share> {
   }
 
   prove every share in shares {
-    any row in rows { row.0.0 == last and access.own(user, row.1) == share }
+    any ((month, _, _), stored) in rows { month == last and access.own(user, stored) == share }
   }
 
   prove every share in shares {

@@ -91,7 +91,8 @@ fn left_from_before(
 
   claim if db.is_valid() {
     every key: ShareKey {
-      if key.0 == month and key.2 != month and not db.owes_nothing(key) {
+      (payout, _, worked) = key
+      if payout == month and worked != month and not db.owes_nothing(key) {
         result.any(due => key_for(month, due) == key)
       }
     }
@@ -101,22 +102,27 @@ fn left_from_before(
 
   (all_late, all_struck) = (db.late_in(month, reader_for), db.struck_totals(reader_for))
   last_keys = db.shares.keys_in(:under(calendar.previous(month)))
-  keys = Set.of(last_keys.map(it => (month, it.1, it.2)) + all_late.keys())
-  prove every key in keys { key.0 == month }
+  carried_keys = last_keys.map(((_, stylist_id, worked)) => (month, stylist_id, worked))
+  keys = Set.of(carried_keys + all_late.keys())
+  prove every (payout, _, _) in keys { payout == month }
   prove every key: ShareKey {
-    if key.0 == month and state.minutes_carried(db.shares, key) != 0 { keys.has(key) }
+    (payout, _, _) = key
+    if payout == month and state.minutes_carried(db.shares, key) != 0 { keys.has(key) }
   } by {
-    prove last_keys.has((calendar.previous(month), key.1, key.2))
+    (_, stylist_id, worked) = key
+    prove last_keys.has((calendar.previous(month), stylist_id, worked))
   }
 
   prove every key: ShareKey {
-    if key.0 == month and db.minutes_late(key) != 0 { keys.has(key) }
+    (payout, _, _) = key
+    if payout == month and db.minutes_late(key) != 0 { keys.has(key) }
   } by {
     prove all_late.has(key)
   }
 
   prove every key: ShareKey {
-    if db.is_valid() and key.0 == month and key.2 != month and not db.owes_nothing(key) {
+    (payout, _, worked) = key
+    if db.is_valid() and payout == month and worked != month and not db.owes_nothing(key) {
       keys.has(key)
     }
   }
@@ -124,7 +130,8 @@ fn left_from_before(
   var dues = List<Due>()
   for key in keys {
     invariant every done in keys {
-      if not _rest.has(done) and done.2 != month and not db.owes_nothing(done) {
+      (_, _, worked) = done
+      if not _rest.has(done) and worked != month and not db.owes_nothing(done) {
         dues.any(due => key_for(month, due) == done)
       }
     }
@@ -137,8 +144,9 @@ fn left_from_before(
 
     // A payslip shows a strike even if that leaves nothing to pay.
     if minutes == 0 and struck == 0 { continue }
-    months_rate = db.rate_of(key.2, reader_for) else rate
-    dues.push(Due { stylist_id: key.1, month: key.2, rate: months_rate, minutes, late, struck })
+    (_, stylist_id, worked) = key
+    months_rate = db.rate_of(worked, reader_for) else rate
+    dues.push(Due { stylist_id, month: worked, rate: months_rate, minutes, late, struck })
   }
 
   dues

@@ -416,7 +416,7 @@ fn payout_rules(before: State, after: State, edit tx: Tx) {
   is_final = payouts.all_old_rows(before.payouts, _ => false)
     and shares.all_changes(
       before.shares,
-      (key, _, _) => payouts.has(key.0) and not before.payouts.has(key.0),
+      ((payout, _, _), _, _) => payouts.has(payout) and not before.payouts.has(payout),
     )
   kept_final = tx.keeps_rule("a payout never changes", is_final)
   proved require kept_final

@@ -72,7 +72,9 @@ pub data Payout {
   minutes_carried: Int,
 } where amount <= fund
 
-// The month that was paid out, the stylist, and the month in which the minutes were worked.
+// The month that was paid out, the stylist, and the month in which the minutes were worked. Take
+// one apart as `(payout, stylist_id, worked)`. It's a tuple so that `under` can find one payout's
+// shares.
 pub type ShareKey = (YearMonth, Text, YearMonth)
 
 pub data ShareIndexes { stylist: store.Index<Text>, worked: store.Index<YearMonth> }
@@ -257,7 +259,8 @@ fn State.entries_on(self, stylist_id: Text, day: Date) -> List<Private<Entry>> {
 pub fn State.carried_into(self, key: ShareKey, reader_for: fn(Str) -> Reader) -> Size {
   claim result == minutes_carried(@shares, key)
 
-  stored = @shares.get((calendar.previous(key.0), key.1, key.2)) else return 0
+  (payout, stylist_id, worked) = key
+  stored = @shares.get((calendar.previous(payout), stylist_id, worked)) else return 0
   opened(stored, reader_for).carried()
 }
 
@@ -265,7 +268,10 @@ pub fn State.carried_into(self, key: ShareKey, reader_for: fn(Str) -> Reader) ->
 pub fn State.rate_of(self, worked: YearMonth, reader_for: fn(Str) -> Reader) -> Rate? {
   claim (result is not none) == @has_shares_for(worked)
   claim if result is some(rate) {
-    any key: ShareKey { key.2 == worked and share_at(@shares, key)?.due.rate == rate }
+    any key: ShareKey {
+      (_, _, month) = key
+      month == worked and share_at(@shares, key)?.due.rate == rate
+    }
   }
 
   [key] = @shares.all_with_key(it => it.worked, worked).limit(1).keys() else return none
@@ -320,5 +326,8 @@ fn add_shares(edit saved: Shares, month: YearMonth, shares: [Share]) -> Money {
 }
 
 spec fn differ_only_in(month: YearMonth, a: Shares, b: Shares) -> Bool {
-  every key: ShareKey { key.0 == month or identical(a.row(key), b.row(key)) }
+  every key: ShareKey {
+    (payout, _, _) = key
+    payout == month or identical(a.row(key), b.row(key))
+  }
 }

@@ -41,8 +41,9 @@ pub data SalonCarried { carried: Carried, stylist: Text }
 pub data SalonStrike { strike: Strike, stylist_id: Text, stylist: Text }
 
 fn carried_at(staff: Staff, db: State, key: ShareKey, struck: Map<ShareKey, Size>) -> Carried {
+  (_, stylist_id, worked) = key
   minutes = db.carried_into(key, id => access.owners_reader(staff, id))
-  Carried { stylist_id: key.1, month: key.2, minutes, struck: struck.get(key) else 0 }
+  Carried { stylist_id, month: worked, minutes, struck: struck.get(key) else 0 }
 }
 
 export query carried(staff: Staff, db: State) -> List<SalonCarried> {
@@ -51,9 +52,9 @@ export query carried(staff: Staff, db: State) -> List<SalonCarried> {
   db.shares.all()
     .under(latest)
     .keys()
-    .map(key => SalonCarried {
-      carried: carried_at(staff, db, (calendar.next(latest), key.1, key.2), struck),
-      stylist: account.name_of(db, key.1),
+    .map(((_, stylist_id, worked)) => SalonCarried {
+      carried: carried_at(staff, db, (calendar.next(latest), stylist_id, worked), struck),
+      stylist: account.name_of(db, stylist_id),
     })
     .filter(it => it.carried.minutes > 0)
 }
