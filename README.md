@@ -1,18 +1,34 @@
 # The Extra Time Fund
 
-A web app for a sensory-friendly salon. Stylists log the minutes that a haircut took beyond a normal appointment, and the owner records gifts. A month closes on the 3rd of the next, so that the owner can check it. On the 5th the app shares the fund among the unpaid minutes, oldest first, and gives the owner a pay sheet. After that, a stylist can ask for minutes that they missed and the owner can strike unpaid ones, and the next payout takes in both. Each stylist sees an estimate of what that payout will bring. Supporters see how many minutes the fund has covered. NOTES.md has the rules, and the question that's still open.
+Some children need long breaks or a second try to get through a haircut. This web app lets a sensory-friendly salon pay its stylists for that time from donations, so that every family pays the same price.
 
-    OWNER_EMAIL=you@example.com OWNER_PASSWORD=… stet run --watch
+Stylists log the minutes that a haircut took beyond a normal appointment, and the owner records gifts. A month closes on the 3rd of the next, so that the owner can check it. On the 5th the app shares the fund among the unpaid minutes, oldest first, and gives the owner a pay sheet. It moves no real money, so the owner hands over the pay and ticks it off. After that, a stylist can ask for minutes that they missed and the owner can strike unpaid ones, and the next payout takes in both. Each stylist sees an estimate of what that payout will bring, and supporters see how many minutes the fund has covered.
 
-Open http://127.0.0.1:8081, sign in, set the rate, and invite the stylists and supporters from People. With no mail settings, invitations are printed in the log. That command and the tests need Node 22.15 or later.
+## Try it
+You need Stet, and Node 22.15 or later. This command starts the app on your own machine, and saves its data in the folder data/.
 
-    stet prove --thorough
-    stet test --thorough --scripts
+    OWNER_EMAIL=you@example.com OWNER_PASSWORD=try-the-fund stet run
 
-Start reading at src/sharing.stet, which divides the money. src/state.stet and src/adjustments.stet have the data, src/rules.stet has the rules that every change follows, src/audit.stet tests a payout for them, and src/access.stet says who may see what. The screens are in site/src/.
+1. **Sign in.** Once it prints `ready 8080`, open http://127.0.0.1:8080, and sign in with that address and password.
+2. **Set a rate.** Type 1 under "Dollars per extra minute", and press "Start the fund".
+3. **Invite a stylist.** Open People, and press "Invite someone". Enter Ann and ann@example.com, leave her role as stylist, and press "Invite". No mail is sent, so her link is printed in the terminal.
+4. **Log minutes.** Open that link in a private window, so that you stay signed in as the owner. Choose a password such as `long-breaks-welcome`, and sign in with it as ann@example.com. Press 60, and then "Log these minutes".
+5. **Record a gift.** Back in the owner's window, open Overview, and press "Record a gift". Enter Tip jar and 45, and press "Add to the fund".
+
+The overview now forecasts this month's payout. The fund is short, so it covers 45 of Ann's 60 minutes and carries 15 forward.
+
+| In the fund | Owed to stylists | To be paid | Left afterward |
+|-|-|-|-|
+| $45.00 | $60.00 | $45.00 | $0.00 |
+
+Ann's "My pay" says "About $60.00", since a stylist isn't shown the fund. To start over, stop the app and delete data/.
 
 ## What the owner should know
 **Check each month after it closes.** Until then, a stylist can delete an entry that you've set aside and log it anew, and the new one counts. From the 3rd they can't, so you have the last word. If you pay on the 1st or the 2nd, check just before you do.
+
+**Check your first rate before you save it.** If it's set after a payday has passed, the app pays out that month within the hour, and the form doesn't warn you. The rate then stands for that month, even if it was mistyped.
+
+**Keep the server's clock right.** If it runs ahead, the app pays out each month that seems due, one an hour, and those months are closed for good. If you save Settings in that time, every month that seems to have closed stays closed too. Putting the clock right undoes neither, so stylists can't log their minutes in those months.
 
 **Wrong minutes can be put right after payday,** under Adjustments. Approve or decline the late minutes that stylists ask for, and strike minutes that are still unpaid. You can undo an approval or a strike until the next payout, which comes by itself on the 5th. Pay is never taken back.
 
@@ -28,13 +44,23 @@ Start reading at src/sharing.stet, which divides the money. src/state.stet and s
 **In a very small salon, the monthly totals can give something away.** Supporters see them exactly, however quiet the month. With one entry or one late request, the minutes are that appointment's. With one stylist, the amount is their pay, and with one gift, it's that gift. A stylist who is made a supporter sees past months too, so if there were two stylists, they can work out the other's pay. And once you approve late minutes, their rate on the card, as on the payslip, can show whether anyone had minutes in that month.
 
 ## What's proved, and what's only tested
+A proof covers every input, while a test covers only the cases that it tries. In short, these things are proved:
+- Payouts never exceed the fund.
+- Each payout covers the oldest minutes first, and scales a short month equally. It loses no minute, pays none twice, and never changes once it's made.
+- Only a stylist can log, correct or delete their own entries. Only an owner can change the gifts or the rate, or approve or strike minutes.
+- When stylists and supporters look up their own entries, requests, strikes, pay or gifts, they're sent nobody else's.
 
-**Proved of the function that divides the money,** for any fund and any unpaid minutes, unless the numbers overflow and it stops:
+The screens, the payroll file, the salon's date and the links in invitations are only tested. So is that payday comes by itself, and that each figure is saved as it was entered. Nothing can show that the minutes which someone logs are true.
+
+The rest of this section has the details.
+
+### What's proved
+**These are proved of the function that divides the money,** for any fund and any unpaid minutes, unless the numbers overflow and it stops:
 - The shares add up to no more than the fund.
 - No minute is paid while one from an earlier month is left waiting.
 - A month is paid in full if the fund covers it and those before it. Otherwise everyone in it gets the same fraction, which is all that the remaining money allows, rounded down to whole minutes.
 
-**Proved of every change that the server can make:**
+**These are proved of every change that the server can make:**
 - The fund is every gift less all the pay, and never goes below zero.
 - Only the owner changes gifts, the rate, the time zone or what has been handed over.
 - Only an owner is recorded as sending an invitation, and only in their own name. Nobody else takes away the record that one has ended.
@@ -52,7 +78,7 @@ Start reading at src/sharing.stet, which divides the money. src/state.stet and s
 - No more is struck than the last payout carried for that stylist and month, so what's owed is never below zero.
 - A month's minutes all have one rate.
 
-**Proved of every payout that it saves:**
+**These are proved of every payout that it saves:**
 - It loses no minute, and pays none twice. What it *owes* a stylist is that month's entries that aren't set aside, plus the minutes that the last payout carried, plus the late ones approved for it, minus those struck.
 - It saves just that as a *share*, for each stylist and each month worked. A share records its late and struck minutes, even if nothing is left to pay.
 - Its shares are those that the function above gives for the whole fund, so the oldest minutes come first and a short month is scaled equally.
@@ -60,44 +86,57 @@ Start reading at src/sharing.stet, which divides the money. src/state.stet and s
 - It records the fund that it was paid from. Its amount, and its minutes logged, covered and carried, are the sums of its shares. Those logged include the late ones, less those struck.
 - Each share is counted for, paid to and owned by the same stylist, and is filed under the month that was worked.
 
-**Proved of payday:** once there's a rate, the hourly job pays the next month if its payday has come, and none of the rules above refuses that payout.
+**This is proved of payday.** Once there's a rate, the hourly job pays the next month if its payday has come, and none of the rules above refuses that payout.
 
-**Proved of the figures that are sent for a "Next payout" card:**
+**These are proved of the figures that are sent for a "Next payout" card:**
 - Its lines add up to its minutes and its pay.
 - A stylist's card has a line for each month worked, with just the minutes that the payout owes them, at that month's rate. So it counts none that's been paid, set aside or struck, or that's waiting for approval. That's what they're owed, and a short fund pays less.
 - A stylist's card is never for a month that has been paid out. After the first payout, it's for the next one. It gives an amount once there's a rate, and not before.
 - Supporters are refused a card, and stylists never are.
 - No line of an owner's card counts more minutes than the payout owes them. Its month, its rates and that it leaves nothing out aren't proved.
 
-**Proved of what stylists and supporters are sent when they look something up,** in src/privacy.stet:
+**These are proved of what stylists and supporters are sent when they look something up,** in src/privacy.stet:
 - Someone's payslips depend only on their own shares, handovers and name. In a short month, their own share does tell them how far the fund stretched.
 - Their list of entries depends only on their own entries, the owner's settings, the time and which months have been paid out.
 - Their lists of requests and strikes depend only on their own, and on which months have been paid out.
 - A stylist's "Next payout" card depends only on their own entries, shares, requests and strikes, the owner's settings, the time, which months have been paid out and each month's rate. So it says no more about the fund than their payslips do.
 - Their list of gifts depends only on their own gifts and the owner's settings.
-- The monthly totals depend only on the payouts' saved totals, though those can give something away, as the section above says. Stylists are refused them: the check of their role is proved, and that it's always made is only tested.
+- The monthly totals depend only on the payouts' saved totals, though those can give something away, as "What the owner should know" says. Stylists are refused them: the check of their role is proved, and that it's always made is only tested.
 
-**Where the proofs stop.** They take Stet's store and sign-in on trust, and take the salon's date as it's given. They say nothing of a call that panics, as it would if a number overflowed, which saves nothing. They take every entry, approval and gift as true, so false minutes are paid like any others. The proofs of privacy cover just the seven lookups above, one account at a time. They don't cover how long a reply takes, or what someone is told when a change of theirs is refused. The proofs about changes don't cover rows that another release saved.
+### Where the proofs stop
+The proofs take Stet's store and sign-in on trust, and take the salon's date as it's given. They say nothing of a call that panics, as it would if a number overflowed, which saves nothing. They take every entry, approval and gift as true, so false minutes are paid like any others. The proofs of privacy cover just the seven lookups above, one account at a time. They don't cover how long a reply takes, or what someone is told when a change of theirs is refused. The proofs about changes don't cover rows that another release saved.
 
-**Checked at run time.** Every rule about changes and payouts above is also tested on each change, which isn't saved if it fails. Two more are checked in that way, and aren't proved: that only the owner sets someone else's name, and that no invitation is left open whose recorded sender is disabled or isn't an owner. A new release won't start unless the saved fund adds up and isn't below zero, every share is filed rightly, every payout's totals are those of its shares, each month has one rate, and no more is struck than was carried.
+### What's checked in other ways
+**The server checks its rules as it runs.** Every rule about changes and payouts above is also tested on each change, which isn't saved if it fails. Two more are checked in that way, and aren't proved: that only the owner sets someone else's name, and that no invitation is left open whose recorded sender is disabled or isn't an owner. A new release won't start unless the saved fund adds up and isn't below zero, every share is filed rightly, every payout's totals are those of its shares, each month has one rate, and no more is struck than was carried.
 
-**Checked by the compiler:** the tests don't compile if an entry, a request or a strike gains a field, and today none of their fields is text. Only the six functions listed in src/main.stet can open a saved entry, request, strike, gift or share, though any code can tell whose it is, an entry's or a share's month, and a month's rate. src/state.stet can also find a stylist's entries and requests by day, and only gives those to the rules, the owner and that stylist. No change may skip its proof.
+**The compiler checks some more.** The tests don't compile if an entry, a request or a strike gains a field, and today none of their fields is text. Only the six functions listed in src/main.stet can open a saved entry, request, strike, gift or share, though any code can tell whose it is, an entry's or a share's month, and a month's rate. src/state.stet can also find a stylist's entries and requests by day, and only gives those to the rules, the owner and that stylist. No change may skip its proof.
 
-**Only tested:**
-- That payday comes by itself and doesn't panic, that the owner's valid requests and the stylists' are accepted, and that payslips and monthly totals show the saved figures rightly. src/ledger.tests compares those with a ledger kept by hand, over generated histories with changes of rate, late minutes, strikes, early payouts and outages.
-- That over a whole history, each stylist's minutes for a month, plus those approved, less those struck, equal those paid plus those still owed. Each payout's step in that sum is proved, and src/ledger.tests adds up the whole from what people are shown.
-- That a card's lines are oldest first, and which month it's for before the first payout. src/ledger.tests also compares each stylist's card with the ledger before every payout.
-- That an owner's card matches their part of the overview. Those tests leave out carried, late and struck minutes.
-- That an entry, a gift, a rate, a request or a strike is saved as it was entered, what a refusal says, and that a decision from a screen that's out of date is refused.
-- That a stylist's change is taken whenever the rules allow it, that an entry is marked as corrected and waiting, the overview's count of those, and its request to check a month. src/timesheet.tests compares those with a timesheet kept by hand, over generated steps around a month's close.
-- That pay can't be marked as handed over twice, that an Undo erases only the handover that its screen showed, and that earlier releases' data still opens. src/first_release/, src/second_release/ and src/third_release/ have samples of it.
-- That an ended invitation lets nobody in, that an earlier version's invitations end, and that inviting someone again never changes their role. src/roster.tests compares who gets in, and as what, with a roster kept by hand, over generated changes to people's accounts.
-- That a gift's name and account are saved as one owner entered them, that a new entry's or gift's day follows the salon's date, and that Search finds a row by what it shows.
-- Working out the salon's date, the owner's forecasts and pay sheets, the payroll file, and everything on the screens.
-- That no other route tells someone about another's entries, requests, strikes, pay or gifts, and that someone who wasn't invited learns nothing about the fund.
+### What's only tested
+- Payday comes by itself and doesn't panic, valid calls from the owner and the stylists are accepted, and payslips and monthly totals show the saved figures rightly. src/ledger.tests compares those with a ledger kept by hand, over generated histories with changes of rate, late minutes, strikes, early payouts and outages.
+- Over a whole history, each stylist's minutes for a month, plus those approved, less those struck, equal those paid plus those still owed. Each payout's step in that sum is proved, and src/ledger.tests adds up the whole from what people are shown.
+- A card's lines are oldest first, and before the first payout it's for the right month. src/ledger.tests also compares each stylist's card with the ledger before every payout.
+- An owner's card matches their part of the overview. That's tried on a few cases, one of which has carried, late and struck minutes.
+- An entry, a gift, a rate, a request or a strike is saved as it was entered. A refusal gives its reason, and a decision from a screen that's out of date is refused.
+- A stylist's change is taken whenever the rules allow it, and an entry is marked when it's corrected and waiting. The overview counts those, and asks the owner to check a closed month. src/timesheet.tests compares those with a timesheet kept by hand, over generated steps around a month's close.
+- Pay can't be marked as handed over twice, and an Undo erases only the handover that its screen showed.
+- Earlier releases' data still opens. src/first_release/, src/second_release/ and src/third_release/ have samples of it.
+- An ended invitation lets nobody in, an earlier version's invitations end, and inviting someone again never changes their role. src/roster.tests compares who gets in, and as what, with a roster kept by hand, over generated changes to people's accounts.
+- A gift's name and account are saved as one owner entered them, a new entry's or gift's day follows the salon's date, and Search finds a row by what it shows.
+- The salon's date, the owner's forecasts and pay sheets, the payroll file and everything on the screens are right.
+- No other route tells someone about another's entries, requests, strikes, pay or gifts, and someone who wasn't invited learns nothing about the fund.
 
-## The page's parts
-It uses Stet's look, data tables, dialogs, menus, toasts, tooltips, comboboxes and icons. It leaves out the tabs widget, since each screen has its own address. The clock faces and the bars are its own, since there's no part for charts.
+## Working on it
+NOTES.md has the rules, and AGENTS.md says how to keep them. Start reading at src/sharing.stet, which divides the money. src/state.stet and src/adjustments.stet have the data, src/rules.stet has the rules that every change follows, src/audit.stet tests a payout for them, and src/access.stet says who may see what. The screens are in site/src/, and the tests' helpers are in src/salon.tests.
+
+These two commands prove the claims and run the tests, which takes about a quarter of an hour.
+
+    stet prove --thorough
+    stet test --thorough --scripts
+
+`stet run --watch` follows your edits, and serves the page at http://127.0.0.1:8081. The links that it prints still say 8080, so change that to 8081 before you open one.
+
+### The page's parts
+The page uses Stet's look, data tables, dialogs, menus, toasts, tooltips, comboboxes and icons. It leaves out the tabs widget, since each screen has its own address. The clock faces and the bars are its own, since there's no part for charts.
 
 ## Putting it online
 Stet's pages are experimental, and `stet doc KNOWN.pages` lists their known bugs.
