@@ -15,7 +15,7 @@ What's in bold must always hold. The rest of each rule says how it works today.
 7. **Nobody logs, asks for or rewrites minutes in someone else's name.** An owner who cuts hair does those as any stylist does, and may approve their own requests.
 8. **No change raises a stylist's day above 480 minutes, counting requests that are waiting or approved.** Entries count even if they're set aside, and a strike gives no room back. A refusal says how many minutes the day has left as it's saved. A day that an earlier version saved with more is paid, and its entries can be lowered, moved or deleted while the month is open.
 9. **Only an owner makes a set-aside entry count again.** They can set one aside or count it again until its month is paid out, and what's still set aside then isn't paid. A correction leaves it set aside, even an owner's of their own. Both then see it marked as corrected and waiting, until it's counted again or its month is paid out. Saving it unchanged isn't a correction.
-10. **Once a month has closed, nothing that a stylist does changes which minutes its payout counts.** It closes as the 3rd of the next begins, or when it's paid out if that's sooner, and a change of time zone doesn't reopen it. A stylist can still correct an entry that's set aside, within its month, until payday begins or the month is paid out.
+10. **Once a month has closed, nothing that a stylist does changes which minutes its payout counts.** It closes as the 3rd of the next begins, or when it's paid out if that's sooner, and a change of time zone doesn't reopen it. Nobody can then log, correct, delete or move its entries, not even an owner with their own. The exception is one that's set aside, which its stylist can correct, within its month, until payday begins or the month is paid out.
 11. **Only an owner adds to or strikes from what's owed for a paid-out month.** The forecast shows each approval and strike at once. An approval that's undone goes back to waiting, and a strike that's undone is no longer listed. Those that a payout has taken in stay listed.
 
 ### Who sees and does what
@@ -33,7 +33,7 @@ What's in bold must always hold. The rest of each rule says how it works today.
 ## Other rules
 
 ### Dates
-- Days go by the salon's time zone, which is UTC until the rate is set. The app pays in the first hour of payday, and the owner can pay sooner, from the 1st.
+- Days go by the salon's time zone, which is UTC until the rate is set. Nothing is paid until then. After that the app pays in the first hour of payday, and the owner can pay sooner, from the 1st.
 - From the 3rd until the payout, the overview asks the owner to check that month, even if no rate is set. A stylist's screen gives the last day to log this month, and last month too while that's open.
 - A gift can't be dated in the future.
 - In the form for a new entry or gift, the day follows the salon's date until that field is changed. A chosen day stays until the form is saved, though a reload may drop it.
